@@ -1,0 +1,16 @@
+# Notes
+
+## Open questions
+- **Whose wait loosens the rules?** SPEC.md says "as people wait". A group has one wait. By default it's that of the player who queued last, so nobody gets a looser match than their own wait allows. The line `wait longest` uses the player who queued first.
+- **Should a group that has waited longer than it had to get different teams?** Here it doesn't. It keeps the lineup that qualified first, even if looser role rules would now allow closer skills.
+- **What is a team's skill?** Here it's the mean of its players' skills. A team with an extra player gets no handicap, so limit that with `team_size_gap`.
+- **May a player be left out?** Here every player in the group plays. Choosing the group is the caller's job.
+
+## Rules that must always hold
+1. **Friends stay together.** Friends who queued together are on one team.
+2. **I play a role that I chose.** Each player gets exactly one role, which they accepted.
+3. **Hard limits never loosen,** however long anyone has waited.
+4. **No match starts early.** A match meets every rule as it stands at that time, in a region that everyone can reach.
+5. **Waiting never costs us a match.** A group that's acceptable now stays acceptable, if nothing else changes.
+6. **The time we're told is the real one.** The group qualifies at that time and no sooner, and it's called impossible only if no wait would do.
+7. **The teams are fair.** Of the lineups that need the least loosening, we get the best balanced.
