@@ -1,0 +1,195 @@
+// Reads a rulebook from text. README.md describes the format.
+
+import time
+import ./rulebook { GroupWait, Measure, Role, Rule, Rulebook, TeamCount, max_players, max_roles }
+import ./schedule { Bound, Schedule, Step, endless }
+
+// Why some rules were refused. Lines count from 1, and there's none if no one line is at fault.
+pub data BadRules { line: Int?, reason: Text }
+
+pub BadRules is Shown {
+  fn text(self) -> Text {
+    if @line is some(line) { "line {line}: {@reason}" } else { @reason }
+  }
+}
+
+// A mistake in the line that's being read.
+type BadLine { reason: Text }
+
+// What the lines so far have said.
+type Draft {
+  team_count: TeamCount? = none,
+  roles: List<Text> = [],
+  regions: List<Text> = [],
+  group_wait: GroupWait? = none,
+  rules: List<Rule> = [],
+} where roles.size <= max_roles
+
+pub fn parse(text: Str) -> Rulebook fails BadRules {
+  var draft = Draft {}
+
+  // Some editors begin a file with a byte order mark.
+  for index, line in text.trim_prefix("\u{feff}").lines() {
+    (content, _) = line.cut('#')
+    draft.read_line(content) catch e { fail BadRules { line: index + 1, reason: e.reason } }
+  }
+
+  team_count = draft.team_count else fail missing("teams")
+  if draft.roles.is_empty() { fail missing("roles") }
+  if draft.regions.is_empty() { fail missing("regions") }
+
+  Rulebook {
+    team_count,
+    roles: draft.roles,
+    regions: draft.regions,
+    group_wait: draft.group_wait else :shortest,
+    rules: draft.rules,
+  }
+}
+
+fn missing(keyword: Str) -> BadRules {
+  BadRules { line: none, reason: "there's no `{keyword}` line" }
+}
+
+fn repeated(word: Str) -> BadLine { BadLine { reason: "`{word}` appears twice" } }
+
+fn expected(what: Str, found: Str) -> BadLine {
+  BadLine {
+    reason: if found.is_empty() { "expected {what}" } else { "expected {what}, not `{found}`" },
+  }
+}
+
+// Returns the first word and the rest, without the spaces around them.
+fn first_word(text: Str) -> (Str, Str) {
+  trimmed = text.trim()
+  word = trimmed.words().first() else ""
+  (word, trimmed.trim_prefix(word).trim())
+}
+
+fn Draft.read_line(edit self, line: Str) {
+  (keyword, rest) = first_word(line)
+  match keyword {
+    "" => {}
+    "teams" => {
+      if @team_count is not none { fail repeated(keyword) }
+      count = parse_team_count(rest) else fail expected("1 to {max_players} teams", rest)
+      @team_count = count
+    }
+    "roles" => {
+      if not @roles.is_empty() { fail repeated(keyword) }
+      roles = parse_names(rest)
+      if roles.size > max_roles {
+        fail BadLine { reason: "there can be at most {max_roles} roles" }
+      }
+
+      @roles = roles
+    }
+    "regions" => {
+      if not @regions.is_empty() { fail repeated(keyword) }
+      @regions = parse_names(rest)
+    }
+    "wait" => {
+      if @group_wait is not none { fail repeated(keyword) }
+      group_wait = GroupWait.from_name(rest) else fail expected("`shortest` or `longest`", rest)
+      @group_wait = group_wait
+    }
+    "hard" => {
+      if rest.has(',') { fail BadLine { reason: "a hard limit can't loosen" } }
+      @read_rule(rest)
+    }
+    else => @read_rule(line)
+  }
+}
+
+// Reads a rule such as "ping <= 50, 80 after 20s".
+fn Draft.read_rule(edit self, text: Str) {
+  (measure, comparison) = parse_measure(text, @roles)
+  (operator, limits) = first_word(comparison)
+  is_headcount = measure is :team_size | :role(_)
+  bounds: List<Bound> = match operator {
+    "<=" => [:at_most]
+    ">=" if is_headcount => [:at_least]
+    "=" if is_headcount => [:at_least, :at_most]
+    else => fail expected(if is_headcount { "`<=`, `>=` or `=`" } else { "`<=`" }, operator)
+  }
+
+  for bound in bounds {
+    @rules.push(Rule { measure, schedule: parse_schedule(limits, bound) })
+  }
+}
+
+fn parse_team_count(text: Str) -> TeamCount? { TeamCount.of(try text.to_int()) }
+
+fn parse_names(text: Str) -> List<Text> {
+  if text.is_empty() or text.has(',') { fail expected("names with spaces between them", text) }
+
+  var names = Set<Text>()
+  for name in text.words() {
+    if names.has(name) { fail repeated(name) }
+    names.add(name)
+  }
+
+  names.keys()
+}
+
+// Returns the measure that the text begins with, and the rest of the text.
+fn parse_measure(text: Str, roles: [Text]) -> (Measure, Str) {
+  require roles.size <= max_roles
+
+  (keyword, rest) = first_word(text)
+  match keyword {
+    "team_size" => (:team_size, rest)
+    "team_size_gap" => (:team_size_gap, rest)
+    "skill_spread" => (:skill_spread, rest)
+    "team_skill_gap" => (:team_skill_gap, rest)
+    "ping" => (:ping, rest)
+    "role" => {
+      (name, comparison) = first_word(rest)
+      role = roles.find_where(each => each == name)
+        else fail expected("a role from an earlier `roles` line", name)
+      (:role(role), comparison)
+    }
+    else => fail expected("a rule", keyword)
+  }
+}
+
+// Reads limits such as "50, 80 after 20s, any after 2m".
+fn parse_schedule(text: Str, bound: Bound) -> Schedule {
+  (first, rest) = text.cut(',')
+  var parsed = Schedule(bound, parse_limit(first.trim(), bound))
+  steps = rest else return parsed
+
+  for step in steps.split(',') {
+    next = parse_step(step, bound)
+    parsed.loosen(next) catch e {
+      problem = match e {
+        :not_later => "isn't later"
+        :stricter => "is stricter"
+      }
+
+      fail BadLine { reason: "`{step.trim()}` {problem} than the limit before it" }
+    }
+  }
+
+  parsed
+}
+
+fn parse_step(text: Str, bound: Bound) -> Step {
+  (number, rest) = first_word(text)
+  limit = parse_limit(number, bound)
+  (keyword, wait) = first_word(rest)
+  if keyword != "after" { fail expected("`after`", keyword) }
+
+  after = time.parse_duration(wait) else fail expected("a wait such as 30s or 1m30s", wait)
+  if after >= endless { fail BadLine { reason: "`{wait}` is too long a wait" } }
+  Step { after, limit }
+}
+
+fn parse_limit(text: Str, bound: Bound) -> Int {
+  if text == "any" {
+    return if bound is :at_least { 0 } else { Int.max_value() }
+  }
+
+  if text.to_int() is some(limit) and limit >= 0 { return limit }
+  fail expected("a whole number or `any`", text)
+}

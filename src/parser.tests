@@ -1,0 +1,82 @@
+const heading = "teams 2\nroles tank healer\nregions eu us\n"
+
+fn refusal(text: Str) -> Text {
+  _ = parse(text) catch e { return "{e}" }
+  "accepted"
+}
+
+fn line_refusal(line: Str) -> Text { refusal(heading + line).trim_prefix("line 4: ") }
+
+test "the heading names the teams, roles and regions" {
+  expect parse(heading) == Rulebook {
+    team_count: 2,
+    roles: ["tank", "healer"],
+    regions: ["eu", "us"],
+    group_wait: :shortest,
+    rules: [],
+  }
+
+  expect parse(heading + "wait longest").group_wait == :longest
+}
+
+test "comments, spacing, CR LF and a byte order mark are ignored" {
+  text = "\u{feff}# Ranked\r\n  teams\t2  # a duel\r\n\r\nroles  tank healer\r\nregions eu us"
+  expect parse(text) == parse(heading)
+}
+
+test "a rule has a step for each limit" {
+  [rule] =
+    parse(heading + "role healer >= 2, 1 after 30s, any after 1m30s").rules else panic("one rule")
+  expect rule.measure == :role(1) and rule.schedule.bound == :at_least
+  expect rule.schedule.steps.map(step => (step.after, step.limit)) == [(0s, 2), (30s, 1), (90s, 0)]
+}
+
+test "`=` is a minimum and a maximum, and a hard limit has no later steps" {
+  expect parse(heading + "hard team_size = 5").rules == [
+    Rule { measure: :team_size, schedule: Schedule(:at_least, 5) },
+    Rule { measure: :team_size, schedule: Schedule(:at_most, 5) },
+  ]
+}
+
+test line_refusal {
+  "hard ping <= 50, 80 after 9s" => "a hard limit can't loosen"
+  "ping <= 50, 49 after 9s"      => "`49 after 9s` is stricter than the limit before it"
+  "team_size = 5, 4 after 9s"    => "`4 after 9s` is stricter than the limit before it"
+  "ping <= 50, 80 after 0s"      => "`80 after 0s` isn't later than the limit before it"
+  "ping <= 50, 80 after 9"       => "expected a wait such as 30s or 1m30s, not `9`"
+  "ping <= 50, 80 at 9s"         => "expected `after`, not `at`"
+  "ping <= 50,"                  => "expected a whole number or `any`"
+  "ping <= 50 after 9s"          => "expected a whole number or `any`, not `50 after 9s`"
+  "ping <= -1"                   => "expected a whole number or `any`, not `-1`"
+  "ping >= 50"                   => "expected `<=`, not `>=`"
+  "team_size < 5"                => "expected `<=`, `>=` or `=`, not `<`"
+  "role bard <= 1"               => "expected a role from an earlier `roles` line, not `bard`"
+  "lag <= 50"                    => "expected a rule, not `lag`"
+  "hard"                         => "expected a rule"
+  "wait mean"                    => "expected `shortest` or `longest`, not `mean`"
+  "teams 2"                      => "`teams` appears twice"
+  "roles bard"                   => "`roles` appears twice"
+  "regions asia"                 => "`regions` appears twice"
+}
+
+test refusal {
+  ""                           => "there's no `teams` line"
+  "teams 1"                    => "there's no `roles` line"
+  "teams 10\nroles a"          => "there's no `regions` line"
+  "teams 0"                    => "line 1: expected 1 to 10 teams, not `0`"
+  "\nteams 11"                 => "line 2: expected 1 to 10 teams, not `11`"
+  "roles a b a"                => "line 1: `a` appears twice"
+  "roles a, b"                 => "line 1: expected names with spaces between them, not `a, b`"
+  "regions"                    => "line 1: expected names with spaces between them"
+  "wait longest\nwait longest" => "line 2: `wait` appears twice"
+}
+
+test "there can be 64 roles, and no more" {
+  text = "teams 1\nregions eu\nroles " + List.filled_by(64, role => "r{role}").join(" ")
+  expect parse(text + "\nrole r63 <= 1").rules[0].measure == :role(63)
+  expect refusal(text + " r64") == "line 3: there can be at most 64 roles"
+}
+
+test "any text is read or refused" (text: Text) {
+  _ = refusal(heading + each("", "hard ", "role ", "ping <= ", "ping <= 1, 2 after ") + text)
+}

@@ -1,0 +1,37 @@
+// A game's matchmaking rules, as their author wrote them.
+
+import ./schedule { Schedule }
+
+export const max_players = 10
+
+// A player's accepted roles are the bits of a u64.
+export const max_roles = 64
+
+pub type TeamCount = Int where 1 <= it <= max_players
+
+// A position in the rulebook's list of roles.
+pub type Role = Int where 0 <= it < max_roles
+
+// What a rule limits.
+pub type Measure =
+  | team_size       // The players on each team.
+  | team_size_gap   // The difference between any two teams' sizes.
+  | role(Role)      // The players on each team who play this role.
+  | skill_spread    // The difference between any two players' skills.
+  | team_skill_gap  // The difference between any two teams' mean skills.
+  | ping            // Each player's delay to the server's region, in milliseconds.
+
+// A hard limit is a rule whose schedule has only its first step.
+pub data Rule { measure: Measure, schedule: Schedule }
+
+// Which player's wait counts as the group's.
+pub type GroupWait = shortest | longest
+
+pub data Rulebook {
+  team_count: TeamCount,
+  roles: List<Text>,
+  regions: List<Text>,
+  group_wait: GroupWait,
+  // All of these have to hold, including several on one measure.
+  rules: List<Rule>,
+} where roles.size <= max_roles
