@@ -1,0 +1,83 @@
+// The players that a lobby proposes, and the lineup that it gets back.
+
+import ./rulebook { GroupWait, Role, Rulebook, max_players }
+
+pub data Player {
+  // Friends who queued together have the same party. It's none for someone who queued alone.
+  party: u64?,
+  skill: i32,
+  queued_at: Moment,
+  // Bit n is set if the player accepts role n.
+  roles: u64,
+  // The delay to each region in milliseconds, or none if the player can't play there.
+  pings: [u32?],
+}
+
+pub type Team = Int where 0 <= it < max_players
+
+pub data Seat { team: Team, role: Role }
+
+// The first seats belong to the group's players, in their order. The rest mean nothing.
+pub data Lineup { seats: [Seat; max_players], region: Size }
+
+// A mistake by the caller. A case's number is the position of the player at fault.
+pub type BadGroup =
+  | no_players
+  | too_many_players
+  | no_role(Size)
+  | unknown_role(Size)
+  | wrong_ping_count(Size)
+
+pub BadGroup is Shown {
+  fn text(self) -> Text {
+    match self {
+      :no_players => "the group has no players"
+      :too_many_players => "the group has more than {max_players} players"
+      :no_role(player) => "player {player} accepts no role"
+      :unknown_role(player) => "player {player} accepts a role that the rules don't have"
+      :wrong_ping_count(player) => "player {player} doesn't have one ping for each region"
+    }
+  }
+}
+
+pub fn Player.accepts(self, role: Role) -> Bool { (@roles >> role) & 1 == 1 }
+
+pub fn validate(book: Rulebook, players: [Player]) fails BadGroup {
+  claim succeeds == is_valid(book, players)
+
+  if players.is_empty() { fail :no_players }
+  if players.size > max_players { fail :too_many_players }
+
+  for at, player in players {
+    if player.roles == 0 { fail :no_role(at) }
+    if player.roles.bit_width() > book.roles.size { fail :unknown_role(at) }
+    if player.pings.size != book.regions.size { fail :wrong_ping_count(at) }
+  }
+}
+
+pub spec fn is_valid(book: Rulebook, players: [Player]) -> Bool {
+  1 <= players.size <= 10 and every player in players {
+    player.roles != 0
+      and player.roles.bit_width() <= book.roles.size
+      and player.pings.size == book.regions.size
+  }
+}
+
+// Returns the time from which the group's wait is counted.
+pub fn waiting_since(players: [Player], group_wait: GroupWait) -> Moment {
+  require players.size >= 1
+  claim any player in players { player.queued_at == result }
+  claim every player in players {
+    if group_wait is :shortest { player.queued_at <= result } else { player.queued_at >= result }
+  }
+
+  var since = players[0].queued_at
+  for player in players {
+    since = match group_wait {
+      :shortest => max(since, player.queued_at)
+      :longest => min(since, player.queued_at)
+    }
+  }
+
+  since
+}

@@ -1,0 +1,30 @@
+// Rules and players for the other tests to start from.
+
+import ./group { Player }
+import ./parser
+import ./rulebook { Rulebook }
+
+pub const tank: u64 = 1
+pub const healer: u64 = 2
+pub const damage: u64 = 4
+pub const any_role: u64 = 7
+
+const nearby: [u32?; 2] = [20, 30]
+
+pub fn rules_text(lines: Str, teams: Int = 2) -> Text {
+  "teams {teams}\nroles tank healer damage\nregions eu us\n{lines}"
+}
+
+pub fn book_with(lines: Str, teams: Int = 2) -> Rulebook { parser.parse(rules_text(lines, teams)) }
+
+// A player who's near both regions.
+pub fn player(
+  skill: i32 = 1000,
+  roles: u64 = any_role,
+  party: u64? = none,
+  queued: Duration = 0s,
+) -> Player {
+  Player { party, skill, queued_at: Moment.epoch() + queued, roles, pings: nearby }
+}
+
+pub fn player_with_pings(pings: [u32?]) -> Player { Player { ..player(), pings } }
