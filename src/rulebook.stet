@@ -7,6 +7,7 @@ export const max_players = 10
 // A player's accepted roles are the bits of a u64.
 export const max_roles = 64
 
+pub type Headcount = Int where 0 <= it <= max_players
 pub type TeamCount = Int where 1 <= it <= max_players
 
 // A position in the rulebook's list of roles.

@@ -1,0 +1,204 @@
+// Says what it means for a lineup to meet the rules, and works out when one first does. Every time
+// that a caller is told comes from here, and not from the search for a lineup.
+
+import ./group { Lineup, Player, Seat, waiting_since }
+import ./rulebook { Headcount, Measure, Rule, Rulebook, TeamCount, max_players }
+import ./schedule { endless, is_enough }
+
+// Whether the lineup meets one rule, as it stands after `wait`.
+pub spec fn meets_rule(
+  rule: Rule,
+  teams: TeamCount,
+  players: [Player],
+  lineup: Lineup,
+  wait: Duration,
+) -> Bool {
+  require players.size <= max_players
+
+  seats = lineup.seats[..players.size]
+  match rule.measure {
+    :team_size => every team in 0..teams {
+      rule.schedule.allows(seats.count(seat => seat.team == team), wait)
+    }
+    :role(role) => every team in 0..teams {
+      rule.schedule.allows(seats.count(seat => seat.team == team and seat.role == role), wait)
+    }
+    :team_size_gap => every a in 0..teams {
+      every b in 0..teams {
+        gap = seats.count(seat => seat.team == a) - seats.count(seat => seat.team == b)
+        rule.schedule.allows(gap, wait)
+      }
+    }
+    :team_skill_gap => every a in 0..teams {
+      every b in 0..teams {
+        rule.schedule.allows(
+          strength(players, lineup, a).lead_over(strength(players, lineup, b)),
+          wait,
+        )
+      }
+    }
+    :skill_spread => every a in 0..players.size {
+      every b in 0..players.size {
+        rule.schedule.allows(players[a].skill - players[b].skill, wait)
+      }
+    }
+    :ping => every at in 0..players.size {
+      players[at].ping(lineup.region) is some(ping) and rule.schedule.allows(ping, wait)
+    }
+  }
+}
+
+pub spec fn meets_rules(book: Rulebook, players: [Player], lineup: Lineup, now: Moment) -> Bool {
+  require 1 <= players.size <= max_players
+
+  wait = now - waiting_since(players, book.group_wait)
+  wait >= 0s
+    and every rule in book.rules { meets_rule(rule, book.team_count, players, lineup, wait) }
+}
+
+// When a lineup first meets the rules, or what it can never meet.
+pub type Outlook = from(Moment) | blocked_by(Measure)
+
+pub fn outlook(book: Rulebook, players: [Player], lineup: Lineup) -> Outlook {
+  require 1 <= players.size <= max_players
+  claim every now: Moment {
+    meets_rules(book, players, lineup, now) == (result is :from(start) and now >= start)
+  }
+
+  since = waiting_since(players, book.group_wait)
+  var start = since
+  for at, rule in book.rules {
+    invariant start >= since
+    invariant every now: Moment {
+      (now >= start)
+        == (now >= since and every done in book.rules[..at] {
+          meets_rule(done, book.team_count, players, lineup, now - since)
+        })
+    }
+
+    wait = wait_for_rule(rule, book.team_count, players, lineup)
+    met_at = since + wait
+
+    // The sum is clamped if it's past the last Moment, and such a time never comes.
+    if wait == endless or met_at - since != wait { return :blocked_by(rule.measure) }
+    start = max(start, met_at)
+  }
+
+  :from(start)
+}
+
+fn wait_for_rule(rule: Rule, teams: TeamCount, players: [Player], lineup: Lineup) -> Duration {
+  require 1 <= players.size <= max_players
+  claim result >= 0s
+  claim every wait: Duration {
+    if wait >= 0s {
+      meets_rule(rule, teams, players, lineup, wait) == is_enough(wait, result)
+    }
+  }
+
+  seats = lineup.seats[..players.size]
+  match rule.measure {
+    :team_size => longest(teams, team => rule.schedule.wait_for(team_size(seats, team)))
+    :role(role) => longest(teams, team => {
+      rule.schedule.wait_for(seats.count(seat => seat.team == team and seat.role == role))
+    })
+    :team_size_gap => longest_of_pairs(teams, (a, b) => {
+      rule.schedule.wait_for(team_size(seats, a) - team_size(seats, b))
+    })
+    :team_skill_gap => longest_of_pairs(teams, (a, b) => {
+      rule.schedule.wait_for(strength(players, lineup, a).lead_over(strength(players, lineup, b)))
+    })
+    :skill_spread => longest_of_pairs(players.size, (a, b) => {
+      rule.schedule.wait_for(Int(players[a].skill) - players[b].skill)
+    })
+    :ping => longest(players.size, at => {
+      if players[at].ping(lineup.region) is some(ping) {
+        rule.schedule.wait_for(ping)
+      } else {
+        endless
+      }
+    })
+  }
+}
+
+inline fn longest(count: Size, wait_for: pure fn(Size) -> Duration) -> Duration {
+  claim result >= 0s
+  claim every waited: Duration {
+    is_enough(waited, result)
+      == (waited >= 0s and every at in 0..count { is_enough(waited, wait_for(at)) })
+  }
+
+  var wait = 0s
+  for at in 0..count {
+    invariant wait >= 0s and every done in 0..at { wait_for(done) <= wait }
+    invariant wait == 0s or any done in 0..at { wait_for(done) == wait }
+
+    wait = max(wait, wait_for(at))
+  }
+
+  wait
+}
+
+inline fn longest_of_pairs(count: Size, wait_for: pure fn(Size, Size) -> Duration) -> Duration {
+  claim result >= 0s
+  claim every waited: Duration {
+    is_enough(waited, result)
+      == (waited >= 0s and every a in 0..count {
+        every b in 0..count { is_enough(waited, wait_for(a, b)) }
+      })
+  }
+
+  var wait = 0s
+  for first in 0..count {
+    invariant wait >= 0s
+    invariant every waited: Duration {
+      is_enough(waited, wait)
+        == (waited >= 0s and every a in 0..first {
+          every b in 0..count { is_enough(waited, wait_for(a, b)) }
+        })
+    }
+
+    wait = max(wait, longest(count, second => wait_for(first, second)))
+  }
+
+  wait
+}
+
+fn team_size(seats: [Seat], team: Int) -> Size { seats.count(seat => seat.team == team) }
+
+// The sum of up to ten skills.
+pub type TotalSkill = Int where -(max_players << 31) <= it <= max_players << 31
+
+pub data Strength { size: Headcount, total_skill: TotalSkill }
+
+pub fn strength(players: [Player], lineup: Lineup, team: Int) -> Strength {
+  require players.size <= max_players
+  spec positions = range_list(0, players.size)
+  claim result.size == positions.count(at => lineup.seats[at].team == team)
+  claim result.total_skill
+    == positions.sum(at => if lineup.seats[at].team == team { players[at].skill } else { 0 })
+
+  var size = 0, total_skill = 0
+  for at, player in players {
+    if lineup.seats[at].team == team {
+      size += 1
+      total_skill += player.skill
+    }
+  }
+
+  Strength { size, total_skill }
+}
+
+// Returns how far one team's mean skill is above another's. It's rounded up, so comparing it with
+// a whole limit is exact. An empty team has no mean, and so no lead either way.
+pub fn Strength.lead_over(self, other: Strength) -> Int {
+  claim if @size > 0 and other.size > 0 {
+    every limit: Int {
+      (result <= limit)
+        == (@total_skill * other.size - other.total_skill * @size <= limit * (@size * other.size))
+    }
+  }
+
+  if @size == 0 or other.size == 0 { return 0 }
+  (@total_skill * other.size - other.total_skill * @size).ceil_div(@size * other.size)
+}
