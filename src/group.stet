@@ -13,6 +13,19 @@ pub data Player {
   pings: [u32?],
 }
 
+// A player's position in their group.
+pub type Position = Int where 0 <= it < max_players
+
+// There's a bit for each position.
+pub const set_count = 1 << max_players
+pub type SetBits = Int where 0 <= it < set_count
+
+pub data PlayerSet { bits: SetBits = 0 }
+
+pub fn PlayerSet.is_empty(self) -> Bool { @bits == 0 }
+pub fn PlayerSet.has(self, at: Position) -> Bool { @bits & (1 << at) != 0 }
+pub fn PlayerSet.remove(edit self, at: Position) { @bits &= ~(1 << at) }
+
 pub type Team = Int where 0 <= it < max_players
 
 pub data Seat { team: Team, role: Role }

@@ -1,6 +1,6 @@
 // A game's matchmaking rules, as their author wrote them.
 
-import ./schedule { Schedule }
+import ./schedule { Bound, Schedule }
 
 export const max_players = 10
 
@@ -36,3 +36,15 @@ pub data Rulebook {
   // All of these have to hold, including several on one measure.
   rules: List<Rule>,
 } where roles.size <= max_roles
+
+// Returns the wait after which all the minimums, or all the maximums, on a measure allow a value.
+pub fn Rulebook.wait_for_bound(self, measure: Measure, bound: Bound, value: Int) -> Duration {
+  var wait = 0s
+  for rule in @rules {
+    if rule.measure == measure and rule.schedule.bound == bound {
+      wait = max(wait, rule.schedule.wait_for(value))
+    }
+  }
+
+  wait
+}

@@ -1,0 +1,121 @@
+// Gives roles to a team's players, loosening the role rules as little as that team allows.
+//
+// The rules compile to a list of slots, such as "the second healer". The slots that have to be
+// filled come first, starting with those that stay required for longest, and then come the others
+// in the order that they open. So after any wait, the required slots are a prefix of the list, and
+// so are the open ones. Filling the slots in order, and moving players to make room, fills as many
+// of every prefix as can be filled. One pass therefore gives the best roles for all waits at once.
+
+import ./group { Player, PlayerSet }
+import ./parser { BadRules }
+import ./rulebook { Role, Rulebook, max_players }
+
+// The place of a team's nth player in some role.
+pub type Slot { role: Role, nth: Int, required_until: Duration, open_from: Duration }
+
+pub fn compile_slots(book: Rulebook) -> List<Slot> fails BadRules {
+  var slots = List<Slot>()
+  for role, name in book.roles {
+    // The extra slot is never filled. It stands for a minimum that no team can reach.
+    for nth in 1..=max_players + 1 {
+      required_until = book.wait_for_bound(:role(role), :at_least, nth - 1)
+      open_from = book.wait_for_bound(:role(role), :at_most, nth)
+      if required_until > 0s and open_from > 0s {
+        fail BadRules { line: none, reason: "the minimum for `{name}` starts above its maximum" }
+      }
+
+      slots.push(Slot { role, nth, required_until, open_from })
+    }
+  }
+
+  // Where the rules don't care, every role gets one player before any gets two.
+  slots.sort_by(slot => (-slot.required_until, slot.open_from, slot.nth))
+  slots
+}
+
+// A role for each player in a group.
+pub type Roles = [Role; max_players]
+
+pub spec fn are_accepted(players: [Player], roles: Roles) -> Bool {
+  players.size <= max_players
+    and every at in 0..players.size { (players[at].roles >> roles[at]) & 1 == 1 }
+}
+
+// Returns the first role that each player accepts, for `cast_team` to improve on.
+pub fn first_accepted(players: [Player]) -> Roles {
+  require players.size <= max_players, players.all(player => player.roles != 0)
+  tested claim are_accepted(players, result)
+
+  var roles: Roles = [0; max_players]
+  for at, player in players { roles[at] = player.roles.trailing_zeros() }
+  roles
+}
+
+// How well a team's roles suit the role rules.
+pub data Fit {
+  // The wait after which the rules allow them.
+  wait: Duration = 0s,
+  // The players by which they miss the starting minimums and maximums.
+  compromises: Size = 0,
+}
+
+// Sets the roles of one team's players.
+pub fn cast_team(slots: [Slot], players: [Player], team: PlayerSet, edit roles: Roles) -> Fit {
+  require players.size <= max_players
+  tested claim if are_accepted(players, old roles) { are_accepted(players, roles) }
+
+  // Once a slot can't be filled, no later slot of its role can.
+  var fillable: u64 = 0
+  for at, player in players {
+    if team.has(at) { fillable |= player.roles }
+  }
+
+  var idle = team, fit = Fit {}
+  for slot in slots {
+    if idle.is_empty() and slot.required_until == 0s { break }
+
+    role_bit = u64(1) << slot.role
+    var movable = team
+    is_filled =
+      fillable & role_bit != 0 and recruit(slot.role, players, edit idle, edit movable, edit roles)
+    if not is_filled { fillable &= ~role_bit }
+
+    wait = if is_filled { slot.open_from } else { slot.required_until }
+    if wait > 0s {
+      fit = Fit { wait: max(fit.wait, wait), compromises: fit.compromises + 1 }
+    }
+  }
+
+  fit
+}
+
+// Finds one more player for a role: an idle one, or else one whose own role can be refilled.
+fn recruit(
+  role: Role,
+  players: [Player],
+  edit idle: PlayerSet,
+  edit movable: PlayerSet,
+  edit roles: Roles,
+) -> Bool {
+  require players.size <= max_players
+
+  for at, player in players {
+    if idle.has(at) and player.accepts(role) {
+      idle.remove(at)
+      roles[at] = role
+      return true
+    }
+  }
+
+  for at, player in players {
+    if not movable.has(at) or not player.accepts(role) or roles[at] == role { continue }
+    movable.remove(at)
+    vacated = roles[at]
+    if recruit(vacated, players, edit idle, edit movable, edit roles) {
+      roles[at] = role
+      return true
+    }
+  }
+
+  false
+}
