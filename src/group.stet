@@ -1,6 +1,6 @@
 // The players that a lobby proposes, and the lineup that it gets back.
 
-import ./rulebook { GroupWait, Role, Rulebook, max_players }
+import ./rulebook { GroupWait, Headcount, Role, Rulebook, max_players }
 
 pub data Player {
   // Friends who queued together have the same party. It's none for someone who queued alone.
@@ -22,6 +22,7 @@ pub type SetBits = Int where 0 <= it < set_count
 
 pub data PlayerSet { bits: SetBits = 0 }
 
+pub fn PlayerSet.size(self) -> Headcount { @bits.count_ones() }
 pub fn PlayerSet.is_empty(self) -> Bool { @bits == 0 }
 pub fn PlayerSet.has(self, at: Position) -> Bool { @bits & (1 << at) != 0 }
 pub fn PlayerSet.remove(edit self, at: Position) { @bits &= ~(1 << at) }

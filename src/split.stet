@@ -1,0 +1,230 @@
+// Finds the best way to split a group into teams. It forms one team at a time from whole parties,
+// and abandons a partial split as soon as that can't beat the best one so far.
+
+import ./casting { Fit, Roles, Slot }
+import ./group { Player, PlayerSet, Position, SetBits, Team, set_count }
+import ./parser { BadRules }
+import ./rulebook { Headcount, Measure, Rulebook, TeamCount, max_players }
+import ./schedule { Bound, Schedule }
+
+// The wait that each number of players needs.
+type Waits = [Duration; max_players + 1]
+
+// The rules that depend on how a group is split, in the form that the search reads.
+pub type TeamRules {
+  pub readonly count: TeamCount,
+  pub readonly slots: List<Slot>,
+  smallest_team: Waits,
+  largest_team: Waits,
+  size_gap: Waits,
+  skill_gap: List<Schedule>,
+}
+
+pub fn TeamRules.new(book: Rulebook) -> TeamRules fails BadRules {
+  TeamRules {
+    count: book.team_count,
+    slots: casting.compile_slots(book),
+    smallest_team: tabulate(book, :team_size, :at_least),
+    largest_team: tabulate(book, :team_size, :at_most),
+    size_gap: tabulate(book, :team_size_gap, :at_most),
+    skill_gap: book.rules
+      .filter(rule => rule.measure is :team_skill_gap)
+      .map(rule => rule.schedule),
+  }
+}
+
+fn tabulate(book: Rulebook, measure: Measure, bound: Bound) -> Waits {
+  var waits = [0s; max_players + 1]
+  for count in 0..=max_players { waits[count] = book.wait_for_bound(measure, bound, count) }
+  waits
+}
+
+// A team for each player in a group.
+pub type Teams = [Team; max_players]
+
+// Returns the split with the lowest Rank, or none if there are fewer parties than teams. The group
+// has to wait for `least_wait` anyway, so a split gains nothing by qualifying sooner than that.
+pub fn best_split(rules: TeamRules, players: [Player], least_wait: Duration) -> Teams? {
+  require players.size <= max_players, players.all(player => player.roles != 0)
+
+  var search = Search { scratch_roles: casting.first_accepted(players) }
+  parties = search.list_squads(players)
+  search.form_teams(rules, players, 0, parties, Tally { wait: least_wait })
+  if search.best_rank is none { return none }
+
+  var teams: Teams = [0; max_players]
+  for at in 0..players.size {
+    teams[at] = team_of(leader(players, at), search.best, rules.count)
+  }
+
+  teams
+}
+
+// A party's leader is its first player.
+fn leader(players: [Player], at: Position) -> Position {
+  require at < players.size
+
+  party = players[at].party else return at
+  players[..at].find_where(player => player.party == party) else at
+}
+
+// A set of parties has the bit of each one's leader.
+type Parties = SetBits
+
+// The parties on each team.
+type Split = [Parties; max_players]
+
+fn team_of(party: Position, split: Split, count: TeamCount) -> Team {
+  last = count - 1
+  split[..last].find_where(parties => parties & (1 << party) != 0) else last
+}
+
+// Every team size divides this, so a mean skill that's multiplied by it is a whole number.
+const mean_scale = 2520
+
+// The players of some parties, who might form a team.
+type Squad { members: PlayerSet = PlayerSet {}, total_skill: Int = 0, scaled_mean: Int = 0 }
+
+// How good a split is. Lower is better, and earlier fields matter more.
+type Rank { wait: Duration, size_gap: Int, role_compromises: Int, scaled_skill_gap: Int }
+
+Rank is Ordered
+
+// What's known of every way to finish a partial split. Adding a team never lowers its Rank.
+type Tally {
+  wait: Duration,
+  smallest: Headcount = max_players,
+  largest: Headcount = 0,
+  weakest: Int = Int.max_value(),
+  strongest: Int = Int.min_value(),
+  role_compromises: Int = 0,
+}
+
+// Counts a squad that will be split into this many teams. However that's done, some team is at
+// least as large as their average and some team at least as small, and the same goes for skill.
+fn Tally.add(edit self, squad: Squad, teams: TeamCount) {
+  size = squad.members.size()
+  @smallest = min(@smallest, size / teams)
+  @largest = max(@largest, size.ceil_div(teams))
+  @weakest = min(@weakest, squad.scaled_mean)
+  @strongest = max(@strongest, squad.scaled_mean)
+}
+
+fn Tally.rank(self, rules: TeamRules) -> Rank {
+  size_gap = @largest - @smallest
+  scaled_skill_gap = @strongest - @weakest
+
+  var wait = max(@wait, rules.size_gap[size_gap])
+  wait = max(wait, max(rules.smallest_team[@smallest], rules.largest_team[@largest]))
+  for limit in rules.skill_gap {
+    wait = max(wait, limit.wait_for(scaled_skill_gap.ceil_div(mean_scale)))
+  }
+
+  Rank { wait, size_gap, role_compromises: @role_compromises, scaled_skill_gap }
+}
+
+type Search {
+  // These two are indexed by a set of parties. A fit is only worked out when it's needed.
+  squads: [Squad; set_count] = [Squad {}; set_count],
+  fits: [Fit?; set_count] = [none; set_count],
+  scratch_roles: Roles,
+  current: Split = [0; max_players],
+  best: Split = [0; max_players],
+  best_rank: Rank? = none,
+}
+
+// Fills in the squad for each set of the group's parties, and returns the set of them all.
+fn Search.list_squads(edit self, players: [Player]) -> Parties {
+  require players.size <= max_players
+
+  var all: Parties = 0
+  for at, player in players {
+    party = 1 << leader(players, at)
+    all |= party
+    @squads[party].members.bits |= 1 << at
+    @squads[party].total_skill += player.skill
+  }
+
+  // This visits the subsets in rising order, so each comes after its parts.
+  var parties: Parties = 0
+  while parties != all {
+    parties = (parties - all) & all
+    first = @squads[parties & -parties]
+    others = @squads[parties & (parties - 1)]
+    members = PlayerSet { bits: first.members.bits | others.members.bits }
+    total_skill = first.total_skill + others.total_skill
+    scaled_mean = total_skill * (mean_scale / members.size())
+    @squads[parties] = Squad { members, total_skill, scaled_mean }
+  }
+
+  all
+}
+
+// Tries each way to form this team and the later ones from the parties that are left.
+fn Search.form_teams(
+  edit self,
+  rules: TeamRules,
+  players: [Player],
+  team: Team,
+  left: Parties,
+  so_far: Tally,
+) {
+  require players.size <= max_players, team < rules.count
+
+  // Teams are interchangeable, so the first party that's left can go on this one. The last team
+  // has to take them all.
+  later_teams = rules.count - team - 1
+  certain = if later_teams == 0 { left } else { left & -left }
+  optional = left ^ certain
+
+  var joining = optional
+  loop {
+    parties = certain | joining
+    rest = left ^ parties
+    if @try_team(rules, players, parties, rest, later_teams, so_far) is some(tally) {
+      @current[team] = parties
+      if later_teams == 0 {
+        @best = @current
+        @best_rank = tally.rank(rules)
+      } else {
+        @form_teams(rules, players, team + 1, rest, tally)
+      }
+    }
+
+    if joining == 0 { return }
+    joining = (joining - 1) & optional
+  }
+}
+
+// Returns the tally with one more team, or none if that team can't lead to a better split.
+fn Search.try_team(
+  edit self,
+  rules: TeamRules,
+  players: [Player],
+  parties: Parties,
+  rest: Parties,
+  later_teams: Headcount,
+  so_far: Tally,
+) -> Tally? {
+  require players.size <= max_players
+
+  if rest.count_ones() < later_teams { return none }
+
+  var tally = so_far
+  tally.add(@squads[parties], 1)
+  if later_teams > 0 { tally.add(@squads[rest], later_teams) }
+  if not @is_promising(tally.rank(rules)) { return none }
+
+  // Roles come last, since they cost the most to work out.
+  members = @squads[parties].members
+  fit = @fits[parties] else casting.cast_team(rules.slots, players, members, edit @scratch_roles)
+  @fits[parties] = fit
+  tally.wait = max(tally.wait, fit.wait)
+  tally.role_compromises += fit.compromises
+  if @is_promising(tally.rank(rules)) { tally } else { none }
+}
+
+fn Search.is_promising(self, rank: Rank) -> Bool {
+  best = @best_rank else return true
+  rank < best
+}
