@@ -2,3 +2,85 @@
 // them into teams, or says when they would become acceptable.
 
 pub module
+
+import ./src/casting
+import ./src/group
+import ./src/judge
+import ./src/parser
+import ./src/region
+import ./src/rulebook { Rulebook, max_players }
+import ./src/schedule { endless }
+import ./src/split { TeamRules }
+
+pub type Role = rulebook.Role
+
+pub type Team = group.Team
+
+pub type Player = group.Player
+pub type Seat = group.Seat
+pub type Lineup = group.Lineup
+pub type Measure = rulebook.Measure
+pub type BadGroup = group.BadGroup
+pub type BadRules = parser.BadRules
+
+pub type Verdict =
+  // The group can play now.
+  | ready(Lineup)
+  // The group will be ready at this time, and no sooner.
+  | wait_until(Moment)
+  // No wait is long enough. Even the best lineup would always break a limit on this measure.
+  | impossible(Measure)
+
+// Compiled rules. They never change, so any number of threads can use them at once.
+pub type Rules { book: Rulebook, team_rules: TeamRules }
+
+// Compiles rules from text, whose format is in README.md.
+export fn compile(text: Str) -> Rules fails BadRules {
+  book = parser.parse(text)
+  team_rules = TeamRules(book)
+  Rules { book, team_rules }
+}
+
+export fn Rules.team_count(self) -> Int { @book.team_count }
+
+// A role's number is its position here.
+export fn Rules.roles(self) -> [Text] { @book.roles }
+
+// A region's number is its position here.
+export fn Rules.regions(self) -> [Text] { @book.regions }
+
+// Judges a group of one to ten players. `now` may be from any clock, as long as each `queued_at` is
+// from the same one.
+export fn Rules.evaluate(self, players: [Player], now: Moment) -> Verdict fails BadGroup {
+  group.validate(@book, players)
+  match @plan(players) {
+    :from(start, lineup) => if now >= start { :ready(lineup) } else { :wait_until(start) }
+    :blocked_by(measure) => :impossible(measure)
+  }
+}
+
+type Plan = from(Moment, Lineup) | blocked_by(Measure)
+
+// This isn't told the time, which is why waiting can't cost a group its match.
+fn Rules.plan(self, players: [Player]) -> Plan {
+  require 1 <= players.size <= max_players, players.all(player => player.roles != 0)
+
+  // These don't depend on the teams, so they can rule a group out without a search.
+  server = region.best_region(players, @book.regions.size) else return :blocked_by(:ping)
+  ping_wait = @book.wait_for_bound(:ping, :at_most, server.worst_ping)
+  if ping_wait == endless { return :blocked_by(:ping) }
+  spread_wait = @book.wait_for_bound(:skill_spread, :at_most, group.skill_spread(players))
+  if spread_wait == endless { return :blocked_by(:skill_spread) }
+
+  teams = split.best_split(@team_rules, players, max(ping_wait, spread_wait))
+    else return :blocked_by(:team_size)
+  roles = casting.cast_teams(@team_rules.slots, players, teams, @team_rules.count)
+
+  var lineup = Lineup { seats: [Seat { team: 0, role: 0 }; max_players], region: server.region }
+  for at in 0..players.size { lineup.seats[at] = Seat { team: teams[at], role: roles[at] } }
+
+  match judge.outlook(@book, players, lineup) {
+    :from(start) => :from(start, lineup)
+    :blocked_by(measure) => :blocked_by(measure)
+  }
+}

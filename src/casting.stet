@@ -6,9 +6,9 @@
 // so are the open ones. Filling the slots in order, and moving players to make room, fills as many
 // of every prefix as can be filled. One pass therefore gives the best roles for all waits at once.
 
-import ./group { Player, PlayerSet }
+import ./group { Player, PlayerSet, Teams }
 import ./parser { BadRules }
-import ./rulebook { Role, Rulebook, max_players }
+import ./rulebook { Role, Rulebook, TeamCount, max_players }
 
 // The place of a team's nth player in some role.
 pub type Slot { role: Role, nth: Int, required_until: Duration, open_from: Duration }
@@ -48,6 +48,18 @@ pub fn first_accepted(players: [Player]) -> Roles {
 
   var roles: Roles = [0; max_players]
   for at, player in players { roles[at] = player.roles.trailing_zeros() }
+  roles
+}
+
+// Returns everyone's role, once the teams are settled.
+pub fn cast_teams(slots: [Slot], players: [Player], teams: Teams, count: TeamCount) -> Roles {
+  require players.size <= max_players, players.all(player => player.roles != 0)
+
+  var rosters = [PlayerSet {}; max_players]
+  for at in 0..players.size { rosters[teams[at]].add(at) }
+
+  var roles = first_accepted(players)
+  for roster in rosters[..count] { _ = cast_team(slots, players, roster, edit roles) }
   roles
 }
 

@@ -25,9 +25,13 @@ pub data PlayerSet { bits: SetBits = 0 }
 pub fn PlayerSet.size(self) -> Headcount { @bits.count_ones() }
 pub fn PlayerSet.is_empty(self) -> Bool { @bits == 0 }
 pub fn PlayerSet.has(self, at: Position) -> Bool { @bits & (1 << at) != 0 }
+pub fn PlayerSet.add(edit self, at: Position) { @bits |= 1 << at }
 pub fn PlayerSet.remove(edit self, at: Position) { @bits &= ~(1 << at) }
 
 pub type Team = Int where 0 <= it < max_players
+
+// A team for each player in a group.
+pub type Teams = [Team; max_players]
 
 pub data Seat { team: Team, role: Role }
 
@@ -96,4 +100,17 @@ pub fn waiting_since(players: [Player], group_wait: GroupWait) -> Moment {
   }
 
   since
+}
+
+// Returns the difference between the highest skill and the lowest.
+pub fn skill_spread(players: [Player]) -> Int {
+  require players.size >= 1
+
+  var lowest = players[0].skill, highest = players[0].skill
+  for player in players {
+    lowest = min(lowest, player.skill)
+    highest = max(highest, player.skill)
+  }
+
+  Int(highest) - lowest
 }

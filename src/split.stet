@@ -2,7 +2,7 @@
 // and abandons a partial split as soon as that can't beat the best one so far.
 
 import ./casting { Fit, Roles, Slot }
-import ./group { Player, PlayerSet, Position, SetBits, Team, set_count }
+import ./group { Player, PlayerSet, Position, SetBits, Team, Teams, set_count }
 import ./parser { BadRules }
 import ./rulebook { Headcount, Measure, Rulebook, TeamCount, max_players }
 import ./schedule { Bound, Schedule }
@@ -38,9 +38,6 @@ fn tabulate(book: Rulebook, measure: Measure, bound: Bound) -> Waits {
   for count in 0..=max_players { waits[count] = book.wait_for_bound(measure, bound, count) }
   waits
 }
-
-// A team for each player in a group.
-pub type Teams = [Team; max_players]
 
 // Returns the split with the lowest Rank, or none if there are fewer parties than teams. The group
 // has to wait for `least_wait` anyway, so a split gains nothing by qualifying sooner than that.
@@ -141,7 +138,7 @@ fn Search.list_squads(edit self, players: [Player]) -> Parties {
   for at, player in players {
     party = 1 << leader(players, at)
     all |= party
-    @squads[party].members.bits |= 1 << at
+    @squads[party].members.add(at)
     @squads[party].total_skill += player.skill
   }
 
