@@ -8,7 +8,7 @@ import ./src/group
 import ./src/judge
 import ./src/parser
 import ./src/region
-import ./src/rulebook { Rulebook, max_players }
+import ./src/rulebook { Rulebook, max_players, max_roles }
 import ./src/schedule { endless }
 import ./src/split { TeamRules }
 
@@ -38,7 +38,26 @@ pub type Rules { book: Rulebook, team_rules: TeamRules }
 export fn compile(text: Str) -> Rules fails BadRules {
   book = parser.parse(text)
   team_rules = TeamRules(book)
-  Rules { book, team_rules }
+  rules = Rules { book, team_rules }
+  if not rules.can_be_met() {
+    fail BadRules { line: none, reason: "no group of up to {max_players} could meet these rules" }
+  }
+
+  rules
+}
+
+// If any group qualifies, so do equal teams of identical players who accept every role.
+fn Rules.can_be_met(self) -> Bool {
+  pings: List<u32?> = List.filled(@book.regions.size, 0)
+  roles = u64.max_value() >> (max_roles - @book.roles.size)
+  ideal = Player { party: none, skill: 0, queued_at: Moment.epoch(), roles, pings }
+  for count in 1..=max_players {
+    if count % @book.team_count == 0 and @plan(List.filled(count, ideal)) is :from(_, _) {
+      return true
+    }
+  }
+
+  false
 }
 
 export fn Rules.team_count(self) -> Int { @book.team_count }

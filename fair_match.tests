@@ -63,3 +63,17 @@ test "a clock that's behind the queue's only delays the match" {
 test "a malformed group is the caller's mistake, and gets no verdict" {
   expect verdict([player(); 11], 0s) fails :too_many_players
 }
+
+test "rules that nobody could ever meet are refused" {
+  lines =
+    each("team_size >= 6", "team_size <= 0", "team_size <= 2\nrole tank >= 2\nrole healer = 1")
+  expect compile(rules_text(lines)) fails BadRules {
+    line: none,
+    reason: "no group of up to 10 could meet these rules",
+  }
+}
+
+test "rules that can only be met after a wait are accepted" {
+  rules = compile(rules_text("team_size >= 6, 5 after 10s"))
+  expect rules.evaluate([player(); 10], at(0s)) == :wait_until(at(10s))
+}

@@ -35,7 +35,7 @@ pub data Rulebook {
   group_wait: GroupWait,
   // All of these have to hold, including several on one measure.
   rules: List<Rule>,
-} where roles.size <= max_roles
+} where 1 <= roles.size <= max_roles
 
 // Returns the wait after which all the minimums, or all the maximums, on a measure allow a value.
 pub fn Rulebook.wait_for_bound(self, measure: Measure, bound: Bound, value: Int) -> Duration {

@@ -226,7 +226,10 @@ fn compare(seed: Int, player_count: Int, team_count: Int) -> Outcome {
   for row in pings { players.push(random_player(edit rng, world.role_count, row)) }
 
   answer = world.first_match(players)
-  rules = fair_match.compile(world.text())
+  rules = fair_match.compile(world.text()) catch e {
+    expect e.reason == "no group of up to 10 could meet these rules" and answer is none
+    return :impossible
+  }
 
   queued = players.map(player => player.queued_at).sorted()
   since = if world.counts_longest_wait { queued[0] } else { queued[player_count - 1] }
