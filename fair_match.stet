@@ -103,3 +103,6 @@ fn Rules.plan(self, players: [Player]) -> Plan {
     :blocked_by(measure) => :blocked_by(measure)
   }
 }
+
+// Returns the failure's message, which a caller in C or C++ has no other way to get.
+export fn describe(problem: BadGroup) -> Text { "{problem}" }
