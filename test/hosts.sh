@@ -12,3 +12,10 @@ build() {
 
 build tests
 dist/tests
+
+build lobby
+dist/lobby > dist/lobby.txt
+diff hosts/cpp/lobby.expected dist/lobby.txt
+
+build bench
+dist/bench

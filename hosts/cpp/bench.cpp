@@ -1,0 +1,70 @@
+// Times random groups of ten, under ordinary rules and under those that make the search longest.
+#include <algorithm>
+#include <cstdio>
+#include <random>
+
+#include "fair_match.hpp"
+
+using namespace fair_match;
+using namespace std::chrono_literals;
+
+constexpr std::string_view five_a_side = R"(
+  teams 2
+  roles tank healer damage
+  regions a b c d e f g h
+  hard team_size = 5
+  role tank >= 1, 0 after 2m
+  role healer >= 1, 0 after 90s
+  role tank <= 1, 2 after 30s
+  hard role healer <= 2
+  skill_spread <= 800, 1000 after 30s
+  team_skill_gap <= 10, 25 after 20s, 100 after 1m
+  ping <= 80, 120 after 20s
+)";
+
+// With no limit on team sizes, every split has to be considered.
+std::string any_sizes(int teams, int roles) {
+  std::string text = "teams " + std::to_string(teams) + "\nregions a\nroles";
+  for (int role = 0; role < roles; ++role) text += " r" + std::to_string(role);
+  for (int role = 0; role < roles; ++role) {
+    text += "\nrole r" + std::to_string(role) + " <= 1, any after 10s";
+  }
+  return text + "\nrole r0 >= 1, 0 after 20s\nteam_skill_gap <= 0, any after 15s";
+}
+
+// Nobody has a party, since each party makes the search shorter.
+std::vector<Player> random_group(const Rules& rules, std::mt19937& random) {
+  std::vector<Player> group(fair_match_max_players);
+  for (Player& player : group) {
+    player.skill = 1000 + random() % 1000;
+    for (int pick = 0; pick < 2; ++pick) player.roles |= 1ull << random() % rules.roles().size();
+    player.pings.resize(rules.regions().size());
+    for (Ping& delay : player.pings) delay = ping(10 + random() % 80);
+  }
+  return group;
+}
+
+void measure(const std::string& name, const Rules& rules, int group_count) {
+  std::mt19937 random(1);
+  std::vector<std::vector<Player>> groups(group_count);
+  std::generate(groups.begin(), groups.end(), [&] { return random_group(rules, random); });
+
+  int ready = 0;
+  auto start = std::chrono::steady_clock::now();
+  for (const auto& group : groups) ready += std::holds_alternative<Ready>(rules.evaluate(group, 15s));
+  std::chrono::duration<double, std::micro> elapsed = std::chrono::steady_clock::now() - start;
+
+  double each = elapsed.count() / group_count;
+  std::printf("%-30s %7.1f us each %8.0f a second %4d%% ready\n", name.c_str(), each, 1e6 / each,
+              100 * ready / group_count);
+}
+
+int main() {
+  measure("five a side", Rules(five_a_side), 20000);
+  for (int roles : {3, int(fair_match_max_roles)}) {
+    for (int teams : {1, 2, 3, 4, 5, 6, 10}) {
+      measure(std::to_string(teams) + " teams of any size, " + std::to_string(roles) + " roles",
+              Rules(any_sizes(teams, roles)), 200);
+    }
+  }
+}
