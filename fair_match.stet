@@ -3,6 +3,8 @@
 
 pub module
 
+part laws
+
 import ./src/casting
 import ./src/group
 import ./src/judge
@@ -33,6 +35,7 @@ pub type Verdict =
 
 // Compiled rules. They never change, so any number of threads can use them at once.
 pub type Rules { book: Rulebook, team_rules: TeamRules }
+  claim @team_rules.count == @book.team_count
 
 // Compiles rules from text, whose format is in README.md.
 export fn compile(text: Str) -> Rules fails BadRules {
@@ -71,10 +74,33 @@ export fn Rules.regions(self) -> [Text] { @book.regions }
 // Judges a group of one to ten players. `now` may be from any clock, as long as each `queued_at` is
 // from the same one.
 export fn Rules.evaluate(self, players: [Player], now: Moment) -> Verdict fails BadGroup {
+  claim succeeds == group.is_valid(@book, players)
+  claim if succeeds and result is :ready(lineup) {
+    is_playable(@book, players, lineup) and judge.meets_rules(@book, players, lineup, now)
+  }
+
   group.validate(@book, players)
   match @plan(players) {
     :from(start, lineup) => if now >= start { :ready(lineup) } else { :wait_until(start) }
     :blocked_by(measure) => :impossible(measure)
+  }
+}
+
+// What a lineup owes its players, whatever the rules say.
+spec fn is_playable(book: Rulebook, players: [Player], lineup: Lineup) -> Bool {
+  players.size <= max_players and every at in 0..players.size {
+    player = players[at]
+    seat = lineup.seats[at]
+
+    is_with_friends = every other in 0..players.size {
+      if player.party is not none and player.party == players[other].party {
+        seat.team == lineup.seats[other].team
+      }
+    }
+
+    accepts_role = (player.roles >> seat.role) & 1 == 1
+    reaches_region = lineup.region < player.pings.size and player.pings[lineup.region] is not none
+    seat.team < book.team_count and is_with_friends and accepts_role and reaches_region
   }
 }
 
@@ -83,6 +109,11 @@ type Plan = from(Moment, Lineup) | blocked_by(Measure)
 // This isn't told the time, which is why waiting can't cost a group its match.
 fn Rules.plan(self, players: [Player]) -> Plan {
   require 1 <= players.size <= max_players, players.all(player => player.roles != 0)
+  claim if result is :from(start, lineup) {
+    is_playable(@book, players, lineup) and every now: Moment {
+      judge.meets_rules(@book, players, lineup, now) == (now >= start)
+    }
+  }
 
   // These don't depend on the teams, so they can rule a group out without a search.
   server = region.best_region(players, @book.regions.size) else return :blocked_by(:ping)

@@ -44,7 +44,7 @@ pub spec fn are_accepted(players: [Player], roles: Roles) -> Bool {
 // Returns the first role that each player accepts, for `cast_team` to improve on.
 pub fn first_accepted(players: [Player]) -> Roles {
   require players.size <= max_players, players.all(player => player.roles != 0)
-  tested claim are_accepted(players, result)
+  claim are_accepted(players, result)
 
   var roles: Roles = [0; max_players]
   for at, player in players { roles[at] = player.roles.trailing_zeros() }
@@ -54,6 +54,7 @@ pub fn first_accepted(players: [Player]) -> Roles {
 // Returns everyone's role, once the teams are settled.
 pub fn cast_teams(slots: [Slot], players: [Player], teams: Teams, count: TeamCount) -> Roles {
   require players.size <= max_players, players.all(player => player.roles != 0)
+  claim are_accepted(players, result)
 
   var rosters = [PlayerSet {}; max_players]
   for at in 0..players.size { rosters[teams[at]].add(at) }
@@ -74,7 +75,7 @@ pub data Fit {
 // Sets the roles of one team's players.
 pub fn cast_team(slots: [Slot], players: [Player], team: PlayerSet, edit roles: Roles) -> Fit {
   require players.size <= max_players
-  tested claim if are_accepted(players, old roles) { are_accepted(players, roles) }
+  claim if are_accepted(players, old roles) { are_accepted(players, roles) }
 
   // Once a slot can't be filled, no later slot of its role can.
   var fillable: u64 = 0
@@ -110,6 +111,7 @@ fn recruit(
   edit roles: Roles,
 ) -> Bool {
   require players.size <= max_players
+  claim if are_accepted(players, old roles) { are_accepted(players, roles) }
 
   for at, player in players {
     if idle.has(at) and player.accepts(role) {

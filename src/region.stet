@@ -9,6 +9,9 @@ pub data Choice { region: Size, worst_ping: u32, total_ping: Int }
 // the lowest total, and then to the first.
 pub fn best_region(players: [Player], region_count: Size) -> Choice? {
   require players.size <= max_players
+  claim if result is some(choice) {
+    every player in players { player.ping(choice.region) is not none }
+  }
 
   var best: Choice? = none
   for region in 0..region_count {

@@ -43,6 +43,15 @@ fn tabulate(book: Rulebook, measure: Measure, bound: Bound) -> Waits {
 // has to wait for `least_wait` anyway, so a split gains nothing by qualifying sooner than that.
 pub fn best_split(rules: TeamRules, players: [Player], least_wait: Duration) -> Teams? {
   require players.size <= max_players, players.all(player => player.roles != 0)
+  claim if result is some(teams) {
+    every a in 0..players.size {
+      teams[a] < rules.count and every b in 0..players.size {
+        if players[a].party is not none and players[a].party == players[b].party {
+          teams[a] == teams[b]
+        }
+      }
+    }
+  }
 
   var search = Search { scratch_roles: casting.first_accepted(players) }
   parties = search.list_squads(players)
