@@ -74,6 +74,8 @@ export fn Rules.regions(self) -> [Text] { @book.regions }
 // Judges a group of one to ten players. `now` may be from any clock, as long as each `queued_at` is
 // from the same one.
 export fn Rules.evaluate(self, players: [Player], now: Moment) -> Verdict fails BadGroup {
+  claim terminates
+  claim never allocates
   claim succeeds == group.is_valid(@book, players)
   claim if succeeds and result is :ready(lineup) {
     is_playable(@book, players, lineup) and judge.meets_rules(@book, players, lineup, now)

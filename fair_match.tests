@@ -77,3 +77,35 @@ test "rules that can only be met after a wait are accepted" {
   rules = compile(rules_text("team_size >= 6, 5 after 10s"))
   expect rules.evaluate([player(); 10], at(0s)) == :wait_until(at(10s))
 }
+
+// A Player that owns its pings, so that a test can generate it.
+data Entrant { party: u8?, skill: i32, queued_at: Moment, roles: u64, pings: [u32?; 2] }
+
+test "any numbers at all get a verdict or a refusal" (entrants: List<Entrant>, now: Moment) {
+  roles = List.filled_by(max_roles, role => "r{role}").join(" ")
+  rules = compile("""
+    teams {each(1, 2, 3)}
+    roles {roles}
+    regions eu us
+    role r63 >= 1, 0 after 10000y
+    team_skill_gap <= 0, any after 1us
+    """)
+
+  var players = List<Player>()
+  for entrant in entrants {
+    Entrant { party, skill, queued_at, roles: accepted, pings } = entrant
+    players.push(Player {
+      party: party.map(id => u64(id)),
+      skill,
+      queued_at,
+      roles: accepted,
+      pings,
+    })
+  }
+
+  if players.is_empty() or players.size > 10 or players.any(each => each.roles == 0) {
+    expect rules.evaluate(players, now) fails :no_players | :too_many_players | :no_role(_)
+  } else if rules.evaluate(players, now) is :wait_until(start) {
+    expect start > now and rules.evaluate(players, start) is :ready(_)
+  }
+}

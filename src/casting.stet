@@ -112,6 +112,9 @@ fn recruit(
 ) -> Bool {
   require players.size <= max_players
   claim if are_accepted(players, old roles) { are_accepted(players, roles) }
+  claim movable.bits <= old movable.bits
+  claim terminates
+  decreases movable.bits
 
   for at, player in players {
     if idle.has(at) and player.accepts(role) {
@@ -122,6 +125,8 @@ fn recruit(
   }
 
   for at, player in players {
+    invariant movable.bits <= old movable.bits
+
     if not movable.has(at) or not player.accepts(role) or roles[at] == role { continue }
     movable.remove(at)
     vacated = roles[at]

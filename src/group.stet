@@ -26,7 +26,12 @@ pub fn PlayerSet.size(self) -> Headcount { @bits.count_ones() }
 pub fn PlayerSet.is_empty(self) -> Bool { @bits == 0 }
 pub fn PlayerSet.has(self, at: Position) -> Bool { @bits & (1 << at) != 0 }
 pub fn PlayerSet.add(edit self, at: Position) { @bits |= 1 << at }
-pub fn PlayerSet.remove(edit self, at: Position) { @bits &= ~(1 << at) }
+
+pub fn PlayerSet.remove(edit self, at: Position) {
+  claim if (old self).has(at) { @bits < old @bits }
+
+  @bits &= ~(1 << at)
+}
 
 pub type Team = Int where 0 <= it < max_players
 

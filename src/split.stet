@@ -154,6 +154,9 @@ fn Search.list_squads(edit self, players: [Player]) -> Parties {
   // This visits the subsets in rising order, so each comes after its parts.
   var parties: Parties = 0
   while parties != all {
+    invariant parties & all == parties
+    decreases all - parties
+
     parties = (parties - all) & all
     first = @squads[parties & -parties]
     others = @squads[parties & (parties - 1)]
@@ -176,6 +179,7 @@ fn Search.form_teams(
   so_far: Tally,
 ) {
   require players.size <= max_players, team < rules.count
+  decreases rules.count - team
 
   // Teams are interchangeable, so the first party that's left can go on this one. The last team
   // has to take them all.
