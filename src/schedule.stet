@@ -58,9 +58,6 @@ pub fn Schedule.wait_for(self, value: Int) -> Duration {
   claim result >= 0s
   claim every wait: Duration { @allows(value, wait) == is_enough(wait, result) }
 
-  for step in @steps {
-    if @bound.allows(value, step.limit) { return step.after }
-  }
-
-  endless
+  first = @steps.partition_point(step => not @bound.allows(value, step.limit))
+  if first < @steps.size { @steps[first].after } else { endless }
 }

@@ -22,6 +22,15 @@ constexpr std::string_view five_a_side = R"(
   ping <= 80, 120 after 20s
 )";
 
+// A limit that widens smoothly has a step for each second.
+std::string with_ramps() {
+  std::string steps;
+  for (int second = 1; second <= 1000; ++second) {
+    steps += ", " + std::to_string(second) + " after " + std::to_string(second) + "s";
+  }
+  return std::string(five_a_side) + "skill_spread <= 0" + steps + "\nteam_skill_gap <= 0" + steps;
+}
+
 // With no limit on team sizes, every split has to be considered.
 std::string any_sizes(int teams, int roles) {
   std::string text = "teams " + std::to_string(teams) + "\nregions a\nroles";
@@ -51,7 +60,9 @@ void measure(const std::string& name, const Rules& rules, int group_count) {
 
   int ready = 0;
   auto start = std::chrono::steady_clock::now();
-  for (const auto& group : groups) ready += std::holds_alternative<Ready>(rules.evaluate(group, 15s));
+  for (const auto& group : groups) {
+    ready += std::holds_alternative<Ready>(rules.evaluate(group, 15s));
+  }
   std::chrono::duration<double, std::micro> elapsed = std::chrono::steady_clock::now() - start;
 
   double each = elapsed.count() / group_count;
@@ -61,6 +72,7 @@ void measure(const std::string& name, const Rules& rules, int group_count) {
 
 int main() {
   measure("five a side", Rules(five_a_side), 20000);
+  measure("five a side, 1,000 steps", Rules(with_ramps()), 5000);
   for (int roles : {3, int(fair_match_max_roles)}) {
     for (int teams : {1, 2, 3, 4, 5, 6, 10}) {
       measure(std::to_string(teams) + " teams of any size, " + std::to_string(roles) + " roles",
