@@ -14,3 +14,17 @@
 5. **Waiting never costs us a match.** A group that's acceptable now stays acceptable, if nothing else changes.
 6. **The time we're told is the real one.** The group qualifies at that time and no sooner, and it's called impossible only if no wait would do.
 7. **The teams are fair.** Of the lineups that need the least loosening, we get the best balanced.
+
+## Other rules
+- No team is empty. A group with fewer parties than teams is impossible, and the reason is `team_size`.
+- Teams are numbered in the order of their first players, and the same input always gives the same lineup.
+- Where the rules leave a choice, a team's roles are spread evenly, starting with those listed first.
+- "Closest to the starting rules" counts the players by which all the teams miss the starting role minimums and maximums.
+- Mean skills are compared exactly, so a gap of 50.5 breaks a limit of 50.
+- If two regions have the same worst ping, the lower total wins, and then the one listed first.
+- A group with no region in common is impossible, and the reason is `ping`, even if there's no ping rule.
+- An impossible group gets one reason: ping, then skill spread, and then the first rule that its best lineup can never meet.
+- If `now` is before the time that the group's wait counts from, the group is told to wait.
+- Times are microseconds within about 18,000 years of zero. Others are refused, and a step that falls past that range never comes.
+- A group is malformed if it has no players or more than ten, or a player accepts no role, accepts an unknown one, or doesn't have one ping for each region.
+- Rules are refused if a role's minimum starts above its maximum, or if no group could ever meet them.
