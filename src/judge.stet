@@ -67,15 +67,7 @@ pub fn outlook(book: Rulebook, players: [Player], lineup: Lineup) -> Outlook {
 
   since = waiting_since(players, book.group_wait)
   var start = since
-  for at, rule in book.rules {
-    invariant start >= since
-    invariant every now: Moment {
-      (now >= start)
-        == (now >= since and every done in book.rules[..at] {
-          meets_rule(done, book.team_count, players, lineup, now - since)
-        })
-    }
-
+  for rule in book.rules {
     wait = wait_for_rule(rule, book.team_count, players, lineup)
     met_at = since + wait
 

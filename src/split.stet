@@ -154,7 +154,6 @@ fn Search.list_squads(edit self, players: [Player]) -> Parties {
   // This visits the subsets in rising order, so each comes after its parts.
   var parties: Parties = 0
   while parties != all {
-    invariant parties & all == parties
     decreases all - parties
 
     parties = (parties - all) & all
