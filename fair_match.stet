@@ -15,9 +15,7 @@ import ./src/schedule { endless }
 import ./src/split { TeamRules }
 
 pub type Role = rulebook.Role
-
 pub type Team = group.Team
-
 pub type Player = group.Player
 pub type Seat = group.Seat
 pub type Lineup = group.Lineup

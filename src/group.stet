@@ -65,7 +65,11 @@ pub BadGroup is Shown {
 
 pub fn Player.accepts(self, role: Role) -> Bool { (@roles >> role) & 1 == 1 }
 
-pub fn Player.ping(self, region: Size) -> u32? { try @pings.get(region) }
+pub fn Player.ping(self, region: Size) -> u32? {
+  claim if region < @pings.size { result == @pings[region] } else { result is none }
+
+  try @pings.get(region)
+}
 
 pub fn validate(book: Rulebook, players: [Player]) fails BadGroup {
   claim succeeds == is_valid(book, players)
