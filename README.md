@@ -45,7 +45,7 @@ stet release --lib c fair_match.stet -o dist
 c++ -std=c++17 -O2 -Idist -Ihosts/cpp duel.cpp dist/*.o dist/libfair_match.a -pthread -o dist/duel
 dist/duel
 ```
-Bad rules or a malformed group throw `fair_match::Error`. Threads can share one `Rules`, and a call should have 128 KB of stack. hosts/cpp/ has the C++ header, a longer demo (lobby.cpp), tests and a benchmark, and test/hosts.sh builds and runs them.
+Bad rules or a malformed group throw `fair_match::Error`. Threads can share one `Rules`. Leave each call 1.1 MB of stack, as the default thread size on Linux does. hosts/cpp/ has the C++ header, a longer demo (lobby.cpp), tests and a benchmark, and test/hosts.sh builds and runs them.
 
 ## Writing rules
 ```text
