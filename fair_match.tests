@@ -36,6 +36,13 @@ test "a hard limit holds after its soft one has gone" {
   expect verdict(three_and(player_with_pings([151, none])), 1000h) == :impossible(:ping)
 }
 
+test "`any` allows the largest values that there are" {
+  rules = compile(rules_text("ping <= any\nskill_spread <= any\nteam_skill_gap <= any"))
+  far = player_with_pings([u32.max_value(), none])
+  players = [Player { ..far, skill: i32.min_value() }, player(i32.max_value())]
+  expect rules.evaluate(players, at(0s)) is :ready(_)
+}
+
 test "an impossible group is told what's in its way" {
   expect verdict([player(); 3], 0s) == :impossible(:team_size)
   expect verdict([player(party: 1); 4], 0s) == :impossible(:team_size)

@@ -1,3 +1,4 @@
+import ./parser
 import ./samples { any_role, book_with, damage, healer, player, tank }
 import ./schedule { endless }
 
@@ -51,4 +52,14 @@ test "a minimum can't start above its maximum" {
     reason: "the minimum for `tank` starts above its maximum",
     ..,
   }
+}
+
+test "each of 64 roles can be required, and filled" {
+  (role, other) = (each(0..64), each(1, 32))
+  names = List.filled_by(64, at => "r{at}").join(" ")
+  book = parser.parse("teams 1\nregions eu\nroles {names}\nrole r{role} >= 1")
+  players = [player(roles: u64(1) << (role ^ other)), player(roles: u64(1) << role)]
+  var roles = first_accepted(players)
+  expect cast_team(compile_slots(book), players, PlayerSet { bits: 3 }, edit roles) == Fit {}
+  expect cast_team(compile_slots(book), players, PlayerSet { bits: 1 }, edit roles).wait == endless
 }

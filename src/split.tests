@@ -52,3 +52,14 @@ test "the most extreme skills don't overflow" {
   expect teams_for("", with_skills([low, high, high - 1, low + 1, 0, -1, 1, -2, 5, -6]), teams: 5)
     == "0011223344"
 }
+
+test "equal players have equal means, on a team of any size" {
+  friend_count = each(5..=9)
+  players = List.filled_by(10, at => player(party: if at < friend_count { 1 } else { none }))
+  expect teams_for("team_skill_gap <= 0, any after 1s", players)
+    == "0".repeat(friend_count) + "1".repeat(10 - friend_count)
+}
+
+test "party numbers that differ in any one bit are different parties" {
+  expect teams_for("", [player(party: 0), player(party: u64(1) << each(0..64))]) == "01"
+}

@@ -1,64 +1,88 @@
 // Compares the library with a slow model that tries every lineup at every time. The model has its
 // own form of the rules, and shares no logic with the library.
 
-import fair_match { Lineup, Player }
+import fair_match { Lineup, Measure, Player, Role }
 import random { Rng }
 
-// A limit has a value for each second of waiting, and stays at the last one after that.
-const last_second = 4
+// A limit has a value for each step of waiting, and stays at the last one after that.
+const last_step = 4
 
-data Limit { measure: Text, is_minimum: Bool, values: List<Int> }
+type Operator = at_least | at_most | exactly
 
-data World {
-  team_count: Int,
-  role_count: Int,
-  region_count: Int,
-  counts_longest_wait: Bool,
-  limits: List<Limit>,
+// A value of none is written `any`.
+data Limit { measure: Measure, operator: Operator, is_hard: Bool, values: List<Int?> }
+
+// Returns how far an amount is outside the limit, in units of which `scale` make one.
+fn Limit.miss(self, amount: Int, step: Int, scale: Int = 1) -> Int {
+  excess = amount - (@values[step] else return 0) * scale
+  match @operator {
+    :at_least => max(0, -excess)
+    :at_most => max(0, excess)
+    :exactly => excess.abs()
+  }
 }
 
-fn World.text(self) -> Text {
-  var text = "teams {@team_count}\nroles " + role_names[..@role_count].join(" ")
-  text.add("\nregions " + List.filled_by(@region_count, region => "r{region}").join(" "))
-  if @counts_longest_wait { text.add("\nwait longest") }
+fn Limit.text(self, step_length: Duration) -> Text {
+  subject = match @measure {
+    :role(role) => "role r{role}"
+    :team_size => "team_size"
+    :team_size_gap => "team_size_gap"
+    :skill_spread => "skill_spread"
+    :team_skill_gap => "team_skill_gap"
+    :ping => "ping"
+  }
 
-  for limit in @limits {
-    operator = if limit.is_minimum { ">=" } else { "<=" }
-    keyword = if role_names.has(limit.measure) { "role " } else { "" }
-    text.add("\n{keyword}{limit.measure} {operator} {limit.values[0]}")
-    for second in 1..=last_second {
-      value = limit.values[second]
-      if value != limit.values[second - 1] { text.add(", {value} after {second}s") }
+  operator = match @operator {
+    :at_least => ">="
+    :at_most => "<="
+    :exactly => "="
+  }
+
+  values = @values.map(value => if value is some(number) { "{number}" } else { "any" })
+  var text = (if @is_hard { "hard " } else { "" }) + "{subject} {operator} {values[0]}"
+  for step in 1..=last_step {
+    if values[step] != values[step - 1] {
+      text.add(", {values[step]} after {(step * step_length).micros()}us")
     }
   }
 
   text
 }
 
-const role_names: List<Text> = ["tank", "healer", "damage", "scout"]
+data World {
+  team_count: Int,
+  role_count: Int,
+  // The few roles that players accept and limits name. The rest only take up positions.
+  popular_roles: List<Role>,
+  region_count: Int,
+  counts_longest_wait: Bool,
+  step_length: Duration,
+  limits: List<Limit>,
+}
 
-fn World.allows(self, measure: Str, value: F64, second: Int) -> Bool {
-  @limits.all(limit => {
-    excess = value - F64(limit.values[second])
+fn World.text(self) -> Text {
+  var text = "teams {@team_count}"
+  text.add("\nroles " + List.filled_by(@role_count, role => "r{role}").join(" "))
+  text.add("\nregions " + List.filled_by(@region_count, region => "r{region}").join(" "))
+  if @counts_longest_wait { text.add("\nwait longest") }
+  for limit in @limits { text.add("\n" + limit.text(@step_length)) }
+  text
+}
 
-    // Means that really differ do so by at least 1/25, so this margin only absorbs rounding.
-    limit.measure != measure or if limit.is_minimum { excess > -0.001 } else { excess < 0.001 }
-  })
+fn World.allows(self, measure: Measure, amount: Int, step: Int, scale: Int = 1) -> Bool {
+  @limits.all(limit => limit.measure != measure or limit.miss(amount, step, scale) == 0)
 }
 
 // Returns how far a team's roles are from the starting limits, or none if they aren't allowed yet.
-fn World.compromises(self, roles: [Int], second: Int) -> Int? {
+fn World.compromises(self, roles: [Int], step: Int) -> Int? {
   var total = 0
-  for role, name in role_names {
+  for role in @popular_roles {
     count = roles.count(each => each == role)
-    if not @allows(name, F64(count), second) { return none }
+    if not @allows(:role(role), count, step) { return none }
 
     var miss = 0
     for limit in @limits {
-      excess = count - limit.values[0]
-      if limit.measure == name {
-        miss = max(miss, if limit.is_minimum { -excess } else { excess })
-      }
+      if limit.measure == :role(role) { miss = max(miss, limit.miss(count, 0)) }
     }
 
     total += miss
@@ -68,27 +92,30 @@ fn World.compromises(self, roles: [Int], second: Int) -> Int? {
 }
 
 // Tries each accepted role for each of the team's players who isn't in `chosen` yet.
-fn World.fewest_compromises(self, team: [Player], chosen: List<Int>, second: Int) -> Int? {
-  next = team.get(chosen.size) else return @compromises(chosen, second)
+fn World.fewest_compromises(self, team: [Player], chosen: List<Int>, step: Int) -> Int? {
+  next = team.get(chosen.size) else return @compromises(chosen, step)
   var options = List<Int>()
-  for role in 0..@role_count {
+  for role in @popular_roles {
     if next.roles & (u64(1) << role) == 0 { continue }
-    if @fewest_compromises(team, chosen + [role], second) is some(count) { options.push(count) }
+    if @fewest_compromises(team, chosen + [role], step) is some(count) { options.push(count) }
   }
 
   options.min()
 }
 
-fn spread(values: [F64]) -> F64 {
-  sorted = values.sorted_by(value => value)
+fn spread(values: [Int]) -> Int {
+  sorted = values.sorted()
   sorted[sorted.size - 1] - sorted[0]
 }
 
-// The gap in team sizes, the role compromises, and the gap in mean skill in millionths.
+// A mean of up to ten numbers is a whole number of these parts.
+const parts = 2 * 3 * 4 * 5 * 6 * 7 * 8 * 9 * 10
+
+// The gap in team sizes, the role compromises, and the gap in mean skill in parts.
 type Score = (Int, Int, Int)
 
 // Scores a split with its best roles, or returns none if the rules don't allow it yet.
-fn World.score(self, players: [Player], split: [Int], second: Int) -> Score? {
+fn World.score(self, players: [Player], split: [Int], step: Int) -> Score? {
   var teams = List.filled(@team_count, List<Player>())
   for at, player in players {
     teams[split[at]].push(player)
@@ -98,28 +125,25 @@ fn World.score(self, players: [Player], split: [Int], second: Int) -> Score? {
     }
   }
 
-  sizes = teams.map(team => F64(team.size))
-  if not sizes.all(size => size > 0.0 and @allows("team_size", size, second)) { return none }
-  if not @allows("team_size_gap", spread(sizes), second) { return none }
+  sizes = teams.map(team => Int(team.size))
+  if not sizes.all(size => size > 0 and @allows(:team_size, size, step)) { return none }
+  if not @allows(:team_size_gap, spread(sizes), step) { return none }
 
-  gap = spread(teams.map(team => F64(team.sum(player => Int(player.skill))) / F64(team.size)))
-  if not @allows("team_skill_gap", gap, second) { return none }
-  if not @allows("skill_spread", spread(players.map(player => F64(player.skill))), second) {
-    return none
-  }
+  gap = spread(teams.map(team => team.sum(player => Int(player.skill)) * parts / team.size))
+  if not @allows(:team_skill_gap, gap, step, parts) { return none }
+  skills = players.map(player => Int(player.skill))
+  if not @allows(:skill_spread, spread(skills), step) { return none }
 
   var compromises = 0
-  for team in teams { compromises += try @fewest_compromises(team, [], second) }
-  (whole(spread(sizes)), compromises, whole(gap * 1e6))
+  for team in teams { compromises += try @fewest_compromises(team, [], step) }
+  (spread(sizes), compromises, gap)
 }
 
-fn whole(value: F64) -> Int { value.round().to_int() else panic("scores are small") }
-
 // Returns the region's worst and total pings, or none if it can't be used yet.
-fn World.pings(self, players: [Player], region: Int, second: Int) -> (Int, Int)? {
+fn World.pings(self, players: [Player], region: Int, step: Int) -> (Int, Int)? {
   var pings = List<Int>()
   for player in players { pings.push(try player.pings[region]) }
-  if not pings.all(ping => @allows("ping", F64(ping), second)) { return none }
+  if not pings.all(ping => @allows(:ping, ping, step)) { return none }
   (try pings.max(), pings.sum())
 }
 
@@ -132,15 +156,15 @@ fn all_splits(player_count: Int, team_count: Int) -> List<List<Int>> {
   })
 }
 
-data Answer { second: Int, score: Score, pings: (Int, Int) }
+data Answer { step: Int, score: Score, pings: (Int, Int) }
 
 fn World.first_match(self, players: [Player]) -> Answer? {
   splits = all_splits(players.size, @team_count)
   regions = List.filled_by(@region_count, region => region)
-  for second in 0..=last_second {
-    pings = regions.filter_map(region => @pings(players, region, second)).min() else continue
-    score = splits.filter_map(split => @score(players, split, second)).min() else continue
-    return Answer { second, score, pings }
+  for step in 0..=last_step {
+    pings = regions.filter_map(region => @pings(players, region, step)).min() else continue
+    score = splits.filter_map(split => @score(players, split, step)).min() else continue
+    return Answer { step, score, pings }
   }
 
   none
@@ -148,82 +172,137 @@ fn World.first_match(self, players: [Player]) -> Answer? {
 
 fn World.expect_as_good(self, players: [Player], lineup: Lineup, best: Answer) {
   seats = lineup.seats[..players.size]
-  expect @pings(players, lineup.region, best.second) == best.pings
-  expect @score(players, seats.map(seat => Int(seat.team)), best.second) == best.score
+  expect @pings(players, lineup.region, best.step) == best.pings
+  expect @score(players, seats.map(seat => Int(seat.team)), best.step) == best.score
   for at, seat in seats { expect players[at].roles & (u64(1) << seat.role) != 0 }
 
   var compromises = 0
   for team in 0..@team_count {
     roles = seats.filter(seat => seat.team == team).map(seat => Int(seat.role))
-    compromises += @compromises(roles, best.second) else panic("the roles break a rule")
+    compromises += @compromises(roles, best.step) else panic("the roles break a rule")
   }
 
   expect compromises == best.score.1
 }
 
-fn random_limit(edit rng: Rng, measure: Str, start: Int, stride: Int) -> Limit {
-  var values = List.filled(last_second + 1, start)
-  is_hard = rng.chance(0.15)
-  for second in 1..=last_second {
-    values[second] = max(0, values[second - 1] + if is_hard { 0 } else { rng.below(2) * stride })
-  }
+// The sizes of a case's numbers. Small ones make ties common, and large ones reach the ends of
+// their types.
+data Scale { skill: Int, middle_skill: Int, ping: Int, parties: List<u64>, party_chance: F64 }
 
-  Limit { measure, is_minimum: stride < 0, values }
+// Any two of these that are cut to fewer bits may look alike.
+const party_numbers: List<u64> = [
+  0,
+  1,
+  2,
+  1 << 8,
+  1 << 16,
+  1 << 32,
+  (1 << 32) + 1,
+  1 << 63,
+  (1 << 63) - 1,
+  u64.max_value(),
+]
+
+fn pick<T: Copy>(edit rng: Rng, options: [T]) -> T { options[rng.below(options.size)] }
+
+fn random_scale(edit rng: Rng) -> Scale {
+  skill = pick(edit rng, [1, 1, 100, (1 << 31) / 11])
+  farthest = (1 << 31) - 11 * skill
+  Scale {
+    skill,
+    middle_skill: pick(edit rng, [0, farthest, -farthest]),
+    ping: pick(edit rng, [1, 1, 25, 1 << 29]),
+    parties: rng.sample(party_numbers, rng.between(1, 5)),
+    party_chance: pick(edit rng, [0.3, 0.3, 0.7]),
+  }
 }
 
-fn random_world(edit rng: Rng, player_count: Int, team_count: Int) -> World {
-  role_count = rng.between(1, role_names.size)
+// A stride that's negative makes a minimum, and one of zero an exact number.
+fn random_limit(edit rng: Rng, measure: Measure, start: Int, stride: Int) -> Limit {
+  is_hard = rng.chance(0.15)
+  var values: List<Int?> = [if rng.chance(0.03) { none } else { start }]
+  for step in 0..last_step {
+    loosened = values[step].map(value => max(0, value + rng.below(2) * stride))
+    values.push(if is_hard { values[0] } else if rng.chance(0.1) { none } else { loosened })
+  }
+
+  operator: Operator = if stride < 0 { :at_least } else if stride > 0 { :at_most } else { :exactly }
+  Limit { measure, operator, is_hard, values }
+}
+
+fn random_world(edit rng: Rng, scale: Scale, player_count: Int, team_count: Int) -> World {
+  role_count = pick(edit rng, [1, 2, 3, 4, 33, 64])
+  positions: List<Role> = [0, 1, 2, 3, 8, 16, 31, 32, 33, 63]
+  popular_roles = rng.sample(positions.filter(role => role < role_count), rng.between(1, 4))
+
   size = player_count.ceil_div(team_count)
   var limits: List<Limit> = [
-    random_limit(edit rng, "team_size", size - rng.below(2), -1),
-    random_limit(edit rng, "team_size", size + rng.below(2), 1),
-    random_limit(edit rng, "team_size_gap", rng.below(2), 1),
-    random_limit(edit rng, "skill_spread", rng.between(12, 24), 4),
-    random_limit(edit rng, "team_skill_gap", rng.below(3), 2),
-    random_limit(edit rng, "team_skill_gap", rng.below(8), 1),
-    random_limit(edit rng, "ping", rng.between(4, 9), 2),
+    random_limit(edit rng, :team_size, size - rng.below(2), -1),
+    random_limit(edit rng, :team_size, size + rng.below(2), if rng.chance(0.2) { 0 } else { 1 }),
+    random_limit(edit rng, :team_size_gap, rng.below(2), rng.between(1, 2)),
+    random_limit(edit rng, :skill_spread, rng.between(12, 24) * scale.skill, 4 * scale.skill),
+    random_limit(edit rng, :team_skill_gap, rng.below(3) * scale.skill, 2 * scale.skill),
+    random_limit(edit rng, :team_skill_gap, rng.below(8 * scale.skill), scale.skill),
+    random_limit(edit rng, :ping, rng.between(4, 9) * scale.ping, 2 * scale.ping),
   ]
 
-  for name in role_names[..role_count] {
-    minimum = rng.below(size / role_count + 2)
-    limits.push(random_limit(edit rng, name, minimum, -1))
-    limits.push(random_limit(edit rng, name, minimum + rng.below(2), 1))
+  for role in popular_roles {
+    minimum = rng.below(size / popular_roles.size + 2)
+    if rng.chance(0.2) {
+      limits.push(random_limit(edit rng, :role(role), minimum, 0))
+    } else {
+      limits.push(random_limit(edit rng, :role(role), minimum, -1))
+      limits.push(random_limit(edit rng, :role(role), minimum + rng.below(2), 1))
+    }
   }
 
   World {
     team_count,
     role_count,
+    popular_roles,
     region_count: rng.between(1, 3),
     counts_longest_wait: rng.chance(0.5),
+    step_length: pick(edit rng, [1us, 1s, 1s, 1000 * 365 * 24h]),
     limits: rng.sample(limits, rng.below(limits.size + 1)),
   }
 }
 
-fn random_player(edit rng: Rng, role_count: Int, pings: [u32?]) -> Player {
+fn random_player(edit rng: Rng, scale: Scale, popular_roles: [Role], pings: [u32?]) -> Player {
+  var roles: u64 = 0
+  choices = rng.between(1, (1 << popular_roles.size) - 1)
+  for at, role in popular_roles { roles |= u64((choices >> at) & 1) << role }
+
   Player {
-    party: if rng.chance(0.3) { u64(rng.below(3)) } else { none },
-    skill: i32(rng.between(-10, 10)),
+    party: if rng.chance(scale.party_chance) { pick(edit rng, scale.parties) } else { none },
+    skill: i32(scale.middle_skill + rng.between(-10, 10) * scale.skill + rng.below(scale.skill)),
     queued_at: Moment.epoch() + rng.between(-3000, 3000) * 1ms,
-    roles: u64(rng.between(1, (1 << role_count) - 1)),
+    roles,
     pings,
   }
 }
 
-fn random_ping(edit rng: Rng) -> u32? {
-  if rng.chance(0.02) { none } else { u32(rng.below(8)) }
+fn random_ping(edit rng: Rng, scale: Scale) -> u32? {
+  if rng.chance(0.02) { none } else { u32(rng.below(8) * scale.ping) }
 }
 
 type Outcome = at_once | later | impossible
 
-fn compare(seed: Int, player_count: Int, team_count: Int) -> Outcome {
+// `friend_count` of the players are put in one party, on top of the parties that are drawn.
+fn compare(seed: Int, player_count: Int, team_count: Int, friend_count: Size = 0) -> Outcome {
   var rng = random.stream(seed, player_count * 100 + team_count)
-  world = random_world(edit rng, player_count, team_count)
+  scale = random_scale(edit rng)
+  world = random_world(edit rng, scale, player_count, team_count)
   pings = List.filled_by(
     player_count,
-    _ => List.filled_by(world.region_count, _ => random_ping(edit rng)),
+    _ => List.filled_by(world.region_count, _ => random_ping(edit rng, scale)),
   )
   var players = List<Player>()
-  for row in pings { players.push(random_player(edit rng, world.role_count, row)) }
+  for row in pings {
+    players.push(random_player(edit rng, scale, world.popular_roles, row))
+  }
+
+  for edit friend in players[..friend_count] { friend.party = 99 }
+  rng.shuffle(edit players)
 
   answer = world.first_match(players)
   rules = fair_match.compile(world.text()) catch e {
@@ -234,18 +313,21 @@ fn compare(seed: Int, player_count: Int, team_count: Int) -> Outcome {
   queued = players.map(player => player.queued_at).sorted()
   since = if world.counts_longest_wait { queued[0] } else { queued[player_count - 1] }
   best = answer else {
-    for now in [since, since + 1h] { expect rules.evaluate(players, now) is :impossible(_) }
+    for now in [since, since + last_step * world.step_length + 1h] {
+      expect rules.evaluate(players, now) is :impossible(_)
+    }
+
     return :impossible
   }
 
-  start = since + best.second * 1s
+  start = since + best.step * world.step_length
   for now in [since - 1h, start - 1us] { expect rules.evaluate(players, now) == :wait_until(start) }
   for now in [start, start + 1h] {
     :ready(lineup) = rules.evaluate(players, now) else panic("seed {seed} should be ready")
     world.expect_as_good(players, lineup, best)
   }
 
-  if best.second == 0 { :at_once } else { :later }
+  if best.step == 0 { :at_once } else { :later }
 }
 
 test "small groups get the model's answers, and each kind of answer is common" {
@@ -268,6 +350,15 @@ test "large groups get the model's answers" {
     for seed in 0..60 { _ = compare(seed, player_count, 2) }
     for team_count in 1..=player_count {
       for seed in 0..4 { _ = compare(seed, player_count, team_count) }
+    }
+  }
+}
+
+test "a large party, which makes the teams uneven, gets the model's answers" {
+  set_time_limit(120s)
+  for friend_count in 4..=9 {
+    for team_count in 2..=3 {
+      for seed in 0..40 { _ = compare(seed, 10, team_count, friend_count) }
     }
   }
 }
