@@ -114,8 +114,8 @@ const parts = 2 * 3 * 4 * 5 * 6 * 7 * 8 * 9 * 10
 // The gap in team sizes, the role compromises, and the gap in mean skill in parts.
 type Score = (Int, Int, Int)
 
-// Scores a split with its best roles, or returns none if the rules don't allow it yet.
-fn World.score(self, players: [Player], split: [Int], step: Int) -> Score? {
+// Returns the teams, or none if one is empty or friends are apart.
+fn World.teams(self, players: [Player], split: [Int]) -> List<List<Player>>? {
   var teams = List.filled(@team_count, List<Player>())
   for at, player in players {
     teams[split[at]].push(player)
@@ -125,26 +125,45 @@ fn World.score(self, players: [Player], split: [Int], step: Int) -> Score? {
     }
   }
 
-  sizes = teams.map(team => Int(team.size))
-  if not sizes.all(size => size > 0 and @allows(:team_size, size, step)) { return none }
-  if not @allows(:team_size_gap, spread(sizes), step) { return none }
+  if teams.any(team => team.is_empty()) { none } else { teams }
+}
 
-  gap = spread(teams.map(team => team.sum(player => Int(player.skill)) * parts / team.size))
-  if not @allows(:team_skill_gap, gap, step, parts) { return none }
-  skills = players.map(player => Int(player.skill))
-  if not @allows(:skill_spread, spread(skills), step) { return none }
+fn size_gap(teams: [List<Player>]) -> Int { spread(teams.map(team => Int(team.size))) }
+
+fn skill_gap(teams: [List<Player>]) -> Int {
+  spread(teams.map(team => team.sum(player => Int(player.skill)) * parts / team.size))
+}
+
+fn World.allows_skills(self, players: [Player], step: Int) -> Bool {
+  @allows(:skill_spread, spread(players.map(player => Int(player.skill))), step)
+}
+
+// Scores a split with its best roles, or returns none if the rules don't allow it yet.
+fn World.score(self, players: [Player], split: [Int], step: Int) -> Score? {
+  teams = try @teams(players, split)
+  if not teams.all(team => @allows(:team_size, team.size, step)) { return none }
+  if not @allows(:team_size_gap, size_gap(teams), step) { return none }
+  if not @allows(:team_skill_gap, skill_gap(teams), step, parts) { return none }
+  if not @allows_skills(players, step) { return none }
 
   var compromises = 0
   for team in teams { compromises += try @fewest_compromises(team, [], step) }
-  (spread(sizes), compromises, gap)
+  (size_gap(teams), compromises, skill_gap(teams))
 }
 
-// Returns the region's worst and total pings, or none if it can't be used yet.
-fn World.pings(self, players: [Player], region: Int, step: Int) -> (Int, Int)? {
+// A region's worst ping, its total ping and its position. The lowest is the best.
+type Site = (Int, Int, Int)
+
+// Returns none if the region can't be used yet.
+fn World.site(self, players: [Player], region: Int, step: Int) -> Site? {
   var pings = List<Int>()
   for player in players { pings.push(try player.pings[region]) }
   if not pings.all(ping => @allows(:ping, ping, step)) { return none }
-  (try pings.max(), pings.sum())
+  (try pings.max(), pings.sum(), region)
+}
+
+fn World.best_site(self, players: [Player], step: Int) -> Site? {
+  List.filled_by(@region_count, at => at).filter_map(at => @site(players, at, step)).min()
 }
 
 // Lists the splits, with the teams numbered in the order that they first appear.
@@ -156,15 +175,14 @@ fn all_splits(player_count: Int, team_count: Int) -> List<List<Int>> {
   })
 }
 
-data Answer { step: Int, score: Score, pings: (Int, Int) }
+data Answer { step: Int, score: Score, site: Site }
 
 fn World.first_match(self, players: [Player]) -> Answer? {
   splits = all_splits(players.size, @team_count)
-  regions = List.filled_by(@region_count, region => region)
   for step in 0..=last_step {
-    pings = regions.filter_map(region => @pings(players, region, step)).min() else continue
+    site = @best_site(players, step) else continue
     score = splits.filter_map(split => @score(players, split, step)).min() else continue
-    return Answer { step, score, pings }
+    return Answer { step, score, site }
   }
 
   none
@@ -172,9 +190,14 @@ fn World.first_match(self, players: [Player]) -> Answer? {
 
 fn World.expect_as_good(self, players: [Player], lineup: Lineup, best: Answer) {
   seats = lineup.seats[..players.size]
-  expect @pings(players, lineup.region, best.step) == best.pings
+  expect @site(players, lineup.region, best.step) == best.site
   expect @score(players, seats.map(seat => Int(seat.team)), best.step) == best.score
-  for at, seat in seats { expect players[at].roles & (u64(1) << seat.role) != 0 }
+  for at, seat in seats {
+    expect players[at].roles & (u64(1) << seat.role) != 0
+
+    // Teams are numbered in the order of their first players.
+    expect seat.team == 0 or seats[..at].any(earlier => earlier.team == seat.team - 1)
+  }
 
   var compromises = 0
   for team in 0..@team_count {
@@ -183,6 +206,80 @@ fn World.expect_as_good(self, players: [Player], lineup: Lineup, best: Answer) {
   }
 
   expect compromises == best.score.1
+}
+
+// The same starting limits, all of which are lifted after one step.
+fn World.lifted(self) -> World {
+  World { ..self, limits: @limits.map(limit => Limit { ..limit, values: [limit.values[0], none] }) }
+}
+
+// Lists the ways to give each of a team's players a role that they accept.
+fn World.castings(self, team: [Player]) -> List<List<Int>> {
+  last = team.last() else return [[]]
+  options = @popular_roles.filter(role => last.roles & (u64(1) << role) != 0)
+
+  // Only the numbers in each role matter, so sorting merges most of them.
+  Set.of(@castings(team[..team.size - 1])
+      .flat_map(roles => { options.map(role => (roles + [Int(role)]).sorted()) }))
+    .keys()
+}
+
+// Returns the position of the first limit that a team with these roles can never meet, or else the
+// number of limits.
+fn World.first_broken(self, teams: [List<Player>], roles: [Int]) -> Int {
+  @limits.find_where(
+    limit => 0 < match limit.measure {
+      :team_size => limit.miss(roles.size, last_step)
+      :role(role) => limit.miss(roles.count(each => each == role), last_step)
+      :team_size_gap => limit.miss(size_gap(teams), last_step)
+      :team_skill_gap => limit.miss(skill_gap(teams), last_step, parts)
+      :skill_spread | :ping => 0
+    }
+  ) else @limits.size
+}
+
+// Returns what `first_broken` can be for a whole lineup, if each team has roles that are its best.
+fn World.first_broken_options(self, teams: [List<Player>]) -> List<Int> {
+  lifted = @lifted()
+  var options: List<Int> = [@limits.size]
+  for team in teams {
+    castings = @castings(team)
+    ranks = castings.map(roles => {
+      (@compromises(roles, last_step) is none, lifted.compromises(roles, 1) else panic("lifted"))
+    })
+
+    var next = Set<Int>()
+    best = ranks.min()
+    for at, roles in castings {
+      if ranks[at] != best { continue }
+      for option in options { next.add(min(option, @first_broken(teams, roles))) }
+    }
+
+    options = next.keys()
+  }
+
+  options
+}
+
+// Returns the reasons that an impossible group may be given. There's only a choice if several
+// lineups tie for the best.
+fn World.reasons(self, players: [Player]) -> List<Measure> {
+  if @best_site(players, last_step) is none { return [:ping] }
+  if not @allows_skills(players, last_step) { return [:skill_spread] }
+
+  lifted = @lifted()
+  splits = all_splits(players.size, @team_count)
+  scores = splits.map(split => lifted.score(players, split, 1))
+  best = scores.filter_map(score => score).min() else return [:team_size]
+
+  var reasons = List<Measure>()
+  for at, split in splits {
+    if scores[at] != best { continue }
+    teams = @teams(players, split) else panic("it has a score")
+    for broken in @first_broken_options(teams) { reasons.push_unique(@limits[broken].measure) }
+  }
+
+  reasons
 }
 
 // The sizes of a case's numbers. Small ones make ties common, and large ones reach the ends of
@@ -285,7 +382,7 @@ fn random_ping(edit rng: Rng, scale: Scale) -> u32? {
   if rng.chance(0.02) { none } else { u32(rng.below(8) * scale.ping) }
 }
 
-type Outcome = at_once | later | impossible
+type Outcome = at_once | later | impossible(Measure) | bad_rules
 
 // `friend_count` of the players are put in one party, on top of the parties that are drawn.
 fn compare(seed: Int, player_count: Int, team_count: Int, friend_count: Size = 0) -> Outcome {
@@ -307,17 +404,18 @@ fn compare(seed: Int, player_count: Int, team_count: Int, friend_count: Size = 0
   answer = world.first_match(players)
   rules = fair_match.compile(world.text()) catch e {
     expect e.reason == "no group of up to 10 could meet these rules" and answer is none
-    return :impossible
+    return :bad_rules
   }
 
   queued = players.map(player => player.queued_at).sorted()
   since = if world.counts_longest_wait { queued[0] } else { queued[player_count - 1] }
   best = answer else {
-    for now in [since, since + last_step * world.step_length + 1h] {
-      expect rules.evaluate(players, now) is :impossible(_)
-    }
-
-    return :impossible
+    :impossible(reason) =
+      rules.evaluate(players, since) else panic("seed {seed} should be impossible")
+    expect world.reasons(players).has(reason)
+    expect rules.evaluate(players, since + last_step * world.step_length + 1h)
+      == :impossible(reason)
+    return :impossible(reason)
   }
 
   start = since + best.step * world.step_length
@@ -339,9 +437,14 @@ test "small groups get the model's answers, and each kind of answer is common" {
     }
   }
 
-  for kind in Outcome.all {
-    expect outcomes.count(outcome => outcome == kind) > outcomes.size / 10
+  expect outcomes.count(outcome => outcome is :at_once) > outcomes.size / 10
+  expect outcomes.count(outcome => outcome is :later) > outcomes.size / 10
+  expect outcomes.count(outcome => outcome is :impossible(_)) > outcomes.size / 10
+  for reason in [Measure.team_size, :team_size_gap, :skill_spread, :team_skill_gap, :ping] {
+    expect outcomes.count(outcome => outcome == :impossible(reason)) >= 20
   }
+
+  for role in [0, 32, 63] { expect outcomes.has(:impossible(:role(role))) }
 }
 
 test "large groups get the model's answers" {
