@@ -79,6 +79,10 @@ export fn Rules.evaluate(self, players: [Player], now: Moment) -> Verdict fails 
     is_playable(@book, players, lineup) and judge.meets_rules(@book, players, lineup, now)
   }
 
+  claim if succeeds and result is :ready(lineup) {
+    region.is_best(players, @book.regions.size, lineup.region)
+  }
+
   group.validate(@book, players)
   match @plan(players) {
     :from(start, lineup) => if now >= start { :ready(lineup) } else { :wait_until(start) }
@@ -114,6 +118,8 @@ fn Rules.plan(self, players: [Player]) -> Plan {
       judge.meets_rules(@book, players, lineup, now) == (now >= start)
     }
   }
+
+  claim if result is :from(_, lineup) { region.is_best(players, @book.regions.size, lineup.region) }
 
   // These don't depend on the teams, so they can rule a group out without a search.
   server = region.best_region(players, @book.regions.size) else return :blocked_by(:ping)

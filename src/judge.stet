@@ -56,6 +56,33 @@ pub spec fn meets_rules(book: Rulebook, players: [Player], lineup: Lineup, now: 
     and every rule in book.rules { meets_rule(rule, book.team_count, players, lineup, wait) }
 }
 
+// Sums are clamped, so this is the last Moment.
+pub const end_of_time = Moment.epoch() + endless
+
+// Whether a time will come at which the lineup meets a rule.
+pub spec fn ever_meets(book: Rulebook, rule: Rule, players: [Player], lineup: Lineup) -> Bool {
+  require 1 <= players.size <= max_players
+
+  wait = end_of_time - waiting_since(players, book.group_wait)
+  meets_rule(rule, book.team_count, players, lineup, wait)
+}
+
+// Whether the first rule that the lineup can never meet is on this measure.
+pub spec fn is_first_obstacle(
+  book: Rulebook,
+  players: [Player],
+  lineup: Lineup,
+  measure: Measure,
+) -> Bool {
+  require 1 <= players.size <= max_players
+
+  any at in 0..book.rules.size {
+    book.rules[at].measure == measure
+      and not ever_meets(book, book.rules[at], players, lineup)
+      and every earlier in 0..at { ever_meets(book, book.rules[earlier], players, lineup) }
+  }
+}
+
 // When a lineup first meets the rules, or what it can never meet.
 pub type Outlook = from(Moment) | blocked_by(Measure)
 
@@ -64,6 +91,8 @@ pub fn outlook(book: Rulebook, players: [Player], lineup: Lineup) -> Outlook {
   claim every now: Moment {
     meets_rules(book, players, lineup, now) == (result is :from(start) and now >= start)
   }
+
+  claim if result is :blocked_by(measure) { is_first_obstacle(book, players, lineup, measure) }
 
   since = waiting_since(players, book.group_wait)
   var start = since
