@@ -13,6 +13,7 @@ import ./src/region
 import ./src/rulebook { Rulebook, max_players, max_roles }
 import ./src/schedule { endless }
 import ./src/split { TeamRules }
+import ./src/written
 
 pub type Role = rulebook.Role
 pub type Team = group.Team
@@ -37,6 +38,13 @@ pub type Rules { book: Rulebook, team_rules: TeamRules }
 
 // Compiles rules from text, whose format is in README.md.
 export fn compile(text: Str) -> Rules fails BadRules {
+  // Each `hard` line becomes limits that have no schedule, with the number that it gives.
+  claim if succeeds {
+    every line in text.trim_prefix("\u{feff}").lines() {
+      written.keeps_hard_line(result.book.rules, result.book.roles, line)
+    }
+  }
+
   book = parser.parse(text)
   team_rules = TeamRules(book)
   rules = Rules { book, team_rules }

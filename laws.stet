@@ -38,3 +38,37 @@ pub proof fn hard_limits_never_loosen(rules: Rules, players: [Player], now: Mome
     }
   }
 }
+
+// The same from a player's side: if the rules' text says `hard ping <= 150`, then nobody plays with
+// a ping of 151.
+pub proof fn a_hard_ping_is_never_exceeded(
+  text: Str,
+  line: Str,
+  limit: Int,
+  players: [Player],
+  now: Moment,
+) {
+  spec words = line.cut('#').0.word_list()
+
+  require text.trim_prefix("\u{feff}").lines().has(line)
+  require words.size == 4 and words[0] == "hard" and words[1] == "ping" and words[2] == "<="
+  require parsed_int(words[3]) == limit
+
+  claim if compile(text) returns rules and rules.evaluate(players, now) returns :ready(lineup) {
+    every player in players { player.ping(lineup.region) is some(ping) and ping <= limit }
+  }
+
+  if compile(text) returns rules {
+    prove written.keeps_hard_line(rules.book.rules, rules.book.roles, line)
+    prove any rule in rules.book.rules {
+      written.is_fixed_limit(rule, :at_most, words[1..], rules.book.roles)
+    }
+
+    if rules.book.rules.first_where(
+      rule => written.is_fixed_limit(rule, :at_most, words[1..], rules.book.roles)
+    ) is some(rule) {
+      prove rule.measure is :ping and rule.schedule.steps[0].limit == limit
+      hard_limits_never_loosen(rules, players, now)
+    }
+  }
+}

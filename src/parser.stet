@@ -1,8 +1,11 @@
 // Reads a rulebook from text. README.md describes the format.
 
+part proofs/words
+
 import time
 import ./rulebook { GroupWait, Measure, Role, Rule, Rulebook, TeamCount, max_players, max_roles }
 import ./schedule { Bound, Schedule, Step, endless }
+import ./written
 
 // Why some rules were refused. Lines count from 1, and there's none if no one line is at fault.
 pub data BadRules { line: Int?, reason: Text }
@@ -26,6 +29,12 @@ type Draft {
 } where roles.size <= max_roles
 
 pub fn parse(text: Str) -> Rulebook fails BadRules {
+  claim if succeeds {
+    every line in text.trim_prefix("\u{feff}").lines() {
+      written.keeps_hard_line(result.rules, result.roles, line)
+    }
+  }
+
   var draft = Draft {}
 
   // Some editors begin a file with a byte order mark.
@@ -61,12 +70,23 @@ fn expected(what: Str, found: Str) -> BadLine {
 
 // Returns the first word and the rest, without the spaces around them.
 fn first_word(text: Str) -> (Str, Str) {
+  claim text.word_list()
+    == if result.0.is_empty() { [] } else { [result.0.bytes] + result.1.word_list() }
+  claim text.has(',') or not result.1.has(',')
+
+  proof trimming_keeps_words(text)
   trimmed = text.trim()
   word = trimmed.words().first() else ""
   (word, trimmed.trim_prefix(word).trim())
 }
 
 fn Draft.read_line(edit self, line: Str) {
+  spec words = line.word_list()
+  claim (old @rules).is_prefix_of(@rules) and (old @roles).is_prefix_of(@roles)
+  claim if succeeds and words.size > 0 and words[0] == "hard" {
+    written.has_fixed_limits(@rules, words[1..], @roles)
+  }
+
   (keyword, rest) = first_word(line)
   match keyword {
     "" => {}
@@ -103,6 +123,11 @@ fn Draft.read_line(edit self, line: Str) {
 
 // Reads a rule such as "ping <= 50, 80 after 20s".
 fn Draft.read_rule(edit self, text: Str) {
+  claim (old @rules).is_prefix_of(@rules) and @roles == old @roles
+  claim if succeeds and not text.has(',') {
+    written.has_fixed_limits(@rules, text.word_list(), @roles)
+  }
+
   (measure, comparison) = parse_measure(text, @roles)
   (operator, limits) = first_word(comparison)
   is_headcount = measure is :team_size | :role(_)
@@ -135,6 +160,15 @@ fn parse_names(text: Str) -> List<Text> {
 // Returns the measure that the text begins with, and the rest of the text.
 fn parse_measure(text: Str, roles: [Text]) -> (Measure, Str) {
   require roles.size <= max_roles
+  claim if succeeds and not result.1.is_empty() {
+    words = text.word_list()
+    count = if result.0 is :role(_) { 2 } else { 1 }
+    words.size >= count
+      and written.names_measure(words[..count], roles, result.0)
+      and result.1.word_list() == words[count..]
+  }
+
+  claim if succeeds { text.has(',') or not result.1.has(',') }
 
   (keyword, rest) = first_word(text)
   match keyword {
@@ -155,8 +189,17 @@ fn parse_measure(text: Str, roles: [Text]) -> (Measure, Str) {
 
 // Reads limits such as "50, 80 after 20s, any after 2m".
 fn parse_schedule(text: Str, bound: Bound) -> Schedule {
+  claim if succeeds { result.bound == bound }
+  claim if succeeds and not text.has(',') {
+    text.word_list().size == 1
+      and result.steps.size == 1
+      and written.names_limit(text.word_list()[0], bound, result.steps[0].limit)
+  }
+
   (first, rest) = text.cut(',')
   var parsed = Schedule(bound, parse_limit(first.trim(), bound))
+  proof trimming_keeps_words(first)
+  proof is_one_word(first.trim())
   steps = rest else return parsed
 
   for step in steps.split(',') {
@@ -186,6 +229,8 @@ fn parse_step(text: Str, bound: Bound) -> Step {
 }
 
 fn parse_limit(text: Str, bound: Bound) -> Int {
+  claim if succeeds { written.names_limit(text, bound, result) }
+
   if text == "any" {
     return if bound is :at_least { 0 } else { Int.max_value() }
   }

@@ -1,0 +1,55 @@
+// Says what a `hard` line means, from its words alone, so that claims can tie a rulebook to the
+// text that its author wrote. The parser shares no code with it.
+
+import ./rulebook { Measure, Rule }
+import ./schedule { Bound }
+
+pub type Word = List<u8>
+
+// Whether these words, such as `ping` or `role tank`, name the measure.
+pub spec fn names_measure(words: [Word], roles: [Text], measure: Measure) -> Bool {
+  match measure {
+    :team_size => words.size == 1 and words[0] == "team_size"
+    :team_size_gap => words.size == 1 and words[0] == "team_size_gap"
+    :skill_spread => words.size == 1 and words[0] == "skill_spread"
+    :team_skill_gap => words.size == 1 and words[0] == "team_skill_gap"
+    :ping => words.size == 1 and words[0] == "ping"
+    :role(role) =>
+      words.size == 2 and words[0] == "role" and role < roles.size and words[1] == roles[role]
+  }
+}
+
+// `any` is a limit that no headcount is under, or that no number is over.
+pub spec fn names_limit(word: [u8], bound: Bound, limit: Int) -> Bool {
+  if word != "any" { return parsed_int(word) == limit }
+  limit == if bound is :at_least { 0 } else { Int.max_value() }
+}
+
+// Whether the rule has this bound, the measure that the words begin with, and only the limit that
+// they end with.
+pub spec fn is_fixed_limit(rule: Rule, bound: Bound, words: [Word], roles: [Text]) -> Bool {
+  words.size >= 3
+    and names_measure(words[..words.size - 2], roles, rule.measure)
+    and rule.schedule.bound == bound
+    and rule.schedule.steps.size == 1
+    and names_limit(words[words.size - 1], bound, rule.schedule.steps[0].limit)
+}
+
+// Whether words such as `role tank = 1` are among the rules, as limits that never loosen.
+pub spec fn has_fixed_limits(rules: [Rule], words: [Word], roles: [Text]) -> Bool {
+  if words.size < 3 { return false }
+
+  operator = words[words.size - 2]
+  (operator == "<=" or any rule in rules { is_fixed_limit(rule, :at_least, words, roles) })
+    and (operator == ">=" or any rule in rules { is_fixed_limit(rule, :at_most, words, roles) })
+}
+
+// Whether the rules have the hard limit that this line states, if it states one.
+pub spec fn keeps_hard_line(rules: [Rule], roles: [Text], line: [u8]) -> Bool {
+  words = line.cut('#').0.word_list()
+  if words.size > 0 and words[0] == "hard" {
+    has_fixed_limits(rules, words[1..], roles)
+  } else {
+    true
+  }
+}
