@@ -6,6 +6,8 @@
 // so are the open ones. Filling the slots in order, and moving players to make room, fills as many
 // of every prefix as can be filled. One pass therefore gives the best roles for all waits at once.
 
+part proofs/slots
+
 import ./group { Player, PlayerSet, Teams }
 import ./parser { BadRules }
 import ./rulebook { Role, Rulebook, TeamCount, max_players }
@@ -13,11 +15,49 @@ import ./rulebook { Role, Rulebook, TeamCount, max_players }
 // The place of a team's nth player in some role.
 pub type Slot { role: Role, nth: Int, required_until: Duration, open_from: Duration }
 
+spec fn Slot.is_from(self, book: Rulebook) -> Bool {
+  @role < book.roles.size
+    and 1 <= @nth <= max_players + 1
+    and @required_until == book.wait_for_bound(:role(@role), :at_least, @nth - 1)
+    and @open_from == book.wait_for_bound(:role(@role), :at_most, @nth)
+}
+
+spec fn slot_count(slots: [Slot], role: Int) -> Int { slots.count(slot => slot.role == role) }
+
+// Whether each role's slots are numbered from 1, in the order that they come.
+spec fn are_numbered(slots: [Slot]) -> Bool {
+  every at, slot in slots { slot.nth == slot_count(slots[..at], slot.role) + 1 }
+}
+
+// Whether the required slots and the open ones are both prefixes, after any wait.
+spec fn are_in_order(slots: [Slot]) -> Bool {
+  every at, slot in slots {
+    min(slot.required_until, slot.open_from) == 0s and every earlier in 0..at {
+      slots[earlier].required_until >= slot.required_until
+        and slots[earlier].open_from <= slot.open_from
+    }
+  }
+}
+
+pub spec fn are_slots_of(book: Rulebook, slots: [Slot]) -> Bool {
+  opaque
+  are_numbered(slots)
+    and are_in_order(slots)
+    and (every slot in slots { slot.is_from(book) })
+    and every role in 0..book.roles.size { slot_count(slots, role) == max_players + 1 }
+}
+
 pub fn compile_slots(book: Rulebook) -> List<Slot> fails BadRules {
+  claim if succeeds { are_slots_of(book, result) }
+
   var slots = List<Slot>()
   for role, name in book.roles {
+    invariant are_listed(book, slots) and slots.size == role * (max_players + 1)
+
     // The extra slot is never filled. It stands for a minimum that no team can reach.
     for nth in 1..=max_players + 1 {
+      invariant are_listed(book, slots) and slots.size == role * (max_players + 1) + nth - 1
+
       required_until = book.wait_for_bound(:role(role), :at_least, nth - 1)
       open_from = book.wait_for_bound(:role(role), :at_most, nth)
       if required_until > 0s and open_from > 0s {
@@ -28,8 +68,11 @@ pub fn compile_slots(book: Rulebook) -> List<Slot> fails BadRules {
     }
   }
 
+  spec listed = slots
+
   // Where the rules don't care, every role gets one player before any gets two.
   slots.sort_by(slot => (-slot.required_until, slot.open_from, slot.nth))
+  proof sorting_makes_slots(book, listed, slots)
   slots
 }
 

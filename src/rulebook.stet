@@ -1,6 +1,6 @@
 // A game's matchmaking rules, as their author wrote them.
 
-import ./schedule { Bound, Schedule }
+import ./schedule { Bound, Schedule, endless }
 
 export const max_players = 10
 
@@ -37,8 +37,28 @@ pub data Rulebook {
   rules: List<Rule>,
 } where 1 <= roles.size <= max_roles
 
+// Whether all the minimums, or all the maximums, on a measure allow a value after `wait`.
+pub spec fn Rulebook.allows(
+  self,
+  measure: Measure,
+  bound: Bound,
+  value: Int,
+  wait: Duration,
+) -> Bool {
+  every rule in @rules {
+    if rule.measure == measure and rule.schedule.bound == bound {
+      rule.schedule.allows(value, wait)
+    }
+  }
+}
+
 // Returns the wait after which all the minimums, or all the maximums, on a measure allow a value.
 pub fn Rulebook.wait_for_bound(self, measure: Measure, bound: Bound, value: Int) -> Duration {
+  claim result >= 0s
+  claim every waited: Duration {
+    if 0s <= waited < endless { @allows(measure, bound, value, waited) == (result <= waited) }
+  }
+
   var wait = 0s
   for rule in @rules {
     if rule.measure == measure and rule.schedule.bound == bound {
@@ -47,4 +67,22 @@ pub fn Rulebook.wait_for_bound(self, measure: Measure, bound: Bound, value: Int)
   }
 
   wait
+}
+
+// A value that's further inside a bound never has to wait longer.
+pub proof fn milder_waits_less(
+  book: Rulebook,
+  measure: Measure,
+  bound: Bound,
+  milder: Int,
+  value: Int,
+) {
+  require if bound is :at_least { milder >= value } else { milder <= value }
+  claim book.wait_for_bound(measure, bound, milder) <= book.wait_for_bound(measure, bound, value)
+
+  wait = book.wait_for_bound(measure, bound, value)
+  if wait < endless {
+    prove book.allows(measure, bound, value, wait)
+    prove book.allows(measure, bound, milder, wait)
+  }
 }

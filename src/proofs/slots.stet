@@ -1,0 +1,94 @@
+// Shows that sorting the slots puts them in the order that casting relies on.
+
+part of casting
+
+// Whether these are the first of the rulebook's slots, a role at a time.
+spec fn are_listed(book: Rulebook, slots: [Slot]) -> Bool {
+  every at, slot in slots {
+    slot.is_from(book)
+      and min(slot.required_until, slot.open_from) == 0s
+      and at == slot.role * (max_players + 1) + slot.nth - 1
+  }
+}
+
+proof fn count_listed(book: Rulebook, slots: [Slot], role: Role, below: Int) {
+  require are_listed(book, slots), 1 <= below <= max_players + 2
+  decreases slots.size
+  claim slots.count(slot => slot.role == role and slot.nth < below)
+    == max(0, min(below - 1, slots.size - role * (max_players + 1)))
+
+  if slots.size > 0 { count_listed(book, slots[..slots.size - 1], role, below) }
+}
+
+spec fn are_sorted(slots: [Slot]) -> Bool {
+  every at, slot in slots {
+    every before in 0..at {
+      other = slots[before]
+      (-other.required_until, other.open_from, other.nth)
+        <= (-slot.required_until, slot.open_from, slot.nth)
+    }
+  }
+}
+
+proof fn roles_are_in_order(book: Rulebook, slots: [Slot], first: Size, second: Size) {
+  require are_sorted(slots), first < second < slots.size, slots[first].role == slots[second].role
+  require slots[first].is_from(book), slots[second].is_from(book)
+  claim slots[first].nth <= slots[second].nth
+
+  (a, b) = (slots[first], slots[second])
+  if b.nth < a.nth {
+    rulebook.milder_waits_less(book, :role(a.role), :at_least, a.nth - 1, b.nth - 1)
+    rulebook.milder_waits_less(book, :role(a.role), :at_most, b.nth, a.nth)
+  }
+}
+
+proof fn is_numbered(book: Rulebook, listed: [Slot], slots: [Slot], at: Size) {
+  require are_listed(book, listed), listed.size == book.roles.size * (max_players + 1)
+  require is_permutation(slots, listed), are_sorted(slots), at < slots.size
+  require every slot in slots { slot.is_from(book) }
+  claim slots[at].nth == slot_count(slots[..at], slots[at].role) + 1
+
+  (role, nth) = (slots[at].role, slots[at].nth)
+  count_listed(book, listed, role, nth)
+  count_listed(book, listed, role, nth + 1)
+  prove slots.count(slot => slot.role == role and slot.nth < nth) == nth - 1
+  prove slots.count(slot => slot.role == role and slot.nth < nth + 1) == nth
+  prove every before in 0..at {
+    if slots[before].role == role { slots[before].nth <= nth }
+  } by {
+    roles_are_in_order(book, slots, before, at)
+  }
+
+  prove every after in at + 1..slots.size {
+    if slots[after].role == role { slots[after].nth >= nth }
+  } by {
+    roles_are_in_order(book, slots, at, after)
+  }
+
+  prove slots[at..].count(slot => slot.role == role and slot.nth < nth) == 0
+  prove slots[..at].count(slot => slot.role == role and slot.nth < nth) == nth - 1
+  prove slot_count(slots[..at], role) >= nth - 1
+  prove slots[..at].count(slot => slot.role == role and slot.nth < nth + 1) <= nth - 1
+}
+
+proof fn sorting_makes_slots(book: Rulebook, listed: [Slot], slots: [Slot]) {
+  require are_listed(book, listed), listed.size == book.roles.size * (max_players + 1)
+  require is_permutation(slots, listed), are_sorted(slots)
+  claim are_slots_of(book, slots)
+
+  prove every slot in slots {
+    slot.is_from(book) and min(slot.required_until, slot.open_from) == 0s
+  }
+
+  prove are_in_order(slots)
+  prove every at in 0..slots.size {
+    slots[at].nth == slot_count(slots[..at], slots[at].role) + 1
+  } by {
+    is_numbered(book, listed, slots, at)
+  }
+
+  prove every role in 0..book.roles.size { slot_count(slots, role) == max_players + 1 } by {
+    count_listed(book, listed, role, max_players + 2)
+    prove slot_count(listed, role) == max_players + 1
+  }
+}
