@@ -6,9 +6,9 @@
 // so are the open ones. Filling the slots in order, and moving players to make room, fills as many
 // of every prefix as can be filled. One pass therefore gives the best roles for all waits at once.
 
-part proofs/slots
+part proofs/recruiting, proofs/slots
 
-import ./group { Player, PlayerSet, Teams }
+import ./group { Player, PlayerSet, Position, Teams }
 import ./parser { BadRules }
 import ./rulebook { Role, Rulebook, TeamCount, max_players }
 
@@ -107,6 +107,22 @@ pub fn cast_teams(slots: [Slot], players: [Player], teams: Teams, count: TeamCou
   roles
 }
 
+// Returns the role of each of a team's players who isn't idle, and none for everyone else.
+spec fn cast_so_far(players: [Player], team: PlayerSet, roles: Roles, idle: PlayerSet) -> [Role?] {
+  opaque
+
+  require players.size <= max_players
+  claim result.size == players.size
+  claim every at in 0..players.size {
+    result[at] == if team.has(at) and not idle.has(at) { roles[at] } else { none }
+  }
+
+  range_list(0, players.size)
+    .map(at => if team.has(at) and not idle.has(at) { some(roles[at]) } else { none })
+}
+
+pub spec fn holders(cast: [Role?], role: Role) -> Int { cast.count(part => part == role) }
+
 // How well a team's roles suit the role rules.
 pub data Fit {
   // The wait after which the rules allow them.
@@ -156,25 +172,116 @@ fn recruit(
   require players.size <= max_players
   claim if are_accepted(players, old roles) { are_accepted(players, roles) }
   claim movable.bits <= old movable.bits
+  claim only_shrinks(old idle, idle) and only_shrinks(old movable, movable)
+  claim every at: Position {
+    (old idle).has(at) or (old movable).has(at) or roles[at] == (old roles)[at]
+  }
+
+  // If it succeeds, the role has one more player, and every other has as many as before.
+  claim every team: PlayerSet {
+    if result and only_shrinks(team, old idle) and only_shrinks(team, old movable) {
+      adds_one(
+        cast_so_far(players, team, old roles, old idle),
+        cast_so_far(players, team, roles, idle),
+        role,
+      )
+    }
+  }
+
+  // If it fails, it has tried everyone who could take this role, or take over from one of them.
+  claim if not result {
+    idle == old idle
+      and roles == old roles
+      and is_exhausted(players, idle, movable, roles, role)
+      and every at in 0..players.size {
+        if (old movable).has(at) and not movable.has(at) {
+          not idle.has(at) and is_exhausted(players, idle, movable, roles, roles[at])
+        }
+      }
+  }
+
+  // It never moves a player who is stuck.
+  claim every team: PlayerSet {
+    every stuck: PlayerSet {
+      if only_shrinks(team, old idle)
+          and only_shrinks(team, old movable)
+          and are_stuck(players, team, stuck, old roles, old idle) {
+        not (result and is_confined(players, team, stuck, role)) and every at in 0..players.size {
+          if stuck.has(at) { roles[at] == (old roles)[at] }
+        }
+      }
+    }
+  }
+
   claim terminates
   decreases movable.bits
 
   for at, player in players {
+    invariant idle == old idle and roles == old roles
+
     if idle.has(at) and player.accepts(role) {
       idle.remove(at)
       roles[at] = role
+      prove every team: PlayerSet {
+        if only_shrinks(team, old idle) {
+          adds_one(
+            cast_so_far(players, team, old roles, old idle),
+            cast_so_far(players, team, roles, idle),
+            role,
+          )
+        }
+      } by {
+        recasting(
+          cast_so_far(players, team, old roles, old idle),
+          cast_so_far(players, team, roles, idle),
+          at,
+        )
+      }
+
       return true
     }
   }
 
   for at, player in players {
-    invariant movable.bits <= old movable.bits
+    invariant movable.bits <= old movable.bits and only_shrinks(old movable, movable)
+    invariant idle == old idle and roles == old roles
+    invariant every tried in 0..at {
+      if players[tried].accepts(role) { not movable.has(tried) or roles[tried] == role }
+    }
+
+    invariant every tried in 0..players.size {
+      if (old movable).has(tried) and not movable.has(tried) {
+        not idle.has(tried) and is_exhausted(players, idle, movable, roles, roles[tried])
+      }
+    }
 
     if not movable.has(at) or not player.accepts(role) or roles[at] == role { continue }
     movable.remove(at)
     vacated = roles[at]
     if recruit(vacated, players, edit idle, edit movable, edit roles) {
+      spec refilled = roles
       roles[at] = role
+      prove every team: PlayerSet {
+        if only_shrinks(team, old idle) and only_shrinks(team, old movable) {
+          adds_one(
+            cast_so_far(players, team, old roles, old idle),
+            cast_so_far(players, team, roles, idle),
+            role,
+          )
+        }
+      } by {
+        prove adds_one(
+          cast_so_far(players, team, old roles, old idle),
+          cast_so_far(players, team, refilled, idle),
+          vacated,
+        )
+        recasting(
+          cast_so_far(players, team, refilled, idle),
+          cast_so_far(players, team, roles, idle),
+          at,
+        )
+      }
+
       return true
     }
   }

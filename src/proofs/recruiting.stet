@@ -1,0 +1,67 @@
+// The terms of `recruit`'s claims.
+
+part of casting
+
+spec fn only_shrinks(before: PlayerSet, after: PlayerSet) -> Bool {
+  every at: Position { before.has(at) or not after.has(at) }
+}
+
+spec fn adds_one(before: [Role?], after: [Role?], role: Role) -> Bool {
+  every other: Role {
+    holders(after, other) == holders(before, other) + Int(other == role)
+  }
+}
+
+proof fn recasting(before: [Role?], after: [Role?], at: Size) {
+  require at < before.size, after.size == before.size
+  require every other in 0..before.size { other == at or after[other] == before[other] }
+  claim every role: Role {
+    holders(after, role) == holders(before, role) + Int(after[at] == role) - Int(before[at] == role)
+  }
+
+  prove after == before.with_item_at(at, after[at])
+}
+
+// Whether nobody is left to try for a role.
+spec fn is_exhausted(
+  players: [Player],
+  idle: PlayerSet,
+  movable: PlayerSet,
+  roles: Roles,
+  role: Role,
+) -> Bool {
+  require players.size <= max_players
+
+  every at, player in players {
+    if player.accepts(role) {
+      not idle.has(at) and (not movable.has(at) or roles[at] == role)
+    }
+  }
+}
+
+// Whether everyone on the team who accepts a role is among the stuck players.
+spec fn is_confined(players: [Player], team: PlayerSet, stuck: PlayerSet, role: Role) -> Bool {
+  require players.size <= max_players
+
+  every at, player in players {
+    if team.has(at) and player.accepts(role) { stuck.has(at) }
+  }
+}
+
+// Players are stuck if they all have roles that nobody else on the team accepts. However they swap,
+// those roles can't gain a player between them.
+spec fn are_stuck(
+  players: [Player],
+  team: PlayerSet,
+  stuck: PlayerSet,
+  roles: Roles,
+  idle: PlayerSet,
+) -> Bool {
+  require players.size <= max_players
+
+  every at in 0..players.size {
+    if stuck.has(at) {
+      team.has(at) and not idle.has(at) and is_confined(players, team, stuck, roles[at])
+    }
+  }
+}
