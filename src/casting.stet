@@ -6,9 +6,9 @@
 // so are the open ones. Filling the slots in order, and moving players to make room, fills as many
 // of every prefix as can be filled. One pass therefore gives the best roles for all waits at once.
 
-part proofs/recruiting, proofs/slots
+part proofs/filling, proofs/recruiting, proofs/slots
 
-import ./group { Player, PlayerSet, Position, Teams }
+import ./group { Player, PlayerSet, Position, Teams, roster }
 import ./parser { BadRules }
 import ./rulebook { Role, Rulebook, TeamCount, max_players }
 
@@ -98,12 +98,41 @@ pub fn first_accepted(players: [Player]) -> Roles {
 pub fn cast_teams(slots: [Slot], players: [Player], teams: Teams, count: TeamCount) -> Roles {
   require players.size <= max_players, players.all(player => player.roles != 0)
   claim are_accepted(players, result)
+  claim if can_seat(slots, players) {
+    every team in 0..count {
+      are_best(result, slots, players, roster(players.size, teams, team))
+    }
+  }
 
   var rosters = [PlayerSet {}; max_players]
-  for at in 0..players.size { rosters[teams[at]].add(at) }
+  for at in 0..players.size {
+    invariant every team in 0..max_players {
+      every other: Position {
+        rosters[team].has(other) == (other < at and teams[other] == team)
+      }
+    }
+
+    rosters[teams[at]].add(at)
+  }
 
   var roles = first_accepted(players)
-  for roster in rosters[..count] { _ = cast_team(slots, players, roster, edit roles) }
+  for team, members in rosters[..count] {
+    invariant are_accepted(players, roles)
+    invariant if can_seat(slots, players) {
+      every done in 0..team {
+        are_best(roles, slots, players, roster(players.size, teams, done))
+      }
+    }
+
+    proof group.same_members(members, roster(players.size, teams, team))
+    spec before = roles
+    _ = cast_team(slots, players, members, edit roles)
+    prove every done in 0..team {
+      others = roster(players.size, teams, done)
+      cast_of(players, others, roles) == cast_of(players, others, before)
+    }
+  }
+
   roles
 }
 
@@ -123,6 +152,65 @@ spec fn cast_so_far(players: [Player], team: PlayerSet, roles: Roles, idle: Play
 
 pub spec fn holders(cast: [Role?], role: Role) -> Int { cast.count(part => part == role) }
 
+// Returns the role of each of a team's players, and none for everyone else.
+pub spec fn cast_of(players: [Player], team: PlayerSet, roles: Roles) -> [Role?] {
+  require players.size <= max_players
+
+  cast_so_far(players, team, roles, PlayerSet {})
+}
+
+spec fn Slot.is_filled_by(self, cast: [Role?]) -> Bool { holders(cast, @role) >= @nth }
+
+spec fn Slot.wait_for(self, cast: [Role?]) -> Duration {
+  if @is_filled_by(cast) { @open_from } else { @required_until }
+}
+
+// The slots that are required and empty, or closed and filled, after `wait`.
+pub spec fn misses(slots: [Slot], cast: [Role?], wait: Duration) -> Int {
+  slots.count(slot => slot.wait_for(cast) > wait)
+}
+
+// The wait after which a cast misses nothing.
+pub spec fn role_wait(slots: [Slot], cast: [Role?]) -> Duration {
+  claim result >= 0s
+  claim every slot in slots { slot.wait_for(cast) <= result }
+  claim result == 0s or any slot in slots { slot.wait_for(cast) == result }
+
+  last = slots.last() else return 0s
+  max(role_wait(slots[..slots.size - 1], cast), last.wait_for(cast))
+}
+
+pub spec fn is_fit_of(fit: Fit, slots: [Slot], cast: [Role?]) -> Bool {
+  fit.wait == role_wait(slots, cast) and fit.compromises == misses(slots, cast, 0s)
+}
+
+// Whether no roles that the team's players accept are allowed sooner, or make fewer compromises.
+pub spec fn is_unbeaten(fit: Fit, slots: [Slot], players: [Player], team: PlayerSet) -> Bool {
+  opaque
+  every rival: Roles {
+    if are_accepted(players, rival) {
+      cast = cast_of(players, team, rival)
+      fit.wait <= role_wait(slots, cast) and fit.compromises <= misses(slots, cast, 0s)
+    }
+  }
+}
+
+pub spec fn are_best(roles: Roles, slots: [Slot], players: [Player], team: PlayerSet) -> Bool {
+  players.size <= max_players and any fit: Fit {
+    is_fit_of(fit, slots, cast_of(players, team, roles)) and is_unbeaten(fit, slots, players, team)
+  }
+}
+
+// Whether the slots are in order, and have room for everyone in any role that they accept.
+pub spec fn can_seat(slots: [Slot], players: [Player]) -> Bool {
+  opaque
+  are_numbered(slots) and are_in_order(slots) and every player in players {
+    player.roles != 0 and every role: Role {
+      if player.accepts(role) { slot_count(slots, role) > max_players }
+    }
+  }
+}
+
 // How well a team's roles suit the role rules.
 pub data Fit {
   // The wait after which the rules allow them.
@@ -135,27 +223,74 @@ pub data Fit {
 pub fn cast_team(slots: [Slot], players: [Player], team: PlayerSet, edit roles: Roles) -> Fit {
   require players.size <= max_players
   claim if are_accepted(players, old roles) { are_accepted(players, roles) }
+  claim every at: Position { team.has(at) or roles[at] == (old roles)[at] }
+  claim if can_seat(slots, players) {
+    is_fit_of(result, slots, cast_of(players, team, roles))
+      and is_unbeaten(result, slots, players, team)
+  }
 
   // Once a slot can't be filled, no later slot of its role can.
   var fillable: u64 = 0
   for at, player in players {
+    invariant every role: Role {
+      every done in 0..at {
+        if team.has(done) and players[done].accepts(role) { has_role(fillable, role) }
+      }
+    }
+
     if team.has(at) { fillable |= player.roles }
   }
 
   var idle = team, fit = Fit {}
-  for slot in slots {
+  spec var stuck = PlayerSet {}
+  spec var done = 0
+  proof nobody_is_cast(slots, players, team, roles, fillable)
+  for at, slot in slots {
+    invariant done == at and only_shrinks(team, idle)
+    invariant every other: Position { team.has(other) or roles[other] == (old roles)[other] }
+    invariant are_ruled_out(players, team, stuck, roles, idle, fillable)
+    invariant if can_seat(slots, players) {
+      is_best_so_far(
+        slots[..done],
+        players,
+        team,
+        cast_so_far(players, team, roles, idle),
+        fillable,
+        fit,
+      )
+    }
+
     if idle.is_empty() and slot.required_until == 0s { break }
 
+    spec before = Progress { cast: cast_so_far(players, team, roles, idle), fillable, fit }
     role_bit = u64(1) << slot.role
     var movable = team
     is_filled =
       fillable & role_bit != 0 and recruit(slot.role, players, edit idle, edit movable, edit roles)
     if not is_filled { fillable &= ~role_bit }
+    spec stuck = if is_filled {
+      stuck
+    } else {
+      also_stuck(players, team, stuck, movable, roles, slot.role)
+    }
+
+    prove are_ruled_out(players, team, stuck, roles, idle, fillable)
 
     wait = if is_filled { slot.open_from } else { slot.required_until }
     if wait > 0s {
       fit = Fit { wait: max(fit.wait, wait), compromises: fit.compromises + 1 }
     }
+
+    spec done += 1
+    proof if can_seat(slots, players) {
+      after = Progress { cast: cast_so_far(players, team, roles, idle), fillable, fit }
+      one_more_slot(slots, at, before, after, is_filled)
+      stays_best(slots, at, players, team, stuck, roles, idle, before, after)
+    }
+  }
+
+  proof if can_seat(slots, players) {
+    all_are_cast(slots, done, players, team, stuck, roles, idle, fillable, fit)
   }
 
   fit

@@ -27,6 +27,16 @@ pub fn PlayerSet.is_empty(self) -> Bool { @bits == 0 }
 pub fn PlayerSet.has(self, at: Position) -> Bool { @bits & (1 << at) != 0 }
 pub fn PlayerSet.add(edit self, at: Position) { @bits |= 1 << at }
 
+// The set of the first `count` positions that pass a test.
+pub spec fn set_of(count: Headcount, test: fn(Position) -> Bool) -> PlayerSet {
+  decreases count
+  claim every at: Position { result.has(at) == (at < count and test(at)) }
+
+  if count == 0 { return PlayerSet {} }
+  set = set_of(count - 1, test)
+  if test(count - 1) { PlayerSet { bits: set.bits | (1 << (count - 1)) } } else { set }
+}
+
 pub fn PlayerSet.remove(edit self, at: Position) {
   claim if (old self).has(at) { @bits < old @bits }
 
@@ -37,6 +47,15 @@ pub type Team = Int where 0 <= it < max_players
 
 // A team for each player in a group.
 pub type Teams = [Team; max_players]
+
+pub spec fn roster(size: Headcount, teams: Teams, team: Int) -> PlayerSet {
+  set_of(size, at => teams[at] == team)
+}
+
+pub proof fn same_members(a: PlayerSet, b: PlayerSet) {
+  require every at in 0..10 { a.has(at) == b.has(at) }
+  claim a == b
+}
 
 pub data Seat { team: Team, role: Role }
 

@@ -41,10 +41,8 @@ spec fn is_exhausted(
 
 // Whether everyone on the team who accepts a role is among the stuck players.
 spec fn is_confined(players: [Player], team: PlayerSet, stuck: PlayerSet, role: Role) -> Bool {
-  require players.size <= max_players
-
-  every at, player in players {
-    if team.has(at) and player.accepts(role) { stuck.has(at) }
+  every at in 0..min(players.size, max_players) {
+    if team.has(at) and players[at].accepts(role) { stuck.has(at) }
   }
 }
 
