@@ -57,6 +57,8 @@ pub proof fn same_members(a: PlayerSet, b: PlayerSet) {
   claim a == b
 }
 
+pub spec fn are_friends(a: Player, b: Player) -> Bool { a.party is not none and a.party == b.party }
+
 pub data Seat { team: Team, role: Role }
 
 // The first seats belong to the group's players, in their order. The rest mean nothing.

@@ -1,8 +1,10 @@
 // Finds the best way to split a group into teams. It forms one team at a time from whole parties,
 // and abandons a partial split as soon as that can't beat the best one so far.
 
+part proofs/squads
+
 import ./casting { Fit, Roles, Slot }
-import ./group { Player, PlayerSet, Position, SetBits, Team, Teams, set_count }
+import ./group { Player, PlayerSet, Position, SetBits, Team, Teams, are_friends, set_count }
 import ./parser { BadRules }
 import ./rulebook { Headcount, Measure, Rulebook, TeamCount, max_players }
 import ./schedule { Bound, Schedule }
@@ -69,6 +71,8 @@ pub fn best_split(rules: TeamRules, players: [Player], least_wait: Duration) -> 
 // A party's leader is its first player.
 fn leader(players: [Player], at: Position) -> Position {
   require at < players.size
+  claim result <= at and (result == at or are_friends(players[result], players[at]))
+  claim every earlier in 0..result { not are_friends(players[earlier], players[at]) }
 
   party = players[at].party else return at
   players[..at].find_where(player => player.party == party) else at
@@ -88,8 +92,11 @@ fn team_of(party: Position, split: Split, count: TeamCount) -> Team {
 // Every team size divides this, so a mean skill that's multiplied by it is a whole number.
 const mean_scale = 2520
 
+const max_scaled_mean = mean_scale << 31
+type ScaledMean = Int where -max_scaled_mean <= it <= max_scaled_mean
+
 // The players of some parties, who might form a team.
-type Squad { members: PlayerSet = PlayerSet {}, total_skill: Int = 0, scaled_mean: Int = 0 }
+type Squad { members: PlayerSet = PlayerSet {}, total_skill: Int = 0, scaled_mean: ScaledMean = 0 }
 
 // How good a split is. Lower is better, and earlier fields matter more.
 type Rank { wait: Duration, size_gap: Int, role_compromises: Int, scaled_skill_gap: Int }
@@ -101,8 +108,8 @@ type Tally {
   wait: Duration,
   smallest: Headcount = max_players,
   largest: Headcount = 0,
-  weakest: Int = Int.max_value(),
-  strongest: Int = Int.min_value(),
+  weakest: ScaledMean = max_scaled_mean,
+  strongest: ScaledMean = -max_scaled_mean,
   role_compromises: Int = 0,
 }
 
@@ -142,25 +149,58 @@ type Search {
 // Fills in the squad for each set of the group's parties, and returns the set of them all.
 fn Search.list_squads(edit self, players: [Player]) -> Parties {
   require players.size <= max_players
+  proved require every squad in @squads { squad == Squad {} }
+  claim result == all_parties(players) and are_squads(@squads, players)
+  claim never panics
 
   var all: Parties = 0
   for at, player in players {
+    invariant every other: Position {
+      has_party(all, other) == (other < at and leader_of(players, other) == other)
+    }
+
+    invariant @squads[0] == Squad {}
+    invariant every first: Position { is_party_so_far(@squads[1 << first], players, first, at) }
+
+    proof leaders_are_shared(players)
+    proof skills_are_bounded(players, members_of(players, 1 << leader(players, at)), at)
     party = 1 << leader(players, at)
     all |= party
     @squads[party].members.add(at)
     @squads[party].total_skill += player.skill
   }
 
+  proof group.same_members(PlayerSet { bits: all }, PlayerSet { bits: all_parties(players) })
+  prove every first: Position { has_members(@squads[1 << first], players, 1 << first) } by {
+    party_is_listed(@squads[1 << first], players, first)
+  }
+
+  proof nobody_is_listed(players)
+
   // This visits the subsets in rising order, so each comes after its parts.
   var parties: Parties = 0
   while parties != all {
     decreases all - parties
+    invariant is_subset(parties, all) and has_members(@squads[0], players, 0)
+    invariant every first: Position { has_members(@squads[1 << first], players, 1 << first) }
+    invariant every done: Parties {
+      if is_subset(done, all) and 0 < done <= parties { is_squad(@squads[done], players, done) }
+    }
 
+    proof next_subset(parties, all)
     parties = (parties - all) & all
+    proof first_and_others(parties, all)
     first = @squads[parties & -parties]
     others = @squads[parties & (parties - 1)]
+    prove has_members(first, players, parties & -parties)
+    prove has_members(others, players, parties & (parties - 1))
+    proof joining_squads(players, parties & -parties, parties & (parties - 1))
+    proof mean_is_exact(players, parties)
     members = PlayerSet { bits: first.members.bits | others.members.bits }
     total_skill = first.total_skill + others.total_skill
+    prove members == members_of(players, parties)
+      and total_skill == total_skill_of(players, members)
+    prove total_skill * (mean_scale / members.size()) == scaled_mean_of(players, members)
     scaled_mean = total_skill * (mean_scale / members.size())
     @squads[parties] = Squad { members, total_skill, scaled_mean }
   }

@@ -1,0 +1,215 @@
+// Says what a set of parties amounts to, and shows that the search's table of squads is right.
+
+part of split
+
+spec fn leader_of(players: [Player], at: Position) -> Position {
+  if at < players.size { leader(players, at) } else { at }
+}
+
+proof fn leaders_are_shared(players: [Player]) {
+  require players.size <= max_players
+  claim every a in 0..players.size {
+    leader_of(players, leader_of(players, a)) == leader_of(players, a)
+      and every b in 0..players.size {
+        (leader_of(players, a) == leader_of(players, b))
+          == (a == b or are_friends(players[a], players[b]))
+      }
+  }
+}
+
+spec fn has_party(parties: Parties, first: Position) -> Bool {
+  PlayerSet { bits: parties }.has(first)
+}
+
+spec fn is_subset(some_parties: Parties, parties: Parties) -> Bool {
+  some_parties & parties == some_parties
+}
+
+spec fn all_parties(players: [Player]) -> Parties {
+  group.set_of(max_players, at => at < players.size and leader_of(players, at) == at).bits
+}
+
+spec fn members_of(players: [Player], parties: Parties) -> PlayerSet {
+  opaque
+
+  claim every at: Position {
+    result.has(at) == (at < players.size and has_party(parties, leader_of(players, at)))
+  }
+
+  group.set_of(max_players, at => at < players.size and has_party(parties, leader_of(players, at)))
+}
+
+// The number of a set's players who come before `end`.
+spec fn size_before(set: PlayerSet, end: Headcount) -> Int {
+  claim 0 <= result <= end
+
+  if end == 0 { 0 } else { size_before(set, end - 1) + Int(set.has(end - 1)) }
+}
+
+// The total skill of a set's players who come before `end`.
+spec fn skill_before(players: [Player], set: PlayerSet, end: Headcount) -> Int {
+  if end == 0 { return 0 }
+  skill_before(players, set, end - 1)
+    + if set.has(end - 1) and end <= players.size { Int(players[end - 1].skill) } else { 0 }
+}
+
+spec fn total_skill_of(players: [Player], set: PlayerSet) -> Int {
+  opaque
+  skill_before(players, set, max_players)
+}
+
+spec fn scaled_mean_of(players: [Player], set: PlayerSet) -> Int {
+  opaque
+  if set.size() == 0 { 0 } else { total_skill_of(players, set) * (mean_scale / set.size()) }
+}
+
+spec fn has_members(squad: Squad, players: [Player], parties: Parties) -> Bool {
+  squad.members == members_of(players, parties)
+    and squad.total_skill == total_skill_of(players, squad.members)
+}
+
+spec fn is_squad(squad: Squad, players: [Player], parties: Parties) -> Bool {
+  has_members(squad, players, parties)
+    and squad.scaled_mean == scaled_mean_of(players, squad.members)
+}
+
+spec fn are_squads(squads: [Squad; set_count], players: [Player]) -> Bool {
+  opaque
+  every parties: Parties {
+    if parties != 0 and is_subset(parties, all_parties(players)) {
+      is_squad(squads[parties], players, parties)
+    }
+  }
+}
+
+spec fn is_party_so_far(squad: Squad, players: [Player], first: Position, end: Headcount) -> Bool {
+  members = members_of(players, 1 << first)
+  squad.total_skill == skill_before(players, members, end)
+    and every at: Position { squad.members.has(at) == (at < end and members.has(at)) }
+}
+
+proof fn size_counts_members(set: PlayerSet) {
+  claim set.size() == size_before(set, max_players)
+
+  prove size_before(set, 10)
+      == Int(set.has(0))
+        + Int(set.has(1))
+        + Int(set.has(2))
+        + Int(set.has(3))
+        + Int(set.has(4))
+        + Int(set.has(5))
+        + Int(set.has(6))
+        + Int(set.has(7))
+        + Int(set.has(8))
+        + Int(set.has(9)) by {
+    unfold size_before(set, 10) 11
+  }
+}
+
+proof fn skills_are_bounded(players: [Player], set: PlayerSet, end: Headcount) {
+  decreases end
+  claim skill_before(players, set, end).abs() <= size_before(set, end) * (1 << 31)
+
+  if end > 0 { skills_are_bounded(players, set, end - 1) }
+}
+
+proof fn nobody_after(players: [Player], set: PlayerSet, start: Headcount, end: Headcount) {
+  require start <= end, every at in start..end { not set.has(at) }
+  decreases end
+  claim skill_before(players, set, end) == skill_before(players, set, start)
+  claim size_before(set, end) == size_before(set, start)
+
+  if start < end { nobody_after(players, set, start, end - 1) }
+}
+
+proof fn party_is_listed(squad: Squad, players: [Player], first: Position) {
+  require players.size <= max_players, is_party_so_far(squad, players, first, players.size)
+  claim has_members(squad, players, 1 << first)
+
+  group.same_members(squad.members, members_of(players, 1 << first))
+  nobody_after(players, squad.members, players.size, max_players)
+}
+
+proof fn nobody_is_listed(players: [Player]) {
+  claim has_members(Squad {}, players, 0)
+
+  group.same_members(PlayerSet {}, members_of(players, 0))
+  nobody_after(players, PlayerSet {}, 0, max_players)
+}
+
+proof fn next_subset(parties: Parties, all: Parties) {
+  require is_subset(parties, all), parties != all
+
+  spec next = (parties - all) & all
+  claim parties < next <= all and is_subset(next, all)
+  claim every other: Parties { not (is_subset(other, all) and parties < other < next) }
+}
+
+proof fn first_and_others(parties: Parties, all: Parties) {
+  require parties != 0, is_subset(parties, all)
+
+  spec first = parties & -parties
+  spec others = parties & (parties - 1)
+  claim parties.trailing_zeros() < max_players and first == 1 << parties.trailing_zeros()
+  claim first & others == 0 and first | others == parties
+  claim others < parties and is_subset(others, all)
+}
+
+proof fn sums_add_up(
+  players: [Player],
+  a: PlayerSet,
+  b: PlayerSet,
+  both: PlayerSet,
+  end: Headcount,
+) {
+  require every at: Position { Int(both.has(at)) == Int(a.has(at)) + Int(b.has(at)) }
+  decreases end
+  claim skill_before(players, both, end)
+    == skill_before(players, a, end) + skill_before(players, b, end)
+  claim size_before(both, end) == size_before(a, end) + size_before(b, end)
+
+  if end > 0 { sums_add_up(players, a, b, both, end - 1) }
+}
+
+proof fn joining_squads(players: [Player], first: Parties, others: Parties) {
+  require first & others == 0
+
+  spec a = members_of(players, first)
+  spec b = members_of(players, others)
+  spec both = members_of(players, first | others)
+  claim both.bits == a.bits | b.bits and both.size() == a.size() + b.size()
+  claim total_skill_of(players, both) == total_skill_of(players, a) + total_skill_of(players, b)
+
+  prove every at: Position {
+    Int(has_party(first | others, at)) == Int(has_party(first, at)) + Int(has_party(others, at))
+  }
+
+  sums_add_up(players, a, b, both, max_players)
+  group.same_members(both, PlayerSet { bits: a.bits | b.bits })
+  size_counts_members(a)
+  size_counts_members(b)
+  size_counts_members(both)
+}
+
+// Nothing is lost to rounding, whatever the team's size.
+proof fn mean_is_exact(players: [Player], parties: Parties) {
+  require parties != 0, is_subset(parties, all_parties(players))
+
+  spec members = members_of(players, parties)
+  spec mean = scaled_mean_of(players, members)
+  claim members.size() > 0
+    and mean * members.size() == total_skill_of(players, members) * mean_scale
+  claim mean.abs() <= max_scaled_mean
+    and total_skill_of(players, members).abs() <= max_players << 31
+
+  first_and_others(parties, all_parties(players))
+  prove has_party(parties, parties.trailing_zeros())
+    and has_party(all_parties(players), parties.trailing_zeros())
+  prove members.has(parties.trailing_zeros())
+  size_counts_members(members)
+  skills_are_bounded(players, members, max_players)
+  prove mean * members.size() == total_skill_of(players, members) * mean_scale
+      and mean.abs() <= max_scaled_mean by {
+    cases members.size()
+  }
+}
