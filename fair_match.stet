@@ -34,7 +34,7 @@ pub type Verdict =
 
 // Compiled rules. They never change, so any number of threads can use them at once.
 pub type Rules { book: Rulebook, team_rules: TeamRules }
-  claim @team_rules.count == @book.team_count
+  claim @team_rules.count == @book.team_count and @team_rules.is_compiled_from(@book)
 
 // Compiles rules from text, whose format is in README.md.
 export fn compile(text: Str) -> Rules fails BadRules {
@@ -82,6 +82,7 @@ export fn Rules.regions(self) -> [Text] { @book.regions }
 export fn Rules.evaluate(self, players: [Player], now: Moment) -> Verdict fails BadGroup {
   claim terminates
   claim never allocates
+  claim never panics except ["deep recursion"]
   claim succeeds == group.is_valid(@book, players)
   claim if succeeds and result is :ready(lineup) {
     is_playable(@book, players, lineup) and judge.meets_rules(@book, players, lineup, now)
@@ -100,7 +101,11 @@ export fn Rules.evaluate(self, players: [Player], now: Moment) -> Verdict fails 
 
 // What a lineup owes its players, whatever the rules say.
 spec fn is_playable(book: Rulebook, players: [Player], lineup: Lineup) -> Bool {
-  players.size <= max_players and every at in 0..players.size {
+  has_no_empty_team = players.size <= max_players and every team in 0..book.team_count {
+    any at in 0..players.size { lineup.seats[at].team == team }
+  }
+
+  has_no_empty_team and every at in 0..players.size {
     player = players[at]
     seat = lineup.seats[at]
 
@@ -121,6 +126,7 @@ type Plan = from(Moment, Lineup) | blocked_by(Measure)
 // This isn't told the time, which is why waiting can't cost a group its match.
 fn Rules.plan(self, players: [Player]) -> Plan {
   require 1 <= players.size <= max_players, players.all(player => player.roles != 0)
+  proved require group.is_valid(@book, players)
   claim if result is :from(start, lineup) {
     is_playable(@book, players, lineup) and every now: Moment {
       judge.meets_rules(@book, players, lineup, now) == (now >= start)
@@ -136,6 +142,7 @@ fn Rules.plan(self, players: [Player]) -> Plan {
   spread_wait = @book.wait_for_bound(:skill_spread, :at_most, group.skill_spread(players))
   if spread_wait == endless { return :blocked_by(:skill_spread) }
 
+  proof casting.slots_seat_any_group(@book, @team_rules.slots, players)
   teams = split.best_split(@team_rules, players, max(ping_wait, spread_wait))
     else return :blocked_by(:team_size)
   roles = casting.cast_teams(@team_rules.slots, players, teams, @team_rules.count)

@@ -219,6 +219,17 @@ pub data Fit {
   compromises: Size = 0,
 }
 
+pub proof fn slots_seat_any_group(book: Rulebook, slots: [Slot], players: [Player]) {
+  require are_slots_of(book, slots), group.is_valid(book, players)
+  claim can_seat(slots, players)
+
+  prove every player in players {
+    every role: Role {
+      if player.accepts(role) { role < player.roles.bit_width() }
+    }
+  }
+}
+
 // Sets the roles of one team's players.
 pub fn cast_team(slots: [Slot], players: [Player], team: PlayerSet, edit roles: Roles) -> Fit {
   require players.size <= max_players

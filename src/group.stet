@@ -1,6 +1,6 @@
 // The players that a lobby proposes, and the lineup that it gets back.
 
-import ./rulebook { GroupWait, Headcount, Role, Rulebook, max_players }
+import ./rulebook { GroupWait, Headcount, Role, Rulebook, TeamCount, max_players }
 
 pub data Player {
   // Friends who queued together have the same party. It's none for someone who queued alone.
@@ -58,6 +58,19 @@ pub proof fn same_members(a: PlayerSet, b: PlayerSet) {
 }
 
 pub spec fn are_friends(a: Player, b: Player) -> Bool { a.party is not none and a.party == b.party }
+
+// Whether everyone is on a team with their friends, and no team is empty.
+pub spec fn is_split(teams: Teams, count: TeamCount, players: [Player]) -> Bool {
+  players.size <= max_players
+    and (every team in 0..count {
+      any at in 0..players.size { teams[at] == team }
+    })
+    and every a in 0..players.size {
+      teams[a] < count and every b in 0..players.size {
+        if are_friends(players[a], players[b]) { teams[a] == teams[b] }
+      }
+    }
+}
 
 pub data Seat { team: Team, role: Role }
 

@@ -1,7 +1,7 @@
 // Finds the best way to split a group into teams. It forms one team at a time from whole parties,
 // and abandons a partial split as soon as that can't beat the best one so far.
 
-part proofs/squads
+part proofs/squads, proofs/tallies
 
 import ./casting { Fit, Roles, Slot }
 import ./group { Player, PlayerSet, Position, SetBits, Team, Teams, are_friends, set_count }
@@ -22,7 +22,14 @@ pub type TeamRules {
   skill_gap: List<Schedule>,
 }
 
+pub spec fn TeamRules.is_compiled_from(self, book: Rulebook) -> Bool {
+  opaque
+  @count == book.team_count and casting.are_slots_of(book, @slots)
+}
+
 pub fn TeamRules.new(book: Rulebook) -> TeamRules fails BadRules {
+  claim if succeeds { result.is_compiled_from(book) }
+
   TeamRules {
     count: book.team_count,
     slots: casting.compile_slots(book),
@@ -44,27 +51,27 @@ fn tabulate(book: Rulebook, measure: Measure, bound: Bound) -> Waits {
 // Returns the split with the lowest Rank, or none if there are fewer parties than teams. The group
 // has to wait for `least_wait` anyway, so a split gains nothing by qualifying sooner than that.
 pub fn best_split(rules: TeamRules, players: [Player], least_wait: Duration) -> Teams? {
-  require players.size <= max_players, players.all(player => player.roles != 0)
-  claim if result is some(teams) {
-    every a in 0..players.size {
-      teams[a] < rules.count and every b in 0..players.size {
-        if players[a].party is not none and players[a].party == players[b].party {
-          teams[a] == teams[b]
-        }
-      }
-    }
-  }
+  require 1 <= players.size <= max_players, players.all(player => player.roles != 0)
+  proved require casting.can_seat(rules.slots, players)
+  claim if result is some(teams) { group.is_split(teams, rules.count, players) }
 
   var search = Search { scratch_roles: casting.first_accepted(players) }
   parties = search.list_squads(players)
+  prove has_party(parties, 0)
+  proof nothing_is_formed(rules, players, Tally { wait: least_wait })
   search.form_teams(rules, players, 0, parties, Tally { wait: least_wait })
   if search.best_rank is none { return none }
 
   var teams: Teams = [0; max_players]
   for at in 0..players.size {
+    invariant every done in 0..at {
+      teams[done] == team_of(leader_of(players, done), search.best, rules.count)
+    }
+
     teams[at] = team_of(leader(players, at), search.best, rules.count)
   }
 
+  proof rosters_are_members(players, search.best, rules.count, teams)
   teams
 }
 
@@ -124,6 +131,9 @@ fn Tally.add(edit self, squad: Squad, teams: TeamCount) {
 }
 
 fn Tally.rank(self, rules: TeamRules) -> Rank {
+  require @smallest <= @largest
+  claim result == rank_of(rules, self)
+
   size_gap = @largest - @smallest
   scaled_skill_gap = @strongest - @weakest
 
@@ -218,6 +228,11 @@ fn Search.form_teams(
   so_far: Tally,
 ) {
   require players.size <= max_players, team < rules.count
+  proved require @has_right_tables(rules, players) and @has_sound_best(rules, players)
+  proved require left != 0 and is_partial_split(rules, players, @current[..team], left, so_far)
+  claim @has_right_tables(rules, players) and @has_sound_best(rules, players)
+  claim @current[..team] == (old @current)[..team]
+  claim never panics except ["deep recursion"]
   decreases rules.count - team
 
   // Teams are interchangeable, so the first party that's left can go on this one. The last team
@@ -228,10 +243,25 @@ fn Search.form_teams(
 
   var joining = optional
   loop {
+    invariant is_subset(joining, optional) and @current[..team] == (old @current)[..team]
+    invariant @has_right_tables(rules, players) and @has_sound_best(rules, players)
+
     parties = certain | joining
     rest = left ^ parties
+    proof candidate_is_valid(left, certain, joining, all_parties(players))
     if @try_team(rules, players, parties, rest, later_teams, so_far) is some(tally) {
       @current[team] = parties
+      proof one_more_team(
+        rules,
+        players,
+        @current[..team],
+        left,
+        so_far,
+        parties,
+        @fits[parties] else Fit {},
+        tally,
+      )
+      prove @current[..team + 1] == @current[..team] + [parties]
       if later_teams == 0 {
         @best = @current
         @best_rank = tally.rank(rules)
@@ -256,9 +286,24 @@ fn Search.try_team(
   so_far: Tally,
 ) -> Tally? {
   require players.size <= max_players
+  proved require @has_right_tables(rules, players)
+    and 0 <= so_far.role_compromises <= max_players << 56
+  proved require parties != 0
+    and is_subset(parties, all_parties(players))
+    and is_subset(rest, all_parties(players))
+  claim @has_right_tables(rules, players)
+  claim if result is some(tally) {
+    rest.count_ones() >= later_teams
+      and @fits[parties] is some(fit)
+      and takes_in(so_far, tally, rules, players, parties, fit)
+  }
+
+  claim never panics except ["deep recursion"]
 
   if rest.count_ones() < later_teams { return none }
 
+  proof mean_is_exact(players, parties)
+  prove is_squad(@squads[parties], players, parties)
   var tally = so_far
   tally.add(@squads[parties], 1)
   if later_teams > 0 { tally.add(@squads[rest], later_teams) }
@@ -267,6 +312,10 @@ fn Search.try_team(
   // Roles come last, since they cost the most to work out.
   members = @squads[parties].members
   fit = @fits[parties] else casting.cast_team(rules.slots, players, members, edit @scratch_roles)
+  proof if @fits[parties] is none {
+    best_fit_is_unique(fit, rules.slots, players, members, @scratch_roles)
+  }
+
   @fits[parties] = fit
   tally.wait = max(tally.wait, fit.wait)
   tally.role_compromises += fit.compromises
