@@ -35,6 +35,7 @@ pub type Verdict =
 // Compiled rules. They never change, so any number of threads can use them at once.
 pub type Rules { book: Rulebook, team_rules: TeamRules }
   claim @team_rules.count == @book.team_count and @team_rules.is_compiled_from(@book)
+  claim @book.is_well_formed()
 
 // Compiles rules from text, whose format is in README.md.
 export fn compile(text: Str) -> Rules fails BadRules {

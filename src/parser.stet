@@ -27,8 +27,10 @@ type Draft {
   group_wait: GroupWait? = none,
   rules: List<Rule> = [],
 } where roles.size <= max_roles
+  claim every rule in @rules { rule.is_well_formed(@roles.size) }
 
 pub fn parse(text: Str) -> Rulebook fails BadRules {
+  claim if succeeds { result.is_well_formed() }
   claim if succeeds {
     every line in text.trim_prefix("\u{feff}").lines() {
       written.keeps_hard_line(result.rules, result.roles, line)

@@ -25,6 +25,15 @@ pub type Measure =
 // A hard limit is a rule whose schedule has only its first step.
 pub data Rule { measure: Measure, schedule: Schedule }
 
+// Whether a rule's role is one of the game's, and only a headcount has a minimum.
+pub spec fn Rule.is_well_formed(self, role_count: Size) -> Bool {
+  match @measure {
+    :role(role) => role < role_count
+    :team_size => true
+    else => @schedule.bound is :at_most
+  }
+}
+
 // Which player's wait counts as the group's.
 pub type GroupWait = shortest | longest
 
@@ -36,6 +45,10 @@ pub data Rulebook {
   // All of these have to hold, including several on one measure.
   rules: List<Rule>,
 } where 1 <= roles.size <= max_roles
+
+pub spec fn Rulebook.is_well_formed(self) -> Bool {
+  every rule in @rules { rule.is_well_formed(@roles.size) }
+}
 
 // Whether all the minimums, or all the maximums, on a measure allow a value after `wait`.
 pub spec fn Rulebook.allows(

@@ -1,7 +1,7 @@
 // Finds the best way to split a group into teams. It forms one team at a time from whole parties,
 // and abandons a partial split as soon as that can't beat the best one so far.
 
-part proofs/squads, proofs/tallies
+part proofs/rivals, proofs/squads, proofs/tallies
 
 import ./casting { Fit, Roles, Slot }
 import ./group { Player, PlayerSet, Position, SetBits, Team, Teams, are_friends, set_count }
@@ -21,6 +21,15 @@ pub type TeamRules {
   size_gap: Waits,
   skill_gap: List<Schedule>,
 }
+  // The search relies on this: a more extreme split never has a shorter wait.
+  claim every more in 0..=max_players {
+    every fewer in 0..=more {
+      @smallest_team[more] <= @smallest_team[fewer]
+        and @largest_team[fewer] <= @largest_team[more]
+        and @size_gap[fewer] <= @size_gap[more]
+    }
+  }
+  claim every limit in @skill_gap { limit.bound is :at_most }
 
 pub spec fn TeamRules.is_compiled_from(self, book: Rulebook) -> Bool {
   opaque
@@ -28,6 +37,7 @@ pub spec fn TeamRules.is_compiled_from(self, book: Rulebook) -> Bool {
 }
 
 pub fn TeamRules.new(book: Rulebook) -> TeamRules fails BadRules {
+  proved require book.is_well_formed()
   claim if succeeds { result.is_compiled_from(book) }
 
   TeamRules {
@@ -43,6 +53,22 @@ pub fn TeamRules.new(book: Rulebook) -> TeamRules fails BadRules {
 }
 
 fn tabulate(book: Rulebook, measure: Measure, bound: Bound) -> Waits {
+  claim every count in 0..=max_players {
+    result[count] == book.wait_for_bound(measure, bound, count)
+  }
+
+  claim every more in 0..=max_players {
+    every fewer in 0..=more {
+      if bound is :at_least { result[more] <= result[fewer] } else { result[fewer] <= result[more] }
+    }
+  } by {
+    if bound is :at_least {
+      rulebook.milder_waits_less(book, measure, bound, more, fewer)
+    } else {
+      rulebook.milder_waits_less(book, measure, bound, fewer, more)
+    }
+  }
+
   var waits = [0s; max_players + 1]
   for count in 0..=max_players { waits[count] = book.wait_for_bound(measure, bound, count) }
   waits
@@ -54,12 +80,23 @@ pub fn best_split(rules: TeamRules, players: [Player], least_wait: Duration) -> 
   require 1 <= players.size <= max_players, players.all(player => player.roles != 0)
   proved require casting.can_seat(rules.slots, players)
   claim if result is some(teams) { group.is_split(teams, rules.count, players) }
+  claim if result is some(teams) {
+    is_best_split(rules, players, least_wait, teams)
+  } else {
+    has_no_rival(rules, players, least_wait)
+  }
 
   var search = Search { scratch_roles: casting.first_accepted(players) }
   parties = search.list_squads(players)
   prove has_party(parties, 0)
   proof nothing_is_formed(rules, players, Tally { wait: least_wait })
   search.form_teams(rules, players, 0, parties, Tally { wait: least_wait })
+  prove every rival: Rival {
+    if rival.is_valid(rules, players, least_wait) { rival.is_matched(rules, search.best_rank) }
+  } by {
+    rival_is_on_course(rules, players, rival, least_wait)
+  }
+
   if search.best_rank is none { return none }
 
   var teams: Teams = [0; max_players]
@@ -72,6 +109,7 @@ pub fn best_split(rules: TeamRules, players: [Player], least_wait: Duration) -> 
   }
 
   proof rosters_are_members(players, search.best, rules.count, teams)
+  proof best_is_best(rules, players, least_wait, search, teams)
   teams
 }
 
@@ -232,6 +270,15 @@ fn Search.form_teams(
   proved require left != 0 and is_partial_split(rules, players, @current[..team], left, so_far)
   claim @has_right_tables(rules, players) and @has_sound_best(rules, players)
   claim @current[..team] == (old @current)[..team]
+  claim is_no_worse(@best_rank, old @best_rank, so_far.wait)
+
+  // It misses nothing: it ends with a split that's as good as any way to finish this one.
+  claim every rival: Rival {
+    if rival.is_on_course(rules.slots, players, left, rules.count - team, so_far) {
+      rival.is_matched(rules, @best_rank)
+    }
+  }
+
   claim never panics except ["deep recursion"]
   decreases rules.count - team
 
@@ -242,10 +289,26 @@ fn Search.form_teams(
   optional = left ^ certain
 
   var joining = optional
+  prove every rival: Rival {
+    if rival.is_on_course(rules.slots, players, left, rules.count - team, so_far) {
+      is_still_to_try(rival.next_team(left), certain, optional, joining)
+    }
+  } by {
+    next_team_is_a_candidate(rules.slots, players, rival, left, later_teams, so_far)
+  }
+
   loop {
     invariant is_subset(joining, optional) and @current[..team] == (old @current)[..team]
     invariant @has_right_tables(rules, players) and @has_sound_best(rules, players)
+    invariant is_no_worse(@best_rank, old @best_rank, so_far.wait)
+    invariant every rival: Rival {
+      if rival.is_on_course(rules.slots, players, left, rules.count - team, so_far) {
+        rival.is_matched(rules, @best_rank)
+          or is_still_to_try(rival.next_team(left), certain, optional, joining)
+      }
+    }
 
+    spec best_before = @best_rank
     parties = certain | joining
     rest = left ^ parties
     proof candidate_is_valid(left, certain, joining, all_parties(players))
@@ -263,6 +326,7 @@ fn Search.form_teams(
       )
       prove @current[..team + 1] == @current[..team] + [parties]
       if later_teams == 0 {
+        proof rivals_are_no_better(rules, players, rest, later_teams, tally)
         @best = @current
         @best_rank = tally.rank(rules)
       } else {
@@ -270,6 +334,17 @@ fn Search.form_teams(
       }
     }
 
+    prove is_no_worse(@best_rank, best_before, so_far.wait)
+    prove every rival: Rival {
+      if rival.is_on_course(rules.slots, players, left, rules.count - team, so_far)
+          and rival.next_team(left) == parties {
+        rival.is_matched(rules, @best_rank)
+      }
+    } by {
+      prove rival.goes_through(rules.slots, players, parties, rest, later_teams, so_far)
+    }
+
+    proof no_candidate_is_skipped(certain, optional, joining)
     if joining == 0 { return }
     joining = (joining - 1) & optional
   }
@@ -298,7 +373,36 @@ fn Search.try_team(
       and takes_in(so_far, tally, rules, players, parties, fit)
   }
 
+  claim if result is some(tally) { @is_promising(rank_of(rules, tally)) }
+
+  // It only gives up on a rival that's no better than the best split so far.
+  claim every rival: Rival {
+    if rival.goes_through(rules.slots, players, parties, rest, later_teams, so_far) {
+      if result is some(tally) {
+        rival.is_on_course(rules.slots, players, rest, later_teams, tally)
+      } else {
+        rival.is_matched(rules, @best_rank)
+      }
+    }
+  }
+
   claim never panics except ["deep recursion"]
+
+  prove every rival: Rival {
+    if rival.goes_through(rules.slots, players, parties, rest, later_teams, so_far) {
+      rest.count_ones() >= later_teams and rival.tally.covers_averages(players, rest, later_teams)
+    }
+  } by {
+    averages_are_covered(
+      rules.slots,
+      players,
+      rival,
+      rest,
+      later_teams,
+      rival.spare(so_far)
+        - compromises_of(rules.slots, players, members_of(players, parties), rival.roles),
+    )
+  }
 
   if rest.count_ones() < later_teams { return none }
 
@@ -307,6 +411,25 @@ fn Search.try_team(
   var tally = so_far
   tally.add(@squads[parties], 1)
   if later_teams > 0 { tally.add(@squads[rest], later_teams) }
+  prove later_teams == 0 or is_squad(@squads[rest], players, rest)
+  prove every rival: Rival {
+    if rival.goes_through(rules.slots, players, parties, rest, later_teams, so_far) {
+      rival.is_on_course(rules.slots, players, rest, later_teams, tally)
+    }
+  } by {
+    spare_compromises_do_no_harm(
+      rules.slots,
+      players,
+      rival,
+      rest,
+      later_teams,
+      rival.spare(so_far)
+        - compromises_of(rules.slots, players, members_of(players, parties), rival.roles),
+      rival.spare(tally),
+    )
+  }
+
+  proof rivals_are_no_better(rules, players, rest, later_teams, tally)
   if not @is_promising(tally.rank(rules)) { return none }
 
   // Roles come last, since they cost the most to work out.
@@ -319,6 +442,26 @@ fn Search.try_team(
   @fits[parties] = fit
   tally.wait = max(tally.wait, fit.wait)
   tally.role_compromises += fit.compromises
+  prove every rival: Rival {
+    if rival.goes_through(rules.slots, players, parties, rest, later_teams, so_far) {
+      rival.is_on_course(rules.slots, players, rest, later_teams, tally)
+    }
+  } by {
+    prove casting.is_unbeaten(fit, rules.slots, players, members)
+    prove fit.compromises <= compromises_of(rules.slots, players, members, rival.roles)
+      and fit.wait <= rival.tally.wait
+    spare_compromises_do_no_harm(
+      rules.slots,
+      players,
+      rival,
+      rest,
+      later_teams,
+      rival.spare(so_far) - compromises_of(rules.slots, players, members, rival.roles),
+      rival.spare(tally),
+    )
+  }
+
+  proof rivals_are_no_better(rules, players, rest, later_teams, tally)
   if @is_promising(tally.rank(rules)) { tally } else { none }
 }
 
