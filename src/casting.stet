@@ -6,11 +6,12 @@
 // so are the open ones. Filling the slots in order, and moving players to make room, fills as many
 // of every prefix as can be filled. One pass therefore gives the best roles for all waits at once.
 
-part proofs/filling, proofs/recruiting, proofs/slots
+part proofs/filling, proofs/limits, proofs/recruiting, proofs/slots
 
 import ./group { Player, PlayerSet, Position, Teams, roster }
 import ./parser { BadRules }
 import ./rulebook { Role, Rulebook, TeamCount, max_players }
+import ./schedule
 
 // The place of a team's nth player in some role.
 pub type Slot { role: Role, nth: Int, required_until: Duration, open_from: Duration }

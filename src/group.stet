@@ -77,6 +77,26 @@ pub data Seat { team: Team, role: Role }
 // The first seats belong to the group's players, in their order. The rest mean nothing.
 pub data Lineup { seats: [Seat; max_players], region: Size }
 
+pub spec fn Lineup.teams(self) -> Teams {
+  opaque
+
+  claim every at: Position { result[at] == @seats[at].team }
+
+  var teams: Teams = [0; max_players]
+  for at in 0..max_players { teams[at] = @seats[at].team }
+  teams
+}
+
+pub spec fn Lineup.roles(self) -> [Role; max_players] {
+  opaque
+
+  claim every at: Position { result[at] == @seats[at].role }
+
+  var roles: [Role; max_players] = [0; max_players]
+  for at in 0..max_players { roles[at] = @seats[at].role }
+  roles
+}
+
 // A mistake by the caller. A case's number is the position of the player at fault.
 pub type BadGroup =
   | no_players
@@ -148,9 +168,20 @@ pub fn waiting_since(players: [Player], group_wait: GroupWait) -> Moment {
 // Returns the difference between the highest skill and the lowest.
 pub fn skill_spread(players: [Player]) -> Int {
   require players.size >= 1
+  claim every a in players {
+    every b in players { a.skill - b.skill <= result }
+  }
+
+  claim any a in players {
+    any b in players { a.skill - b.skill == result }
+  }
 
   var lowest = players[0].skill, highest = players[0].skill
-  for player in players {
+  for at, player in players {
+    invariant (any low in players { low.skill == lowest })
+      and any high in players { high.skill == highest }
+    invariant every done in players[..at] { lowest <= done.skill <= highest }
+
     lowest = min(lowest, player.skill)
     highest = max(highest, player.skill)
   }

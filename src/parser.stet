@@ -191,7 +191,7 @@ fn parse_measure(text: Str, roles: [Text]) -> (Measure, Str) {
 
 // Reads limits such as "50, 80 after 20s, any after 2m".
 fn parse_schedule(text: Str, bound: Bound) -> Schedule {
-  claim if succeeds { result.bound == bound }
+  claim if succeeds { result.bound == bound and result.steps[0].limit >= 0 }
   claim if succeeds and not text.has(',') {
     text.word_list().size == 1
       and result.steps.size == 1

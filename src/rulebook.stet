@@ -25,9 +25,10 @@ pub type Measure =
 // A hard limit is a rule whose schedule has only its first step.
 pub data Rule { measure: Measure, schedule: Schedule }
 
-// Whether a rule's role is one of the game's, and only a headcount has a minimum.
+// Whether a rule's role is one of the game's, no limit starts below zero, and only a headcount has
+// a minimum.
 pub spec fn Rule.is_well_formed(self, role_count: Size) -> Bool {
-  match @measure {
+  @schedule.steps[0].limit >= 0 and match @measure {
     :role(role) => role < role_count
     :team_size => true
     else => @schedule.bound is :at_most

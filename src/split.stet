@@ -1,12 +1,13 @@
 // Finds the best way to split a group into teams. It forms one team at a time from whole parties,
 // and abandons a partial split as soon as that can't beat the best one so far.
 
-part proofs/rivals, proofs/squads, proofs/tallies
+part proofs/lineups, proofs/rivals, proofs/squads, proofs/tallies
 
 import ./casting { Fit, Roles, Slot }
-import ./group { Player, PlayerSet, Position, SetBits, Team, Teams, are_friends, set_count }
+import ./group { Lineup, Player, PlayerSet, Position, SetBits, Team, Teams, are_friends, set_count }
+import ./judge
 import ./parser { BadRules }
-import ./rulebook { Headcount, Measure, Rulebook, TeamCount, max_players }
+import ./rulebook { Headcount, Measure, Role, Rulebook, TeamCount, max_players }
 import ./schedule { Bound, Schedule }
 
 // The wait that each number of players needs.
@@ -33,7 +34,20 @@ pub type TeamRules {
 
 pub spec fn TeamRules.is_compiled_from(self, book: Rulebook) -> Bool {
   opaque
-  @count == book.team_count and casting.are_slots_of(book, @slots)
+  @count == book.team_count
+    and casting.are_slots_of(book, @slots)
+    and book.is_well_formed()
+    and (every size in 0..=max_players {
+      @smallest_team[size] == book.wait_for_bound(:team_size, :at_least, size)
+        and @largest_team[size] == book.wait_for_bound(:team_size, :at_most, size)
+        and @size_gap[size] == book.wait_for_bound(:team_size_gap, :at_most, size)
+    })
+    and (every limit in @skill_gap {
+      any rule in book.rules { rule.measure is :team_skill_gap and rule.schedule == limit }
+    })
+    and every rule in book.rules {
+      if rule.measure is :team_skill_gap { @skill_gap.has(rule.schedule) }
+    }
 }
 
 pub fn TeamRules.new(book: Rulebook) -> TeamRules fails BadRules {
