@@ -3,7 +3,7 @@
 
 pub module
 
-part laws
+part laws, src/proofs/plans
 
 import ./src/casting
 import ./src/group
@@ -93,6 +93,13 @@ export fn Rules.evaluate(self, players: [Player], now: Moment) -> Verdict fails 
     region.is_best(players, @book.regions.size, lineup.region)
   }
 
+  // If any lineup at all meets the rules, the group is ready.
+  claim every lineup: Lineup {
+    if succeeds and qualifies(@book, players, lineup, now) { result is :ready(_) }
+  }
+
+  claim if succeeds and result is :impossible(measure) { is_in_the_way(@book, players, measure) }
+
   group.validate(@book, players)
   match @plan(players) {
     :from(start, lineup) => if now >= start { :ready(lineup) } else { :wait_until(start) }
@@ -122,6 +129,32 @@ spec fn is_playable(book: Rulebook, players: [Player], lineup: Lineup) -> Bool {
   }
 }
 
+spec fn qualifies(book: Rulebook, players: [Player], lineup: Lineup, now: Moment) -> Bool {
+  players.size >= 1
+    and is_playable(book, players, lineup)
+    and judge.meets_rules(book, players, lineup, now)
+}
+
+// Whether a measure is a true reason for calling a group impossible.
+spec fn is_in_the_way(book: Rulebook, players: [Player], measure: Measure) -> Bool {
+  require 1 <= players.size <= max_players
+
+  rules_out_everything = match measure {
+    :ping => every at in 0..book.regions.size {
+      not (region.is_reachable(players, at)
+        and book.allows(:ping, :at_most, region.worst_ping(players, at), judge.longest_wait))
+    }
+    :skill_spread =>
+      not book.allows(measure, :at_most, group.skill_spread(players), judge.longest_wait)
+    :team_size => every lineup: Lineup { not is_playable(book, players, lineup) }
+    else => false
+  }
+
+  rules_out_everything or any lineup: Lineup {
+    is_playable(book, players, lineup) and judge.is_first_obstacle(book, players, lineup, measure)
+  }
+}
+
 type Plan = from(Moment, Lineup) | blocked_by(Measure)
 
 // This isn't told the time, which is why waiting can't cost a group its match.
@@ -136,20 +169,45 @@ fn Rules.plan(self, players: [Player]) -> Plan {
 
   claim if result is :from(_, lineup) { region.is_best(players, @book.regions.size, lineup.region) }
 
+  claim every other: Lineup {
+    every now: Moment {
+      if qualifies(@book, players, other, now) { result is :from(start, _) and now >= start }
+    }
+  }
+
+  claim if result is :blocked_by(measure) { is_in_the_way(@book, players, measure) }
+
+  proof qualifying_takes_time(self, players)
+
   // These don't depend on the teams, so they can rule a group out without a search.
   server = region.best_region(players, @book.regions.size) else return :blocked_by(:ping)
   ping_wait = @book.wait_for_bound(:ping, :at_most, server.worst_ping)
+  proof no_region_is_sooner(@book, players, server.region)
   if ping_wait == endless { return :blocked_by(:ping) }
   spread_wait = @book.wait_for_bound(:skill_spread, :at_most, group.skill_spread(players))
   if spread_wait == endless { return :blocked_by(:skill_spread) }
 
   proof casting.slots_seat_any_group(@book, @team_rules.slots, players)
-  teams = split.best_split(@team_rules, players, max(ping_wait, spread_wait))
-    else return :blocked_by(:team_size)
+  least_wait = max(ping_wait, spread_wait)
+  teams = split.best_split(@team_rules, players, least_wait) else {
+    proof nothing_is_playable(self, players, least_wait)
+    return :blocked_by(:team_size)
+  }
+
   roles = casting.cast_teams(@team_rules.slots, players, teams, @team_rules.count)
 
   var lineup = Lineup { seats: [Seat { team: 0, role: 0 }; max_players], region: server.region }
-  for at in 0..players.size { lineup.seats[at] = Seat { team: teams[at], role: roles[at] } }
+  for at in 0..max_players { lineup.seats[at] = Seat { team: teams[at], role: roles[at] } }
+
+  prove is_playable(@book, players, lineup)
+  proof lineup_is_chosen(self, players, least_wait, teams, roles, lineup)
+  prove every other: Lineup {
+    every now: Moment {
+      if qualifies(@book, players, other, now) { judge.meets_rules(@book, players, lineup, now) }
+    }
+  } by {
+    no_lineup_is_sooner(self, players, lineup, other, now)
+  }
 
   match judge.outlook(@book, players, lineup) {
     :from(start) => :from(start, lineup)

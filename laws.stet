@@ -72,3 +72,37 @@ pub proof fn a_hard_ping_is_never_exceeded(
     }
   }
 }
+
+// No lineup at all could have played before the time that a group is told.
+pub proof fn no_group_waits_too_long(
+  rules: Rules,
+  players: [Player],
+  now: Moment,
+  lineup: Lineup,
+  earlier: Moment,
+) {
+  claim if rules.evaluate(players, now) returns :wait_until(start) and earlier < start {
+    not qualifies(rules.book, players, lineup, earlier)
+  }
+
+  if rules.evaluate(players, now) returns :wait_until(start) and earlier < start {
+    prove rules.evaluate(players, earlier) is not :ready(_)
+  }
+}
+
+// A group is only called impossible if no lineup would do, after any wait.
+pub proof fn no_good_group_is_turned_away(
+  rules: Rules,
+  players: [Player],
+  now: Moment,
+  lineup: Lineup,
+  other: Moment,
+) {
+  claim if rules.evaluate(players, now) returns :impossible(_) {
+    not qualifies(rules.book, players, lineup, other)
+  }
+
+  if rules.evaluate(players, now) returns :impossible(_) {
+    prove rules.evaluate(players, other) is not :ready(_)
+  }
+}

@@ -11,7 +11,7 @@ pub spec fn is_reachable(players: [Player], region: Size) -> Bool {
 
 pub spec fn worst_ping(players: [Player], region: Size) -> Int {
   claim every player in players { (player.ping(region) else 0) <= result }
-  claim result >= 0
+  claim 0 <= result <= u32.max_value()
   claim players.is_empty() or any player in players { (player.ping(region) else 0) == result }
 
   last = players.last() else return 0

@@ -1,0 +1,183 @@
+// Joins what's proved of the region, the search and the roles, to show that no lineup beats a plan.
+
+part of fair_match
+
+spec fn waited(book: Rulebook, players: [Player], now: Moment) -> Duration {
+  require players.size >= 1
+
+  min(now - group.waiting_since(players, book.group_wait), judge.longest_wait)
+}
+
+spec fn wait_for_region(book: Rulebook, players: [Player], at: Size) -> Duration {
+  book.wait_for_bound(:ping, :at_most, region.worst_ping(players, at))
+}
+
+// The wait that every lineup in a region needs, whatever its teams.
+spec fn least_wait_in(book: Rulebook, players: [Player], at: Size) -> Duration {
+  require players.size >= 1
+
+  max(
+    wait_for_region(book, players, at),
+    book.wait_for_bound(:skill_spread, :at_most, group.skill_spread(players)),
+  )
+}
+
+proof fn group_rules_are_met(book: Rulebook, players: [Player], lineup: Lineup, wait: Duration) {
+  require book.is_well_formed(),
+    1 <= players.size <= max_players,
+    region.is_reachable(players, lineup.region),
+    0s <= wait < endless
+  claim (least_wait_in(book, players, lineup.region) <= wait) == every rule in book.rules {
+    if rule.measure is :ping | :skill_spread {
+      judge.meets_rule(rule, book.team_count, players, lineup, wait)
+    }
+  }
+
+  worst = region.worst_ping(players, lineup.region)
+  spread = group.skill_spread(players)
+  prove every rule in book.rules {
+    if rule.measure is :ping {
+      rule.schedule.bound is :at_most
+        and judge.meets_rule(rule, book.team_count, players, lineup, wait)
+          == rule.schedule.allows(worst, wait)
+    }
+  }
+
+  prove every rule in book.rules {
+    if rule.measure is :skill_spread {
+      rule.schedule.bound is :at_most
+        and judge.meets_rule(rule, book.team_count, players, lineup, wait)
+          == rule.schedule.allows(spread, wait)
+    }
+  }
+
+  prove (least_wait_in(book, players, lineup.region) <= wait)
+    == (book.allows(:ping, :at_most, worst, wait)
+      and book.allows(:skill_spread, :at_most, spread, wait))
+}
+
+// The rules are those on the whole group, and those on its teams.
+proof fn rules_are_in_two_parts(book: Rulebook, players: [Player], lineup: Lineup, now: Moment) {
+  require book.is_well_formed(),
+    1 <= players.size <= max_players,
+    region.is_reachable(players, lineup.region)
+
+  spec wait = waited(book, players, now)
+  claim judge.meets_rules(book, players, lineup, now)
+    == (least_wait_in(book, players, lineup.region) <= wait
+      and split.meets_team_rules(book, players, lineup, wait))
+
+  if wait < 0s { return }
+  whole_wait = now - group.waiting_since(players, book.group_wait)
+  prove every rule in book.rules {
+    judge.meets_rule(rule, book.team_count, players, lineup, whole_wait)
+      == judge.meets_rule(rule, book.team_count, players, lineup, wait)
+  } by {
+    judge.nothing_loosens_after_the_longest_wait(rule, book.team_count, players, lineup, whole_wait)
+  }
+
+  group_rules_are_met(book, players, lineup, wait)
+}
+
+proof fn playable_is_seated(rules: Rules, players: [Player], lineup: Lineup) {
+  require group.is_valid(rules.book, players), is_playable(rules.book, players, lineup)
+  claim split.is_seated(rules.team_rules, players, lineup)
+  claim lineup.region < rules.book.regions.size and region.is_reachable(players, lineup.region)
+}
+
+proof fn qualifying_takes_time(rules: Rules, players: [Player]) {
+  require group.is_valid(rules.book, players)
+  claim every lineup: Lineup {
+    every now: Moment {
+      if qualifies(rules.book, players, lineup, now) {
+        lineup.region < rules.book.regions.size
+          and region.is_reachable(players, lineup.region)
+          and least_wait_in(rules.book, players, lineup.region) < endless
+      }
+    }
+  } by {
+    playable_is_seated(rules, players, lineup)
+    rules_are_in_two_parts(rules.book, players, lineup, now)
+  }
+}
+
+proof fn no_region_is_sooner(book: Rulebook, players: [Player], best: Size) {
+  require region.is_best(players, book.regions.size, best)
+  claim every other in 0..book.regions.size {
+    if region.is_reachable(players, other) {
+      wait_for_region(book, players, best) <= wait_for_region(book, players, other)
+    }
+  } by {
+    rulebook.milder_waits_less(
+      book,
+      :ping,
+      :at_most,
+      region.worst_ping(players, best),
+      region.worst_ping(players, other),
+    )
+  }
+}
+
+proof fn nothing_is_playable(rules: Rules, players: [Player], least_wait: Duration) {
+  require group.is_valid(rules.book, players),
+    split.has_no_rival(rules.team_rules, players, least_wait)
+  claim every lineup: Lineup { not is_playable(rules.book, players, lineup) } by {
+    split.no_lineup_was_missed(rules.team_rules, players, least_wait, lineup)
+    if is_playable(rules.book, players, lineup) { playable_is_seated(rules, players, lineup) }
+  }
+}
+
+proof fn lineup_is_chosen(
+  rules: Rules,
+  players: [Player],
+  least_wait: Duration,
+  teams: group.Teams,
+  roles: casting.Roles,
+  lineup: Lineup,
+) {
+  require group.is_valid(rules.book, players), is_playable(rules.book, players, lineup)
+  require split.is_best_split(rules.team_rules, players, least_wait, teams),
+    split.are_best_roles(rules.team_rules, players, teams, roles)
+  require lineup.teams() == teams, lineup.roles() == roles
+  claim split.is_chosen(rules.team_rules, players, least_wait, lineup)
+
+  playable_is_seated(rules, players, lineup)
+}
+
+// Whether a lineup is the one that `plan` makes.
+spec fn is_planned(rules: Rules, players: [Player], lineup: Lineup) -> Bool {
+  group.is_valid(rules.book, players)
+    and region.is_best(players, rules.book.regions.size, lineup.region)
+    and split.is_chosen(
+      rules.team_rules,
+      players,
+      least_wait_in(rules.book, players, lineup.region),
+      lineup,
+    )
+}
+
+proof fn no_lineup_is_sooner(
+  rules: Rules,
+  players: [Player],
+  planned: Lineup,
+  other: Lineup,
+  now: Moment,
+) {
+  require is_planned(rules, players, planned), qualifies(rules.book, players, other, now)
+  claim judge.meets_rules(rules.book, players, planned, now)
+
+  playable_is_seated(rules, players, other)
+  no_region_is_sooner(rules.book, players, planned.region)
+  rules_are_in_two_parts(rules.book, players, other, now)
+  rules_are_in_two_parts(rules.book, players, planned, now)
+  least_wait = least_wait_in(rules.book, players, planned.region)
+  split.chosen_is_soonest(
+    rules.team_rules,
+    rules.book,
+    players,
+    least_wait,
+    planned,
+    other,
+    waited(rules.book, players, now),
+  )
+}
