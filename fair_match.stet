@@ -5,6 +5,7 @@ pub module
 
 part laws, src/proofs/plans
 
+import ./src/balance
 import ./src/casting
 import ./src/group
 import ./src/judge
@@ -98,6 +99,9 @@ export fn Rules.evaluate(self, players: [Player], now: Moment) -> Verdict fails 
     if succeeds and qualifies(@book, players, lineup, now) { result is :ready(_) }
   }
 
+  // No lineup that qualifies as soon is better balanced.
+  claim if succeeds and result is :ready(lineup) { is_fairest(@book, players, lineup) }
+
   claim if succeeds and result is :impossible(measure) { is_in_the_way(@book, players, measure) }
 
   group.validate(@book, players)
@@ -133,6 +137,16 @@ spec fn qualifies(book: Rulebook, players: [Player], lineup: Lineup, now: Moment
   players.size >= 1
     and is_playable(book, players, lineup)
     and judge.meets_rules(book, players, lineup, now)
+}
+
+spec fn is_fairest(book: Rulebook, players: [Player], lineup: Lineup) -> Bool {
+  every other: Lineup {
+    is_as_soon = every now: Moment {
+      if qualifies(book, players, lineup, now) { qualifies(book, players, other, now) }
+    }
+
+    if is_as_soon { balance.is_as_balanced(book, players, lineup, other) }
+  }
 }
 
 // Whether a measure is a true reason for calling a group impossible.
@@ -175,6 +189,7 @@ fn Rules.plan(self, players: [Player]) -> Plan {
     }
   }
 
+  claim if result is :from(_, lineup) { is_fairest(@book, players, lineup) }
   claim if result is :blocked_by(measure) { is_in_the_way(@book, players, measure) }
 
   proof qualifying_takes_time(self, players)
@@ -210,7 +225,10 @@ fn Rules.plan(self, players: [Player]) -> Plan {
   }
 
   match judge.outlook(@book, players, lineup) {
-    :from(start) => :from(start, lineup)
+    :from(start) => {
+      proof planned_is_fairest(self, players, lineup, start)
+      :from(start, lineup)
+    }
     :blocked_by(measure) => :blocked_by(measure)
   }
 }

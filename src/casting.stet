@@ -8,6 +8,7 @@
 
 part proofs/filling, proofs/limits, proofs/recruiting, proofs/slots
 
+import ./balance
 import ./group { Player, PlayerSet, Position, Teams, roster }
 import ./parser { BadRules }
 import ./rulebook { Role, Rulebook, TeamCount, max_players }

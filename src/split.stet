@@ -1,8 +1,9 @@
 // Finds the best way to split a group into teams. It forms one team at a time from whole parties,
 // and abandons a partial split as soon as that can't beat the best one so far.
 
-part proofs/lineups, proofs/rivals, proofs/squads, proofs/tallies
+part proofs/fairness, proofs/lineups, proofs/rivals, proofs/squads, proofs/tallies
 
+import ./balance
 import ./casting { Fit, Roles, Slot }
 import ./group { Lineup, Player, PlayerSet, Position, SetBits, Team, Teams, are_friends, set_count }
 import ./judge

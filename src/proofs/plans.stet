@@ -181,3 +181,44 @@ proof fn no_lineup_is_sooner(
     waited(rules.book, players, now),
   )
 }
+
+proof fn no_lineup_is_fairer(
+  rules: Rules,
+  players: [Player],
+  planned: Lineup,
+  other: Lineup,
+  start: Moment,
+) {
+  require is_planned(rules, players, planned), qualifies(rules.book, players, other, start)
+  require every now: Moment {
+    judge.meets_rules(rules.book, players, planned, now) == (now >= start)
+  }
+
+  claim balance.is_as_balanced(rules.book, players, planned, other)
+
+  playable_is_seated(rules, players, other)
+  rules_are_in_two_parts(rules.book, players, other, start)
+  rules_are_in_two_parts(rules.book, players, planned, start)
+  rules_are_in_two_parts(rules.book, players, planned, start - 1us)
+  least_wait = least_wait_in(rules.book, players, planned.region)
+  wait = waited(rules.book, players, start)
+  split.chosen_is_fairest(rules.team_rules, rules.book, players, least_wait, planned, other, wait)
+}
+
+proof fn planned_is_fairest(rules: Rules, players: [Player], planned: Lineup, start: Moment) {
+  require is_planned(rules, players, planned), is_playable(rules.book, players, planned)
+  require every now: Moment {
+    judge.meets_rules(rules.book, players, planned, now) == (now >= start)
+  }
+
+  claim is_fairest(rules.book, players, planned)
+
+  prove qualifies(rules.book, players, planned, start)
+  prove every other: Lineup {
+    if qualifies(rules.book, players, other, start) {
+      balance.is_as_balanced(rules.book, players, planned, other)
+    }
+  } by {
+    no_lineup_is_fairer(rules, players, planned, other, start)
+  }
+}

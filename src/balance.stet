@@ -1,0 +1,100 @@
+// Says what it means for one lineup to be better balanced than another. Only claims use this, and
+// it takes nothing from the search.
+
+import ./group { Lineup, Player }
+import ./judge { strength }
+import ./rulebook { Role, Rulebook, max_players }
+
+// A mean of up to ten numbers is a whole number of these parts.
+pub const parts = 2 * 3 * 4 * 5 * 6 * 7 * 8 * 9 * 10
+
+// A team's mean skill, in parts.
+pub spec fn mean_skill(players: [Player], lineup: Lineup, team: Int) -> Int {
+  require players.size <= max_players
+
+  spec whole = strength(players, lineup, team)
+  claim if whole.size > 0 { result * whole.size == whole.total_skill * parts } by {
+    cases whole.size
+  }
+
+  judge.Strength { size, total_skill } = strength(players, lineup, team)
+  if size == 0 { 0 } else { total_skill * (parts / size) }
+}
+
+pub spec fn highest(values: [Int]) -> Int {
+  claim values.size == 0 or (values.has(result) and every value in values { value <= result })
+
+  last = values.last() else return 0
+  if values.size == 1 { last } else { max(highest(values[..values.size - 1]), last) }
+}
+
+pub spec fn lowest(values: [Int]) -> Int {
+  claim values.size == 0 or (values.has(result) and every value in values { value >= result })
+
+  last = values.last() else return 0
+  if values.size == 1 { last } else { min(lowest(values[..values.size - 1]), last) }
+}
+
+pub spec fn spread(values: [Int]) -> Int { highest(values) - lowest(values) }
+
+pub spec fn size_gap(book: Rulebook, players: [Player], lineup: Lineup) -> Int {
+  require players.size <= max_players
+
+  spread(range_list(0, book.team_count).map(team => Int(strength(players, lineup, team).size)))
+}
+
+pub spec fn skill_gap(book: Rulebook, players: [Player], lineup: Lineup) -> Int {
+  require players.size <= max_players
+
+  spread(range_list(0, book.team_count).map(team => mean_skill(players, lineup, team)))
+}
+
+// Whether a team that has `count` players in a role has an nth one who's over the starting maximum,
+// or lacks one who's needed for the starting minimum.
+pub spec fn is_compromise(book: Rulebook, role: Role, count: Int, nth: Int) -> Bool {
+  require 1 <= nth <= max_players + 1
+
+  if nth <= count {
+    not book.allows(:role(role), :at_most, nth, 0s)
+  } else {
+    not book.allows(:role(role), :at_least, nth - 1, 0s)
+  }
+}
+
+// A minimum above eleven counts as eleven, which makes the same difference to every lineup.
+pub spec fn team_compromises(book: Rulebook, players: [Player], lineup: Lineup, team: Int) -> Int {
+  require players.size <= max_players
+
+  range_list(0, book.roles.size).sum(role => {
+    count = lineup.seats[..players.size].count(seat => seat.team == team and seat.role == role)
+    range_list(1, max_players + 2).count(nth => is_compromise(book, role, count, nth))
+  })
+}
+
+pub spec fn compromises(book: Rulebook, players: [Player], lineup: Lineup) -> Int {
+  require players.size <= max_players
+
+  range_list(0, book.team_count).sum(team => team_compromises(book, players, lineup, team))
+}
+
+// Even team sizes matter most, then roles that are close to the starting rules, and then close mean
+// skills.
+pub spec fn is_as_balanced(
+  book: Rulebook,
+  players: [Player],
+  lineup: Lineup,
+  other: Lineup,
+) -> Bool {
+  opaque
+  players.size <= max_players
+    and (
+      size_gap(book, players, lineup),
+      compromises(book, players, lineup),
+      skill_gap(book, players, lineup),
+    )
+      <= (
+        size_gap(book, players, other),
+        compromises(book, players, other),
+        skill_gap(book, players, other),
+      )
+}
