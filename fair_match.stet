@@ -40,6 +40,8 @@ pub type Rules { book: Rulebook, team_rules: TeamRules }
 
 // Compiles rules from text, whose format is in README.md.
 export fn compile(text: Str) -> Rules fails BadRules {
+  claim never panics except ["deep recursion"]
+
   // Each `hard` line becomes limits that have no schedule, with the number that it gives.
   claim if succeeds {
     every line in text.trim_prefix("\u{feff}").lines() {

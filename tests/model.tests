@@ -208,6 +208,21 @@ fn World.expect_as_good(self, players: [Player], lineup: Lineup, best: Answer) {
   expect compromises == best.score.1
 }
 
+// Whether some number of players on each team, in some roles, is ever allowed. Nothing else can
+// rule out every group, since players may be alike and have no delay.
+fn World.can_be_met(self) -> Bool {
+  // The roles that no limit names can take any number of players.
+  has_free_role = @popular_roles.size < @role_count
+  var totals: List<Int> = if has_free_role { List.filled_by(11, count => count) } else { [0] }
+  for role in @popular_roles {
+    counts =
+      List.filled_by(11, count => count).filter(count => @allows(:role(role), count, last_step))
+    totals = Set.of(totals.flat_map(total => counts.map(count => total + count))).keys()
+  }
+
+  totals.any(size => 1 <= size * @team_count <= 10 and @allows(:team_size, size, last_step))
+}
+
 // The same starting limits, all of which are lifted after one step.
 fn World.lifted(self) -> World {
   World { ..self, limits: @limits.map(limit => Limit { ..limit, values: [limit.values[0], none] }) }
@@ -404,9 +419,11 @@ fn compare(seed: Int, player_count: Int, team_count: Int, friend_count: Size = 0
   answer = world.first_match(players)
   rules = fair_match.compile(world.text()) catch e {
     expect e.reason == "no group of up to 10 could meet these rules" and answer is none
+    expect not world.can_be_met()
     return :bad_rules
   }
 
+  expect world.can_be_met()
   queued = players.map(player => player.queued_at).sorted()
   since = if world.counts_longest_wait { queued[0] } else { queued[player_count - 1] }
   best = answer else {
@@ -444,6 +461,7 @@ test "small groups get the model's answers, and each kind of answer is common" {
     expect outcomes.count(outcome => outcome == :impossible(reason)) >= 20
   }
 
+  expect outcomes.count(outcome => outcome is :bad_rules) >= 20
   for role in [0, 32, 63] { expect outcomes.has(:impossible(:role(role))) }
 }
 
