@@ -1,5 +1,7 @@
 // Tests what crosses between C++ and the library. The matchmaking itself is tested in Stet.
 #undef NDEBUG
+#include <pthread.h>
+
 #include <cassert>
 #include <functional>
 #include <iostream>
@@ -82,6 +84,66 @@ void an_impossible_group_gets_a_reason(const Rules& rules) {
   assert(reason.measure == Measure::ping && !reason.role);
 }
 
+void each_reason_keeps_its_name() {
+  const std::vector<Player> players = {
+      {std::nullopt, 0, 0s, healer, {ping(10)}},
+      {std::nullopt, 0, 0s, healer, {ping(10)}},
+      {std::nullopt, 9, 0s, healer, {ping(10)}},
+  };
+  const std::pair<std::string, Measure> cases[] = {
+      {"team_size >= 2", Measure::team_size},
+      {"team_size_gap <= 0", Measure::team_size_gap},
+      {"role damage >= 1", Measure::role},
+      {"skill_spread <= 8", Measure::skill_spread},
+      {"team_skill_gap <= 4", Measure::team_skill_gap},
+      {"ping <= 9", Measure::ping},
+  };
+  for (const auto& [rule, measure] : cases) {
+    const Rules rules("teams 2\nroles healer damage\nregions eu\n" + rule);
+    assert(std::get<Impossible>(rules.evaluate(players, 0s)).measure == measure);
+  }
+}
+
+// The verdict changes if any of these numbers loses its high bits on the way.
+void the_largest_numbers_arrive_whole() {
+  std::string text = "teams 2\nregions eu us\nroles";
+  for (int role = 0; role < 64; ++role) text += " r" + std::to_string(role);
+  const Rules rules(text + "\nteam_skill_gap <= 4294967294, 4294967295 after 1us");
+
+  const Time queued_at(std::int64_t{1} << 58);
+  const std::vector<Ping> pings = {ping(1u << 31), ping((1u << 31) - 1)};
+  const std::vector<Player> players = {
+      {0, INT32_MIN, queued_at, rules.role_bit("r63"), pings},
+      {std::uint64_t{1} << 63, INT32_MAX, queued_at, rules.role_bit("r32"), pings},
+  };
+  assert(std::get<WaitUntil>(rules.evaluate(players, queued_at)).time == queued_at + 1us);
+
+  const Ready ready = std::get<Ready>(rules.evaluate(players, queued_at + 1us));
+  assert(ready.seats[0].role == 63 && ready.seats[1].role == 32 && ready.region == 1);
+}
+
+// Ten teams make the search recurse the deepest, and a chain of ten roles does so for casting.
+void the_deepest_calls_fit_the_promised_stack() {
+  auto run = [](void*) -> void* {
+    const std::string heading = "roles a b c d e f g h i j\nregions eu\nteams ";
+    std::vector<Player> players;
+    for (int at = 0; at < 10; ++at) {
+      players.push_back({std::nullopt, 0, 0s, at < 9 ? std::uint64_t{3} << at : 1, {ping(1)}});
+    }
+    assert(std::get<Ready>(Rules(heading + "10").evaluate(players, 0s)).seats[9].team == 9);
+    assert(std::get<Ready>(Rules(heading + "1").evaluate(players, 0s)).seats[0].role == 1);
+    return nullptr;
+  };
+
+  pthread_attr_t attributes;
+  pthread_t thread;
+  assert(pthread_attr_init(&attributes) == 0);
+  assert(pthread_attr_setstacksize(&attributes, 1'100'000) == 0);
+  assert(pthread_create(&thread, &attributes, run, nullptr) == 0);
+  assert(pthread_join(thread, nullptr) == 0);
+  pthread_attr_destroy(&attributes);
+}
+
 void bad_rules_throw() {
   assert(error_from([] { Rules("\nhard ping <= 5, 6 after 1s"); }) ==
          "line 2: a hard limit can't loosen");
@@ -139,6 +201,9 @@ int main() {
   a_group_waits_and_then_plays(rules);
   a_group_can_refer_to_players_in_a_queue(rules);
   an_impossible_group_gets_a_reason(rules);
+  each_reason_keeps_its_name();
+  the_largest_numbers_arrive_whole();
+  the_deepest_calls_fit_the_promised_stack();
   bad_rules_throw();
   a_malformed_group_throws_and_leaves_the_rules_usable(rules);
   a_copy_outlives_the_original();
