@@ -84,10 +84,6 @@ pub proof fn no_group_waits_too_long(
   claim if rules.evaluate(players, now) returns :wait_until(start) and earlier < start {
     not qualifies(rules.book, players, lineup, earlier)
   }
-
-  if rules.evaluate(players, now) returns :wait_until(start) and earlier < start {
-    prove rules.evaluate(players, earlier) is not :ready(_)
-  }
 }
 
 // A group is only called impossible if no lineup would do, after any wait.
@@ -100,9 +96,5 @@ pub proof fn no_good_group_is_turned_away(
 ) {
   claim if rules.evaluate(players, now) returns :impossible(_) {
     not qualifies(rules.book, players, lineup, other)
-  }
-
-  if rules.evaluate(players, now) returns :impossible(_) {
-    prove rules.evaluate(players, other) is not :ready(_)
   }
 }

@@ -58,8 +58,6 @@ pub fn compile_slots(book: Rulebook) -> List<Slot> fails BadRules {
 
     // The extra slot is never filled. It stands for a minimum that no team can reach.
     for nth in 1..=max_players + 1 {
-      invariant are_listed(book, slots) and slots.size == role * (max_players + 1) + nth - 1
-
       required_until = book.wait_for_bound(:role(role), :at_least, nth - 1)
       open_from = book.wait_for_bound(:role(role), :at_most, nth)
       if required_until > 0s and open_from > 0s {
@@ -224,12 +222,6 @@ pub data Fit {
 pub proof fn slots_seat_any_group(book: Rulebook, slots: [Slot], players: [Player]) {
   require are_slots_of(book, slots), group.is_valid(book, players)
   claim can_seat(slots, players)
-
-  prove every player in players {
-    every role: Role {
-      if player.accepts(role) { role < player.roles.bit_width() }
-    }
-  }
 }
 
 // Sets the roles of one team's players.
@@ -260,8 +252,6 @@ pub fn cast_team(slots: [Slot], players: [Player], team: PlayerSet, edit roles: 
   proof nobody_is_cast(slots, players, team, roles, fillable)
   for at, slot in slots {
     invariant done == at and only_shrinks(team, idle)
-    invariant every other: Position { team.has(other) or roles[other] == (old roles)[other] }
-    invariant are_ruled_out(players, team, stuck, roles, idle, fillable)
     invariant if can_seat(slots, players) {
       is_best_so_far(
         slots[..done],

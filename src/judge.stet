@@ -59,21 +59,6 @@ pub spec fn meets_rules(book: Rulebook, players: [Player], lineup: Lineup, now: 
 // The longest wait that isn't `endless`. Every step of every schedule has come by then.
 pub const longest_wait = endless - 1us
 
-pub proof fn nothing_loosens_after_the_longest_wait(
-  rule: Rule,
-  teams: TeamCount,
-  players: [Player],
-  lineup: Lineup,
-  wait: Duration,
-) {
-  require 1 <= players.size <= max_players, wait >= 0s
-  claim meets_rule(rule, teams, players, lineup, wait)
-    == meets_rule(rule, teams, players, lineup, min(wait, longest_wait))
-
-  prove meets_rule(rule, teams, players, lineup, wait)
-    == is_enough(wait, wait_for_rule(rule, teams, players, lineup))
-}
-
 // Sums are clamped, so this is the last Moment.
 pub const end_of_time = Moment.epoch() + endless
 

@@ -93,10 +93,4 @@ pub proof fn milder_waits_less(
 ) {
   require if bound is :at_least { milder >= value } else { milder <= value }
   claim book.wait_for_bound(measure, bound, milder) <= book.wait_for_bound(measure, bound, value)
-
-  wait = book.wait_for_bound(measure, bound, value)
-  if wait < endless {
-    prove book.allows(measure, bound, value, wait)
-    prove book.allows(measure, bound, milder, wait)
-  }
 }

@@ -76,12 +76,6 @@ fn tabulate(book: Rulebook, measure: Measure, bound: Bound) -> Waits {
     every fewer in 0..=more {
       if bound is :at_least { result[more] <= result[fewer] } else { result[fewer] <= result[more] }
     }
-  } by {
-    if bound is :at_least {
-      rulebook.milder_waits_less(book, measure, bound, more, fewer)
-    } else {
-      rulebook.milder_waits_less(book, measure, bound, fewer, more)
-    }
   }
 
   var waits = [0s; max_players + 1]
@@ -103,8 +97,6 @@ pub fn best_split(rules: TeamRules, players: [Player], least_wait: Duration) -> 
 
   var search = Search { scratch_roles: casting.first_accepted(players) }
   parties = search.list_squads(players)
-  prove has_party(parties, 0)
-  proof nothing_is_formed(rules, players, Tally { wait: least_wait })
   search.form_teams(rules, players, 0, parties, Tally { wait: least_wait })
   prove every rival: Rival {
     if rival.is_valid(rules, players, least_wait) { rival.is_matched(rules, search.best_rank) }
@@ -116,10 +108,6 @@ pub fn best_split(rules: TeamRules, players: [Player], least_wait: Duration) -> 
 
   var teams: Teams = [0; max_players]
   for at in 0..players.size {
-    invariant every done in 0..at {
-      teams[done] == team_of(leader_of(players, done), search.best, rules.count)
-    }
-
     teams[at] = team_of(leader(players, at), search.best, rules.count)
   }
 
@@ -476,7 +464,6 @@ fn Search.try_team(
     )
   }
 
-  proof rivals_are_no_better(rules, players, rest, later_teams, tally)
   if @is_promising(tally.rank(rules)) { tally } else { none }
 }
 

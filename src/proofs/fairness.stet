@@ -82,7 +82,6 @@ pub proof fn chosen_is_fairest(
       balance.is_as_balanced(book, players, chosen, other)
     }
   } by {
-    prove rank_of(rules, tally) <= rank_of(rules, theirs)
     prove tally.admits(rules, players, chosen.teams(), chosen.roles())
     if rank_of(rules, tally).wait < wait {
       tally_is_enough(rules, book, players, chosen, tally, wait - 1us)

@@ -95,8 +95,6 @@ proof fn nobody_is_cast(
     fillable,
     Fit {},
   )
-
-  prove every role: Role { holders(cast_so_far(players, team, roles, team), role) == 0 }
 }
 
 proof fn count_numbered(slots: [Slot], role: Role, nth: Int) {
@@ -146,21 +144,14 @@ proof fn one_slot_each(slots: [Slot], cast: [Role?], test: fn(Role) -> Bool) {
   claim filled <= playing
   claim if every role: Role { holders(cast, role) <= slot_count(slots, role) } { filled == playing }
 
-  numbers_are_in_range(slots, 0)
   if cast.size == 0 { return }
   others = cast[..cast.size - 1]
   one_slot_each(slots, others, test)
-  prove every role: Role {
-    holders(cast, role) == holders(others, role) + Int(cast[cast.size - 1] == role)
-  }
 
-  filled_before = slots.count(slot => test(slot.role) and slot.is_filled_by(others))
   if cast[cast.size - 1] is some(role) and test(role) {
     nth = holders(cast, role)
     count_numbered(slots, role, nth)
     one_more_holder(slots, others, cast, role, test)
-  } else {
-    prove filled == filled_before
   }
 }
 
@@ -202,7 +193,6 @@ proof fn one_more_slot(
   }
 
   numbers_are_in_range(slots, at)
-  prove slot.is_filled_by(after.cast) == is_filled
   same_fills(slots[..at], before.cast, after.cast)
 }
 
@@ -288,10 +278,8 @@ proof fn stays_best(
 
   prove every end in 0..=at { fills_most(slots[..end], players, team, after.cast) } by {
     prove fills_most(slots[..at][..end], players, team, before.cast)
-    same_fills(slots[..end], before.cast, after.cast)
   }
 
-  numbers_are_in_range(slots, at + 1)
   prove every rival: Roles {
     if are_accepted(players, rival) {
       fills(slots[..at + 1], cast_of(players, team, rival)) <= fills(slots[..at + 1], after.cast)
@@ -299,8 +287,6 @@ proof fn stays_best(
   } by {
     no_rival_fills_more(slots[..at + 1], players, team, stuck, roles, idle, after.fillable, rival)
   }
-
-  prove fills_most(slots[..at + 1], players, team, after.cast)
 }
 
 // Accepted roles fill one slot for each of the team's players.
@@ -310,13 +296,7 @@ proof fn fills_one_each(slots: [Slot], players: [Player], team: PlayerSet, rival
   spec cast = cast_of(players, team, rival)
   claim fills(slots, cast) == cast.count(part => part is not none)
 
-  prove every role: Role { holders(cast, role) <= slot_count(slots, role) } by {
-    if cast.find_where(part => part == role) is some(at) {
-      prove players[at].accepts(role)
-    } else {
-      prove holders(cast, role) == 0
-    }
-  }
+  prove every role: Role { holders(cast, role) <= slot_count(slots, role) }
 
   one_slot_each(slots, cast, _ => true)
 }
@@ -330,11 +310,7 @@ proof fn fewer_misses(slots: [Slot], ours: [Role?], theirs: [Role?], wait: Durat
 
   required = slots.find_where(slot => slot.required_until <= wait) else slots.size
   open = slots.find_where(slot => slot.open_from > wait) else slots.size
-  prove every at, slot in slots {
-    (slot.required_until > wait) == (at < required) and (slot.open_from <= wait) == (at < open)
-  }
 
-  prove required <= open
   count_misses(slots, ours, wait, required, open)
   count_misses(slots, theirs, wait, required, open)
 }
@@ -349,7 +325,6 @@ proof fn count_misses(slots: [Slot], cast: [Role?], wait: Duration, required: Si
     == required - fills(slots[..required], cast) + fills(slots, cast) - fills(slots[..open], cast)
 
   prove misses(slots[..required], cast, wait) == required - fills(slots[..required], cast)
-  prove misses(slots[required..open], cast, wait) == 0
   prove misses(slots[open..], cast, wait) == fills(slots[open..], cast)
 }
 
@@ -372,23 +347,15 @@ proof fn beats_rival(
   claim role_wait(slots, ours) <= role_wait(slots, theirs)
     and misses(slots, ours, 0s) <= misses(slots, theirs, 0s)
 
-  numbers_are_in_range(slots, done)
   one_slot_each(slots, ours, _ => true)
   one_slot_each(slots[..done], ours, _ => true)
   fills_one_each(slots, players, team, rival)
-  count_pairwise(ours, theirs, part => part is not none)
   count_pairwise(theirs, ours, part => part is not none)
-  prove fills(slots[..done], ours) == fills(slots, theirs)
-    and fills(slots, ours) <= fills(slots, theirs)
   prove every end in 0..=slots.size {
     fills(slots[..end], theirs) <= fills(slots[..end], ours)
   } by {
-    if end <= done {
-      prove fills_most(slots[..end], players, team, ours)
-    } else {
-      prove fills(slots[..end], theirs) <= fills(slots, theirs)
-      prove fills(slots[..done], ours) <= fills(slots[..end], ours)
-    }
+    // Past the slots that were looked at, all our players are counted already.
+    if end > done { prove fills(slots[..end], theirs) <= fills(slots, theirs) }
   }
 
   fewer_misses(slots, ours, theirs, 0s)

@@ -22,12 +22,12 @@ pub proof fn slots_follow_rules(book: Rulebook, slots: [Slot], cast: [Role?], wa
   } else if slots.first_where(slot => slot.wait_for(cast) > wait) is some(slot) {
     count = holders(cast, slot.role)
     prove slot.is_from(book)
+
+    // The slot is either filled and over a maximum, or empty and needed for a minimum.
     if slot.is_filled_by(cast) {
       rulebook.milder_waits_less(book, :role(slot.role), :at_most, slot.nth, count)
-      prove not book.allows(:role(slot.role), :at_most, count, wait)
     } else {
       rulebook.milder_waits_less(book, :role(slot.role), :at_least, slot.nth - 1, count)
-      prove not book.allows(:role(slot.role), :at_least, count, wait)
     }
   }
 }

@@ -53,15 +53,6 @@ proof fn counts_agree(players: [Player], lineup: Lineup, team: Team, end: Headco
   if end > 0 { counts_agree(players, lineup, team, end - 1) }
 }
 
-proof fn holders_agree(players: [Player], lineup: Lineup, team: Team, role: Role, end: Headcount) {
-  require end <= players.size <= max_players
-  decreases end
-  claim lineup.seats[..end].count(seat => seat.team == team and seat.role == role)
-    == casting.holders(cast_in(players, lineup, team)[..end], role)
-
-  if end > 0 { holders_agree(players, lineup, team, role, end - 1) }
-}
-
 proof fn team_is_measured(rules: TeamRules, players: [Player], lineup: Lineup, team: Team) {
   require is_seated(rules, players, lineup), team < rules.count
 
@@ -82,9 +73,7 @@ proof fn team_is_measured(rules: TeamRules, players: [Player], lineup: Lineup, t
   prove size > 0
   prove strength.total_skill == total_skill_of(players, members)
   prove mean_in(players, lineup, team) * size == total_skill_of(players, members) * mean_scale
-      and mean_in(players, lineup, team).abs() <= max_scaled_mean by {
-    cases size
-  }
+    and mean_in(players, lineup, team).abs() <= max_scaled_mean
 }
 
 proof fn lead_is_scaled(
@@ -97,9 +86,6 @@ proof fn lead_is_scaled(
   require a_mean * a.size == a.total_skill * mean_scale,
     b_mean * b.size == b.total_skill * mean_scale
   claim a.lead_over(b) == (a_mean - b_mean).ceil_div(mean_scale)
-
-  prove (a_mean - b_mean) * (a.size * b.size)
-    == (a.total_skill * b.size - b.total_skill * a.size) * mean_scale
 }
 
 // Whether the rules allow a team's size and roles, and how far it's ahead of another.
@@ -136,8 +122,6 @@ proof fn lineup_is_measured(rules: TeamRules, players: [Player], lineup: Lineup)
       seats.count(seat => seat.team == team and seat.role == role)
         == casting.holders(cast_in(players, lineup, team), role)
     }
-  } by {
-    holders_agree(players, lineup, team, role, players.size)
   }
 
   claim every a in 0..rules.count {
@@ -244,8 +228,6 @@ proof fn rank_follows_rules(rules: TeamRules, book: Rulebook, tally: Tally, wait
       and book.allows(:team_skill_gap, :at_most, gap, wait))
 
   prove every limit in rules.skill_gap { limit.allows(gap, wait) == (limit.wait_for(gap) <= wait) }
-  prove (every limit in rules.skill_gap { limit.wait_for(gap) <= wait })
-    == book.allows(:team_skill_gap, :at_most, gap, wait)
 }
 
 // A lineup is allowed once the wait of any tally that admits it has passed.
@@ -263,8 +245,6 @@ proof fn tally_is_enough(
   require tally.admits(rules, players, lineup.teams(), lineup.roles()),
     rank_of(rules, tally).wait <= wait
   claim meets_team_rules(book, players, lineup, wait)
-
-  prove tally.covers(players, team_in(players, lineup, 0))
 
   rank_follows_rules(rules, book, tally, wait)
   prove every a in 0..rules.count {
@@ -344,7 +324,6 @@ proof fn lineup_is_a_rival(
 
   lineup_is_measured(rules, players, lineup)
   judge_demands(rules, book, players, lineup, wait)
-  prove rival.tally.smallest <= size_in(players, lineup, 0) <= rival.tally.largest
   rank_follows_rules(rules, book, rival.tally, wait)
 }
 
@@ -397,7 +376,6 @@ pub proof fn chosen_is_soonest(
       meets_team_rules(book, players, chosen, wait)
     }
   } by {
-    prove rank_of(rules, tally) <= rank_of(rules, as_rival(rules, players, other, wait).tally)
     tally_is_enough(rules, book, players, chosen, tally, wait)
   }
 }

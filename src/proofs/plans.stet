@@ -34,7 +34,6 @@ proof fn group_rules_are_met(book: Rulebook, players: [Player], lineup: Lineup, 
   }
 
   worst = region.worst_ping(players, lineup.region)
-  spread = group.skill_spread(players)
   prove every rule in book.rules {
     if rule.measure is :ping {
       rule.schedule.bound is :at_most
@@ -42,18 +41,6 @@ proof fn group_rules_are_met(book: Rulebook, players: [Player], lineup: Lineup, 
           == rule.schedule.allows(worst, wait)
     }
   }
-
-  prove every rule in book.rules {
-    if rule.measure is :skill_spread {
-      rule.schedule.bound is :at_most
-        and judge.meets_rule(rule, book.team_count, players, lineup, wait)
-          == rule.schedule.allows(spread, wait)
-    }
-  }
-
-  prove (least_wait_in(book, players, lineup.region) <= wait)
-    == (book.allows(:ping, :at_most, worst, wait)
-      and book.allows(:skill_spread, :at_most, spread, wait))
 }
 
 // The rules are those on the whole group, and those on its teams.
@@ -72,8 +59,6 @@ proof fn rules_are_in_two_parts(book: Rulebook, players: [Player], lineup: Lineu
   prove every rule in book.rules {
     judge.meets_rule(rule, book.team_count, players, lineup, whole_wait)
       == judge.meets_rule(rule, book.team_count, players, lineup, wait)
-  } by {
-    judge.nothing_loosens_after_the_longest_wait(rule, book.team_count, players, lineup, whole_wait)
   }
 
   group_rules_are_met(book, players, lineup, wait)
@@ -96,7 +81,6 @@ proof fn qualifying_takes_time(rules: Rules, players: [Player]) {
       }
     }
   } by {
-    playable_is_seated(rules, players, lineup)
     rules_are_in_two_parts(rules.book, players, lineup, now)
   }
 }
@@ -107,14 +91,6 @@ proof fn no_region_is_sooner(book: Rulebook, players: [Player], best: Size) {
     if region.is_reachable(players, other) {
       wait_for_region(book, players, best) <= wait_for_region(book, players, other)
     }
-  } by {
-    rulebook.milder_waits_less(
-      book,
-      :ping,
-      :at_most,
-      region.worst_ping(players, best),
-      region.worst_ping(players, other),
-    )
   }
 }
 
@@ -123,7 +99,6 @@ proof fn nothing_is_playable(rules: Rules, players: [Player], least_wait: Durati
     split.has_no_rival(rules.team_rules, players, least_wait)
   claim every lineup: Lineup { not is_playable(rules.book, players, lineup) } by {
     split.no_lineup_was_missed(rules.team_rules, players, least_wait, lineup)
-    if is_playable(rules.book, players, lineup) { playable_is_seated(rules, players, lineup) }
   }
 }
 
@@ -169,7 +144,6 @@ proof fn no_lineup_is_sooner(
   playable_is_seated(rules, players, other)
   no_region_is_sooner(rules.book, players, planned.region)
   rules_are_in_two_parts(rules.book, players, other, now)
-  rules_are_in_two_parts(rules.book, players, planned, now)
   least_wait = least_wait_in(rules.book, players, planned.region)
   split.chosen_is_soonest(
     rules.team_rules,
@@ -197,8 +171,6 @@ proof fn no_lineup_is_fairer(
   claim balance.is_as_balanced(rules.book, players, planned, other)
 
   playable_is_seated(rules, players, other)
-  rules_are_in_two_parts(rules.book, players, other, start)
-  rules_are_in_two_parts(rules.book, players, planned, start)
   rules_are_in_two_parts(rules.book, players, planned, start - 1us)
   least_wait = least_wait_in(rules.book, players, planned.region)
   wait = waited(rules.book, players, start)
@@ -213,7 +185,6 @@ proof fn planned_is_fairest(rules: Rules, players: [Player], planned: Lineup, st
 
   claim is_fairest(rules.book, players, planned)
 
-  prove qualifies(rules.book, players, planned, start)
   prove every other: Lineup {
     if qualifies(rules.book, players, other, start) {
       balance.is_as_balanced(rules.book, players, planned, other)

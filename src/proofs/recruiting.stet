@@ -18,8 +18,6 @@ proof fn recasting(before: [Role?], after: [Role?], at: Size) {
   claim every role: Role {
     holders(after, role) == holders(before, role) + Int(after[at] == role) - Int(before[at] == role)
   }
-
-  prove after == before.with_item_at(at, after[at])
 }
 
 // Whether nobody is left to try for a role.

@@ -205,7 +205,6 @@ proof fn next_team_has_first(rival: Rival, left: Parties) {
 
   first_and_others(left, left)
   prove has_party(left, left.trailing_zeros()) and has_party(parties, left.trailing_zeros())
-  group.same_members(PlayerSet { bits: parties & left }, PlayerSet { bits: parties })
 }
 
 proof fn next_team_is_a_candidate(
@@ -282,7 +281,6 @@ proof fn totals_are_covered(
   members = members_of(players, parties)
   next_team_has_first(rival, left)
   prove parties != 0 and parties & rest == 0 and parties | rest == left
-  prove is_subset(parties, all_parties(players)) and is_subset(rest, all_parties(players))
   prove left.count_ones() > rest.count_ones()
   totals_are_covered(
     slots,
@@ -294,9 +292,6 @@ proof fn totals_are_covered(
   )
   joining_squads(players, parties, rest)
   mean_is_exact(players, parties)
-  prove rival.tally.weakest * members.size()
-    <= total_skill_of(players, members) * mean_scale
-    <= rival.tally.strongest * members.size()
 }
 
 spec fn Tally.covers_averages(self, players: [Player], parties: Parties, count: Headcount) -> Bool {
@@ -330,13 +325,7 @@ proof fn rank_never_falls(rules: TeamRules, tally: Tally, wider: Tally) {
 
   gap = (tally.strongest - tally.weakest).ceil_div(mean_scale)
   wider_gap = (wider.strongest - wider.weakest).ceil_div(mean_scale)
-  prove gap <= wider_gap
-  prove every limit in rules.skill_gap { limit.wait_for(gap) <= limit.wait_for(wider_gap) } by {
-    prove limit.wait_for(wider_gap) == schedule.endless
-      or limit.allows(gap, limit.wait_for(wider_gap))
-  }
-
-  prove rank_of(rules, tally).wait <= rank_of(rules, wider).wait
+  prove every limit in rules.skill_gap { limit.wait_for(gap) <= limit.wait_for(wider_gap) }
 }
 
 proof fn rivals_are_no_better(
@@ -377,10 +366,6 @@ proof fn taking_a_team(players: [Player], count: TeamCount, rival: Rival, chosen
   leaders_are_shared(players)
   some_team = chosen.bits.trailing_zeros()
   prove some_team < count and chosen.has(some_team)
-  prove every at in 0..players.size {
-    rival.teams[leader_of(players, at)] == rival.teams[at]
-      and has_party(all_parties(players), leader_of(players, at))
-  }
 
   prove every at in 0..players.size {
     if rival.teams[at] == some_team { left != 0 }
@@ -389,17 +374,9 @@ proof fn taking_a_team(players: [Player], count: TeamCount, rival: Rival, chosen
   }
 
   prove left != 0
-  prove left.trailing_zeros() < max_players and has_party(left, left.trailing_zeros())
   parties = rival.next_team(left)
-  prove every at: Position {
-    has_party(parties, at) == (has_party(left, at) and rival.teams[at] == team)
-  }
 
   group.same_members(members_of(players, parties), roster_of(players, rival.teams, team))
-  prove every at: Position { others.has(at) == (chosen.has(at) and at != team) }
-  prove every at: Position {
-    has_party(left ^ parties, at) == (has_party(left, at) != has_party(parties, at))
-  }
 
   group.same_members(
     PlayerSet { bits: left ^ parties },
@@ -495,31 +472,6 @@ proof fn rival_is_on_course(
   )
 }
 
-proof fn accounts_for_rosters(
-  rules: TeamRules,
-  players: [Player],
-  tally: Tally,
-  split: Split,
-  teams: Teams,
-  roles: Roles,
-) {
-  require tally.accounts_for(rules.slots, players, split[..rules.count]),
-    are_best_roles(rules, players, teams, roles)
-  require every team in 0..rules.count {
-    roster_of(players, teams, team) == members_of(players, split[team])
-  }
-
-  claim tally.admits(rules, players, teams, roles)
-
-  prove every parties in split[..rules.count] {
-    casting.are_best(roles, rules.slots, players, members_of(players, parties))
-  }
-
-  prove total_compromises(rules, players, teams, roles) == split[..rules.count].sum(
-    parties => compromises_of(rules.slots, players, members_of(players, parties), roles)
-  )
-}
-
 proof fn best_is_best(
   rules: TeamRules,
   players: [Player],
@@ -543,12 +495,6 @@ proof fn best_is_best(
     if tally.accounts_for(rules.slots, players, search.best[..rules.count])
         and search.best_rank == rank_of(rules, tally) {
       tally.is_best(rules, players, least_wait, teams)
-    }
-  } by {
-    prove every roles: Roles {
-      if are_best_roles(rules, players, teams, roles) { tally.admits(rules, players, teams, roles) }
-    } by {
-      accounts_for_rosters(rules, players, tally, search.best, teams, roles)
     }
   }
 }

@@ -59,15 +59,7 @@ proof fn is_numbered(book: Rulebook, listed: [Slot], slots: [Slot], at: Size) {
     roles_are_in_order(book, slots, before, at)
   }
 
-  prove every after in at + 1..slots.size {
-    if slots[after].role == role { slots[after].nth >= nth }
-  } by {
-    roles_are_in_order(book, slots, at, after)
-  }
-
   prove slots[at..].count(slot => slot.role == role and slot.nth < nth) == 0
-  prove slots[..at].count(slot => slot.role == role and slot.nth < nth) == nth - 1
-  prove slot_count(slots[..at], role) >= nth - 1
   prove slots[..at].count(slot => slot.role == role and slot.nth < nth + 1) <= nth - 1
 }
 
@@ -75,10 +67,6 @@ proof fn sorting_makes_slots(book: Rulebook, listed: [Slot], slots: [Slot]) {
   require are_listed(book, listed), listed.size == book.roles.size * (max_players + 1)
   require is_permutation(slots, listed), are_sorted(slots)
   claim are_slots_of(book, slots)
-
-  prove every slot in slots {
-    slot.is_from(book) and min(slot.required_until, slot.open_from) == 0s
-  }
 
   prove are_in_order(slots)
   prove every at in 0..slots.size {

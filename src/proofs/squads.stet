@@ -88,23 +88,7 @@ spec fn is_party_so_far(squad: Squad, players: [Player], first: Position, end: H
     and every at: Position { squad.members.has(at) == (at < end and members.has(at)) }
 }
 
-proof fn size_counts_members(set: PlayerSet) {
-  claim set.size() == size_before(set, max_players)
-
-  prove size_before(set, 10)
-      == Int(set.has(0))
-        + Int(set.has(1))
-        + Int(set.has(2))
-        + Int(set.has(3))
-        + Int(set.has(4))
-        + Int(set.has(5))
-        + Int(set.has(6))
-        + Int(set.has(7))
-        + Int(set.has(8))
-        + Int(set.has(9)) by {
-    unfold size_before(set, 10) 11
-  }
-}
+proof fn size_counts_members(set: PlayerSet) { claim set.size() == size_before(set, max_players) }
 
 proof fn skills_are_bounded(players: [Player], set: PlayerSet, end: Headcount) {
   decreases end
@@ -130,12 +114,7 @@ proof fn party_is_listed(squad: Squad, players: [Player], first: Position) {
   nobody_after(players, squad.members, players.size, max_players)
 }
 
-proof fn nobody_is_listed(players: [Player]) {
-  claim has_members(Squad {}, players, 0)
-
-  group.same_members(PlayerSet {}, members_of(players, 0))
-  nobody_after(players, PlayerSet {}, 0, max_players)
-}
+proof fn nobody_is_listed(players: [Player]) { claim has_members(Squad {}, players, 0) }
 
 proof fn next_subset(parties: Parties, all: Parties) {
   require is_subset(parties, all), parties != all
@@ -180,15 +159,8 @@ proof fn joining_squads(players: [Player], first: Parties, others: Parties) {
   claim both.bits == a.bits | b.bits and both.size() == a.size() + b.size()
   claim total_skill_of(players, both) == total_skill_of(players, a) + total_skill_of(players, b)
 
-  prove every at: Position {
-    Int(has_party(first | others, at)) == Int(has_party(first, at)) + Int(has_party(others, at))
-  }
-
   sums_add_up(players, a, b, both, max_players)
   group.same_members(both, PlayerSet { bits: a.bits | b.bits })
-  size_counts_members(a)
-  size_counts_members(b)
-  size_counts_members(both)
 }
 
 // Nothing is lost to rounding, whatever the team's size.
@@ -209,7 +181,5 @@ proof fn mean_is_exact(players: [Player], parties: Parties) {
   size_counts_members(members)
   skills_are_bounded(players, members, max_players)
   prove mean * members.size() == total_skill_of(players, members) * mean_scale
-      and mean.abs() <= max_scaled_mean by {
-    cases members.size()
-  }
+    and mean.abs() <= max_scaled_mean
 }

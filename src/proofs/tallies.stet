@@ -163,11 +163,6 @@ spec fn takes_in(
     and after.role_compromises == before.role_compromises + fit.compromises
 }
 
-proof fn nothing_is_formed(rules: TeamRules, players: [Player], tally: Tally) {
-  require tally.role_compromises == 0
-  claim is_partial_split(rules, players, [], all_parties(players), tally)
-}
-
 proof fn candidate_is_valid(left: Parties, certain: Parties, joining: Parties, all: Parties) {
   require left != 0, is_subset(left, all), certain == left or certain == left & -left
   require is_subset(joining, left ^ certain)
@@ -183,17 +178,6 @@ proof fn candidate_is_valid(left: Parties, certain: Parties, joining: Parties, a
 proof fn partition_grows(teams: [Parties], left: Parties, all: Parties, parties: Parties) {
   require is_partition(teams, left, all), parties != 0, is_subset(parties, left)
   claim is_partition(teams + [parties], left ^ parties, all)
-
-  prove every first: Position {
-    has_party(left, first) == (has_party(left ^ parties, first) or has_party(parties, first))
-  }
-
-  prove every other in teams { other & parties == 0 and other & (left ^ parties) == 0 } by {
-    prove other & left == 0
-  }
-
-  prove parties & (left ^ parties) == 0
-  prove (teams + [parties])[teams.size] == parties
 }
 
 proof fn one_more_team(
@@ -213,8 +197,6 @@ proof fn one_more_team(
   claim is_partial_split(rules, players, teams + [parties], left ^ parties, after)
 
   partition_grows(teams, left, all_parties(players), parties)
-  prove (teams + [parties])[teams.size] == parties
-  prove every team in 0..teams.size { (teams + [parties])[team] == teams[team] }
   prove after.accounts_for(rules.slots, players, teams + [parties])
 }
 
@@ -223,14 +205,6 @@ proof fn team_of_finds_party(split: Split, count: TeamCount, all: Parties, first
   claim team_of(first, split, count) < count
   claim every team in 0..count {
     has_party(split[team], first) == (team_of(first, split, count) == team)
-  }
-
-  prove every b in 0..count {
-    every a in 0..b {
-      not (has_party(split[a], first) and has_party(split[b], first))
-    }
-  } by {
-    prove split[a] & split[b] == 0
   }
 }
 
@@ -260,9 +234,7 @@ proof fn rosters_are_members(players: [Player], split: Split, count: TeamCount, 
   prove every team in 0..count {
     any at in 0..players.size { teams[at] == team }
   } by {
-    prove split[..count][team] != 0
     first = split[team].trailing_zeros()
-    prove first < max_players and has_party(split[team], first)
     prove has_party(all_parties(players), first)
     prove teams[first] == team
   }
