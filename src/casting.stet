@@ -360,22 +360,7 @@ fn recruit(
     if idle.has(at) and player.accepts(role) {
       idle.remove(at)
       roles[at] = role
-      prove every team: PlayerSet {
-        if only_shrinks(team, old idle) {
-          adds_one(
-            cast_so_far(players, team, old roles, old idle),
-            cast_so_far(players, team, roles, idle),
-            role,
-          )
-        }
-      } by {
-        recasting(
-          cast_so_far(players, team, old roles, old idle),
-          cast_so_far(players, team, roles, idle),
-          at,
-        )
-      }
-
+      proof recasting_counts(players, old roles, old idle, roles, idle, at)
       return true
     }
   }
@@ -399,27 +384,7 @@ fn recruit(
     if recruit(vacated, players, edit idle, edit movable, edit roles) {
       spec refilled = roles
       roles[at] = role
-      prove every team: PlayerSet {
-        if only_shrinks(team, old idle) and only_shrinks(team, old movable) {
-          adds_one(
-            cast_so_far(players, team, old roles, old idle),
-            cast_so_far(players, team, roles, idle),
-            role,
-          )
-        }
-      } by {
-        prove adds_one(
-          cast_so_far(players, team, old roles, old idle),
-          cast_so_far(players, team, refilled, idle),
-          vacated,
-        )
-        recasting(
-          cast_so_far(players, team, refilled, idle),
-          cast_so_far(players, team, roles, idle),
-          at,
-        )
-      }
-
+      proof recasting_counts(players, refilled, idle, roles, idle, at)
       return true
     }
   }

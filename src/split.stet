@@ -98,12 +98,7 @@ pub fn best_split(rules: TeamRules, players: [Player], least_wait: Duration) -> 
   var search = Search { scratch_roles: casting.first_accepted(players) }
   parties = search.list_squads(players)
   search.form_teams(rules, players, 0, parties, Tally { wait: least_wait })
-  prove every rival: Rival {
-    if rival.is_valid(rules, players, least_wait) { rival.is_matched(rules, search.best_rank) }
-  } by {
-    rival_is_on_course(rules, players, rival, least_wait)
-  }
-
+  proof rivals_are_on_course(rules, players, least_wait)
   if search.best_rank is none { return none }
 
   var teams: Teams = [0; max_players]
@@ -292,14 +287,7 @@ fn Search.form_teams(
   optional = left ^ certain
 
   var joining = optional
-  prove every rival: Rival {
-    if rival.is_on_course(rules.slots, players, left, rules.count - team, so_far) {
-      is_still_to_try(rival.next_team(left), certain, optional, joining)
-    }
-  } by {
-    next_team_is_a_candidate(rules.slots, players, rival, left, later_teams, so_far)
-  }
-
+  proof next_team_is_a_candidate(rules.slots, players, left, later_teams, so_far)
   loop {
     invariant is_subset(joining, optional) and @current[..team] == (old @current)[..team]
     invariant @has_right_tables(rules, players) and @has_sound_best(rules, players)
@@ -391,22 +379,7 @@ fn Search.try_team(
 
   claim never panics except ["deep recursion"]
 
-  prove every rival: Rival {
-    if rival.goes_through(rules.slots, players, parties, rest, later_teams, so_far) {
-      rest.count_ones() >= later_teams and rival.tally.covers_averages(players, rest, later_teams)
-    }
-  } by {
-    averages_are_covered(
-      rules.slots,
-      players,
-      rival,
-      rest,
-      later_teams,
-      rival.spare(so_far)
-        - compromises_of(rules.slots, players, members_of(players, parties), rival.roles),
-    )
-  }
-
+  proof rest_is_covered(rules, players, parties, rest, later_teams, so_far)
   if rest.count_ones() < later_teams { return none }
 
   proof mean_is_exact(players, parties)
@@ -415,24 +388,7 @@ fn Search.try_team(
   tally.add(@squads[parties], 1)
   if later_teams > 0 { tally.add(@squads[rest], later_teams) }
   prove later_teams == 0 or is_squad(@squads[rest], players, rest)
-  prove every rival: Rival {
-    if rival.goes_through(rules.slots, players, parties, rest, later_teams, so_far) {
-      rival.is_on_course(rules.slots, players, rest, later_teams, tally)
-    }
-  } by {
-    spare_compromises_do_no_harm(
-      rules.slots,
-      players,
-      rival,
-      rest,
-      later_teams,
-      rival.spare(so_far)
-        - compromises_of(rules.slots, players, members_of(players, parties), rival.roles),
-      rival.spare(tally),
-    )
-  }
-
-  proof rivals_are_no_better(rules, players, rest, later_teams, tally)
+  proof rivals_stay_on_course(rules, players, parties, rest, later_teams, so_far, tally)
   if not @is_promising(tally.rank(rules)) { return none }
 
   // Roles come last, since they cost the most to work out.
@@ -445,25 +401,8 @@ fn Search.try_team(
   @fits[parties] = fit
   tally.wait = max(tally.wait, fit.wait)
   tally.role_compromises += fit.compromises
-  prove every rival: Rival {
-    if rival.goes_through(rules.slots, players, parties, rest, later_teams, so_far) {
-      rival.is_on_course(rules.slots, players, rest, later_teams, tally)
-    }
-  } by {
-    prove casting.is_unbeaten(fit, rules.slots, players, members)
-    prove fit.compromises <= compromises_of(rules.slots, players, members, rival.roles)
-      and fit.wait <= rival.tally.wait
-    spare_compromises_do_no_harm(
-      rules.slots,
-      players,
-      rival,
-      rest,
-      later_teams,
-      rival.spare(so_far) - compromises_of(rules.slots, players, members, rival.roles),
-      rival.spare(tally),
-    )
-  }
-
+  prove casting.is_unbeaten(fit, rules.slots, players, members)
+  proof rivals_stay_on_course(rules, players, parties, rest, later_teams, so_far, tally)
   if @is_promising(tally.rank(rules)) { tally } else { none }
 }
 

@@ -20,6 +20,39 @@ proof fn recasting(before: [Role?], after: [Role?], at: Size) {
   }
 }
 
+// Giving one player a role adds them to its count, and takes them from any that they had.
+proof fn recasting_counts(
+  players: [Player],
+  roles_before: Roles,
+  idle_before: PlayerSet,
+  roles: Roles,
+  idle: PlayerSet,
+  at: Position,
+) {
+  require at < players.size <= max_players, not idle.has(at)
+  require every other: Position {
+    other == at
+      or (roles[other] == roles_before[other] and idle.has(other) == idle_before.has(other))
+  }
+
+  claim every team: PlayerSet {
+    every role: Role {
+      if team.has(at) {
+        holders(cast_so_far(players, team, roles, idle), role)
+          == holders(cast_so_far(players, team, roles_before, idle_before), role)
+            + Int(roles[at] == role)
+            - Int(not idle_before.has(at) and roles_before[at] == role)
+      }
+    }
+  } by {
+    recasting(
+      cast_so_far(players, team, roles_before, idle_before),
+      cast_so_far(players, team, roles, idle),
+      at,
+    )
+  }
+}
+
 // Whether nobody is left to try for a role.
 spec fn is_exhausted(
   players: [Player],

@@ -210,18 +210,19 @@ proof fn next_team_has_first(rival: Rival, left: Parties) {
 proof fn next_team_is_a_candidate(
   slots: [Slot],
   players: [Player],
-  rival: Rival,
   left: Parties,
   later_teams: Headcount,
   so_far: Tally,
 ) {
-  require rival.is_on_course(slots, players, left, later_teams + 1, so_far)
-
   spec certain = if later_teams == 0 { left } else { left & -left }
-  claim is_still_to_try(rival.next_team(left), certain, left ^ certain, left ^ certain)
-
-  next_team_has_first(rival, left)
-  prove later_teams > 0 or left ^ rival.next_team(left) == 0
+  claim every rival: Rival {
+    if rival.is_on_course(slots, players, left, later_teams + 1, so_far) {
+      is_still_to_try(rival.next_team(left), certain, left ^ certain, left ^ certain)
+    }
+  } by {
+    next_team_has_first(rival, left)
+    prove later_teams > 0 or left ^ rival.next_team(left) == 0
+  }
 }
 
 proof fn spare_compromises_do_no_harm(
@@ -342,6 +343,66 @@ proof fn rivals_are_no_better(
     }
   } by {
     rank_never_falls(rules, so_far, rival.tally)
+  }
+}
+
+proof fn rest_is_covered(
+  rules: TeamRules,
+  players: [Player],
+  parties: Parties,
+  rest: Parties,
+  later_teams: Headcount,
+  so_far: Tally,
+) {
+  require is_subset(rest, all_parties(players))
+  claim every rival: Rival {
+    if rival.goes_through(rules.slots, players, parties, rest, later_teams, so_far) {
+      rest.count_ones() >= later_teams and rival.tally.covers_averages(players, rest, later_teams)
+    }
+  } by {
+    used = compromises_of(rules.slots, players, members_of(players, parties), rival.roles)
+    averages_are_covered(rules.slots, players, rival, rest, later_teams, rival.spare(so_far) - used)
+  }
+}
+
+// A tally that counts no more for a team than its rivals do leaves them on course, and ranks no
+// worse than they do.
+proof fn rivals_stay_on_course(
+  rules: TeamRules,
+  players: [Player],
+  parties: Parties,
+  rest: Parties,
+  later_teams: Headcount,
+  so_far: Tally,
+  tally: Tally,
+) {
+  spec members = members_of(players, parties)
+
+  require every rival: Rival {
+    if rival.goes_through(rules.slots, players, parties, rest, later_teams, so_far) {
+      tally.is_within(rival.tally)
+        and tally.role_compromises
+          <= so_far.role_compromises + compromises_of(rules.slots, players, members, rival.roles)
+    }
+  }
+
+  claim every rival: Rival {
+    if rival.goes_through(rules.slots, players, parties, rest, later_teams, so_far) {
+      rival.is_on_course(rules.slots, players, rest, later_teams, tally)
+        and rank_of(rules, tally) <= rank_of(rules, rival.tally)
+    }
+  } by {
+    spare = rival.spare(so_far) - compromises_of(rules.slots, players, members, rival.roles)
+    spare_compromises_do_no_harm(
+      rules.slots,
+      players,
+      rival,
+      rest,
+      later_teams,
+      spare,
+      rival.spare(tally),
+    )
+    rank_never_falls(rules, tally, rival.tally)
   }
 }
 
@@ -470,6 +531,17 @@ proof fn rival_is_on_course(
     compromises_on(rules, players, rival, chosen),
     rival.tally.role_compromises,
   )
+}
+
+proof fn rivals_are_on_course(rules: TeamRules, players: [Player], least_wait: Duration) {
+  spec start = Tally { wait: least_wait }
+  claim every rival: Rival {
+    if rival.is_valid(rules, players, least_wait) {
+      rival.is_on_course(rules.slots, players, all_parties(players), rules.count, start)
+    }
+  } by {
+    rival_is_on_course(rules, players, rival, least_wait)
+  }
 }
 
 proof fn best_is_best(
