@@ -379,6 +379,7 @@ fn recruit(
     }
 
     if not movable.has(at) or not player.accepts(role) or roles[at] == role { continue }
+    spec untried = movable
     movable.remove(at)
     vacated = roles[at]
     if recruit(vacated, players, edit idle, edit movable, edit roles) {
@@ -386,6 +387,13 @@ fn recruit(
       roles[at] = role
       proof recasting_counts(players, refilled, idle, roles, idle, at)
       return true
+    }
+
+    // A role that had nobody left to try still has nobody.
+    prove only_shrinks(untried, movable) and every other: Role {
+      if is_exhausted(players, idle, untried, roles, other) {
+        is_exhausted(players, idle, movable, roles, other)
+      }
     }
   }
 

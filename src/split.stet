@@ -394,6 +394,8 @@ fn Search.try_team(
   // Roles come last, since they cost the most to work out.
   members = @squads[parties].members
   fit = @fits[parties] else casting.cast_team(rules.slots, players, members, edit @scratch_roles)
+
+  // The fit can be kept, since it doesn't depend on which of the best roles were found.
   proof if @fits[parties] is none {
     best_fit_is_unique(fit, rules.slots, players, members, @scratch_roles)
   }
@@ -401,6 +403,8 @@ fn Search.try_team(
   @fits[parties] = fit
   tally.wait = max(tally.wait, fit.wait)
   tally.role_compromises += fit.compromises
+
+  // No rival has better roles for this team.
   prove casting.is_unbeaten(fit, rules.slots, players, members)
   proof rivals_stay_on_course(rules, players, parties, rest, later_teams, so_far, tally)
   if @is_promising(tally.rank(rules)) { tally } else { none }

@@ -350,6 +350,8 @@ proof fn beats_rival(
   one_slot_each(slots, ours, _ => true)
   one_slot_each(slots[..done], ours, _ => true)
   fills_one_each(slots, players, team, rival)
+
+  // Both casts have the same players.
   count_pairwise(theirs, ours, part => part is not none)
   prove every end in 0..=slots.size {
     fills(slots[..end], theirs) <= fills(slots[..end], ours)

@@ -21,7 +21,6 @@ pub proof fn slots_follow_rules(book: Rulebook, slots: [Slot], cast: [Role?], wa
     }
   } else if slots.first_where(slot => slot.wait_for(cast) > wait) is some(slot) {
     count = holders(cast, slot.role)
-    prove slot.is_from(book)
 
     // The slot is either filled and over a maximum, or empty and needed for a minimum.
     if slot.is_filled_by(cast) {

@@ -250,8 +250,6 @@ proof fn tally_is_enough(
   prove every a in 0..rules.count {
     every b in 0..rules.count { allows_pair(book, players, lineup, a, b, wait) }
   } by {
-    prove tally.covers(players, team_in(players, lineup, a))
-      and tally.covers(players, team_in(players, lineup, b))
     prove (mean_in(players, lineup, a) - mean_in(players, lineup, b)).ceil_div(mean_scale)
       <= (tally.strongest - tally.weakest).ceil_div(mean_scale)
   }

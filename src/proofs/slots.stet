@@ -68,7 +68,6 @@ proof fn sorting_makes_slots(book: Rulebook, listed: [Slot], slots: [Slot]) {
   require is_permutation(slots, listed), are_sorted(slots)
   claim are_slots_of(book, slots)
 
-  prove are_in_order(slots)
   prove every at in 0..slots.size {
     slots[at].nth == slot_count(slots[..at], slots[at].role) + 1
   } by {
