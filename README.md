@@ -72,21 +72,32 @@ hard ping <= 150
 Of the lineups that qualify earliest, you get the one with the most even team sizes, then the roles closest to the starting rules, and then the closest mean skills. The region is the one whose worst ping is lowest.
 
 ## What's proved
-These hold for every group and all compiled rules, whenever `evaluate` returns. The claims are on that function, and in laws.stet.
-- Friends who queued together are on one team.
-- Each player gets one team, and exactly one role, which they accepted. Everyone can reach the region.
-- A match meets every rule as it stands at that time. It meets each hard limit as written, however long the wait.
+These hold for every group and all compiled rules. The claims are on `compile` and `evaluate` in fair_match.stet, and in laws.stet.
+- Friends who queued together are on one team, and no team is empty.
+- Each player gets one team, and exactly one role, which they accepted.
+- Everyone can reach the region, and no other such region has a lower worst ping. Ties go to the lower total, and then to the first.
+- A match meets every rule as it stands at that time.
+- Each `hard` line of the text becomes a limit with the measure, operator and number that it gives. A match meets it, however long the wait.
+- A group is ready exactly when some lineup meets the rules, whatever its teams, roles and region. So the time that it's told is the earliest there is, and it's only called impossible if no lineup would do after any wait.
 - A group that's ready stays ready, with the same lineup.
-- A group that's told to wait is reported ready from exactly that time. One that's called impossible stays so.
+- No lineup that qualifies as soon is better balanced, by team sizes, then roles, and then exact mean skills.
+- An impossible group's reason is a real obstacle. Either it rules out every lineup, or it's the first rule that some lineup can never meet.
 - Only a malformed group is refused.
+- No index, sum or other run-time check fails in `compile` or `evaluate`. `evaluate` also always ends, and allocates nothing, though the C++ header around it does.
 
-`evaluate` also always ends, and allocates nothing, though the C++ header around it does.
+The proofs stop at the compiled rules, apart from `hard` lines, and at the library's edge. They don't cover running out of stack or memory.
+
+To judge what they say, read src/judge.stet for what it means to meet a rule, src/balance.stet for "better balanced", and src/written.stet for what a `hard` line means. The lemmas are in src/proofs/, and `stet doc FILE --code` prints a file without its proofs.
 
 ## What's only tested
-- That the search misses nothing: no other lineup qualifies sooner, is better balanced or suits an impossible group, and no team is empty. tests/model.tests compares over 6,000 random cases with a model that tries every lineup.
-- That the region is the best one, and that an impossible group is given a sensible reason.
-- Reading the rules from text, and the C++ header.
-- That no call panics. Some of the search's arithmetic is checked at run time, and a failed check would throw `Error`.
+tests/model.tests compares over 7,000 random cases with a model that writes its own rule text and tries every lineup. It draws numbers up to the ends of their types, and up to 64 roles.
+- Reading the rest of the text: the `teams`, `roles`, `regions` and `wait` lines, and rules without `hard`. Also that no rule is added which the text doesn't have.
+- That `compile` accepts good rules, and refuses those that no group could meet.
+- Which reason an impossible group gets, when it has several, and that the reason comes from its best lineup.
+- The order of the teams' numbers, how roles are spread where the rules leave a choice, and the wording of errors.
+- The C++ header, sharing rules between threads, and that calls fit in 1.1 MB of stack.
+
+Text that isn't UTF-8, and a time that's out of range, are checked on every call from C++, and throw `Error`.
 
 ## Speed
 On one core, called from C++, a group of ten takes about 20 µs under five-a-side rules. The slowest rules that we tried take about 0.6 ms: four to six teams of any size, with 64 roles.
