@@ -389,10 +389,15 @@ fn recruit(
       return true
     }
 
-    // A role that had nobody left to try still has nobody.
-    prove only_shrinks(untried, movable) and every other: Role {
-      if is_exhausted(players, idle, untried, roles, other) {
-        is_exhausted(players, idle, movable, roles, other)
+    // Roles that had nobody left to try still have nobody, and nor has the one that was vacated.
+    prove every tried in 0..players.size {
+      if (old movable).has(tried) and not movable.has(tried) {
+        not idle.has(tried) and is_exhausted(players, idle, movable, roles, roles[tried])
+      }
+    } by {
+      if not untried.has(tried) {
+        // This player was tried in an earlier pass.
+        stays_exhausted(players, idle, untried, movable, roles, roles[tried])
       }
     }
   }

@@ -73,7 +73,10 @@ proof fn team_is_measured(rules: TeamRules, players: [Player], lineup: Lineup, t
   prove size > 0
   prove strength.total_skill == total_skill_of(players, members)
   prove mean_in(players, lineup, team) * size == total_skill_of(players, members) * mean_scale
-    and mean_in(players, lineup, team).abs() <= max_scaled_mean
+      and mean_in(players, lineup, team).abs() <= max_scaled_mean by {
+    // Each size divides the scale.
+    cases size
+  }
 }
 
 proof fn lead_is_scaled(

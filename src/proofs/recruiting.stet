@@ -70,6 +70,20 @@ spec fn is_exhausted(
   }
 }
 
+proof fn stays_exhausted(
+  players: [Player],
+  idle: PlayerSet,
+  before: PlayerSet,
+  movable: PlayerSet,
+  roles: Roles,
+  role: Role,
+) {
+  require players.size <= max_players,
+    only_shrinks(before, movable),
+    is_exhausted(players, idle, before, roles, role)
+  claim is_exhausted(players, idle, movable, roles, role)
+}
+
 // Whether everyone on the team who accepts a role is among the stuck players.
 spec fn is_confined(players: [Player], team: PlayerSet, stuck: PlayerSet, role: Role) -> Bool {
   every at in 0..min(players.size, max_players) {
