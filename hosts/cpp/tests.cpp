@@ -72,6 +72,22 @@ void a_group_can_refer_to_players_in_a_queue(const Rules& rules) {
   assert(is_expected_match(rules.evaluate(group, 45s)));
 }
 
+// A lobby's own record of a player. Each conversion makes a Player that's soon destroyed.
+struct Ticket {
+  Player player;
+  operator Player() const { return player; }
+};
+
+std::vector<Ticket> tickets_for(const std::vector<Player>& players) {
+  std::vector<Ticket> tickets;
+  for (const Player& player : players) tickets.push_back({player});
+  return tickets;
+}
+
+void a_group_can_hold_what_converts_to_players(const Rules& rules) {
+  assert(is_expected_match(rules.evaluate(tickets_for(four_players()), 45s)));
+}
+
 void an_impossible_group_gets_a_reason(const Rules& rules) {
   std::vector<Player> players = four_players();
   players[3].roles = healer;
@@ -200,6 +216,7 @@ int main() {
   names_come_from_the_rules(rules);
   a_group_waits_and_then_plays(rules);
   a_group_can_refer_to_players_in_a_queue(rules);
+  a_group_can_hold_what_converts_to_players(rules);
   an_impossible_group_gets_a_reason(rules);
   each_reason_keeps_its_name();
   the_largest_numbers_arrive_whole();
