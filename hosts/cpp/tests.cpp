@@ -5,6 +5,8 @@
 #include <cassert>
 #include <functional>
 #include <iostream>
+#include <list>
+#include <random>
 #include <thread>
 
 #include "fair_match.hpp"
@@ -86,6 +88,60 @@ std::vector<Ticket> tickets_for(const std::vector<Player>& players) {
 
 void a_group_can_hold_what_converts_to_players(const Rules& rules) {
   assert(is_expected_match(rules.evaluate(tickets_for(four_players()), 45s)));
+}
+
+// Shows each player in turn through one buffer, as a generator or a database's cursor does.
+struct Cursor {
+  const std::vector<Player>& rows;
+  Player& buffer;
+  std::size_t at = 0;
+
+  Cursor begin() const { return *this; }
+  std::size_t end() const { return rows.size(); }
+  bool operator!=(std::size_t end) const { return at != end; }
+  void operator++() { ++at; }
+  const Player& operator*() { return buffer = rows[at]; }
+};
+
+std::string text_of(const Verdict& verdict) {
+  if (auto* wait = std::get_if<WaitUntil>(&verdict)) {
+    return "wait until " + std::to_string(wait->time.count());
+  }
+  if (auto* reason = std::get_if<Impossible>(&verdict)) {
+    return "impossible " + std::to_string(int(reason->measure));
+  }
+
+  const Ready& ready = std::get<Ready>(verdict);
+  std::string text = "region " + std::to_string(ready.region);
+  for (Seat seat : ready.seats) {
+    text += ", " + std::to_string(seat.team) + " as " + std::to_string(seat.role);
+  }
+  return text;
+}
+
+void a_verdict_is_the_same_however_the_group_is_held(const Rules& rules) {
+  std::mt19937 random(1);
+  Player buffer;
+  int counts[std::variant_size_v<Verdict>] = {};
+  for (int round = 0; round < 1000; ++round) {
+    std::vector<Player> players = four_players();
+    for (Player& player : players) {
+      for (Ping& delay : player.pings) delay = random() % 10 ? ping(random() % 180) : no_route;
+    }
+
+    const Time now = random() % 2 ? 10s : 45s;
+    const Verdict expected = rules.evaluate(players, now);
+    ++counts[expected.index()];
+
+    auto is_same = [&](const auto& group) {
+      return text_of(rules.evaluate(group, now)) == text_of(expected);
+    };
+    assert(is_same(std::list<Player>(players.begin(), players.end())));
+    assert(is_same(Cursor{players, buffer}));
+    assert(is_same(tickets_for(players)));
+  }
+
+  for (int count : counts) assert(count >= 100);
 }
 
 void an_impossible_group_gets_a_reason(const Rules& rules) {
@@ -216,6 +272,7 @@ int main() {
   names_come_from_the_rules(rules);
   a_group_waits_and_then_plays(rules);
   a_group_can_refer_to_players_in_a_queue(rules);
+  a_verdict_is_the_same_however_the_group_is_held(rules);
   a_group_can_hold_what_converts_to_players(rules);
   an_impossible_group_gets_a_reason(rules);
   each_reason_keeps_its_name();
