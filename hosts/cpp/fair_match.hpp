@@ -9,6 +9,7 @@
 #include <stdexcept>
 #include <string>
 #include <string_view>
+#include <utility>
 #include <variant>
 #include <vector>
 
@@ -92,12 +93,17 @@ class Rules {
     throw Error("the rules have no role named " + std::string(name));
   }
 
-  // The group is any container of Players, or of std::reference_wrappers to them.
+  // The group is any range of Players, or of what converts to them, such as reference_wrappers.
   template <class Group = std::vector<Player>>
   Verdict evaluate(const Group& group, Time now) const {
+    // These are copies, since a range's item may only last until the next one is read.
+    std::vector<Player> copies;
+    copies.reserve(fair_match_max_players);
+    for (Player player : group) copies.push_back(std::move(player));
+
     std::vector<fair_match_Player> players;
-    players.reserve(fair_match_max_players);
-    for (const Player& player : group) players.push_back(borrow(player));
+    players.reserve(copies.size());
+    for (const Player& player : copies) players.push_back(borrow(player));
 
     fair_match_VerdictOrBadGroup result;
     check(fair_match_try_Rules_evaluate(nullptr, &compiled_->handle,
