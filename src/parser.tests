@@ -71,6 +71,13 @@ test refusal {
   "wait longest\nwait longest" => "line 2: `wait` appears twice"
 }
 
+test "a limit isn't lost in the line before it" {
+  expect refusal(heading + "# Limits\rhard ping <= 150")
+    == "line 4: a line has to end with LF or CR LF"
+  expect refusal("teams 2\nregions eu\nroles tank healer; hard ping <= 150")
+    == "line 3: expected a name, not `<=`"
+}
+
 test "there can be 64 roles, and no more" {
   text = "teams 1\nregions eu\nroles " + List.filled_by(64, role => "r{role}").join(" ")
   expect parse(text + "\nrole r63 <= 1").rules[0].measure == :role(63)
