@@ -78,6 +78,44 @@ test "a limit isn't lost in the line before it" {
     == "line 3: expected a name, not `<=`"
 }
 
+const first_lines: List<Text> = [
+  "teams 2",
+  "roles tank",
+  "regions eu",
+  "wait longest",
+  "ping <= 5",
+  "ping <= 5, 6 after 1s",
+  "",
+]
+
+const limit_lines: List<Text> = [
+  "hard ping <= 150",
+  "team_size >= 2, 1 after 5s",
+  "role tank = 1",
+  "team_size_gap <= any",
+]
+
+// Reads two lines that have `glue` between them, and expects the limit or else a refusal.
+fn expect_no_lost_limit(first: Str, glue: Str, limit: Str) {
+  keyword = first.words().first() else ""
+  others = ["teams 2", "roles tank", "regions eu"].filter(line => line.words().first() != keyword)
+  start = others.join("\n") + "\n" + first
+  meant = parse("{start}\n{limit}")
+  found = parse("{start}{glue}{limit}") catch _ { return }
+  expect found.rules.last() == meant.rules.last()
+}
+
+test "whatever Unicode calls a line break, the limit after it is kept or the text is refused" {
+  glue = each("\r", "\r\r\n", "\n\r", "\u{b}", "\u{c}", "\u{85}", "\u{2028}", "\u{2029}")
+  expect_no_lost_limit(each(first_lines) + each("", " # Why"), glue, each(limit_lines))
+}
+
+test "whatever joins a limit to another line, it's kept or the text is refused" (glue: Text) {
+  // A comment is meant to hide the rest of its line.
+  if glue.has('#') { return }
+  expect_no_lost_limit(each(first_lines), each(glue, "", " ", "; ", "\\n"), each(limit_lines))
+}
+
 test "there can be 64 roles, and no more" {
   text = "teams 1\nregions eu\nroles " + List.filled_by(64, role => "r{role}").join(" ")
   expect parse(text + "\nrole r63 <= 1").rules[0].measure == :role(63)
