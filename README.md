@@ -68,6 +68,7 @@ hard ping <= 150
 - Each step of a schedule has to be later than the one before, and no stricter.
 - A limit with no schedule never loosens. `hard` also makes it an error to give it one.
 - Only `team_size` and `role` take `>=` and `=`. Put spaces around an operator.
+- Each rule has its own line, which ends with LF or CR LF. Any other line break inside a line is an error, and so is an operator among the names.
 
 Of the lineups that qualify earliest, you get the one with the most even team sizes, then the roles closest to the starting rules, and then the closest mean skills. The region is the one whose worst ping is lowest.
 

@@ -41,6 +41,10 @@ pub fn parse(text: Str) -> Rulebook fails BadRules {
 
   // Some editors begin a file with a byte order mark.
   for index, line in text.trim_prefix("\u{feff}").lines() {
+    if has_line_break(line.trim()) {
+      fail BadRules { line: index + 1, reason: "a line has to end with LF or CR LF" }
+    }
+
     (content, _) = line.cut('#')
     draft.read_line(content) catch e { fail BadRules { line: index + 1, reason: e.reason } }
   }
@@ -56,6 +60,12 @@ pub fn parse(text: Str) -> Rulebook fails BadRules {
     group_wait: draft.group_wait else :shortest,
     rules: draft.rules,
   }
+}
+
+// An editor may show what follows one of these as a new line. So a limit there would seem to be in
+// force, even if it was really part of a comment.
+fn has_line_break(text: Str) -> Bool {
+  text.chars.any(c => c is '\r' | '\u{b}' | '\u{c}' | '\u{85}' | '\u{2028}' | '\u{2029}')
 }
 
 fn missing(keyword: Str) -> BadRules {
@@ -152,6 +162,8 @@ fn parse_names(text: Str) -> List<Text> {
 
   var names = Set<Text>()
   for name in text.words() {
+    // Otherwise a limit that ran into this line would be read as more names.
+    if name is "<=" | ">=" | "=" { fail expected("a name", name) }
     if names.has(name) { fail repeated(name) }
     names.add(name)
   }

@@ -22,6 +22,7 @@ test "the heading names the teams, roles and regions" {
 test "comments, spacing, CR LF and a byte order mark are ignored" {
   text = "\u{feff}# Ranked\r\n  teams\t2  # a duel\r\n\r\nroles  tank healer\r\nregions eu us"
   expect parse(text) == parse(heading)
+  expect parse(text.replace("\r", "\r\r")) == parse(heading)
 }
 
 test "a rule has a step for each limit" {
