@@ -65,6 +65,14 @@ test "the reason is the first rule that can never be met, after ping and skill s
     == :impossible(:ping)
 }
 
+test "a step that falls past the end of the clock is as good a reason as a hard limit" {
+  players = [player(0), player(0), player(9)]
+  text = rules_text("team_size_gap <= 0\nskill_spread <= 8, any after 20000y")
+  expect compile(text).evaluate(players, at(0s)) == :impossible(:skill_spread)
+  expect compile(text + "\nping <= 19, any after 20000y").evaluate(players, at(0s))
+    == :impossible(:ping)
+}
+
 test "friends who don't fit on a team are never split up" {
   friend = player(party: 1)
   expect verdict([friend, friend, friend, player()], 1000h) == :impossible(:team_size)
@@ -96,6 +104,12 @@ test "rules that nobody could ever meet are refused" {
 test "rules that can only be met after a wait are accepted" {
   rules = compile(rules_text("team_size >= 6, 5 after 10s"))
   expect rules.evaluate([player(); 10], at(0s)) == :wait_until(at(10s))
+}
+
+test "rules are accepted if only a group that queued before the clock's zero can meet them" {
+  rules = compile(rules_text("team_size >= 6, 5 after 20000y"))
+  year = 365 * 24h
+  expect rules.evaluate([player(queued: -15000 * year); 10], at(0s)) == :wait_until(at(5000 * year))
 }
 
 // A Player that owns its pings, so that a test can generate it.
