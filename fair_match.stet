@@ -106,6 +106,11 @@ export fn Rules.evaluate(self, players: [Player], now: Moment) -> Verdict fails 
 
   claim if succeeds and result is :impossible(measure) { is_in_the_way(@book, players, measure) }
 
+  // If ping alone rules the group out, that's the reason, and skill spread comes next.
+  claim if succeeds and group_obstacle(@book, players) is some(measure) {
+    result == :impossible(measure)
+  }
+
   group.validate(@book, players)
   match @plan(players) {
     :from(start, lineup) => if now >= start { :ready(lineup) } else { :wait_until(start) }
@@ -151,17 +156,30 @@ spec fn is_fairest(book: Rulebook, players: [Player], lineup: Lineup) -> Bool {
   }
 }
 
+// What rules a group out for all the time that it has, whatever its teams and roles.
+spec fn group_obstacle(book: Rulebook, players: [Player]) -> Measure? {
+  require 1 <= players.size <= max_players
+
+  wait = waited(book, players, judge.end_of_time)
+  has_region = any at in 0..book.regions.size {
+    region.is_reachable(players, at)
+      and book.allows(:ping, :at_most, region.worst_ping(players, at), wait)
+  }
+
+  if not has_region { return :ping }
+  if not book.allows(:skill_spread, :at_most, group.skill_spread(players), wait) {
+    return :skill_spread
+  }
+
+  none
+}
+
 // Whether a measure is a true reason for calling a group impossible.
 spec fn is_in_the_way(book: Rulebook, players: [Player], measure: Measure) -> Bool {
   require 1 <= players.size <= max_players
 
   rules_out_everything = match measure {
-    :ping => every at in 0..book.regions.size {
-      not (region.is_reachable(players, at)
-        and book.allows(:ping, :at_most, region.worst_ping(players, at), judge.longest_wait))
-    }
-    :skill_spread =>
-      not book.allows(measure, :at_most, group.skill_spread(players), judge.longest_wait)
+    :ping | :skill_spread => group_obstacle(book, players) == measure
     :team_size => every lineup: Lineup { not is_playable(book, players, lineup) }
     else => false
   }
@@ -193,6 +211,7 @@ fn Rules.plan(self, players: [Player]) -> Plan {
 
   claim if result is :from(_, lineup) { is_fairest(@book, players, lineup) }
   claim if result is :blocked_by(measure) { is_in_the_way(@book, players, measure) }
+  claim if group_obstacle(@book, players) is some(measure) { result == :blocked_by(measure) }
 
   proof qualifying_takes_time(self, players)
 

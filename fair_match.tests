@@ -112,6 +112,16 @@ test "rules are accepted if only a group that queued before the clock's zero can
   expect rules.evaluate([player(queued: -15000 * year); 10], at(0s)) == :wait_until(at(5000 * year))
 }
 
+test "a group is told of any step that comes before the clock ends" (queued: Moment, due: Moment) {
+  wait = due - queued
+  if wait <= 0s or wait == endless { return }
+
+  line = each("team_size >= 6, 5", "team_size <= 0, 5", "role tank >= 6, 5", "ping <= 0, 20")
+  rules = compile(rules_text("{line} after {wait.micros()}us"))
+  players = [player(queued: queued - Moment.epoch()); 10]
+  expect rules.evaluate(players, queued) == :wait_until(due)
+}
+
 // A Player that owns its pings, so that a test can generate it.
 data Entrant { party: u8?, skill: i32, queued_at: Moment, roles: u64, pings: [u32?; 2] }
 
