@@ -59,11 +59,13 @@ export fn compile(text: Str) -> Rules fails BadRules {
   rules
 }
 
-// If any group qualifies, so do equal teams of identical players who accept every role.
+// If any group qualifies, so do equal teams of identical players who accept every role, and who
+// queued as early as the clock allows.
 fn Rules.can_be_met(self) -> Bool {
   pings: List<u32?> = List.filled(@book.regions.size, 0)
   roles = u64.max_value() >> (max_roles - @book.roles.size)
-  ideal = Player { party: none, skill: 0, queued_at: Moment.epoch(), roles, pings }
+  queued_at = Moment.epoch() - endless  // This is clamped to the first Moment.
+  ideal = Player { party: none, skill: 0, queued_at, roles, pings }
   for count in 1..=max_players {
     if count % @book.team_count == 0 and @plan(List.filled(count, ideal)) is :from(_, _) {
       return true
@@ -156,6 +158,12 @@ spec fn is_fairest(book: Rulebook, players: [Player], lineup: Lineup) -> Bool {
   }
 }
 
+spec fn waited(book: Rulebook, players: [Player], now: Moment) -> Duration {
+  require players.size >= 1
+
+  min(now - group.waiting_since(players, book.group_wait), judge.longest_wait)
+}
+
 // What rules a group out for all the time that it has, whatever its teams and roles.
 spec fn group_obstacle(book: Rulebook, players: [Player]) -> Measure? {
   require 1 <= players.size <= max_players
@@ -216,12 +224,14 @@ fn Rules.plan(self, players: [Player]) -> Plan {
   proof qualifying_takes_time(self, players)
 
   // These don't depend on the teams, so they can rule a group out without a search.
+  since = group.waiting_since(players, @book.group_wait)
+  time_left = min(judge.end_of_time - since, judge.longest_wait)
   server = region.best_region(players, @book.regions.size) else return :blocked_by(:ping)
   ping_wait = @book.wait_for_bound(:ping, :at_most, server.worst_ping)
   proof no_region_is_sooner(@book, players, server.region)
-  if ping_wait == endless { return :blocked_by(:ping) }
+  if ping_wait > time_left { return :blocked_by(:ping) }
   spread_wait = @book.wait_for_bound(:skill_spread, :at_most, group.skill_spread(players))
-  if spread_wait == endless { return :blocked_by(:skill_spread) }
+  if spread_wait > time_left { return :blocked_by(:skill_spread) }
 
   proof casting.slots_seat_any_group(@book, @team_rules.slots, players)
   least_wait = max(ping_wait, spread_wait)

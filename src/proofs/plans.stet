@@ -2,12 +2,6 @@
 
 part of fair_match
 
-spec fn waited(book: Rulebook, players: [Player], now: Moment) -> Duration {
-  require players.size >= 1
-
-  min(now - group.waiting_since(players, book.group_wait), judge.longest_wait)
-}
-
 spec fn wait_for_region(book: Rulebook, players: [Player], at: Size) -> Duration {
   book.wait_for_bound(:ping, :at_most, region.worst_ping(players, at))
 }
@@ -77,7 +71,8 @@ proof fn qualifying_takes_time(rules: Rules, players: [Player]) {
       if qualifies(rules.book, players, lineup, now) {
         lineup.region < rules.book.regions.size
           and region.is_reachable(players, lineup.region)
-          and least_wait_in(rules.book, players, lineup.region) < endless
+          and least_wait_in(rules.book, players, lineup.region)
+            <= waited(rules.book, players, judge.end_of_time)
       }
     }
   } by {
