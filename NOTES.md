@@ -2,7 +2,8 @@
 
 ## Open questions
 - **Whose wait loosens the rules?** SPEC.md says "as people wait". A group has one wait. By default it's that of the player who queued last, so nobody gets a looser match than their own wait allows. The line `wait longest` uses the player who queued first.
-- **Should a group that has waited longer than it had to get different teams?** Here it doesn't. It keeps the lineup that qualified first, even if looser role rules would now allow closer skills.
+- **Should a group that has waited longer than it had to get different teams?** Here it doesn't. It keeps the lineup that qualified first, even if the rules would now allow a better balanced one. Under only `team_skill_gap <= 50, 500 after 10s`, players of 1000, 1200, 1200 and 600 play one against three, even if they're first proposed after an hour. A team can go without a tank in the same way. The alternative is the best lineup that the rules allow now, which could change from one call to the next.
+- **Should an impossible group's reason be the rule that's worth acting on?** Here it's the first rule that its best lineup breaks. So a group with no healer can be told `team_skill_gap`, if that rule is listed first, although another of its lineups meets it. The alternative is to prefer a rule that no lineup meets, which takes a search for each rule.
 - **What is a team's skill?** Here it's the mean of its players' skills. A team with an extra player gets no handicap, so limit that with `team_size_gap`.
 - **May a player be left out?** Here every player in the group plays. Choosing the group is the caller's job.
 
@@ -16,9 +17,9 @@
 7. **The teams are fair.** Of the lineups that need the least loosening, we get the best balanced.
 
 ## Other rules
-- No team is empty. A group with fewer parties than teams is impossible, and the reason is `team_size`.
+- No team is empty. A group with fewer parties than teams is impossible, and the reason is `team_size` unless ping or skill spread comes first.
 - Teams are numbered in the order of their first players, and the same input always gives the same lineup.
-- Where the rules leave a choice, a team's roles are spread evenly, starting with those listed first.
+- A team's roles need as little loosening as they can, even if the group has to wait longer for another rule. Where that leaves a choice, they're spread evenly, starting with those listed first.
 - "Closest to the starting rules" counts the players by which all the teams miss the starting role minimums and maximums.
 - Mean skills are compared exactly, so a gap of 50.5 breaks a limit of 50.
 - If two regions have the same worst ping, the lower total wins, and then the one listed first.
@@ -27,4 +28,4 @@
 - If `now` is before the time that the group's wait counts from, the group is told to wait.
 - Times are microseconds within about 18,000 years of zero. Others are refused, and a step that falls past that range never comes.
 - A group is malformed if it has no players or more than ten, or a player accepts no role, accepts an unknown one, or doesn't have one ping for each region.
-- Rules are refused if a role's minimum starts above its maximum, or if no group could ever meet them.
+- Rules are refused if a role's minimum starts above its maximum, or if no group could ever meet them. A maximum above ten counts as no maximum.

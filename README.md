@@ -1,5 +1,5 @@
 # Fair Match Rules
-A library for a game's lobby server in C++. It compiles matchmaking rules that loosen as people wait. For a group of up to ten players, it returns balanced teams, roles and a server region, or the earliest time that the group will qualify, or why it never will. Queues, clocks and servers stay with you.
+A library for a game's lobby server in C++. It compiles matchmaking rules that loosen as people wait. For a group of up to ten players, it returns balanced teams, roles and a server region, or the earliest time that the group will qualify, or a reason if it never will. Queues, clocks and servers stay with you.
 
 ```cpp
 #include <iostream>
@@ -82,7 +82,7 @@ These hold for every group and all compiled rules. The claims are on `compile` a
 - A group is ready exactly when some lineup meets the rules, whatever its teams, roles and region. So the time that it's told is the earliest there is, and it's only called impossible if no lineup would do after any wait.
 - A group that's ready stays ready, with the same lineup.
 - No lineup that qualifies as soon is better balanced, by team sizes, then roles, and then exact mean skills.
-- An impossible group's reason is a real obstacle. Either it rules out every lineup, or it's the first rule that some lineup can never meet.
+- If ping alone makes a group impossible, that's the reason it gets, and skill spread comes next. Any other reason names a rule that at least one of its lineups can never meet. Other lineups may meet that rule and break another, so lifting it may not help.
 - Only a malformed group is refused.
 - No index, sum or other run-time check fails in `compile` or `evaluate`. `evaluate` also always ends, and allocates nothing, though the C++ header around it does.
 
@@ -92,13 +92,13 @@ To judge what they say, read src/judge.stet for what it means to meet a rule, sr
 
 ## What's only tested
 tests/model.tests compares over 7,000 random cases with a model that writes its own rule text and tries every lineup. It draws numbers up to the ends of their types, and up to 64 roles.
-- Reading the rest of the text: the `teams`, `roles`, `regions` and `wait` lines, and rules without `hard`. Also that no rule is added which the text doesn't have.
+- Reading the rest of the text: the `teams`, `roles`, `regions` and `wait` lines, and rules without `hard`. Also that no rule is added which the text doesn't have, and that a limit which runs into another line is refused.
 - That `compile` accepts good rules, and refuses those that no group could meet.
-- Which reason an impossible group gets, when it has several, and that the reason comes from its best lineup.
+- That a reason other than ping or skill spread comes from the group's best lineup.
 - The order of the teams' numbers, how roles are spread where the rules leave a choice, and the wording of errors.
 - The C++ header, sharing rules between threads, and that calls fit in 1.1 MB of stack.
 
 Text that isn't UTF-8, and a time that's out of range, are checked on every call from C++, and throw `Error`.
 
 ## Speed
-On one core, called from C++, a group of ten takes about 20 µs under five-a-side rules. The slowest rules that we tried take about 0.6 ms: four to six teams of any size, with 64 roles.
+On one core, called from C++, a random group of ten takes about 20 µs under five-a-side rules, and about 0.6 ms with four to six teams of any size and 64 roles. Those are averages. The slowest single groups that we found take about 0.15 ms under five-a-side rules, and 2 ms with 64 roles.

@@ -30,7 +30,8 @@ pub type Verdict =
   | ready(Lineup)
   // The group will be ready at this time, and no sooner.
   | wait_until(Moment)
-  // No wait is long enough. Even the best lineup would always break a limit on this measure.
+  // No wait is long enough. The best lineup would always break a limit on this measure, though
+  // others may not.
   | impossible(Measure)
 
 // Compiled rules. They never change, so any number of threads can use them at once.

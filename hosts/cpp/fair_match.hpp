@@ -61,7 +61,8 @@ enum class Measure {
   ping = fair_match_Measure_ping,
 };
 
-// No wait is long enough. Even the best lineup would always break a limit on this measure.
+// No wait is long enough. The best lineup would always break a limit on this measure, though
+// others may not.
 struct Impossible {
   Measure measure;
   std::optional<std::size_t> role;  // Which one, if the measure is a role.
