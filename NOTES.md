@@ -1,11 +1,7 @@
 # Notes
 
 ## Open questions
-- **Whose wait loosens the rules?** SPEC.md says "as people wait". A group has one wait. By default it's that of the player who queued last, so nobody gets a looser match than their own wait allows. The line `wait longest` uses the player who queued first.
-- **Should a group that has waited longer than it had to get different teams?** Here it doesn't. It keeps the lineup that qualified first, even if the rules would now allow a better balanced one. Under only `team_skill_gap <= 50, 500 after 10s`, players of 1000, 1200, 1200 and 600 play one against three, even if they're first proposed after an hour. A team can go without a tank in the same way. The alternative is the best lineup that the rules allow now, which could change from one call to the next.
 - **Should an impossible group's reason be the rule that's worth acting on?** Here it's the first rule that its best lineup breaks. So a group with no healer can be told `team_skill_gap`, if that rule is listed first, although another of its lineups meets it. The alternative is to prefer a rule that no lineup meets, which takes a search for each rule.
-- **What is a team's skill?** Here it's the mean of its players' skills. A team with an extra player gets no handicap, so limit that with `team_size_gap`.
-- **May a player be left out?** Here every player in the group plays. Choosing the group is the caller's job.
 
 ## Rules that must always hold
 1. **Friends stay together.** Friends who queued together are on one team.
@@ -17,6 +13,10 @@
 7. **The teams are fair.** Of the lineups that need the least loosening, we get the best balanced.
 
 ## Other rules
+- A group's wait is that of the last player to queue, unless the rules say `wait longest`.
+- A group keeps the lineup that qualified first, even if the rules would now allow a better balanced one.
+- A team's skill is the mean of its players' skills. A team with an extra player gets no handicap.
+- Every player in the group plays. Choosing the group is the caller's job.
 - No team is empty. A group with fewer parties than teams is impossible, and the reason is `team_size` unless ping or skill spread comes first.
 - Teams are numbered in the order of their first players, and the same input always gives the same lineup.
 - A team's roles need as little loosening as they can, even if the group has to wait longer for another rule. Where that leaves a choice, they're spread evenly, starting with those listed first.

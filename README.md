@@ -72,6 +72,11 @@ hard ping <= 150
 
 Of the lineups that qualify earliest, you get the one with the most even team sizes, then the roles closest to the starting rules, and then the closest mean skills. The region is the one whose worst ping is lowest.
 
+**Without a size rule, a match can be one against three.** A group keeps the lineup that qualified first, however long it has waited. Under only `team_skill_gap <= 50, 500 after 10s`, players of 1000, 1200, 1200 and 600 play one against three even after an hour. This line prevents it, as does a limit of 1 if you want to allow odd groups:
+```text
+hard team_size_gap <= 0
+```
+
 ## What's proved
 These hold for every group and all compiled rules. The claims are on `compile` and `evaluate` in fair_match.stet, and in laws.stet.
 - Friends who queued together are on one team, and no team is empty.

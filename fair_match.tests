@@ -84,6 +84,15 @@ test "the newest player's wait counts, unless the rules say otherwise" {
   expect verdict(players, 15s, "wait longest") == :wait_until(at(40s))
 }
 
+test "a group keeps the lineup that qualified first, so only a size rule stops one against three" {
+  (size_rule, teams) =
+    each(("", [0, 1, 1, 1]), ("hard team_size_gap <= {each(0, 1)}", [0, 1, 0, 1]))
+  rules = compile(rules_text("team_skill_gap <= 50, 500 after 10s\n{size_rule}"))
+  players = [player(1000), player(1200), player(1200), player(600)]
+  :ready(lineup) = rules.evaluate(players, at(1h)) else panic("the group is ready")
+  expect lineup.seats[..4].map(seat => Int(seat.team)) == teams
+}
+
 test "a clock that's behind the queue's only delays the match" {
   expect verdict(three_and(player(queued: 1s)), 0s) == :wait_until(at(1s))
 }
