@@ -79,6 +79,15 @@ test "a limit isn't lost in the line before it" {
     == "line 3: expected a name, not `<=`"
 }
 
+test "a `wait` line isn't lost among the names" {
+  expect refusal("teams 2\nroles tank healer wait longest\nregions eu")
+    == "line 2: `wait longest` needs a line of its own"
+  expect refusal("teams 2\nregions eu wait shortest\nroles tank")
+    == "line 2: `wait shortest` needs a line of its own"
+  expect parse("teams 2\nroles waiter longest\nregions eu").roles == ["waiter", "longest"]
+  expect parse("teams 2\nroles wait tank\nregions eu").roles == ["wait", "tank"]
+}
+
 const first_lines: List<Text> = [
   "teams 2",
   "roles tank",
