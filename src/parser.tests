@@ -126,6 +126,36 @@ test "whatever joins a limit to another line, it's kept or the text is refused" 
   expect_no_lost_limit(each(first_lines), each(glue, "", " ", "; ", "\\n"), each(limit_lines))
 }
 
+test "whichever line break is lost, the rules are refused" {
+  lines: List<Text> = ["teams 2", "roles tank", "regions eu", "wait {each(GroupWait.all).name}"]
+  all = lines + limit_lines
+  (first, second) = (each(all), each(all))
+  if first == second { return }
+
+  glue = each(" ", "\t", "   ", "; ")
+  joined = all
+    .filter(line => line != second)
+    .map(line => if line == first { first + glue + second } else { line })
+  expect parse(all.join("\n")) succeeds
+  expect parse(joined.join("\n")) fails BadRules { .. }
+}
+
+const near_misses: List<Text> = ["wait", "shortest", "longest", "waiter", "Wait", "long", "tank"]
+
+test "names are only refused for a `wait` line if they spell one" {
+  names: List<Text> = [each(near_misses), each(near_misses), each(near_misses)]
+  if Set.of(names).size < names.size { return }
+
+  line = names.join(" ")
+  (keyword, other) = each(("roles", "regions"), ("regions", "roles"))
+  text = "teams 1\n{keyword} {line}\n{other} x"
+  if line.contains("wait shortest") or line.contains("wait longest") {
+    expect parse(text) fails BadRules { line: 2, .. }
+  } else {
+    expect names == if keyword == "roles" { parse(text).roles } else { parse(text).regions }
+  }
+}
+
 test "there can be 64 roles, and no more" {
   text = "teams 1\nregions eu\nroles " + List.filled_by(64, role => "r{role}").join(" ")
   expect parse(text + "\nrole r63 <= 1").rules[0].measure == :role(63)
