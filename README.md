@@ -68,7 +68,8 @@ hard ping <= 150
 - Each step of a schedule has to be later than the one before, and no stricter.
 - A limit with no schedule never loosens. `hard` also makes it an error to give it one.
 - Only `team_size` and `role` take `>=` and `=`. Put spaces around an operator.
-- Each rule has its own line, which ends with LF or CR LF. Any other line break inside a line is an error, and so is an operator among the names.
+- Each rule has its own line, which ends with LF or CR LF. Any other line break inside a line is an error.
+- If a line runs into a `roles` or `regions` line, only two things are caught there: an operator, and `wait` followed by `shortest` or `longest`. Any other words are read as names.
 
 Of the lineups that qualify earliest, you get the one with the most even team sizes, then the roles closest to the starting rules, and then the closest mean skills. The region is the one whose worst ping is lowest.
 
@@ -97,7 +98,7 @@ To judge what they say, read src/judge.stet for what it means to meet a rule, sr
 
 ## What's only tested
 tests/model.tests compares over 7,000 random cases with a model that writes its own rule text and tries every lineup. It draws numbers up to the ends of their types, and up to 64 roles.
-- Reading the rest of the text: the `teams`, `roles`, `regions` and `wait` lines, and rules without `hard`. Also that no rule is added which the text doesn't have, and that a limit which runs into another line is refused.
+- Reading the rest of the text: the `teams`, `roles`, `regions` and `wait` lines, and rules without `hard`. Also that no rule is added which the text doesn't have, and that a limit or a `wait` line which runs into another line is refused.
 - That `compile` accepts good rules, and refuses those that no group could meet.
 - That a reason other than ping or skill spread comes from the group's best lineup.
 - The order of the teams' numbers, how roles are spread where the rules leave a choice, and the wording of errors.

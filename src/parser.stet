@@ -161,11 +161,17 @@ fn parse_names(text: Str) -> List<Text> {
   if text.is_empty() or text.has(',') { fail expected("names with spaces between them", text) }
 
   var names = Set<Text>()
+  var previous: Str = ""
   for name in text.words() {
-    // Otherwise a limit that ran into this line would be read as more names.
+    // Otherwise a limit or a `wait` line that ran into this line would be read as more names.
     if name is "<=" | ">=" | "=" { fail expected("a name", name) }
+    if previous == "wait" and GroupWait.from_name(name) is not none {
+      fail BadLine { reason: "`wait {name}` needs a line of its own" }
+    }
+
     if names.has(name) { fail repeated(name) }
     names.add(name)
+    previous = name
   }
 
   names.keys()
