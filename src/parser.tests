@@ -112,7 +112,17 @@ fn expect_no_lost_limit(first: Str, glue: Str, limit: Str) {
   start = others.join("\n") + "\n" + first
   meant = parse("{start}\n{limit}")
   found = parse("{start}{glue}{limit}") catch _ { return }
-  expect found.rules.last() == meant.rules.last()
+  expect last_limit(found) == last_limit(meant)
+}
+
+// This gives a role by its name, since glue that adds names can change its number.
+fn last_limit(book: Rulebook) -> (Text, Schedule)? {
+  Rule { measure, schedule } = try book.rules.last()
+  (if measure is :role(role) { "role {book.roles[role]}" } else { "{measure}" }, schedule)
+}
+
+test "a limit stays with its role if the glue adds another" {
+  expect_no_lost_limit("roles tank", "a tank\n", "role tank = 1")
 }
 
 test "whatever Unicode calls a line break, the limit after it is kept or the text is refused" {
