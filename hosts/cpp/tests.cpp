@@ -223,6 +223,12 @@ void bad_rules_throw() {
   assert(error_from([] { Rules(std::string(doubles) + "# Not UTF-8: \xff"); }));
 }
 
+void rules_in_latin_1_are_told_to_be_utf8() {
+  assert(error_from([] { Rules(std::string(doubles) + "# S\xe3o Paulo"); }) ==
+         "line 9: the rules must be UTF-8");
+  assert(Rules(std::string(doubles) + "# S\xc3\xa3o Paulo").team_count() == 2);
+}
+
 void a_malformed_group_throws_and_leaves_the_rules_usable(const Rules& rules) {
   std::vector<Player> players;
   auto evaluate = [&] { rules.evaluate(players, 0s); };
@@ -279,6 +285,7 @@ int main() {
   the_largest_numbers_arrive_whole();
   the_deepest_calls_fit_the_promised_stack();
   bad_rules_throw();
+  rules_in_latin_1_are_told_to_be_utf8();
   a_malformed_group_throws_and_leaves_the_rules_usable(rules);
   a_copy_outlives_the_original();
   threads_share_the_rules(rules);
