@@ -229,6 +229,38 @@ void rules_in_latin_1_are_told_to_be_utf8() {
   assert(Rules(std::string(doubles) + "# S\xc3\xa3o Paulo").team_count() == 2);
 }
 
+// C++ can pass two kinds of value that the library's types don't have: text that isn't UTF-8, and a
+// time beyond its clock. The error for each has to say what to mend.
+void any_bytes_that_are_not_utf8_are_reported_with_their_line() {
+  // These are every lone byte, and sequences that are cut off, overlong, a surrogate or too high.
+  std::vector<std::string> faults = {"\xe2\x82", "\xc0\xaf", "\xed\xa0\x80", "\xf4\x90\x80\x80"};
+  for (int byte = 0x80; byte <= 0xff; ++byte) faults.emplace_back(1, char(byte));
+
+  int line = 1;
+  for (std::size_t at = 0; at <= doubles.size(); ++at) {
+    if (at > 0 && doubles[at - 1] == '\n') ++line;
+    for (const std::string& fault : faults) {
+      assert(error_from([&] { Rules(std::string(doubles).insert(at, fault)); }) ==
+             "line " + std::to_string(line) + ": the rules must be UTF-8");
+    }
+  }
+}
+
+void any_time_beyond_the_clock_is_reported(const Rules& rules) {
+  const Time last(std::int64_t{1} << 59);
+  for (Time time : {Time::min(), -last - 1us, -last, last, last + 1us, Time::max()}) {
+    std::optional<std::string> expected;
+    if (time < -last || time > last) expected = "times must be within about 18,000 years of zero";
+
+    assert(error_from([&] { rules.evaluate(four_players(), time); }) == expected);
+    for (std::size_t at = 0; at < 4; ++at) {
+      std::vector<Player> players = four_players();
+      players[at].queued_at = time;
+      assert(error_from([&] { rules.evaluate(players, 0s); }) == expected);
+    }
+  }
+}
+
 void a_malformed_group_throws_and_leaves_the_rules_usable(const Rules& rules) {
   std::vector<Player> players;
   auto evaluate = [&] { rules.evaluate(players, 0s); };
@@ -286,6 +318,8 @@ int main() {
   the_deepest_calls_fit_the_promised_stack();
   bad_rules_throw();
   rules_in_latin_1_are_told_to_be_utf8();
+  any_bytes_that_are_not_utf8_are_reported_with_their_line();
+  any_time_beyond_the_clock_is_reported(rules);
   a_malformed_group_throws_and_leaves_the_rules_usable(rules);
   a_copy_outlives_the_original();
   threads_share_the_rules(rules);
