@@ -64,6 +64,7 @@ team_skill_gap <= 50, 150 after 45s             # The highest team mean minus th
 ping <= 60, 100 after 20s, any after 2m         # Each player's delay, in milliseconds.
 hard ping <= 150
 ```
+- The text must be UTF-8, even in comments.
 - Every rule has to hold, and what has no rule has no limit. `any` lifts that one rule.
 - Each step of a schedule has to be later than the one before, and no stricter.
 - A limit with no schedule never loosens. `hard` also makes it an error to give it one.
@@ -104,7 +105,7 @@ tests/model.tests compares over 7,000 random cases with a model that writes its 
 - The order of the teams' numbers, how roles are spread where the rules leave a choice, and the wording of errors.
 - The C++ header, sharing rules between threads, and that calls fit in 1.1 MB of stack.
 
-Text that isn't UTF-8, and a time that's out of range, are checked on every call from C++, and throw `Error`.
+Text that isn't UTF-8, and a time that's out of range, are checked on every call from C++, and throw an `Error` that says so.
 
 ## Speed
 On one core, called from C++, a random group of ten takes about 20 µs under five-a-side rules, and about 0.6 ms with four to six teams of any size and 64 roles. Those are averages. The slowest single groups that we found take about 0.15 ms under five-a-side rules, and 2 ms with 64 roles.

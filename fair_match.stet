@@ -60,6 +60,18 @@ export fn compile(text: Str) -> Rules fails BadRules {
   rules
 }
 
+// Does the same for bytes that may not be UTF-8, such as a file's.
+export fn compile_bytes(bytes: [u8]) -> Rules fails BadRules {
+  claim never panics except ["deep recursion"]
+  claim if succeeds {
+    bytes.utf8() is some(text) and identical(result, compile(text))
+  }
+
+  if bytes.utf8() is some(text) { return compile(text) }
+  line = bytes.find_invalid_utf8().map(at => bytes[..at].count(byte => byte == '\n') + 1)
+  fail BadRules { line, reason: "the rules must be UTF-8" }
+}
+
 // If any group qualifies, so do equal teams of identical players who accept every role, and who
 // queued as early as the clock allows.
 fn Rules.can_be_met(self) -> Bool {

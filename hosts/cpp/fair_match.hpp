@@ -107,8 +107,14 @@ class Rules {
     for (const Player& player : copies) players.push_back(borrow(player));
 
     fair_match_VerdictOrBadGroup result;
-    check(fair_match_try_Rules_evaluate(nullptr, &compiled_->handle,
-                                        {players.data(), players.size()}, now.count(), &result));
+    const fair_match_TryStatus status = fair_match_try_Rules_evaluate(
+        nullptr, &compiled_->handle, {players.data(), players.size()}, now.count(), &result);
+
+    // `evaluate` is proved not to panic, so this comes from the test of the times that it's given.
+    if (status == fair_match_PANICKED) {
+      throw Error("times must be within about 18,000 years of zero");
+    }
+    check(status);
     if (result.kind == fair_match_VerdictOrBadGroup_failed) throw Error(describe(result.failed));
     return convert(result.ok, players.size());
   }
@@ -119,7 +125,8 @@ class Rules {
 
     explicit Compiled(std::string_view text) {
       fair_match_RulesOrBadRules result;
-      check(fair_match_try_compile(nullptr, {text.data(), text.size()}, &result));
+      const auto* bytes = reinterpret_cast<const std::uint8_t*>(text.data());
+      check(fair_match_try_compile_bytes(nullptr, {bytes, text.size()}, &result));
       if (result.kind == fair_match_RulesOrBadRules_failed) {
         std::string message = describe(result.failed);
         fair_match_drop_BadRules(&result.failed);
@@ -133,8 +140,8 @@ class Rules {
     ~Compiled() { fair_match_drop_Rules(&handle); }
   };
 
-  // A plain call would abort the process on text that isn't UTF-8, or on a time that's out of
-  // range. The `try` forms give a status instead.
+  // A plain call would abort the process on a time that's out of range, or if it ran out of memory
+  // or stack. The `try` forms give a status instead.
   static void check(fair_match_TryStatus status) {
     if (status == fair_match_OUT_OF_MEMORY) throw std::bad_alloc();
     if (status != fair_match_RETURNED) throw Error(fair_match_stopped());
