@@ -1,0 +1,68 @@
+// Groups that are impossible for more than one rule, and the reason that each should get.
+
+import fair_match { Measure, Player }
+import /src/samples { player }
+
+// Tries the limits in every order.
+fn expect_reason(roles: Str, limits: [Text], players: [Player], reason: Measure) {
+  var text = "teams 2\nregions eu us\nroles {roles}"
+  var left = copy limits
+  while not left.is_empty() { text.add("\n" + left.remove(each(0..left.size))) }
+  expect fair_match.compile(text).evaluate(players, Moment.epoch() + 1h) == :impossible(reason)
+}
+
+// A player accepts roles by their positions in the `roles` line.
+const first: u64 = 1
+const second: u64 = 2
+const third: u64 = 4
+
+test "a group with no healer isn't sent to look for closer skills" {
+  players = [player(1000, second), player(1200, second), player(1200, second), player(600, second)]
+  limits: List<Text> = ["hard team_skill_gap <= 50", "hard role healer >= 1"]
+  expect_reason("healer damage", limits, players, :role(0))
+}
+
+test "team size comes before the gap in skill" {
+  players = [player(0, first), player(100, first), player(1000, first)]
+  expect_reason("damage", ["hard team_skill_gap <= 10", "hard team_size = 2"], players, :team_size)
+}
+
+test "a party that's too large comes before the roles that it takes with it" {
+  healer = player(roles: first, party: 1)
+  players = [healer, healer, player(roles: second, party: 1), player(roles: second)]
+  limits: List<Text> = ["hard role healer >= 1", "hard team_size = 2"]
+  expect_reason("healer damage", limits, players, :team_size)
+}
+
+test "rules that can each be met alone fail at the last of them" {
+  players = [player(800, first), player(1200, first), player(1000, second), player(1000, second)]
+  limits: List<Text> = ["hard team_size = 2", "hard role healer >= 1", "hard team_skill_gap <= 50"]
+  expect_reason("healer damage", limits, players, :team_skill_gap)
+}
+
+test "of two roles that need the same players, the reason is the later in the `roles` line" {
+  (flexible, damage) = (player(roles: first | second), player(roles: third))
+  limits: List<Text> = ["hard role healer >= 1", "hard role tank >= 1"]
+  roles = each("tank healer damage", "healer tank damage")
+  expect_reason(roles, limits, [flexible, flexible, damage, damage], :role(1))
+}
+
+test "a team's or a role's step that falls past the end of the clock never comes" {
+  players = [player(0, first), player(100, first), player(1000, first)]
+  (limit, reason) = each(
+    ("team_size_gap <= 0", Measure.team_size_gap),
+    ("team_size >= 2", Measure.team_size),
+    ("role damage <= 1", Measure.role(0)),
+  )
+  skill = "hard team_skill_gap <= 10"
+  expect_reason("damage", [skill, "{limit}, any after 20000y"], players, reason)
+  expect_reason("damage", [skill, "{limit}, any after 18000y"], players, :team_skill_gap)
+}
+
+test "a step at the clock's last moment counts, and one just after it doesn't" {
+  last = (1 << 59) * 1us
+  limits: List<Text> = ["hard team_skill_gap <= 10", "role damage <= 1, any after 1s"]
+  (queued, reason) = each((last - 1s, Measure.team_skill_gap), (last - 1s + 1us, Measure.role(0)))
+  players = [player(0, first), player(100, first), player(1000, first, queued: queued)]
+  expect_reason("damage", limits, players, reason)
+}
