@@ -119,7 +119,7 @@ export fn Rules.evaluate(self, players: [Player], now: Moment) -> Verdict fails 
   // No lineup that qualifies as soon is better balanced.
   claim if succeeds and result is :ready(lineup) { is_fairest(@book, players, lineup) }
 
-  claim if succeeds and result is :impossible(measure) { is_in_the_way(@book, players, measure) }
+  claim if succeeds and result is :impossible(measure) { is_reason(@book, players, measure) }
 
   // If ping alone rules the group out, that's the reason, and skill spread comes next.
   claim if succeeds and group_obstacle(@book, players) is some(measure) {
@@ -195,19 +195,25 @@ spec fn group_obstacle(book: Rulebook, players: [Player]) -> Measure? {
   none
 }
 
-// Whether a measure is a true reason for calling a group impossible.
-spec fn is_in_the_way(book: Rulebook, players: [Player], measure: Measure) -> Bool {
+// Whether a lineup can ever meet all the rules on the measures that come before `end`.
+spec fn is_left(book: Rulebook, players: [Player], lineup: Lineup, end: Int) -> Bool {
   require 1 <= players.size <= max_players
 
-  rules_out_everything = match measure {
-    :ping | :skill_spread => group_obstacle(book, players) == measure
-    :team_size => every lineup: Lineup { not is_playable(book, players, lineup) }
-    else => false
+  is_playable(book, players, lineup) and every rule in book.rules {
+    if rule.measure.place() < end { judge.ever_meets(book, rule, players, lineup) }
   }
+}
 
-  rules_out_everything or any lineup: Lineup {
-    is_playable(book, players, lineup) and judge.is_first_obstacle(book, players, lineup, measure)
-  }
+// Whether this is the first measure at which no lineup is left. Teams only count from `team_size`
+// on, so that's where a group with too few parties fails.
+spec fn is_reason(book: Rulebook, players: [Player], measure: Measure) -> Bool {
+  require 1 <= players.size <= max_players
+
+  if group_obstacle(book, players) is some(obstacle) { return measure == obstacle }
+  if measure is :ping | :skill_spread { return false }
+
+  (measure is :team_size or any lineup: Lineup { is_left(book, players, lineup, measure.place()) })
+    and every lineup: Lineup { not is_left(book, players, lineup, measure.place() + 1) }
 }
 
 type Plan = from(Moment, Lineup) | blocked_by(Measure)
@@ -231,7 +237,7 @@ fn Rules.plan(self, players: [Player]) -> Plan {
   }
 
   claim if result is :from(_, lineup) { is_fairest(@book, players, lineup) }
-  claim if result is :blocked_by(measure) { is_in_the_way(@book, players, measure) }
+  claim if result is :blocked_by(measure) { is_reason(@book, players, measure) }
   claim if group_obstacle(@book, players) is some(measure) { result == :blocked_by(measure) }
 
   proof qualifying_takes_time(self, players)

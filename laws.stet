@@ -1,4 +1,4 @@
-// What holds of a group's verdicts as time passes.
+// What holds of a group's verdicts as time passes, and as its rules are reordered.
 
 part of fair_match
 
@@ -96,5 +96,38 @@ pub proof fn no_good_group_is_turned_away(
 ) {
   claim if rules.evaluate(players, now) returns :impossible(_) {
     not qualifies(rules.book, players, lineup, other)
+  }
+}
+
+// Changing what comes after the reason can't help: at any time, every lineup breaks a rule on that
+// measure or an earlier one.
+pub proof fn the_reason_is_real(
+  rules: Rules,
+  players: [Player],
+  now: Moment,
+  lineup: Lineup,
+  other: Moment,
+) {
+  require players.size >= 1, is_playable(rules.book, players, lineup)
+
+  spec wait = other - group.waiting_since(players, rules.book.group_wait)
+  claim if rules.evaluate(players, now) returns :impossible(reason) {
+    any rule in rules.book.rules {
+      rule.measure.place() <= reason.place()
+        and not judge.meets_rule(rule, rules.book.team_count, players, lineup, wait)
+    }
+  }
+}
+
+pub proof fn the_order_of_limits_never_changes_the_reason(
+  rules: Rules,
+  reordered: Rules,
+  players: [Player],
+  now: Moment,
+) {
+  require is_permutation(reordered.book.rules, rules.book.rules)
+  require reordered.book == Rulebook { ..rules.book, rules: reordered.book.rules }
+  claim if rules.evaluate(players, now) returns :impossible(reason) {
+    reordered.evaluate(players, now) == :impossible(reason)
   }
 }

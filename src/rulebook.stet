@@ -22,6 +22,18 @@ pub type Measure =
   | team_skill_gap  // The difference between any two teams' mean skills.
   | ping            // Each player's delay to the server's region, in milliseconds.
 
+// The order in which measures are taken, to find why a group is impossible.
+pub spec fn Measure.place(self) -> Int {
+  match self {
+    :ping => 0
+    :skill_spread => 1
+    :team_size => 2
+    :team_size_gap => 3
+    :role(role) => 4 + role
+    :team_skill_gap => 4 + max_roles
+  }
+}
+
 // A hard limit is a rule whose schedule has only its first step.
 pub data Rule { measure: Measure, schedule: Schedule }
 

@@ -175,11 +175,23 @@ fn all_splits(player_count: Int, team_count: Int) -> List<List<Int>> {
   })
 }
 
+fn World.since(self, players: [Player]) -> Moment {
+  queued = players.map(player => player.queued_at).sorted()
+  if @counts_longest_wait { queued[0] } else { queued[queued.size - 1] }
+}
+
+const last_microsecond = 1 << 59
+
+// Returns the last step that comes before the clock ends.
+fn World.final_step(self, players: [Player]) -> Int {
+  min(last_step, (last_microsecond - @since(players).micros()) / @step_length.micros())
+}
+
 data Answer { step: Int, score: Score, site: Site }
 
 fn World.first_match(self, players: [Player]) -> Answer? {
   splits = all_splits(players.size, @team_count)
-  for step in 0..=last_step {
+  for step in 0..=@final_step(players) {
     site = @best_site(players, step) else continue
     score = splits.filter_map(split => @score(players, split, step)).min() else continue
     return Answer { step, score, site }
@@ -223,11 +235,6 @@ fn World.can_be_met(self) -> Bool {
   totals.any(size => 1 <= size * @team_count <= 10 and @allows(:team_size, size, last_step))
 }
 
-// The same starting limits, all of which are lifted after one step.
-fn World.lifted(self) -> World {
-  World { ..self, limits: @limits.map(limit => Limit { ..limit, values: [limit.values[0], none] }) }
-}
-
 // Lists the ways to give each of a team's players a role that they accept.
 fn World.castings(self, team: [Player]) -> List<List<Int>> {
   last = team.last() else return [[]]
@@ -239,62 +246,34 @@ fn World.castings(self, team: [Player]) -> List<List<Int>> {
     .keys()
 }
 
-// Returns the position of the first limit that a team with these roles can never meet, or else the
-// number of limits.
-fn World.first_broken(self, teams: [List<Player>], roles: [Int]) -> Int {
-  @limits.find_where(
-    limit => 0 < match limit.measure {
-      :team_size => limit.miss(roles.size, last_step)
-      :role(role) => limit.miss(roles.count(each => each == role), last_step)
-      :team_size_gap => limit.miss(size_gap(teams), last_step)
-      :team_skill_gap => limit.miss(skill_gap(teams), last_step, parts)
-      :skill_spread | :ping => 0
-    }
-  ) else @limits.size
+// Whether each team has some roles with which the limits on these measures are all met.
+fn World.can_meet(self, teams: [List<Player>], measures: [Measure], step: Int) -> Bool {
+  teams.all(team => @castings(team).any(roles => measures.all(measure => match measure {
+    :team_size => @allows(measure, team.size, step)
+    :team_size_gap => @allows(measure, size_gap(teams), step)
+    :role(role) => @allows(measure, roles.count(each => each == role), step)
+    :team_skill_gap => @allows(measure, skill_gap(teams), step, parts)
+    :skill_spread | :ping => panic("these don't depend on the teams")
+  })))
 }
 
-// Returns what `first_broken` can be for a whole lineup, if each team has roles that are its best.
-fn World.first_broken_options(self, teams: [List<Player>]) -> List<Int> {
-  lifted = @lifted()
-  var options: List<Int> = [@limits.size]
-  for team in teams {
-    castings = @castings(team)
-    ranks = castings.map(roles => {
-      (@compromises(roles, last_step) is none, lifted.compromises(roles, 1) else panic("lifted"))
-    })
+// Returns the first measure at which no lineup is left.
+fn World.reason(self, players: [Player]) -> Measure? {
+  step = @final_step(players)
+  if @best_site(players, step) is none { return :ping }
+  if not @allows_skills(players, step) { return :skill_spread }
 
-    var next = Set<Int>()
-    best = ranks.min()
-    for at, roles in castings {
-      if ranks[at] != best { continue }
-      for option in options { next.add(min(option, @first_broken(teams, roles))) }
-    }
+  var order: List<Measure> = [:team_size, :team_size_gap]
+  for role in @popular_roles.sorted() { order.push(:role(role)) }
+  order.push(:team_skill_gap)
 
-    options = next.keys()
+  var left = all_splits(players.size, @team_count).filter_map(split => @teams(players, split))
+  for at, measure in order {
+    left.retain(teams => @can_meet(teams, order[..at + 1], step))
+    if left.is_empty() { return measure }
   }
 
-  options
-}
-
-// Returns the reasons that an impossible group may be given. There's only a choice if several
-// lineups tie for the best.
-fn World.reasons(self, players: [Player]) -> List<Measure> {
-  if @best_site(players, last_step) is none { return [:ping] }
-  if not @allows_skills(players, last_step) { return [:skill_spread] }
-
-  lifted = @lifted()
-  splits = all_splits(players.size, @team_count)
-  scores = splits.map(split => lifted.score(players, split, 1))
-  best = scores.filter_map(score => score).min() else return [:team_size]
-
-  var reasons = List<Measure>()
-  for at, split in splits {
-    if scores[at] != best { continue }
-    teams = @teams(players, split) else panic("it has a score")
-    for broken in @first_broken_options(teams) { reasons.push_unique(@limits[broken].measure) }
-  }
-
-  reasons
+  none
 }
 
 // The sizes of a case's numbers. Small ones make ties common, and large ones reach the ends of
@@ -374,7 +353,8 @@ fn random_world(edit rng: Rng, scale: Scale, player_count: Int, team_count: Int)
     popular_roles,
     region_count: rng.between(1, 3),
     counts_longest_wait: rng.chance(0.5),
-    step_length: pick(edit rng, [1us, 1s, 1s, 1000 * 365 * 24h]),
+    // The longest puts the third step just before or just after the end of the clock.
+    step_length: pick(edit rng, [1us, 1s, 1s, 1000 * 365 * 24h, last_microsecond * 1us / 3]),
     limits: rng.sample(limits, rng.below(limits.size + 1)),
   }
 }
@@ -424,12 +404,11 @@ fn compare(seed: Int, player_count: Int, team_count: Int, friend_count: Size = 0
   }
 
   expect world.can_be_met()
-  queued = players.map(player => player.queued_at).sorted()
-  since = if world.counts_longest_wait { queued[0] } else { queued[player_count - 1] }
+  since = world.since(players)
   best = answer else {
     :impossible(reason) =
       rules.evaluate(players, since) else panic("seed {seed} should be impossible")
-    expect world.reasons(players).has(reason)
+    expect world.reason(players) == reason
     expect rules.evaluate(players, since + last_step * world.step_length + 1h)
       == :impossible(reason)
     return :impossible(reason)
