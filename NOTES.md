@@ -1,8 +1,5 @@
 # Notes
 
-## Open questions
-- **Should an impossible group's reason be the rule that's worth acting on?** Here it's the first rule that its best lineup breaks. So a group with no healer can be told `team_skill_gap`, if that rule is listed first, although another of its lineups meets it. The alternative is to prefer a rule that no lineup meets, which takes a search for each rule.
-
 ## Rules that must always hold
 1. **Friends stay together.** Friends who queued together are on one team.
 2. **I play a role that I chose.** Each player gets exactly one role, which they accepted.
@@ -11,6 +8,8 @@
 5. **Waiting never costs us a match.** A group that's acceptable now stays acceptable, if nothing else changes.
 6. **The time we're told is the real one.** The group qualifies at that time and no sooner, and it's called impossible only if no wait would do.
 7. **The teams are fair.** Of the lineups that need the least loosening, we get the best balanced.
+8. **The reason that we're given is real.** No lineup can ever meet the rules up to and including that measure, and no earlier measure already rules us out.
+9. **The order of the limits doesn't matter.** Putting their lines in another order never changes the reason.
 
 ## Other rules
 - A group's wait is that of the last player to queue, unless the rules say `wait longest`.
@@ -24,7 +23,7 @@
 - Mean skills are compared exactly, so a gap of 50.5 breaks a limit of 50.
 - If two regions have the same worst ping, the lower total wins, and then the one listed first.
 - A group with no region in common is impossible, and the reason is `ping`, even if there's no ping rule.
-- An impossible group gets one reason: ping, then skill spread, and then the first rule that its best lineup can never meet.
+- An impossible group gets one reason, which is the first measure at which no lineup is left: `ping`, `skill_spread`, `team_size`, `team_size_gap`, each role in the order of the `roles` line, and `team_skill_gap`.
 - If `now` is before the time that the group's wait counts from, the group is told to wait.
 - Times are microseconds within about 18,000 years of zero. Others are refused, and a step that falls past that range never comes.
 - A group is malformed if it has no players or more than ten, or a player accepts no role, accepts an unknown one, or doesn't have one ping for each region.

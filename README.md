@@ -79,6 +79,12 @@ Of the lineups that qualify earliest, you get the one with the most even team si
 hard team_size_gap <= 0
 ```
 
+## Why a group is impossible
+The measures are taken in this order: `ping`, `skill_spread`, `team_size`, `team_size_gap`, each role in the order of the `roles` line, and `team_skill_gap`. The reason is the first at which no lineup is left: none can ever meet all the rules on that measure and on those before it, together. So a group with no healer is told about the role, and not to look for closer skills.
+- "Ever" means before the clock ends, about 18,000 years after zero.
+- A group with no region in common fails at `ping`, and one with fewer parties than teams fails at `team_size`, even with no such rule.
+- The order of the limits' lines makes no difference.
+
 ## What's proved
 These hold for every group and all compiled rules. The claims are on `compile` and `evaluate` in fair_match.stet, and in laws.stet.
 - Friends who queued together are on one team, and no team is empty.

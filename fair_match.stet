@@ -3,7 +3,7 @@
 
 pub module
 
-part laws, src/proofs/plans
+part laws, src/reasons, src/proofs/plans
 
 import ./src/balance
 import ./src/casting
@@ -30,12 +30,12 @@ pub type Verdict =
   | ready(Lineup)
   // The group will be ready at this time, and no sooner.
   | wait_until(Moment)
-  // No wait is long enough. The best lineup would always break a limit on this measure, though
-  // others may not.
+  // No wait is long enough. This is the first measure at which no lineup is left, of ping, skill
+  // spread, team size, team size gap, each role in turn, and team skill gap.
   | impossible(Measure)
 
 // Compiled rules. They never change, so any number of threads can use them at once.
-pub type Rules { book: Rulebook, team_rules: TeamRules }
+pub type Rules { book: Rulebook, team_rules: TeamRules, stages: List<Stage> }
   claim @team_rules.count == @book.team_count and @team_rules.is_compiled_from(@book)
   claim @book.is_well_formed()
 
@@ -52,7 +52,8 @@ export fn compile(text: Str) -> Rules fails BadRules {
 
   book = parser.parse(text)
   team_rules = TeamRules(book)
-  rules = Rules { book, team_rules }
+  stages = list_stages(book, team_rules)
+  rules = Rules { book, team_rules, stages }
   if not rules.can_be_met() {
     fail BadRules { line: none, reason: "no group of up to {max_players} could meet these rules" }
   }
@@ -130,6 +131,7 @@ export fn Rules.evaluate(self, players: [Player], now: Moment) -> Verdict fails 
   match @plan(players) {
     :from(start, lineup) => if now >= start { :ready(lineup) } else { :wait_until(start) }
     :blocked_by(measure) => :impossible(measure)
+    :no_lineup_within(time_left) => :impossible(@team_obstacle(players, time_left))
   }
 }
 
@@ -216,7 +218,11 @@ spec fn is_reason(book: Rulebook, players: [Player], measure: Measure) -> Bool {
     and every lineup: Lineup { not is_left(book, players, lineup, measure.place() + 1) }
 }
 
-type Plan = from(Moment, Lineup) | blocked_by(Measure)
+type Plan =
+  | from(Moment, Lineup)
+  | blocked_by(Measure)
+  // The rules on teams allow nothing in the time that's left. It takes more searches to say why.
+  | no_lineup_within(Duration)
 
 // This isn't told the time, which is why waiting can't cost a group its match.
 fn Rules.plan(self, players: [Player]) -> Plan {
@@ -254,7 +260,7 @@ fn Rules.plan(self, players: [Player]) -> Plan {
 
   proof casting.slots_seat_any_group(@book, @team_rules.slots, players)
   least_wait = max(ping_wait, spread_wait)
-  teams = split.best_split(@team_rules, players, least_wait) else {
+  split.Choice { teams, .. } = split.best_split(@team_rules, players, least_wait) else {
     proof nothing_is_playable(self, players, least_wait)
     return :blocked_by(:team_size)
   }
@@ -274,13 +280,9 @@ fn Rules.plan(self, players: [Player]) -> Plan {
     no_lineup_is_sooner(self, players, lineup, other, now)
   }
 
-  match judge.outlook(@book, players, lineup) {
-    :from(start) => {
-      proof planned_is_fairest(self, players, lineup, start)
-      :from(start, lineup)
-    }
-    :blocked_by(measure) => :blocked_by(measure)
-  }
+  start = judge.start_time(@book, players, lineup) else return :no_lineup_within(time_left)
+  proof planned_is_fairest(self, players, lineup, start)
+  :from(start, lineup)
 }
 
 // Returns the failure's message, which a caller in C or C++ has no other way to get.

@@ -52,12 +52,12 @@ test "an impossible group is told what's in its way" {
   expect verdict(three_and(player_with_pings([none, none])), 0s) == :impossible(:ping)
 }
 
-test "the reason is the first rule that can never be met, after ping and skill spread" {
+test "the reason follows the order of the measures, and not that of the lines" {
   players = [player(0, tank), player(0, tank), player(9, tank)]
-  lines = ["team_size_gap <= 0", "role healer >= 1", "team_skill_gap <= 1", "team_size >= 2"]
-  reasons = [Measure.team_size_gap, :role(1), :team_skill_gap, :team_size]
+  lines = ["team_size >= 2", "team_size_gap <= 0", "role healer >= 1", "team_skill_gap <= 1"]
+  reasons = [Measure.team_size, :team_size_gap, :role(1), :team_skill_gap]
   first = each(0..4)
-  text = rules_text(lines[first..].join("\n"))
+  text = rules_text(each(copy lines[first..], lines[first..].reversed()).join("\n"))
   expect compile(text).evaluate(players, at(0s)) == :impossible(reasons[first])
   expect compile(text + "\nskill_spread <= 8").evaluate(players, at(0s))
     == :impossible(:skill_spread)

@@ -69,11 +69,25 @@ pub fn compile_slots(book: Rulebook) -> List<Slot> fails BadRules {
   }
 
   spec listed = slots
-
-  // Where the rules don't care, every role gets one player before any gets two.
-  slots.sort_by(slot => (-slot.required_until, slot.open_from, slot.nth))
+  sort(edit slots)
   proof sorting_makes_slots(book, listed, slots)
   slots
+}
+
+// Returns the slots that there would be if only the first `count` roles had rules.
+pub fn limit_only(slots: [Slot], count: Size) -> List<Slot> {
+  var kept = slots.map(slot => slot.limit_only(count))
+  sort(edit kept)
+  kept
+}
+
+fn Slot.limit_only(self, count: Size) -> Slot {
+  if @role < count { self } else { Slot { ..self, required_until: 0s, open_from: 0s } }
+}
+
+// Where the rules don't care, every role gets one player before any gets two.
+fn sort(edit slots: [Slot]) {
+  slots.sort_by(slot => (-slot.required_until, slot.open_from, slot.nth))
 }
 
 // A role for each player in a group.

@@ -2,7 +2,7 @@
 // that a caller is told comes from here, and not from the search for a lineup.
 
 import ./group { Lineup, Player, Seat, waiting_since }
-import ./rulebook { Headcount, Measure, Rule, Rulebook, TeamCount, max_players }
+import ./rulebook { Headcount, Rule, Rulebook, TeamCount, max_players }
 import ./schedule { endless, is_enough }
 
 // Whether the lineup meets one rule, as it stands after `wait`.
@@ -70,32 +70,12 @@ pub spec fn ever_meets(book: Rulebook, rule: Rule, players: [Player], lineup: Li
   meets_rule(rule, book.team_count, players, lineup, wait)
 }
 
-// Whether the first rule that the lineup can never meet is on this measure.
-pub spec fn is_first_obstacle(
-  book: Rulebook,
-  players: [Player],
-  lineup: Lineup,
-  measure: Measure,
-) -> Bool {
-  require 1 <= players.size <= max_players
-
-  any at in 0..book.rules.size {
-    book.rules[at].measure == measure
-      and not ever_meets(book, book.rules[at], players, lineup)
-      and every earlier in 0..at { ever_meets(book, book.rules[earlier], players, lineup) }
-  }
-}
-
-// When a lineup first meets the rules, or what it can never meet.
-pub type Outlook = from(Moment) | blocked_by(Measure)
-
-pub fn outlook(book: Rulebook, players: [Player], lineup: Lineup) -> Outlook {
+// Returns the time from which a lineup meets the rules, or none if it never does.
+pub fn start_time(book: Rulebook, players: [Player], lineup: Lineup) -> Moment? {
   require 1 <= players.size <= max_players
   claim every now: Moment {
-    meets_rules(book, players, lineup, now) == (result is :from(start) and now >= start)
+    meets_rules(book, players, lineup, now) == (result is some(start) and now >= start)
   }
-
-  claim if result is :blocked_by(measure) { is_first_obstacle(book, players, lineup, measure) }
 
   since = waiting_since(players, book.group_wait)
   var start = since
@@ -104,11 +84,11 @@ pub fn outlook(book: Rulebook, players: [Player], lineup: Lineup) -> Outlook {
     met_at = since + wait
 
     // The sum is clamped if it's past the last Moment, and such a time never comes.
-    if wait == endless or met_at - since != wait { return :blocked_by(rule.measure) }
+    if wait == endless or met_at - since != wait { return none }
     start = max(start, met_at)
   }
 
-  :from(start)
+  start
 }
 
 fn wait_for_rule(rule: Rule, teams: TeamCount, players: [Player], lineup: Lineup) -> Duration {

@@ -8,36 +8,36 @@ fn lineup_of(seats: [(Team, Role)], region: Size = 0) -> Lineup {
   lineup
 }
 
-fn after(wait: Duration) -> Outlook { :from(Moment.epoch() + wait) }
+fn after(wait: Duration) -> Moment { Moment.epoch() + wait }
 
 // A tank and a healer, whose mean skill is 1050.5, face a tank whose skill is 1000.
-fn two_against_one(rules: Str) -> Outlook {
+fn two_against_one(rules: Str) -> Moment? {
   players = [player(1000), player(1101), player(1000)]
-  outlook(book_with(rules), players, lineup_of([(0, 0), (0, 1), (1, 0)]))
+  start_time(book_with(rules), players, lineup_of([(0, 0), (0, 1), (1, 0)]))
 }
 
 test two_against_one {
   ""                                         => after(0s)
   "team_size >= 2, 1 after 5s"               => after(5s)
-  "team_size <= 1"                           => :blocked_by(:team_size)
+  "team_size <= 1"                           => none
   "team_size_gap <= 0, 1 after 6s"           => after(6s)
   "role tank = 1"                            => after(0s)
-  "role healer >= 1"                         => :blocked_by(:role(1))
+  "role healer >= 1"                         => none
   "skill_spread <= 100, 101 after 7s"        => after(7s)
   "team_skill_gap <= 50, 51 after 8s"        => after(8s)
   "ping <= 19, 20 after 9s"                  => after(9s)
-  "ping <= 0, any after 9s\nhard ping <= 19" => :blocked_by(:ping)
+  "ping <= 0, any after 9s\nhard ping <= 19" => none
   "ping <= 0, any after 9s\nteam_size >= 2, 1 after 5s" => after(9s)
 }
 
 test "a ping rule is about the lineup's region" {
   book = book_with("ping <= 50", teams: 1)
   players = [player_with_pings([none, 50])]
-  expect outlook(book, players, lineup_of([(0, 0)], region: 0)) == :blocked_by(:ping)
-  expect outlook(book, players, lineup_of([(0, 0)], region: 1)) == after(0s)
+  expect start_time(book, players, lineup_of([(0, 0)], region: 0)) is none
+  expect start_time(book, players, lineup_of([(0, 0)], region: 1)) == after(0s)
 }
 
 test "a step that's past the end of time never comes" {
   expect two_against_one("ping <= 0, any after 18000y") == after(18_000 * 365 * 24h)
-  expect two_against_one("ping <= 0, any after 19000y") == :blocked_by(:ping)
+  expect two_against_one("ping <= 0, any after 19000y") is none
 }

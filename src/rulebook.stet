@@ -63,6 +63,11 @@ pub spec fn Rulebook.is_well_formed(self) -> Bool {
   every rule in @rules { rule.is_well_formed(@roles.size) }
 }
 
+// The rulebook without its rules on the measures that come after `last`.
+pub spec fn Rulebook.up_to(self, last: Measure) -> Rulebook {
+  Rulebook { ..self, rules: @rules.filter(rule => rule.measure.place() <= last.place()) }
+}
+
 // Whether all the minimums, or all the maximums, on a measure allow a value after `wait`.
 pub spec fn Rulebook.allows(
   self,

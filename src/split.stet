@@ -67,6 +67,17 @@ pub fn TeamRules.new(book: Rulebook) -> TeamRules fails BadRules {
   }
 }
 
+// Returns these rules without those on the measures that come after `last`.
+pub fn TeamRules.up_to(self, last: Measure) -> TeamRules {
+  limited_roles = if last is :role(role) { role + 1 } else { 0 }
+  TeamRules {
+    ..self,
+    size_gap: if last is :team_size { [0s; max_players + 1] } else { @size_gap },
+    slots: casting.limit_only(@slots, limited_roles),
+    skill_gap: [],
+  }
+}
+
 fn tabulate(book: Rulebook, measure: Measure, bound: Bound) -> Waits {
   claim every count in 0..=max_players {
     result[count] == book.wait_for_bound(measure, bound, count)
@@ -83,14 +94,17 @@ fn tabulate(book: Rulebook, measure: Measure, bound: Bound) -> Waits {
   waits
 }
 
+// Each player's team, and the wait that the teams need with their best roles.
+pub data Choice { teams: Teams, wait: Duration }
+
 // Returns the split with the lowest Rank, or none if there are fewer parties than teams. The group
 // has to wait for `least_wait` anyway, so a split gains nothing by qualifying sooner than that.
-pub fn best_split(rules: TeamRules, players: [Player], least_wait: Duration) -> Teams? {
+pub fn best_split(rules: TeamRules, players: [Player], least_wait: Duration) -> Choice? {
   require 1 <= players.size <= max_players, players.all(player => player.roles != 0)
   proved require casting.can_seat(rules.slots, players)
-  claim if result is some(teams) { group.is_split(teams, rules.count, players) }
-  claim if result is some(teams) {
-    is_best_split(rules, players, least_wait, teams)
+  claim if result is some(best) { group.is_split(best.teams, rules.count, players) }
+  claim if result is some(best) {
+    is_best_split(rules, players, least_wait, best.teams)
   } else {
     has_no_rival(rules, players, least_wait)
   }
@@ -99,7 +113,7 @@ pub fn best_split(rules: TeamRules, players: [Player], least_wait: Duration) -> 
   parties = search.list_squads(players)
   search.form_teams(rules, players, 0, parties, Tally { wait: least_wait })
   proof rivals_are_on_course(rules, players, least_wait)
-  if search.best_rank is none { return none }
+  rank = try search.best_rank
 
   var teams: Teams = [0; max_players]
   for at in 0..players.size {
@@ -108,7 +122,15 @@ pub fn best_split(rules: TeamRules, players: [Player], least_wait: Duration) -> 
 
   proof rosters_are_members(players, search.best, rules.count, teams)
   proof best_is_best(rules, players, least_wait, search, teams)
-  teams
+  Choice { teams, wait: rank.wait }
+}
+
+// Whether the rules allow any lineup after this wait.
+pub fn has_lineup(rules: TeamRules, players: [Player], wait: Duration) -> Bool {
+  require 1 <= players.size <= max_players, players.all(player => player.roles != 0)
+  proved require casting.can_seat(rules.slots, players)
+
+  best_split(rules, players, wait) is some(best) and best.wait <= wait
 }
 
 // A party's leader is its first player.

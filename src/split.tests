@@ -3,7 +3,7 @@ import ./samples { book_with, damage, healer, player, tank }
 // Returns each player's team as a digit.
 fn teams_for(rules: Str, players: [Player], teams: Int = 2, least_wait: Duration = 0s) -> Text? {
   split = try best_split(TeamRules(book_with(rules, teams)), players, least_wait)
-  split[..players.size].map(team => "{team}").join("")
+  split.teams[..players.size].map(team => "{team}").join("")
 }
 
 fn with_skills(skills: [i32]) -> List<Player> { skills.map(skill => player(skill)) }

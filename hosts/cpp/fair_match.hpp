@@ -61,8 +61,8 @@ enum class Measure {
   ping = fair_match_Measure_ping,
 };
 
-// No wait is long enough. The best lineup would always break a limit on this measure, though
-// others may not.
+// No wait is long enough. This is the first measure at which no lineup is left, of ping, skill
+// spread, team size, team size gap, each role in turn, and team skill gap.
 struct Impossible {
   Measure measure;
   std::optional<std::size_t> role;  // Which one, if the measure is a role.
