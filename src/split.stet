@@ -18,6 +18,8 @@ type Waits = [Duration; max_players + 1]
 pub type TeamRules {
   pub readonly count: TeamCount,
   pub readonly slots: List<Slot>,
+  // Without this, splits are ranked by their wait alone, which makes the search much shorter.
+  pub readonly seeks_balance: Bool,
   smallest_team: Waits,
   largest_team: Waits,
   size_gap: Waits,
@@ -58,6 +60,7 @@ pub fn TeamRules.new(book: Rulebook) -> TeamRules fails BadRules {
   TeamRules {
     count: book.team_count,
     slots: casting.compile_slots(book),
+    seeks_balance: true,
     smallest_team: tabulate(book, :team_size, :at_least),
     largest_team: tabulate(book, :team_size, :at_most),
     size_gap: tabulate(book, :team_size_gap, :at_most),
@@ -67,7 +70,7 @@ pub fn TeamRules.new(book: Rulebook) -> TeamRules fails BadRules {
   }
 }
 
-// Returns these rules without those on the measures that come after `last`.
+// Returns these rules without those on the measures that come after `last`, for `has_lineup`.
 pub fn TeamRules.up_to(self, last: Measure) -> TeamRules {
   limited_roles = if last is :role(role) { role + 1 } else { 0 }
   TeamRules {
@@ -75,6 +78,7 @@ pub fn TeamRules.up_to(self, last: Measure) -> TeamRules {
     size_gap: if last is :team_size { [0s; max_players + 1] } else { @size_gap },
     slots: casting.limit_only(@slots, limited_roles),
     skill_gap: [],
+    seeks_balance: false,
   }
 }
 
@@ -164,7 +168,12 @@ type ScaledMean = Int where -max_scaled_mean <= it <= max_scaled_mean
 type Squad { members: PlayerSet = PlayerSet {}, total_skill: Int = 0, scaled_mean: ScaledMean = 0 }
 
 // How good a split is. Lower is better, and earlier fields matter more.
-type Rank { wait: Duration, size_gap: Int, role_compromises: Int, scaled_skill_gap: Int }
+type Rank {
+  wait: Duration,
+  size_gap: Int = 0,
+  role_compromises: Int = 0,
+  scaled_skill_gap: Int = 0,
+}
 
 Rank is Ordered
 
@@ -201,6 +210,7 @@ fn Tally.rank(self, rules: TeamRules) -> Rank {
     wait = max(wait, limit.wait_for(scaled_skill_gap.ceil_div(mean_scale)))
   }
 
+  if not rules.seeks_balance { return Rank { wait } }
   Rank { wait, size_gap, role_compromises: @role_compromises, scaled_skill_gap }
 }
 

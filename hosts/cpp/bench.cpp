@@ -41,6 +41,13 @@ std::string any_sizes(int teams, int roles) {
   return text + "\nrole r0 >= 1, 0 after 20s\nteam_skill_gap <= 0, any after 15s";
 }
 
+// Every role has a hard limit, so that most groups are impossible and any role may be the reason.
+std::string with_hard_roles(std::string text) {
+  const Rules rules(text);
+  for (const std::string& role : rules.roles()) text += "\nhard role " + role + " <= 2";
+  return text + "\nhard role " + rules.roles().back() + " >= 1\nhard team_skill_gap <= 0";
+}
+
 // Nobody has a party, since each party makes the search shorter.
 std::vector<Player> random_group(const Rules& rules, std::mt19937& random) {
   std::vector<Player> group(fair_match_max_players);
@@ -58,16 +65,18 @@ void measure(const std::string& name, const Rules& rules, int group_count) {
   std::vector<std::vector<Player>> groups(group_count);
   std::generate(groups.begin(), groups.end(), [&] { return random_group(rules, random); });
 
-  int ready = 0;
+  int ready = 0, impossible = 0;
   auto start = std::chrono::steady_clock::now();
   for (const auto& group : groups) {
-    ready += std::holds_alternative<Ready>(rules.evaluate(group, 15s));
+    const Verdict verdict = rules.evaluate(group, 15s);
+    ready += std::holds_alternative<Ready>(verdict);
+    impossible += std::holds_alternative<Impossible>(verdict);
   }
   std::chrono::duration<double, std::micro> elapsed = std::chrono::steady_clock::now() - start;
 
   double each = elapsed.count() / group_count;
-  std::printf("%-30s %7.1f us each %8.0f a second %4d%% ready\n", name.c_str(), each, 1e6 / each,
-              100 * ready / group_count);
+  std::printf("%-42s %7.1f us each %8.0f a second %4d%% ready %4d%% impossible\n", name.c_str(),
+              each, 1e6 / each, 100 * ready / group_count, 100 * impossible / group_count);
 }
 
 int main() {
@@ -78,5 +87,11 @@ int main() {
       measure(std::to_string(teams) + " teams of any size, " + std::to_string(roles) + " roles",
               Rules(any_sizes(teams, roles)), 200);
     }
+  }
+
+  measure("five a side, hard limits", Rules(with_hard_roles(std::string(five_a_side))), 5000);
+  for (int teams : {2, 3, 4, 5, 6}) {
+    measure(std::to_string(teams) + " teams of any size, 64 roles, hard limits",
+            Rules(with_hard_roles(any_sizes(teams, fair_match_max_roles))), 200);
   }
 }

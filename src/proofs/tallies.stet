@@ -25,6 +25,7 @@ spec fn rank_of(rules: TeamRules, tally: Tally) -> Rank {
     scaled_skill_gap.ceil_div(mean_scale),
     max(tally.wait, size_wait),
   )
+  if not rules.seeks_balance { return Rank { wait } }
   Rank { wait, size_gap, role_compromises: tally.role_compromises, scaled_skill_gap }
 }
 
