@@ -3,7 +3,7 @@
 
 pub module
 
-part laws, src/reasons, src/proofs/plans
+part laws, src/reasons, src/proofs/plans, src/proofs/stages
 
 import ./src/balance
 import ./src/casting
@@ -37,7 +37,8 @@ pub type Verdict =
 // Compiled rules. They never change, so any number of threads can use them at once.
 pub type Rules { book: Rulebook, team_rules: TeamRules, stages: List<Stage> }
   claim @team_rules.count == @book.team_count and @team_rules.is_compiled_from(@book)
-  claim @book.is_well_formed()
+  claim @book.is_well_formed() and @team_rules.seeks_balance
+  claim are_stages_of(@book, @stages)
 
 // Compiles rules from text, whose format is in README.md.
 export fn compile(text: Str) -> Rules fails BadRules {
@@ -245,6 +246,10 @@ fn Rules.plan(self, players: [Player]) -> Plan {
   claim if result is :from(_, lineup) { is_fairest(@book, players, lineup) }
   claim if result is :blocked_by(measure) { is_reason(@book, players, measure) }
   claim if group_obstacle(@book, players) is some(measure) { result == :blocked_by(measure) }
+  claim if result is :no_lineup_within(time_left) {
+    time_left == waited(@book, players, judge.end_of_time)
+      and any lineup: Lineup { is_playable(@book, players, lineup) }
+  }
 
   proof qualifying_takes_time(self, players)
 
@@ -260,18 +265,16 @@ fn Rules.plan(self, players: [Player]) -> Plan {
 
   proof casting.slots_seat_any_group(@book, @team_rules.slots, players)
   least_wait = max(ping_wait, spread_wait)
-  split.Choice { teams, .. } = split.best_split(@team_rules, players, least_wait) else {
+  best = split.best_split(@team_rules, players, least_wait) else {
     proof nothing_is_playable(self, players, least_wait)
     return :blocked_by(:team_size)
   }
 
-  roles = casting.cast_teams(@team_rules.slots, players, teams, @team_rules.count)
-
-  var lineup = Lineup { seats: [Seat { team: 0, role: 0 }; max_players], region: server.region }
-  for at in 0..max_players { lineup.seats[at] = Seat { team: teams[at], role: roles[at] } }
+  roles = casting.cast_teams(@team_rules.slots, players, best.teams, @team_rules.count)
+  lineup = Lineup(best.teams, roles, server.region)
 
   prove is_playable(@book, players, lineup)
-  proof lineup_is_chosen(self, players, least_wait, teams, roles, lineup)
+  proof lineup_is_chosen(self, players, least_wait, best, roles, lineup)
   prove every other: Lineup {
     every now: Moment {
       if qualifies(@book, players, other, now) { judge.meets_rules(@book, players, lineup, now) }

@@ -11,7 +11,7 @@ part proofs/filling, proofs/limits, proofs/recruiting, proofs/slots
 import ./balance
 import ./group { Player, PlayerSet, Position, Teams, roster }
 import ./parser { BadRules }
-import ./rulebook { Role, Rulebook, TeamCount, max_players }
+import ./rulebook { Measure, Role, Rulebook, TeamCount, max_players }
 import ./schedule
 
 // The place of a team's nth player in some role.
@@ -69,20 +69,29 @@ pub fn compile_slots(book: Rulebook) -> List<Slot> fails BadRules {
   }
 
   spec listed = slots
+  proof listed_are_complete(book, listed)
   sort(edit slots)
   proof sorting_makes_slots(book, listed, slots)
   slots
 }
 
-// Returns the slots that there would be if only the first `count` roles had rules.
-pub fn limit_only(slots: [Slot], count: Size) -> List<Slot> {
-  var kept = slots.map(slot => slot.limit_only(count))
-  sort(edit kept)
-  kept
+// Returns the slots that there would be without the rules on the measures that come after `last`.
+pub fn slots_up_to(slots: [Slot], last: Measure) -> List<Slot> {
+  proved require last is :team_size | :team_size_gap | :role(_)
+  claim every book: Rulebook {
+    if are_slots_of(book, slots) { are_slots_of(book.up_to(last), result) }
+  } by {
+    lifting_makes_slots(book, last, slots, result)
+  }
+
+  var lifted = slots.map(slot => slot.up_to(last))
+  sort(edit lifted)
+  lifted
 }
 
-fn Slot.limit_only(self, count: Size) -> Slot {
-  if @role < count { self } else { Slot { ..self, required_until: 0s, open_from: 0s } }
+fn Slot.up_to(self, last: Measure) -> Slot {
+  if last is :role(role) and @role <= role { return self }
+  Slot { ..self, required_until: 0s, open_from: 0s }
 }
 
 // Where the rules don't care, every role gets one player before any gets two.

@@ -77,6 +77,14 @@ pub data Seat { team: Team, role: Role }
 // The first seats belong to the group's players, in their order. The rest mean nothing.
 pub data Lineup { seats: [Seat; max_players], region: Size }
 
+pub fn Lineup.new(teams: Teams, roles: [Role; max_players], region: Size) -> Lineup {
+  claim result.teams() == teams and result.roles() == roles and result.region == region
+
+  var seats = [Seat { team: 0, role: 0 }; max_players]
+  for at in 0..max_players { seats[at] = Seat { team: teams[at], role: roles[at] } }
+  Lineup { seats, region }
+}
+
 pub spec fn Lineup.teams(self) -> Teams {
   opaque
 

@@ -8,8 +8,13 @@ type Stage { measure: Measure, rules: TeamRules }
 // A measure with no rule needs no stage, since it rules nothing out. Nor does `team_skill_gap`,
 // which is the reason if nothing else is.
 fn list_stages(book: Rulebook, team_rules: TeamRules) -> List<Stage> {
+  proved require team_rules.is_compiled_from(book), book.is_well_formed()
+  claim are_stages_of(book, result)
+
   var stages = List<Stage>()
   for at in 0..book.roles.size + 2 {
+    invariant are_stages_before(book, stages, Measure.team_size.place() + at)
+
     measure: Measure = match at {
       0 => :team_size
       1 => :team_size_gap
@@ -27,10 +32,21 @@ fn list_stages(book: Rulebook, team_rules: TeamRules) -> List<Stage> {
 // Each stage only adds rules, so a binary search finds the first that has no lineup.
 fn Rules.team_obstacle(self, players: [Player], time_left: Duration) -> Measure {
   require 1 <= players.size <= max_players, players.all(player => player.roles != 0)
+  proved require group.is_valid(@book, players), group_obstacle(@book, players) is none
+  proved require time_left == waited(@book, players, judge.end_of_time)
+  proved require every lineup: Lineup { not qualifies(@book, players, lineup, judge.end_of_time) }
+  proved require any lineup: Lineup { is_playable(@book, players, lineup) }
+  claim is_reason(@book, players, result)
 
   var low = 0, high = @stages.size
   while low < high {
+    decreases high - low
+    invariant 0 <= low <= high <= @stages.size
+    invariant low == 0 or gets_past(@book, players, @stages[low - 1].measure)
+    invariant high == @stages.size or not gets_past(@book, players, @stages[high].measure)
+
     middle = (low + high) / 2
+    proof stage_is_decisive(self, players, middle)
     if split.has_lineup(@stages[middle].rules, players, time_left) {
       low = middle + 1
     } else {
@@ -38,5 +54,6 @@ fn Rules.team_obstacle(self, players: [Player], time_left: Duration) -> Measure 
     }
   }
 
+  proof first_failure_is_the_reason(self, players, low)
   if low < @stages.size { @stages[low].measure } else { :team_skill_gap }
 }

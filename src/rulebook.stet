@@ -65,6 +65,14 @@ pub spec fn Rulebook.is_well_formed(self) -> Bool {
 
 // The rulebook without its rules on the measures that come after `last`.
 pub spec fn Rulebook.up_to(self, last: Measure) -> Rulebook {
+  opaque
+
+  claim result.team_count == @team_count and result.roles == @roles and result.regions == @regions
+  claim every rule in result.rules { @rules.has(rule) and rule.measure.place() <= last.place() }
+  claim every rule in @rules {
+    if rule.measure.place() <= last.place() { result.rules.has(rule) }
+  }
+
   Rulebook { ..self, rules: @rules.filter(rule => rule.measure.place() <= last.place()) }
 }
 
@@ -110,4 +118,15 @@ pub proof fn milder_waits_less(
 ) {
   require if bound is :at_least { milder >= value } else { milder <= value }
   claim book.wait_for_bound(measure, bound, milder) <= book.wait_for_bound(measure, bound, value)
+}
+
+pub proof fn later_measures_need_no_wait(
+  book: Rulebook,
+  last: Measure,
+  measure: Measure,
+  bound: Bound,
+  value: Int,
+) {
+  claim book.up_to(last).wait_for_bound(measure, bound, value)
+    == if measure.place() <= last.place() { book.wait_for_bound(measure, bound, value) } else { 0s }
 }

@@ -55,7 +55,7 @@ pub spec fn TeamRules.is_compiled_from(self, book: Rulebook) -> Bool {
 
 pub fn TeamRules.new(book: Rulebook) -> TeamRules fails BadRules {
   proved require book.is_well_formed()
-  claim if succeeds { result.is_compiled_from(book) }
+  claim if succeeds { result.is_compiled_from(book) and result.seeks_balance }
 
   TeamRules {
     count: book.team_count,
@@ -72,11 +72,25 @@ pub fn TeamRules.new(book: Rulebook) -> TeamRules fails BadRules {
 
 // Returns these rules without those on the measures that come after `last`, for `has_lineup`.
 pub fn TeamRules.up_to(self, last: Measure) -> TeamRules {
-  limited_roles = if last is :role(role) { role + 1 } else { 0 }
+  proved require last is :team_size | :team_size_gap | :role(_)
+  claim every book: Rulebook {
+    if @is_compiled_from(book) { result.is_compiled_from(book.up_to(last)) }
+  } by {
+    prove every size in 0..=max_players {
+      result.smallest_team[size] == book.up_to(last).wait_for_bound(:team_size, :at_least, size)
+        and result.largest_team[size] == book.up_to(last).wait_for_bound(:team_size, :at_most, size)
+        and result.size_gap[size] == book.up_to(last).wait_for_bound(:team_size_gap, :at_most, size)
+    } by {
+      rulebook.later_measures_need_no_wait(book, last, :team_size, :at_least, size)
+      rulebook.later_measures_need_no_wait(book, last, :team_size, :at_most, size)
+      rulebook.later_measures_need_no_wait(book, last, :team_size_gap, :at_most, size)
+    }
+  }
+
   TeamRules {
     ..self,
     size_gap: if last is :team_size { [0s; max_players + 1] } else { @size_gap },
-    slots: casting.limit_only(@slots, limited_roles),
+    slots: casting.slots_up_to(@slots, last),
     skill_gap: [],
     seeks_balance: false,
   }
@@ -108,7 +122,7 @@ pub fn best_split(rules: TeamRules, players: [Player], least_wait: Duration) -> 
   proved require casting.can_seat(rules.slots, players)
   claim if result is some(best) { group.is_split(best.teams, rules.count, players) }
   claim if result is some(best) {
-    is_best_split(rules, players, least_wait, best.teams)
+    is_best_split(rules, players, least_wait, best)
   } else {
     has_no_rival(rules, players, least_wait)
   }
@@ -125,16 +139,37 @@ pub fn best_split(rules: TeamRules, players: [Player], least_wait: Duration) -> 
   }
 
   proof rosters_are_members(players, search.best, rules.count, teams)
-  proof best_is_best(rules, players, least_wait, search, teams)
-  Choice { teams, wait: rank.wait }
+  best = Choice { teams, wait: rank.wait }
+  proof best_is_best(rules, players, least_wait, search, best)
+  best
 }
 
 // Whether the rules allow any lineup after this wait.
 pub fn has_lineup(rules: TeamRules, players: [Player], wait: Duration) -> Bool {
   require 1 <= players.size <= max_players, players.all(player => player.roles != 0)
   proved require casting.can_seat(rules.slots, players)
+  proved require 0s <= wait < schedule.endless
+  claim every book: Rulebook {
+    if rules.is_compiled_from(book) { result == allows_a_lineup(rules, book, players, wait) }
+  }
 
-  best_split(rules, players, wait) is some(best) and best.wait <= wait
+  best = best_split(rules, players, wait) else {
+    prove every lineup: Lineup { not is_seated(rules, players, lineup) } by {
+      no_lineup_was_missed(rules, players, wait, lineup)
+    }
+
+    return false
+  }
+
+  prove every book: Rulebook {
+    if rules.is_compiled_from(book) {
+      (best.wait <= wait) == allows_a_lineup(rules, book, players, wait)
+    }
+  } by {
+    best_wait_is_exact(rules, book, players, best, wait)
+  }
+
+  best.wait <= wait
 }
 
 // A party's leader is its first player.

@@ -65,6 +65,7 @@ pub proof fn chosen_is_fairest(
   wait: Duration,
 ) {
   require rules.is_compiled_from(book),
+    rules.seeks_balance,
     is_chosen(rules, players, least_wait, chosen),
     is_seated(rules, players, other)
   require 0s <= least_wait <= wait < schedule.endless, meets_team_rules(book, players, other, wait)

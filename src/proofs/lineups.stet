@@ -352,8 +352,10 @@ pub spec fn is_chosen(
   lineup: Lineup,
 ) -> Bool {
   is_seated(rules, players, lineup)
-    and is_best_split(rules, players, least_wait, lineup.teams())
     and are_best_roles(rules, players, lineup.teams(), lineup.roles())
+    and any best: Choice {
+      best.teams == lineup.teams() and is_best_split(rules, players, least_wait, best)
+    }
 }
 
 pub proof fn chosen_is_soonest(
@@ -378,5 +380,53 @@ pub proof fn chosen_is_soonest(
     }
   } by {
     tally_is_enough(rules, book, players, chosen, tally, wait)
+  }
+}
+
+pub spec fn allows_a_lineup(
+  rules: TeamRules,
+  book: Rulebook,
+  players: [Player],
+  wait: Duration,
+) -> Bool {
+  opaque
+  any lineup: Lineup {
+    is_seated(rules, players, lineup) and meets_team_rules(book, players, lineup, wait)
+  }
+}
+
+proof fn best_wait_is_exact(
+  rules: TeamRules,
+  book: Rulebook,
+  players: [Player],
+  best: Choice,
+  wait: Duration,
+) {
+  require rules.is_compiled_from(book), casting.can_seat(rules.slots, players)
+  require 0s <= wait < schedule.endless, players.all(player => player.roles != 0)
+  require group.is_split(best.teams, rules.count, players),
+    is_best_split(rules, players, wait, best)
+  claim (best.wait <= wait) == allows_a_lineup(rules, book, players, wait)
+
+  if best.wait <= wait {
+    // The best teams with their best roles are such a lineup.
+    roles = casting.cast_teams(rules.slots, players, best.teams, rules.count)
+    lineup = Lineup(best.teams, roles, 0)
+    prove is_seated(rules, players, lineup) and are_best_roles(rules, players, best.teams, roles)
+    prove every tally: Tally {
+      if tally.is_best(rules, players, wait, best.teams) and rank_of(rules, tally).wait <= wait {
+        meets_team_rules(book, players, lineup, wait)
+      }
+    } by {
+      tally_is_enough(rules, book, players, lineup, tally, wait)
+    }
+  } else {
+    prove every lineup: Lineup {
+      if is_seated(rules, players, lineup) { not meets_team_rules(book, players, lineup, wait) }
+    } by {
+      if meets_team_rules(book, players, lineup, wait) {
+        lineup_is_a_rival(rules, book, players, lineup, wait, wait)
+      }
+    }
   }
 }

@@ -101,14 +101,14 @@ proof fn lineup_is_chosen(
   rules: Rules,
   players: [Player],
   least_wait: Duration,
-  teams: group.Teams,
+  best: split.Choice,
   roles: casting.Roles,
   lineup: Lineup,
 ) {
   require group.is_valid(rules.book, players), is_playable(rules.book, players, lineup)
-  require split.is_best_split(rules.team_rules, players, least_wait, teams),
-    split.are_best_roles(rules.team_rules, players, teams, roles)
-  require lineup.teams() == teams, lineup.roles() == roles
+  require split.is_best_split(rules.team_rules, players, least_wait, best),
+    split.are_best_roles(rules.team_rules, players, best.teams, roles)
+  require lineup.teams() == best.teams, lineup.roles() == roles
   claim split.is_chosen(rules.team_rules, players, least_wait, lineup)
 
   playable_is_seated(rules, players, lineup)

@@ -85,10 +85,13 @@ pub spec fn is_best_split(
   rules: TeamRules,
   players: [Player],
   least_wait: Duration,
-  teams: Teams,
+  best: Choice,
 ) -> Bool {
   opaque
-  any tally: Tally { tally.is_best(rules, players, least_wait, teams) }
+  any tally: Tally {
+    tally.is_best(rules, players, least_wait, best.teams)
+      and rank_of(rules, tally).wait == best.wait
+  }
 }
 
 // The rival's team that has the first of the parties that are left.
@@ -549,24 +552,24 @@ proof fn best_is_best(
   players: [Player],
   least_wait: Duration,
   search: Search,
-  teams: Teams,
+  best: Choice,
 ) {
   require players.size <= max_players, search.has_sound_best(rules, players)
-  require search.best_rank is some(rank) and rank.wait >= least_wait
+  require search.best_rank is some(rank) and rank.wait == best.wait, best.wait >= least_wait
   require every rival: Rival {
     if rival.is_valid(rules, players, least_wait) { rival.is_matched(rules, search.best_rank) }
   }
 
   require every team in 0..rules.count {
-    roster_of(players, teams, team) == members_of(players, search.best[team])
+    roster_of(players, best.teams, team) == members_of(players, search.best[team])
   }
 
-  claim is_best_split(rules, players, least_wait, teams)
+  claim is_best_split(rules, players, least_wait, best)
 
   prove every tally: Tally {
     if tally.accounts_for(rules.slots, players, search.best[..rules.count])
         and search.best_rank == rank_of(rules, tally) {
-      tally.is_best(rules, players, least_wait, teams)
+      tally.is_best(rules, players, least_wait, best.teams)
     }
   }
 }

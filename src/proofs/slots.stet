@@ -14,10 +14,44 @@ spec fn are_listed(book: Rulebook, slots: [Slot]) -> Bool {
 proof fn count_listed(book: Rulebook, slots: [Slot], role: Role, below: Int) {
   require are_listed(book, slots), 1 <= below <= max_players + 2
   decreases slots.size
-  claim slots.count(slot => slot.role == role and slot.nth < below)
+  claim count_below(slots, role, below)
     == max(0, min(below - 1, slots.size - role * (max_players + 1)))
 
   if slots.size > 0 { count_listed(book, slots[..slots.size - 1], role, below) }
+}
+
+spec fn count_below(slots: [Slot], role: Role, below: Int) -> Int {
+  slots.count(slot => slot.role == role and slot.nth < below)
+}
+
+// Whether these are all of the rulebook's slots, in any order.
+spec fn are_complete(book: Rulebook, slots: [Slot]) -> Bool {
+  (every slot in slots {
+    slot.is_from(book) and min(slot.required_until, slot.open_from) == 0s
+  })
+    and every role in 0..book.roles.size {
+      every below in 1..=max_players + 2 { count_below(slots, role, below) == below - 1 }
+    }
+}
+
+proof fn listed_are_complete(book: Rulebook, slots: [Slot]) {
+  require are_listed(book, slots), slots.size == book.roles.size * (max_players + 1)
+  claim are_complete(book, slots)
+
+  prove every role in 0..book.roles.size {
+    every below in 1..=max_players + 2 { count_below(slots, role, below) == below - 1 }
+  } by {
+    count_listed(book, slots, role, below)
+  }
+}
+
+proof fn count_lifted(slots: [Slot], last: Measure, role: Role, below: Int) {
+  require are_numbered(slots), below >= 1
+  decreases slots.size
+  claim count_below(slots.map(slot => slot.up_to(last)), role, below)
+    == min(below - 1, slot_count(slots, role))
+
+  if slots.size > 0 { count_lifted(slots[..slots.size - 1], last, role, below) }
 }
 
 spec fn are_sorted(slots: [Slot]) -> Bool {
@@ -43,14 +77,13 @@ proof fn roles_are_in_order(book: Rulebook, slots: [Slot], first: Size, second: 
 }
 
 proof fn is_numbered(book: Rulebook, listed: [Slot], slots: [Slot], at: Size) {
-  require are_listed(book, listed), listed.size == book.roles.size * (max_players + 1)
+  require are_complete(book, listed)
   require is_permutation(slots, listed), are_sorted(slots), at < slots.size
   require every slot in slots { slot.is_from(book) }
   claim slots[at].nth == slot_count(slots[..at], slots[at].role) + 1
 
   (role, nth) = (slots[at].role, slots[at].nth)
-  count_listed(book, listed, role, nth)
-  count_listed(book, listed, role, nth + 1)
+  prove count_below(listed, role, nth) == nth - 1 and count_below(listed, role, nth + 1) == nth
   prove slots.count(slot => slot.role == role and slot.nth < nth) == nth - 1
   prove slots.count(slot => slot.role == role and slot.nth < nth + 1) == nth
   prove every before in 0..at {
@@ -64,7 +97,7 @@ proof fn is_numbered(book: Rulebook, listed: [Slot], slots: [Slot], at: Size) {
 }
 
 proof fn sorting_makes_slots(book: Rulebook, listed: [Slot], slots: [Slot]) {
-  require are_listed(book, listed), listed.size == book.roles.size * (max_players + 1)
+  require are_complete(book, listed)
   require is_permutation(slots, listed), are_sorted(slots)
   claim are_slots_of(book, slots)
 
@@ -75,7 +108,29 @@ proof fn sorting_makes_slots(book: Rulebook, listed: [Slot], slots: [Slot]) {
   }
 
   prove every role in 0..book.roles.size { slot_count(slots, role) == max_players + 1 } by {
-    count_listed(book, listed, role, max_players + 2)
+    prove count_below(listed, role, max_players + 2) == max_players + 1
     prove slot_count(listed, role) == max_players + 1
   }
+}
+
+proof fn lifting_makes_slots(book: Rulebook, last: Measure, slots: [Slot], sorted: [Slot]) {
+  spec lifted = slots.map(slot => slot.up_to(last))
+
+  require last is :team_size | :team_size_gap | :role(_), are_slots_of(book, slots)
+  require is_permutation(sorted, lifted), are_sorted(sorted)
+
+  claim are_slots_of(book.up_to(last), sorted)
+
+  prove every slot in slots { slot.up_to(last).is_from(book.up_to(last)) } by {
+    rulebook.later_measures_need_no_wait(book, last, :role(slot.role), :at_least, slot.nth - 1)
+    rulebook.later_measures_need_no_wait(book, last, :role(slot.role), :at_most, slot.nth)
+  }
+
+  prove every role in 0..book.roles.size {
+    every below in 1..=max_players + 2 { count_below(lifted, role, below) == below - 1 }
+  } by {
+    count_lifted(slots, last, role, below)
+  }
+
+  sorting_makes_slots(book.up_to(last), lifted, sorted)
 }
