@@ -117,6 +117,15 @@ pub proof fn the_reason_is_real(
         and not judge.meets_rule(rule, rules.book.team_count, players, lineup, wait)
     }
   }
+
+  if rules.evaluate(players, now) returns :impossible(reason) {
+    nothing_is_left(rules.book, players, lineup, reason)
+    prove every rule in rules.book.rules {
+      if judge.meets_rule(rule, rules.book.team_count, players, lineup, wait) {
+        judge.ever_meets(rules.book, rule, players, lineup)
+      }
+    }
+  }
 }
 
 pub proof fn the_order_of_limits_never_changes_the_reason(
@@ -129,5 +138,10 @@ pub proof fn the_order_of_limits_never_changes_the_reason(
   require reordered.book == Rulebook { ..rules.book, rules: reordered.book.rules }
   claim if rules.evaluate(players, now) returns :impossible(reason) {
     reordered.evaluate(players, now) == :impossible(reason)
+  }
+
+  if rules.evaluate(players, now) returns :impossible(reason) {
+    reasons_ignore_order(rules.book, reordered.book, players, reason)
+    a_reason_is_always_given(reordered, players, now, reason)
   }
 }

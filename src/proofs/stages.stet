@@ -150,3 +150,43 @@ proof fn first_failure_is_the_reason(rules: Rules, players: [Player], at: Size) 
 
   prove gets_past(book, players, passed)
 }
+
+proof fn nothing_is_left(book: Rulebook, players: [Player], lineup: Lineup, reason: Measure) {
+  require book.is_well_formed(), group.is_valid(book, players), is_reason(book, players, reason)
+  claim not is_left(book, players, lineup, reason.place() + 1)
+
+  the_longest_wait_is_enough(book, players, lineup)
+  if is_left(book, players, lineup, reason.place() + 1) {
+    wait = waited(book, players, judge.end_of_time)
+    prove lineup.region < book.regions.size and region.is_reachable(players, lineup.region)
+    prove book.allows(:ping, :at_most, region.worst_ping(players, lineup.region), wait)
+    prove reason is not :ping
+    prove book.allows(:skill_spread, :at_most, group.skill_spread(players), wait)
+  }
+}
+
+proof fn reasons_ignore_order(book: Rulebook, other: Rulebook, players: [Player], reason: Measure) {
+  require group.is_valid(book, players), is_reason(book, players, reason)
+  require is_permutation(other.rules, book.rules), other == Rulebook { ..book, rules: other.rules }
+  claim group.is_valid(other, players) and is_reason(other, players, reason)
+
+  prove every rule in book.rules { other.rules.has(rule) }
+  prove every rule in other.rules { book.rules.has(rule) }
+  prove group_obstacle(other, players) == group_obstacle(book, players)
+  prove every lineup: Lineup {
+    every end: Int {
+      is_left(other, players, lineup, end) == is_left(book, players, lineup, end)
+    }
+  }
+}
+
+// A group has at most one reason, and is impossible if it has one.
+proof fn a_reason_is_always_given(rules: Rules, players: [Player], now: Moment, reason: Measure) {
+  require group.is_valid(rules.book, players), is_reason(rules.book, players, reason)
+  claim rules.evaluate(players, now) == :impossible(reason)
+
+  if rules.plan(players) is :from(_, lineup) {
+    prove judge.meets_rules(rules.book, players, lineup, judge.end_of_time)
+    nothing_is_left(rules.book, players, lineup, reason)
+  }
+}
