@@ -42,6 +42,8 @@ fn Rules.team_obstacle(self, players: [Player], time_left: Duration) -> Measure 
   while low < high {
     decreases high - low
     invariant 0 <= low <= high <= @stages.size
+
+    // The stages before `low` have a lineup, and those from `high` on have none.
     invariant low == 0 or gets_past(@book, players, @stages[low - 1].measure)
     invariant high == @stages.size or not gets_past(@book, players, @stages[high].measure)
 

@@ -412,7 +412,6 @@ proof fn best_wait_is_exact(
     // The best teams with their best roles are such a lineup.
     roles = casting.cast_teams(rules.slots, players, best.teams, rules.count)
     lineup = Lineup(best.teams, roles, 0)
-    prove is_seated(rules, players, lineup) and are_best_roles(rules, players, best.teams, roles)
     prove every tally: Tally {
       if tally.is_best(rules, players, wait, best.teams) and rank_of(rules, tally).wait <= wait {
         meets_team_rules(book, players, lineup, wait)

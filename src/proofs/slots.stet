@@ -84,8 +84,6 @@ proof fn is_numbered(book: Rulebook, listed: [Slot], slots: [Slot], at: Size) {
 
   (role, nth) = (slots[at].role, slots[at].nth)
   prove count_below(listed, role, nth) == nth - 1 and count_below(listed, role, nth + 1) == nth
-  prove slots.count(slot => slot.role == role and slot.nth < nth) == nth - 1
-  prove slots.count(slot => slot.role == role and slot.nth < nth + 1) == nth
   prove every before in 0..at {
     if slots[before].role == role { slots[before].nth <= nth }
   } by {
@@ -109,7 +107,6 @@ proof fn sorting_makes_slots(book: Rulebook, listed: [Slot], slots: [Slot]) {
 
   prove every role in 0..book.roles.size { slot_count(slots, role) == max_players + 1 } by {
     prove count_below(listed, role, max_players + 2) == max_players + 1
-    prove slot_count(listed, role) == max_players + 1
   }
 }
 

@@ -78,10 +78,6 @@ proof fn teams_can_move(
 
   spec moved = Lineup { ..lineup, region: to }
   claim split.meets_team_rules(book, players, moved, wait)
-
-  prove every team in 0..book.team_count {
-    judge.strength(players, moved, team) == judge.strength(players, lineup, team)
-  }
 }
 
 proof fn stage_is_decisive(rules: Rules, players: [Player], at: Size) {
@@ -158,10 +154,7 @@ proof fn nothing_is_left(book: Rulebook, players: [Player], lineup: Lineup, reas
   the_longest_wait_is_enough(book, players, lineup)
   if is_left(book, players, lineup, reason.place() + 1) {
     wait = waited(book, players, judge.end_of_time)
-    prove lineup.region < book.regions.size and region.is_reachable(players, lineup.region)
     prove book.allows(:ping, :at_most, region.worst_ping(players, lineup.region), wait)
-    prove reason is not :ping
-    prove book.allows(:skill_spread, :at_most, group.skill_spread(players), wait)
   }
 }
 
@@ -170,6 +163,7 @@ proof fn reasons_ignore_order(book: Rulebook, other: Rulebook, players: [Player]
   require is_permutation(other.rules, book.rules), other == Rulebook { ..book, rules: other.rules }
   claim group.is_valid(other, players) and is_reason(other, players, reason)
 
+  // A reason depends only on which rules there are.
   prove every rule in book.rules { other.rules.has(rule) }
   prove every rule in other.rules { book.rules.has(rule) }
   prove group_obstacle(other, players) == group_obstacle(book, players)
@@ -186,6 +180,7 @@ proof fn a_reason_is_always_given(rules: Rules, players: [Player], now: Moment, 
   claim rules.evaluate(players, now) == :impossible(reason)
 
   if rules.plan(players) is :from(_, lineup) {
+    // This can't happen, since that lineup would be left at every measure.
     prove judge.meets_rules(rules.book, players, lineup, judge.end_of_time)
     nothing_is_left(rules.book, players, lineup, reason)
   }
