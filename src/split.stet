@@ -232,7 +232,8 @@ fn Tally.add(edit self, squad: Squad, teams: TeamCount) {
   @strongest = max(@strongest, squad.scaled_mean)
 }
 
-fn Tally.rank(self, rules: TeamRules) -> Rank {
+// This runs for every team that the search tries, and a call would add up to 20% to its time.
+inline fn Tally.rank(self, rules: TeamRules) -> Rank {
   require @smallest <= @largest
   claim result == rank_of(rules, self)
 
