@@ -204,6 +204,9 @@ void the_deepest_calls_fit_the_promised_stack() {
     }
     assert(std::get<Ready>(Rules(heading + "10").evaluate(players, 0s)).seats[9].team == 9);
     assert(std::get<Ready>(Rules(heading + "1").evaluate(players, 0s)).seats[0].role == 1);
+
+    const Rules strict(heading + "10\nrole a <= 1\nrole j >= 1");
+    assert(std::get<Impossible>(strict.evaluate(players, 0s)).role == 9u);
     return nullptr;
   };
 
