@@ -95,7 +95,8 @@ These hold for every group and all compiled rules. The claims are on `compile` a
 - A group is ready exactly when some lineup meets the rules, whatever its teams, roles and region. So the time that it's told is the earliest there is, and it's only called impossible if no lineup would do after any wait.
 - A group that's ready stays ready, with the same lineup.
 - No lineup that qualifies as soon is better balanced, by team sizes, then roles, and then exact mean skills.
-- If ping alone makes a group impossible, that's the reason it gets, and skill spread comes next. Any other reason names a rule that at least one of its lineups can never meet. Other lineups may meet that rule and break another, so lifting it may not help.
+- An impossible group's reason is real. No lineup can ever meet the rules up to and including that measure, and no earlier measure already rules the group out.
+- Putting the compiled limits in another order never changes the reason.
 - Only a malformed group is refused.
 - No index, sum or other run-time check fails in `compile` or `evaluate`. `evaluate` also always ends, and allocates nothing, though the C++ header around it does.
 
@@ -104,14 +105,22 @@ The proofs stop at the compiled rules, apart from `hard` lines, and at the libra
 To judge what they say, read src/judge.stet for what it means to meet a rule, src/balance.stet for "better balanced", and src/written.stet for what a `hard` line means. The lemmas are in src/proofs/, and `stet doc FILE --code` prints a file without its proofs.
 
 ## What's only tested
-tests/model.tests compares over 7,000 random cases with a model that writes its own rule text and tries every lineup. It draws numbers up to the ends of their types, and up to 64 roles.
+tests/model.tests compares over 7,000 random cases with a model that writes its own rule text and tries every lineup. It draws numbers up to the ends of their types, steps past the end of the clock, and up to 64 roles.
 - Reading the rest of the text: the `teams`, `roles`, `regions` and `wait` lines, and rules without `hard`. Also that no rule is added which the text doesn't have, and that a limit or a `wait` line which runs into another line is refused.
 - That `compile` accepts good rules, and refuses those that no group could meet.
-- That a reason other than ping or skill spread comes from the group's best lineup.
+- That reordering the limits' lines in the text gives the same reason, since the proof starts from the compiled limits.
 - The order of the teams' numbers, how roles are spread where the rules leave a choice, and the wording of errors.
 - The C++ header, sharing rules between threads, and that calls fit in 1.1 MB of stack.
 
 Text that isn't UTF-8, and a time that's out of range, are checked on every call from C++, and throw an `Error` that says so.
 
 ## Speed
-On one core, called from C++, a random group of ten takes about 20 µs under five-a-side rules, and about 0.6 ms with four to six teams of any size and 64 roles. Those are averages. The slowest single groups that we found take about 0.15 ms under five-a-side rules, and 2 ms with 64 roles.
+On one core, called from C++, a random group of ten that's ready or told to wait takes about 20 µs under five-a-side rules, and about 0.5 ms with four to six teams of any size and 64 roles. Those are averages. The slowest single groups that we found take about 0.15 ms under five-a-side rules, and 2 ms with 64 roles.
+
+An impossible group needs up to seven more searches, to find its reason:
+
+| Rules | A random impossible group | The slowest that we found |
+|-|-|-|
+| Five-a-side, with three to five roles | 0.04 to 0.16 ms | 0.4 ms |
+| Five-a-side, with limits on 64 roles | 0.2 ms | 3 ms |
+| Teams of any size, with limits on 64 roles | 0.2 to 0.8 ms | 12 ms |
