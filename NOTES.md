@@ -7,23 +7,28 @@
 4. **No match starts early.** A match meets every rule as it stands at that time, in a region that everyone can reach.
 5. **Waiting never costs us a match.** A group that's acceptable now stays acceptable, if nothing else changes.
 6. **The time we're told is the real one.** The group qualifies at that time and no sooner, and it's called impossible only if no wait would do.
-7. **The teams are fair.** Of the lineups that need the least loosening, we get the best balanced.
+7. **The teams are fair.** Of the lineups that need the least loosening, we get the best balanced: by team sizes, then roles, then party gap, and then mean skills.
 8. **The reason that we're given is real.** No lineup can ever meet the rules up to and including that measure, and no earlier measure already rules us out.
 9. **The order of the limits doesn't matter.** Putting their lines in another order never changes the reason.
+10. **Strangers don't face too large a party.** A match's party gap is never larger than the rules allow at that time, and never above a hard limit.
+11. **A party's bonus counts once.** It counts exactly once for each of its players in their team's mean skill, and nowhere else.
 
 ## Other rules
 - A group's wait is that of the last player to queue, unless the rules say `wait longest`.
 - A group keeps the lineup that qualified first, even if the rules would now allow a better balanced one.
-- A team's skill is the mean of its players' skills. A team with an extra player gets no handicap.
+- A party's size is the number of players in the group who have that party, so friends who aren't in the group don't count. Someone who queued alone is a party of one.
+- The party gap is the highest minus the lowest of the sizes of each team's largest party.
+- A party takes the `party_bonus` line with the largest size that it reaches, or none. A bonus never changes with waiting.
+- A team's skill is the mean of its players' skills, each with their party's bonus. A team with an extra player gets no handicap.
 - Every player in the group plays. Choosing the group is the caller's job.
 - No team is empty. A group with fewer parties than teams is impossible, and the reason is `team_size` unless ping or skill spread comes first.
 - Teams are numbered in the order of their first players, and the same input always gives the same lineup.
 - A team's roles need as little loosening as they can, even if the group has to wait longer for another rule. Where that leaves a choice, they're spread evenly, starting with those listed first.
-- "Closest to the starting rules" counts the players by which all the teams miss the starting role minimums and maximums.
+- "Closest to the starting rules" counts the players by which all the teams miss the starting role minimums and maximums. For the party gap, it's the amount over the strictest starting `party_gap` limit, hard or not.
 - Mean skills are compared exactly, so a gap of 50.5 breaks a limit of 50.
 - If two regions have the same worst ping, the lower total wins, and then the one listed first.
 - A group with no region in common is impossible, and the reason is `ping`, even if there's no ping rule.
-- An impossible group gets one reason, which is the first measure at which no lineup is left: `ping`, `skill_spread`, `team_size`, `team_size_gap`, each role in the order of the `roles` line, and `team_skill_gap`.
+- An impossible group gets one reason, which is the first measure at which no lineup is left: `ping`, `skill_spread`, `team_size`, `team_size_gap`, each role in the order of the `roles` line, `party_gap`, and `team_skill_gap`.
 - If `now` is before the time that the group's wait counts from, the group is told to wait.
 - Times are microseconds within about 18,000 years of zero. Others are refused, and a step that falls past that range never comes.
 - A group is malformed if it has no players or more than ten, or a player accepts no role, accepts an unknown one, or doesn't have one ping for each region.
