@@ -31,7 +31,7 @@ pub type Verdict =
   // The group will be ready at this time, and no sooner.
   | wait_until(Moment)
   // No wait is long enough. This is the first measure at which no lineup is left, of ping, skill
-  // spread, team size, team size gap, each role in turn, and team skill gap.
+  // spread, team size, team size gap, each role in turn, party gap, and team skill gap.
   | impossible(Measure)
 
 // Compiled rules. They never change, so any number of threads can use them at once.

@@ -77,7 +77,7 @@ pub fn compile_slots(book: Rulebook) -> List<Slot> fails BadRules {
 
 // Returns the slots that there would be without the rules on the measures that come after `last`.
 pub fn slots_up_to(slots: [Slot], last: Measure) -> List<Slot> {
-  proved require last is :team_size | :team_size_gap | :role(_)
+  proved require last is :team_size | :team_size_gap | :role(_) | :party_gap
   claim every book: Rulebook {
     if are_slots_of(book, slots) { are_slots_of(book.up_to(last), result) }
   } by {
@@ -90,7 +90,7 @@ pub fn slots_up_to(slots: [Slot], last: Measure) -> List<Slot> {
 }
 
 fn Slot.up_to(self, last: Measure) -> Slot {
-  if last is :role(role) and @role <= role { return self }
+  if last is :party_gap or (last is :role(role) and @role <= role) { return self }
   Slot { ..self, required_until: 0s, open_from: 0s }
 }
 

@@ -59,6 +59,17 @@ pub proof fn same_members(a: PlayerSet, b: PlayerSet) {
 
 pub spec fn are_friends(a: Player, b: Player) -> Bool { a.party is not none and a.party == b.party }
 
+// Returns how many of the group are in a player's party, including that player.
+pub fn party_size(players: [Player], at: Position) -> Headcount {
+  require at < players.size <= max_players
+  claim result >= 1
+  claim result == range_list(0, players.size)
+    .count(other => other == at or are_friends(players[at], players[other]))
+
+  party = players[at].party else return 1
+  players.count(player => player.party == party)
+}
+
 // Whether everyone is on a team with their friends, and no team is empty.
 pub spec fn is_split(teams: Teams, count: TeamCount, players: [Player]) -> Bool {
   players.size <= max_players

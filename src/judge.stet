@@ -1,7 +1,7 @@
 // Says what it means for a lineup to meet the rules, and works out when one first does. Every time
 // that a caller is told comes from here, and not from the search for a lineup.
 
-import ./group { Lineup, Player, Seat, waiting_since }
+import ./group { Lineup, Player, Seat, party_size, waiting_since }
 import ./rulebook { Headcount, Rule, Rulebook, TeamCount, max_players }
 import ./schedule { endless, is_enough }
 
@@ -26,6 +26,12 @@ pub spec fn meets_rule(
     :team_size_gap => every a in 0..teams {
       every b in 0..teams {
         gap = seats.count(seat => seat.team == a) - seats.count(seat => seat.team == b)
+        rule.schedule.allows(gap, wait)
+      }
+    }
+    :party_gap => every a in 0..teams {
+      every b in 0..teams {
+        gap = largest_party(players, lineup, a) - largest_party(players, lineup, b)
         rule.schedule.allows(gap, wait)
       }
     }
@@ -109,6 +115,9 @@ fn wait_for_rule(rule: Rule, teams: TeamCount, players: [Player], lineup: Lineup
     :team_size_gap => longest_of_pairs(teams, (a, b) => {
       rule.schedule.wait_for(team_size(seats, a) - team_size(seats, b))
     })
+    :party_gap => longest_of_pairs(teams, (a, b) => {
+      rule.schedule.wait_for(largest_party(players, lineup, a) - largest_party(players, lineup, b))
+    })
     :team_skill_gap => longest_of_pairs(teams, (a, b) => {
       rule.schedule.wait_for(strength(players, lineup, a).lead_over(strength(players, lineup, b)))
     })
@@ -169,6 +178,25 @@ inline fn longest_of_pairs(count: Size, wait_for: pure fn(Size, Size) -> Duratio
 }
 
 fn team_size(seats: [Seat], team: Int) -> Size { seats.count(seat => seat.team == team) }
+
+// Returns the size of a team's largest party, or 0 if the team is empty.
+pub fn largest_party(players: [Player], lineup: Lineup, team: Int) -> Headcount {
+  require players.size <= max_players
+  claim every at in 0..players.size {
+    if lineup.seats[at].team == team { party_size(players, at) <= result }
+  }
+
+  claim result == 0 or any at in 0..players.size {
+    lineup.seats[at].team == team and party_size(players, at) == result
+  }
+
+  var largest: Headcount = 0
+  for at in 0..players.size {
+    if lineup.seats[at].team == team { largest = max(largest, party_size(players, at)) }
+  }
+
+  largest
+}
 
 // The sum of up to ten skills.
 pub type TotalSkill = Int where -(max_players << 31) <= it <= max_players << 31

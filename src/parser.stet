@@ -196,6 +196,7 @@ fn parse_measure(text: Str, roles: [Text]) -> (Measure, Str) {
     "team_size_gap" => (:team_size_gap, rest)
     "skill_spread" => (:skill_spread, rest)
     "team_skill_gap" => (:team_skill_gap, rest)
+    "party_gap" => (:party_gap, rest)
     "ping" => (:ping, rest)
     "role" => {
       (name, comparison) = first_word(rest)

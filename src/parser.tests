@@ -50,6 +50,9 @@ test line_refusal {
   "ping <= 50 after 9s"          => "expected a whole number or `any`, not `50 after 9s`"
   "ping <= -1"                   => "expected a whole number or `any`, not `-1`"
   "ping >= 50"                   => "expected `<=`, not `>=`"
+  "party_gap >= 1"               => "expected `<=`, not `>=`"
+  "party_gap = 0"                => "expected `<=`, not `=`"
+  "party_gap <= 2, 1 after 10s"  => "`1 after 10s` is stricter than the limit before it"
   "team_size < 5"                => "expected `<=`, `>=` or `=`, not `<`"
   "role bard <= 1"               => "expected a role from an earlier `roles` line, not `bard`"
   "lag <= 50"                    => "expected a rule, not `lag`"
@@ -103,6 +106,7 @@ const limit_lines: List<Text> = [
   "team_size >= 2, 1 after 5s",
   "role tank = 1",
   "team_size_gap <= any",
+  "party_gap <= 1",
 ]
 
 // Reads two lines that have `glue` between them, and expects the limit or else a refusal.

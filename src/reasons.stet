@@ -26,6 +26,10 @@ fn list_stages(book: Rulebook, team_rules: TeamRules) -> List<Stage> {
     }
   }
 
+  if book.rules.any(rule => rule.measure is :party_gap) {
+    stages.push(Stage { measure: :party_gap, rules: team_rules.up_to(:party_gap) })
+  }
+
   stages
 }
 

@@ -13,7 +13,7 @@ pub type TeamCount = Int where 1 <= it <= max_players
 // A position in the rulebook's list of roles.
 pub type Role = Int where 0 <= it < max_roles
 
-// What a rule limits.
+// What a rule limits. C callers see the cases' positions, so a new one goes last.
 pub type Measure =
   | team_size       // The players on each team.
   | team_size_gap   // The difference between any two teams' sizes.
@@ -21,6 +21,7 @@ pub type Measure =
   | skill_spread    // The difference between any two players' skills.
   | team_skill_gap  // The difference between any two teams' mean skills.
   | ping            // Each player's delay to the server's region, in milliseconds.
+  | party_gap       // The difference between the sizes of any two teams' largest parties.
 
 // The order in which measures are taken, to find why a group is impossible.
 pub spec fn Measure.place(self) -> Int {
@@ -30,7 +31,8 @@ pub spec fn Measure.place(self) -> Int {
     :team_size => 2
     :team_size_gap => 3
     :role(role) => 4 + role
-    :team_skill_gap => 4 + max_roles
+    :party_gap => 4 + max_roles
+    :team_skill_gap => 5 + max_roles
   }
 }
 

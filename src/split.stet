@@ -23,6 +23,7 @@ pub type TeamRules {
   smallest_team: Waits,
   largest_team: Waits,
   size_gap: Waits,
+  party_gap: Waits,
   skill_gap: List<Schedule>,
 }
   // The search relies on this: a more extreme split never has a shorter wait.
@@ -31,6 +32,7 @@ pub type TeamRules {
       @smallest_team[more] <= @smallest_team[fewer]
         and @largest_team[fewer] <= @largest_team[more]
         and @size_gap[fewer] <= @size_gap[more]
+        and @party_gap[fewer] <= @party_gap[more]
     }
   }
   claim every limit in @skill_gap { limit.bound is :at_most }
@@ -44,6 +46,7 @@ pub spec fn TeamRules.is_compiled_from(self, book: Rulebook) -> Bool {
       @smallest_team[size] == book.wait_for_bound(:team_size, :at_least, size)
         and @largest_team[size] == book.wait_for_bound(:team_size, :at_most, size)
         and @size_gap[size] == book.wait_for_bound(:team_size_gap, :at_most, size)
+        and @party_gap[size] == book.wait_for_bound(:party_gap, :at_most, size)
     })
     and (every limit in @skill_gap {
       any rule in book.rules { rule.measure is :team_skill_gap and rule.schedule == limit }
@@ -64,6 +67,7 @@ pub fn TeamRules.new(book: Rulebook) -> TeamRules fails BadRules {
     smallest_team: tabulate(book, :team_size, :at_least),
     largest_team: tabulate(book, :team_size, :at_most),
     size_gap: tabulate(book, :team_size_gap, :at_most),
+    party_gap: tabulate(book, :party_gap, :at_most),
     skill_gap: book.rules
       .filter(rule => rule.measure is :team_skill_gap)
       .map(rule => rule.schedule),
@@ -72,7 +76,7 @@ pub fn TeamRules.new(book: Rulebook) -> TeamRules fails BadRules {
 
 // Returns these rules without those on the measures that come after `last`, for `has_lineup`.
 pub fn TeamRules.up_to(self, last: Measure) -> TeamRules {
-  proved require last is :team_size | :team_size_gap | :role(_)
+  proved require last is :team_size | :team_size_gap | :role(_) | :party_gap
   claim every book: Rulebook {
     if @is_compiled_from(book) { result.is_compiled_from(book.up_to(last)) }
   } by {
@@ -80,10 +84,12 @@ pub fn TeamRules.up_to(self, last: Measure) -> TeamRules {
       result.smallest_team[size] == book.up_to(last).wait_for_bound(:team_size, :at_least, size)
         and result.largest_team[size] == book.up_to(last).wait_for_bound(:team_size, :at_most, size)
         and result.size_gap[size] == book.up_to(last).wait_for_bound(:team_size_gap, :at_most, size)
+        and result.party_gap[size] == book.up_to(last).wait_for_bound(:party_gap, :at_most, size)
     } by {
       rulebook.later_measures_need_no_wait(book, last, :team_size, :at_least, size)
       rulebook.later_measures_need_no_wait(book, last, :team_size, :at_most, size)
       rulebook.later_measures_need_no_wait(book, last, :team_size_gap, :at_most, size)
+      rulebook.later_measures_need_no_wait(book, last, :party_gap, :at_most, size)
     }
   }
 
@@ -91,6 +97,7 @@ pub fn TeamRules.up_to(self, last: Measure) -> TeamRules {
     ..self,
     size_gap: if last is :team_size { [0s; max_players + 1] } else { @size_gap },
     slots: casting.slots_up_to(@slots, last),
+    party_gap: if last is :party_gap { @party_gap } else { [0s; max_players + 1] },
     skill_gap: [],
     seeks_balance: false,
   }
@@ -200,7 +207,12 @@ const max_scaled_mean = mean_scale << 31
 type ScaledMean = Int where -max_scaled_mean <= it <= max_scaled_mean
 
 // The players of some parties, who might form a team.
-type Squad { members: PlayerSet = PlayerSet {}, total_skill: Int = 0, scaled_mean: ScaledMean = 0 }
+type Squad {
+  members: PlayerSet = PlayerSet {},
+  largest_party: Headcount = 0,
+  total_skill: Int = 0,
+  scaled_mean: ScaledMean = 0,
+}
 
 // How good a split is. Lower is better, and earlier fields matter more.
 type Rank {
@@ -217,6 +229,9 @@ type Tally {
   wait: Duration,
   smallest: Headcount = max_players,
   largest: Headcount = 0,
+  // The lowest and the highest of the sizes of each team's largest party.
+  low_party: Headcount = max_players,
+  high_party: Headcount = 0,
   weakest: ScaledMean = max_scaled_mean,
   strongest: ScaledMean = -max_scaled_mean,
   role_compromises: Int = 0,
@@ -224,23 +239,27 @@ type Tally {
 
 // Counts a squad that will be split into this many teams. However that's done, some team is at
 // least as large as their average and some team at least as small, and the same goes for skill.
+// One team gets the squad's largest party, and none gets a larger one.
 fn Tally.add(edit self, squad: Squad, teams: TeamCount) {
   size = squad.members.size()
   @smallest = min(@smallest, size / teams)
   @largest = max(@largest, size.ceil_div(teams))
+  @low_party = min(@low_party, squad.largest_party)
+  @high_party = max(@high_party, squad.largest_party)
   @weakest = min(@weakest, squad.scaled_mean)
   @strongest = max(@strongest, squad.scaled_mean)
 }
 
 // This runs for every team that the search tries, and a call would add up to 20% to its time.
 inline fn Tally.rank(self, rules: TeamRules) -> Rank {
-  require @smallest <= @largest
+  require @smallest <= @largest, @low_party <= @high_party
   claim result == rank_of(rules, self)
 
   size_gap = @largest - @smallest
+  party_gap = @high_party - @low_party
   scaled_skill_gap = @strongest - @weakest
 
-  var wait = max(@wait, rules.size_gap[size_gap])
+  var wait = max(@wait, max(rules.size_gap[size_gap], rules.party_gap[party_gap]))
   wait = max(wait, max(rules.smallest_team[@smallest], rules.largest_team[@largest]))
   for limit in rules.skill_gap {
     wait = max(wait, limit.wait_for(scaled_skill_gap.ceil_div(mean_scale)))
@@ -281,6 +300,7 @@ fn Search.list_squads(edit self, players: [Player]) -> Parties {
     party = 1 << leader(players, at)
     all |= party
     @squads[party].members.add(at)
+    @squads[party].largest_party = group.party_size(players, at)
     @squads[party].total_skill += player.skill
   }
 
@@ -311,12 +331,13 @@ fn Search.list_squads(edit self, players: [Player]) -> Parties {
     proof joining_squads(players, parties & -parties, parties & (parties - 1))
     proof mean_is_exact(players, parties)
     members = PlayerSet { bits: first.members.bits | others.members.bits }
+    largest_party = max(first.largest_party, others.largest_party)
     total_skill = first.total_skill + others.total_skill
     prove members == members_of(players, parties)
       and total_skill == total_skill_of(players, members)
     prove total_skill * (mean_scale / members.size()) == scaled_mean_of(players, members)
     scaled_mean = total_skill * (mean_scale / members.size())
-    @squads[parties] = Squad { members, total_skill, scaled_mean }
+    @squads[parties] = Squad { members, largest_party, total_skill, scaled_mean }
   }
 
   all

@@ -13,6 +13,7 @@ pub spec fn names_measure(words: [Word], roles: [Text], measure: Measure) -> Boo
     :team_size_gap => words.size == 1 and words[0] == "team_size_gap"
     :skill_spread => words.size == 1 and words[0] == "skill_spread"
     :team_skill_gap => words.size == 1 and words[0] == "team_skill_gap"
+    :party_gap => words.size == 1 and words[0] == "party_gap"
     :ping => words.size == 1 and words[0] == "ping"
     :role(role) =>
       words.size == 2 and words[0] == "role" and role < roles.size and words[1] == roles[role]

@@ -30,6 +30,7 @@ fn Limit.text(self, step_length: Duration) -> Text {
     :skill_spread => "skill_spread"
     :team_skill_gap => "team_skill_gap"
     :ping => "ping"
+    :party_gap => "party_gap"
   }
 
   operator = match @operator {
@@ -130,6 +131,15 @@ fn World.teams(self, players: [Player], split: [Int]) -> List<List<Player>>? {
 
 fn size_gap(teams: [List<Player>]) -> Int { spread(teams.map(team => Int(team.size))) }
 
+// Friends are on one team, so all of a player's party are among their teammates.
+fn party_size(team: [Player], player: Player) -> Int {
+  if player.party is none { 1 } else { team.count(other => other.party == player.party) }
+}
+
+fn party_gap(teams: [List<Player>]) -> Int {
+  spread(teams.filter_map(team => team.map(player => party_size(team, player)).max()))
+}
+
 fn skill_gap(teams: [List<Player>]) -> Int {
   spread(teams.map(team => team.sum(player => Int(player.skill)) * parts / team.size))
 }
@@ -143,6 +153,7 @@ fn World.score(self, players: [Player], split: [Int], step: Int) -> Score? {
   teams = try @teams(players, split)
   if not teams.all(team => @allows(:team_size, team.size, step)) { return none }
   if not @allows(:team_size_gap, size_gap(teams), step) { return none }
+  if not @allows(:party_gap, party_gap(teams), step) { return none }
   if not @allows(:team_skill_gap, skill_gap(teams), step, parts) { return none }
   if not @allows_skills(players, step) { return none }
 
@@ -252,6 +263,7 @@ fn World.can_meet(self, teams: [List<Player>], measures: [Measure], step: Int) -
     :team_size => @allows(measure, team.size, step)
     :team_size_gap => @allows(measure, size_gap(teams), step)
     :role(role) => @allows(measure, roles.count(each => each == role), step)
+    :party_gap => @allows(measure, party_gap(teams), step)
     :team_skill_gap => @allows(measure, skill_gap(teams), step, parts)
     :skill_spread | :ping => panic("these don't depend on the teams")
   })))
@@ -265,7 +277,7 @@ fn World.reason(self, players: [Player]) -> Measure? {
 
   var order: List<Measure> = [:team_size, :team_size_gap]
   for role in @popular_roles.sorted() { order.push(:role(role)) }
-  order.push(:team_skill_gap)
+  order += [:party_gap, :team_skill_gap]
 
   var left = all_splits(players.size, @team_count).filter_map(split => @teams(players, split))
   for at, measure in order {
@@ -334,6 +346,8 @@ fn random_world(edit rng: Rng, scale: Scale, player_count: Int, team_count: Int)
     random_limit(edit rng, :skill_spread, rng.between(12, 24) * scale.skill, 4 * scale.skill),
     random_limit(edit rng, :team_skill_gap, rng.below(3) * scale.skill, 2 * scale.skill),
     random_limit(edit rng, :team_skill_gap, rng.below(8 * scale.skill), scale.skill),
+    random_limit(edit rng, :party_gap, rng.below(2), 1),
+    random_limit(edit rng, :party_gap, rng.below(4), rng.below(3) + 1),
     random_limit(edit rng, :ping, rng.between(4, 9) * scale.ping, 2 * scale.ping),
   ]
 
@@ -436,7 +450,14 @@ test "small groups get the model's answers, and each kind of answer is common" {
   expect outcomes.count(outcome => outcome is :at_once) > outcomes.size / 10
   expect outcomes.count(outcome => outcome is :later) > outcomes.size / 10
   expect outcomes.count(outcome => outcome is :impossible(_)) > outcomes.size / 10
-  for reason in [Measure.team_size, :team_size_gap, :skill_spread, :team_skill_gap, :ping] {
+  for reason in [
+    Measure.team_size,
+    :team_size_gap,
+    :skill_spread,
+    :party_gap,
+    :team_skill_gap,
+    :ping,
+  ] {
     expect outcomes.count(outcome => outcome == :impossible(reason)) >= 20
   }
 

@@ -66,3 +66,22 @@ test "a step at the clock's last moment counts, and one just after it doesn't" {
   players = [player(0, first), player(100, first), player(1000, first, queued: queued)]
   expect_reason("damage", limits, players, reason)
 }
+
+test "the party gap comes after the roles, and before the gap in skill" {
+  (roles, reason) = each((first, Measure.role(1)), (first | second, Measure.party_gap))
+  (friend, stranger) = (player(2000, roles, party: 1), player(1000, roles))
+  limits: List<Text> = [
+    "hard team_size = 2",
+    "hard party_gap <= 0",
+    "hard role healer >= 1",
+    "hard team_skill_gap <= 10",
+  ]
+  expect_reason("damage healer", limits, [friend, friend, stranger, stranger], reason)
+}
+
+test "a party gap's step that falls past the end of the clock never comes" {
+  players = [player(0, first, party: 1), player(100, first, party: 1), player(1000, first)]
+  (years, reason) = each((20000, Measure.party_gap), (18000, Measure.team_skill_gap))
+  limits: List<Text> = ["hard team_skill_gap <= 10", "party_gap <= 0, any after {years}y"]
+  expect_reason("damage", limits, players, reason)
+}

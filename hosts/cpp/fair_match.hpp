@@ -59,10 +59,11 @@ enum class Measure {
   skill_spread = fair_match_Measure_skill_spread,
   team_skill_gap = fair_match_Measure_team_skill_gap,
   ping = fair_match_Measure_ping,
+  party_gap = fair_match_Measure_party_gap,
 };
 
 // No wait is long enough. This is the first measure at which no lineup is left, of ping, skill
-// spread, team size, team size gap, each role in turn, and team skill gap.
+// spread, team size, team size gap, each role in turn, party gap, and team skill gap.
 struct Impossible {
   Measure measure;
   std::optional<std::size_t> role;  // Which one, if the measure is a role.

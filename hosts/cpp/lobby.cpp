@@ -31,6 +31,7 @@ const char* describe(Measure measure) {
     case Measure::skill_spread: return "the spread of skills";
     case Measure::team_skill_gap: return "the skill gap between teams";
     case Measure::ping: return "ping";
+    case Measure::party_gap: return "friends against strangers";
   }
   throw std::logic_error("unknown measure");
 }

@@ -174,6 +174,9 @@ void each_reason_keeps_its_name() {
     const Rules rules("teams 2\nroles healer damage\nregions eu\n" + rule);
     assert(std::get<Impossible>(rules.evaluate(players, 0s)).measure == measure);
   }
+
+  const Rules rules(std::string(doubles) + "party_gap <= 0");
+  assert(std::get<Impossible>(rules.evaluate(four_players(), 0s)).measure == Measure::party_gap);
 }
 
 // The verdict changes if any of these numbers loses its high bits on the way.

@@ -113,7 +113,7 @@ proof fn sorting_makes_slots(book: Rulebook, listed: [Slot], slots: [Slot]) {
 proof fn lifting_makes_slots(book: Rulebook, last: Measure, slots: [Slot], sorted: [Slot]) {
   spec lifted = slots.map(slot => slot.up_to(last))
 
-  require last is :team_size | :team_size_gap | :role(_), are_slots_of(book, slots)
+  require last is :team_size | :team_size_gap | :role(_) | :party_gap, are_slots_of(book, slots)
   require is_permutation(sorted, lifted), are_sorted(sorted)
 
   claim are_slots_of(book.up_to(last), sorted)

@@ -1,0 +1,61 @@
+// Friends against strangers: the limit on the party gap, and the bonus for a party.
+
+import fair_match { Player, Verdict }
+import /src/samples { player, rules_text }
+
+fn at(time: Duration) -> Moment { Moment.epoch() + time }
+
+fn party(number: u64, size: Size, skill: i32 = 1000) -> List<Player> {
+  List.filled(size, player(skill, party: number))
+}
+
+fn alone(skills: [i32]) -> List<Player> { skills.map(skill => player(skill)) }
+
+fn verdict(lines: Str, players: [Player], time: Duration = 0s, teams: Int = 2) -> Verdict {
+  fair_match.compile(rules_text(lines, teams)).evaluate(players, at(time))
+}
+
+// Returns each player's team as a digit, or none if the group isn't ready.
+fn teams_for(lines: Str, players: [Player], time: Duration = 0s) -> Text? {
+  :ready(lineup) = verdict(lines, players, time) else return none
+  lineup.seats[..players.size].map(seat => "{seat.team}").join("")
+}
+
+const five_a_side = "hard team_size = 5\nparty_gap <= 1, 2 after 1m, any after 3m"
+
+test "five friends wait until the rules allow the gap between them and the other team" {
+  players = party(1, 5) + alone([1000; 5])
+  expect verdict(five_a_side, players, each(0s, 3m - 1us)) == :wait_until(at(3m))
+  expect teams_for(five_a_side, players, 3m) == "0000011111"
+  expect verdict(five_a_side, party(1, 5) + party(2, 3) + party(3, 2)) == :wait_until(at(1m))
+}
+
+test "five friends never face five strangers under a hard limit" {
+  players = party(1, 5) + alone([1000; 5])
+  expect verdict("{five_a_side}\nhard party_gap <= 3", players, each(0s, 1000h))
+    == :impossible(:party_gap)
+}
+
+fn two_pairs_and_four() -> List<Player> {
+  party(1, 2, 1100) + party(2, 2, 900) + alone([1010, 1010, 990, 990])
+}
+
+test "two pairs play on one team unless the limit forbids it" {
+  (limit, teams) =
+    each(("", "00001111"), ("party_gap <= 1", "00001111"), ("party_gap <= 0", "00111100"))
+  expect teams_for("hard team_size = 4\n{limit}", two_pairs_and_four()) == teams
+}
+
+test "the gap is between the two teams whose largest parties differ most" {
+  players = party(1, 3) + party(2, 2) + alone([1000; 4])
+  expect verdict("hard team_size = 3\nparty_gap <= 1, 2 after 20s", players, teams: 3)
+    == :wait_until(at(20s))
+}
+
+test "one team has no party gap" {
+  expect verdict("hard party_gap <= 0", party(1, 9) + alone([1000]), teams: 1) is :ready(_)
+}
+
+test "a player whose friends aren't in the group is a party of one" {
+  expect teams_for("hard party_gap <= 0", party(1, 1) + alone([1000])) == "01"
+}
