@@ -2,8 +2,8 @@
 // it takes nothing from the search.
 
 import ./group { Lineup, Player }
-import ./judge { strength }
-import ./rulebook { Role, Rulebook, max_players }
+import ./judge { largest_party, strength }
+import ./rulebook { Role, Rule, Rulebook, max_players }
 
 // A mean of up to ten numbers is a whole number of these parts.
 pub const parts = 2 * 3 * 4 * 5 * 6 * 7 * 8 * 9 * 10
@@ -49,6 +49,27 @@ pub spec fn skill_gap(book: Rulebook, players: [Player], lineup: Lineup) -> Int 
   spread(range_list(0, book.team_count).map(team => mean_skill(players, lineup, team)))
 }
 
+pub spec fn party_gap(book: Rulebook, players: [Player], lineup: Lineup) -> Int {
+  require players.size <= max_players
+
+  spread(range_list(0, book.team_count).map(team => Int(largest_party(players, lineup, team))))
+}
+
+// The most by which a party gap exceeds a starting limit, or 0 if it exceeds none.
+pub spec fn party_excess(rules: [Rule], gap: Int) -> Int {
+  claim result >= 0 and every rule in rules {
+    if rule.measure is :party_gap { gap - rule.schedule.steps[0].limit <= result }
+  }
+
+  claim result == 0 or any rule in rules {
+    rule.measure is :party_gap and gap - rule.schedule.steps[0].limit == result
+  }
+
+  last = rules.last() else return 0
+  others = party_excess(rules[..rules.size - 1], gap)
+  if last.measure is :party_gap { max(others, gap - last.schedule.steps[0].limit) } else { others }
+}
+
 // Whether a team that has `count` players in a role has an nth one who's over the starting maximum,
 // or lacks one who's needed for the starting minimum.
 pub spec fn is_compromise(book: Rulebook, role: Role, count: Int, nth: Int) -> Bool {
@@ -77,8 +98,8 @@ pub spec fn compromises(book: Rulebook, players: [Player], lineup: Lineup) -> In
   range_list(0, book.team_count).sum(team => team_compromises(book, players, lineup, team))
 }
 
-// Even team sizes matter most, then roles that are close to the starting rules, and then close mean
-// skills.
+// Even team sizes matter most, then roles that are close to the starting rules, then a party gap
+// that's close to them, and then close mean skills.
 pub spec fn is_as_balanced(
   book: Rulebook,
   players: [Player],
@@ -90,11 +111,13 @@ pub spec fn is_as_balanced(
     and (
       size_gap(book, players, lineup),
       compromises(book, players, lineup),
+      party_excess(book.rules, party_gap(book, players, lineup)),
       skill_gap(book, players, lineup),
     )
       <= (
         size_gap(book, players, other),
         compromises(book, players, other),
+        party_excess(book.rules, party_gap(book, players, other)),
         skill_gap(book, players, other),
       )
 }

@@ -110,6 +110,25 @@ pub fn Rulebook.wait_for_bound(self, measure: Measure, bound: Bound, value: Int)
   wait
 }
 
+// Returns the largest party gap that needs no wait, which is any gap at all if there's no limit.
+pub fn Rulebook.starting_party_gap(self) -> Headcount {
+  proved require @is_well_formed()
+  claim every rule in @rules {
+    if rule.measure is :party_gap { result <= rule.schedule.steps[0].limit }
+  }
+
+  claim result == max_players or any rule in @rules {
+    rule.measure is :party_gap and result == rule.schedule.steps[0].limit
+  }
+
+  var gap: Headcount = max_players
+  for rule in @rules {
+    if rule.measure is :party_gap { gap = min(gap, rule.schedule.steps[0].limit) }
+  }
+
+  gap
+}
+
 // A value that's further inside a bound never has to wait longer.
 pub proof fn milder_waits_less(
   book: Rulebook,

@@ -24,6 +24,7 @@ pub type TeamRules {
   largest_team: Waits,
   size_gap: Waits,
   party_gap: Waits,
+  starting_party_gap: Headcount,
   skill_gap: List<Schedule>,
 }
   // The search relies on this: a more extreme split never has a shorter wait.
@@ -42,6 +43,7 @@ pub spec fn TeamRules.is_compiled_from(self, book: Rulebook) -> Bool {
   @count == book.team_count
     and casting.are_slots_of(book, @slots)
     and book.is_well_formed()
+    and (not @seeks_balance or @starting_party_gap == book.starting_party_gap())
     and (every size in 0..=max_players {
       @smallest_team[size] == book.wait_for_bound(:team_size, :at_least, size)
         and @largest_team[size] == book.wait_for_bound(:team_size, :at_most, size)
@@ -68,6 +70,7 @@ pub fn TeamRules.new(book: Rulebook) -> TeamRules fails BadRules {
     largest_team: tabulate(book, :team_size, :at_most),
     size_gap: tabulate(book, :team_size_gap, :at_most),
     party_gap: tabulate(book, :party_gap, :at_most),
+    starting_party_gap: book.starting_party_gap(),
     skill_gap: book.rules
       .filter(rule => rule.measure is :team_skill_gap)
       .map(rule => rule.schedule),
@@ -219,6 +222,8 @@ type Rank {
   wait: Duration,
   size_gap: Int = 0,
   role_compromises: Int = 0,
+  // The amount by which the party gap is over the starting limit.
+  party_excess: Int = 0,
   scaled_skill_gap: Int = 0,
 }
 
@@ -266,7 +271,8 @@ inline fn Tally.rank(self, rules: TeamRules) -> Rank {
   }
 
   if not rules.seeks_balance { return Rank { wait } }
-  Rank { wait, size_gap, role_compromises: @role_compromises, scaled_skill_gap }
+  party_excess = max(0, party_gap - rules.starting_party_gap)
+  Rank { wait, size_gap, role_compromises: @role_compromises, party_excess, scaled_skill_gap }
 }
 
 type Search {

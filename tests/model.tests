@@ -74,19 +74,23 @@ fn World.allows(self, measure: Measure, amount: Int, step: Int, scale: Int = 1) 
   @limits.all(limit => limit.measure != measure or limit.miss(amount, step, scale) == 0)
 }
 
+// Returns how far an amount is outside the strictest starting limit on a measure.
+fn World.starting_miss(self, measure: Measure, amount: Int) -> Int {
+  var miss = 0
+  for limit in @limits {
+    if limit.measure == measure { miss = max(miss, limit.miss(amount, 0)) }
+  }
+
+  miss
+}
+
 // Returns how far a team's roles are from the starting limits, or none if they aren't allowed yet.
 fn World.compromises(self, roles: [Int], step: Int) -> Int? {
   var total = 0
   for role in @popular_roles {
     count = roles.count(each => each == role)
     if not @allows(:role(role), count, step) { return none }
-
-    var miss = 0
-    for limit in @limits {
-      if limit.measure == :role(role) { miss = max(miss, limit.miss(count, 0)) }
-    }
-
-    total += miss
+    total += @starting_miss(:role(role), count)
   }
 
   total
@@ -112,8 +116,9 @@ fn spread(values: [Int]) -> Int {
 // A mean of up to ten numbers is a whole number of these parts.
 const parts = 2 * 3 * 4 * 5 * 6 * 7 * 8 * 9 * 10
 
-// The gap in team sizes, the role compromises, and the gap in mean skill in parts.
-type Score = (Int, Int, Int)
+// The gap in team sizes, the role compromises, how far the party gap is from the starting limits,
+// and the gap in mean skill in parts.
+type Score = (Int, Int, Int, Int)
 
 // Returns the teams, or none if one is empty or friends are apart.
 fn World.teams(self, players: [Player], split: [Int]) -> List<List<Player>>? {
@@ -159,7 +164,7 @@ fn World.score(self, players: [Player], split: [Int], step: Int) -> Score? {
 
   var compromises = 0
   for team in teams { compromises += try @fewest_compromises(team, [], step) }
-  (size_gap(teams), compromises, skill_gap(teams))
+  (size_gap(teams), compromises, @starting_miss(:party_gap, party_gap(teams)), skill_gap(teams))
 }
 
 // A region's worst ping, its total ping and its position. The lowest is the best.

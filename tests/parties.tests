@@ -59,3 +59,19 @@ test "one team has no party gap" {
 test "a player whose friends aren't in the group is a party of one" {
   expect teams_for("hard party_gap <= 0", party(1, 1) + alone([1000])) == "01"
 }
+
+// The group has to wait 30s for its ping, whatever its teams.
+const late_fours = "hard team_size = 4\nping <= 10, 20 after 30s"
+
+test "a party gap that's closer to the starting limit beats closer skills" {
+  (skill_limit, teams) = each(("", "00111100"), ("hard team_skill_gap <= 50", "00001111"))
+  lines = "{late_fours}\nparty_gap <= 0, 1 after 10s\n{skill_limit}"
+  expect verdict(lines, two_pairs_and_four()) == :wait_until(at(30s))
+  expect teams_for(lines, two_pairs_and_four(), 30s) == teams
+}
+
+test "the strictest starting limit is the one to be close to, wherever its line is" {
+  (strict, loose) = ("party_gap <= 0, 1 after 10s", each("party_gap <= any", "hard party_gap <= 1"))
+  limits = each("{strict}\n{loose}", "{loose}\n{strict}")
+  expect teams_for("{late_fours}\n{limits}", two_pairs_and_four(), 30s) == "00111100"
+}
