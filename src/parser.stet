@@ -3,6 +3,7 @@
 part proofs/words
 
 import time
+import ./bonus { Bonus, Bonuses, PartySize, max_bonus }
 import ./rulebook { GroupWait, Measure, Role, Rule, Rulebook, TeamCount, max_players, max_roles }
 import ./schedule { Bound, Schedule, Step, endless }
 import ./written
@@ -26,6 +27,7 @@ type Draft {
   regions: List<Text> = [],
   group_wait: GroupWait? = none,
   rules: List<Rule> = [],
+  bonuses: Bonuses = Bonuses {},
 } where roles.size <= max_roles
   claim every rule in @rules { rule.is_well_formed(@roles.size) }
 
@@ -59,6 +61,7 @@ pub fn parse(text: Str) -> Rulebook fails BadRules {
     regions: draft.regions,
     group_wait: draft.group_wait else :shortest,
     rules: draft.rules,
+    bonuses: draft.bonuses,
   }
 }
 
@@ -125,6 +128,7 @@ fn Draft.read_line(edit self, line: Str) {
       group_wait = GroupWait.from_name(rest) else fail expected("`shortest` or `longest`", rest)
       @group_wait = group_wait
     }
+    "party_bonus" => read_bonus(rest, edit @bonuses)
     "hard" => {
       if rest.has(',') { fail BadLine { reason: "a hard limit can't loosen" } }
       @read_rule(rest)
@@ -154,6 +158,24 @@ fn Draft.read_rule(edit self, text: Str) {
     @rules.push(Rule { measure, schedule: parse_schedule(limits, bound) })
   }
 }
+
+// Reads what follows `party_bonus`, such as "2 = 20".
+fn read_bonus(text: Str, edit bonuses: Bonuses) {
+  (size_text, rest) = first_word(text)
+  size = parse_party_size(size_text)
+    else fail expected("a party size from 2 to {max_players}", size_text)
+  (operator, bonus_text) = first_word(rest)
+  if operator != "=" { fail expected("`=`", operator) }
+  if bonus_text.has(',') { fail BadLine { reason: "a bonus can't change with waiting" } }
+
+  bonus = parse_bonus(bonus_text) else fail expected("a bonus from 0 to {max_bonus}", bonus_text)
+  if bonuses.lines[size] is not none { fail repeated("party_bonus {size}") }
+  bonuses.lines[size] = bonus
+}
+
+fn parse_party_size(text: Str) -> PartySize? { PartySize.of(try text.to_int()) }
+
+fn parse_bonus(text: Str) -> Bonus? { Bonus.of(try text.to_int()) }
 
 fn parse_team_count(text: Str) -> TeamCount? { TeamCount.of(try text.to_int()) }
 
@@ -204,6 +226,7 @@ fn parse_measure(text: Str, roles: [Text]) -> (Measure, Str) {
         else fail expected("a role from an earlier `roles` line", name)
       (:role(role), comparison)
     }
+    "party_bonus" => fail BadLine { reason: "a bonus isn't a limit, so it can't be `hard`" }
     else => fail expected("a rule", keyword)
   }
 }

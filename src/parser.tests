@@ -5,7 +5,10 @@ fn refusal(text: Str) -> Text {
   "accepted"
 }
 
-fn line_refusal(line: Str) -> Text { refusal(heading + line).trim_prefix("line 4: ") }
+fn line_refusal(line: Str) -> Text {
+  message = refusal(heading + line)
+  message.strip_prefix("line 4: ") else "not on line 4: {message}"
+}
 
 test "the heading names the teams, roles and regions" {
   expect parse(heading) == Rulebook {
@@ -14,6 +17,7 @@ test "the heading names the teams, roles and regions" {
     regions: ["eu", "us"],
     group_wait: :shortest,
     rules: [],
+    bonuses: Bonuses {},
   }
 
   expect parse(heading + "wait longest").group_wait == :longest
@@ -63,6 +67,32 @@ test line_refusal {
   "regions asia"                 => "`regions` appears twice"
 }
 
+test line_refusal {
+  "party_bonus 1 = 20"             => "expected a party size from 2 to 10, not `1`"
+  "party_bonus 11 = 20"            => "expected a party size from 2 to 10, not `11`"
+  "party_bonus = 20"               => "expected a party size from 2 to 10, not `=`"
+  "party_bonus 2 = -1"             => "expected a bonus from 0 to 1000000, not `-1`"
+  "party_bonus 2 = 1000001"        => "expected a bonus from 0 to 1000000, not `1000001`"
+  "party_bonus 2 = any"            => "expected a bonus from 0 to 1000000, not `any`"
+  "party_bonus 2 = 20 after 1m"    => "expected a bonus from 0 to 1000000, not `20 after 1m`"
+  "party_bonus 2 ="                => "expected a bonus from 0 to 1000000"
+  "party_bonus 2 <= 20"            => "expected `=`, not `<=`"
+  "party_bonus 2 = 20, 0 after 1m" => "a bonus can't change with waiting"
+  "hard party_bonus 2 = 20"        => "a bonus isn't a limit, so it can't be `hard`"
+}
+
+test "a size has one bonus, even if the first was zero or the second is the same" {
+  lines = "party_bonus 2 = {each(0, 20)}\nparty_bonus {each("2", "02")} = 20"
+  expect refusal(heading + lines) == "line 5: `party_bonus 2` appears twice"
+}
+
+test "a party takes the line with the largest size that it reaches, whatever their order" {
+  lines: List<Text> = ["party_bonus 3 = 1000000", "party_bonus 5 = 60", "party_bonus 10 = 0"]
+  bonuses = parse(heading + each(copy lines, lines.reversed()).join("\n")).bonuses
+  expect List.filled_by(10, at => Int(bonuses.for_party(at + 1)))
+    == [0, 0, 1_000_000, 1_000_000, 60, 60, 60, 60, 60, 0]
+}
+
 test refusal {
   ""                           => "there's no `teams` line"
   "teams 1"                    => "there's no `roles` line"
@@ -98,6 +128,7 @@ const first_lines: List<Text> = [
   "wait longest",
   "ping <= 5",
   "ping <= 5, 6 after 1s",
+  "party_bonus 2 = 20",
   "",
 ]
 
@@ -141,7 +172,13 @@ test "whatever joins a limit to another line, it's kept or the text is refused" 
 }
 
 test "whichever line break is lost, the rules are refused" {
-  lines: List<Text> = ["teams 2", "roles tank", "regions eu", "wait {each(GroupWait.all).name}"]
+  lines: List<Text> = [
+    "teams 2",
+    "roles tank",
+    "regions eu",
+    "wait {each(GroupWait.all).name}",
+    "party_bonus 2 = 20",
+  ]
   all = lines + limit_lines
   (first, second) = (each(all), each(all))
   if first == second { return }
@@ -177,5 +214,17 @@ test "there can be 64 roles, and no more" {
 }
 
 test "any text is read or refused" (text: Text) {
-  _ = refusal(heading + each("", "hard ", "role ", "ping <= ", "ping <= 1, 2 after ") + text)
+  _ = refusal(
+    heading
+      + each(
+        "",
+        "hard ",
+        "role ",
+        "ping <= ",
+        "ping <= 1, 2 after ",
+        "party_bonus ",
+        "party_bonus 2 = ",
+      )
+      + text
+  )
 }

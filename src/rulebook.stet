@@ -1,5 +1,6 @@
 // A game's matchmaking rules, as their author wrote them.
 
+import ./bonus { Bonuses }
 import ./schedule { Bound, Schedule, endless }
 
 export const max_players = 10
@@ -59,6 +60,7 @@ pub data Rulebook {
   group_wait: GroupWait,
   // All of these have to hold, including several on one measure.
   rules: List<Rule>,
+  bonuses: Bonuses,
 } where 1 <= roles.size <= max_roles
 
 pub spec fn Rulebook.is_well_formed(self) -> Bool {
@@ -70,6 +72,7 @@ pub spec fn Rulebook.up_to(self, last: Measure) -> Rulebook {
   opaque
 
   claim result.team_count == @team_count and result.roles == @roles and result.regions == @regions
+  claim result.bonuses == @bonuses
   claim every rule in result.rules { @rules.has(rule) and rule.measure.place() <= last.place() }
   claim every rule in @rules {
     if rule.measure.place() <= last.place() { result.rules.has(rule) }
