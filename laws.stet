@@ -32,9 +32,7 @@ pub proof fn impossible_is_final(rules: Rules, players: [Player], now: Moment, o
 pub proof fn hard_limits_never_loosen(rules: Rules, players: [Player], now: Moment) {
   claim if rules.evaluate(players, now) returns :ready(lineup) {
     every rule in rules.book.rules {
-      if rule.schedule.steps.size == 1 {
-        judge.meets_rule(rule, rules.book.team_count, players, lineup, 0s)
-      }
+      if rule.schedule.steps.size == 1 { judge.meets_rule(rules.book, rule, players, lineup, 0s) }
     }
   }
 }
@@ -114,14 +112,14 @@ pub proof fn the_reason_is_real(
   claim if rules.evaluate(players, now) returns :impossible(reason) {
     any rule in rules.book.rules {
       rule.measure.place() <= reason.place()
-        and not judge.meets_rule(rule, rules.book.team_count, players, lineup, wait)
+        and not judge.meets_rule(rules.book, rule, players, lineup, wait)
     }
   }
 
   if rules.evaluate(players, now) returns :impossible(reason) {
     nothing_is_left(rules.book, players, lineup, reason)
     prove every rule in rules.book.rules {
-      if judge.meets_rule(rule, rules.book.team_count, players, lineup, wait) {
+      if judge.meets_rule(rules.book, rule, players, lineup, wait) {
         judge.ever_meets(rules.book, rule, players, lineup)
       }
     }

@@ -8,16 +8,16 @@ import ./rulebook { Role, Rule, Rulebook, max_players }
 // A mean of up to ten numbers is a whole number of these parts.
 pub const parts = 2 * 3 * 4 * 5 * 6 * 7 * 8 * 9 * 10
 
-// A team's mean skill, in parts.
-pub spec fn mean_skill(players: [Player], lineup: Lineup, team: Int) -> Int {
+// A team's mean skill with its parties' bonuses, in parts.
+pub spec fn mean_skill(book: Rulebook, players: [Player], lineup: Lineup, team: Int) -> Int {
   require players.size <= max_players
 
-  spec whole = strength(players, lineup, team)
+  spec whole = strength(book.bonuses, players, lineup, team)
   claim if whole.size > 0 { result * whole.size == whole.total_skill * parts } by {
     cases whole.size
   }
 
-  judge.Strength { size, total_skill } = strength(players, lineup, team)
+  judge.Strength { size, total_skill } = strength(book.bonuses, players, lineup, team)
   if size == 0 { 0 } else { total_skill * (parts / size) }
 }
 
@@ -40,13 +40,16 @@ pub spec fn spread(values: [Int]) -> Int { highest(values) - lowest(values) }
 pub spec fn size_gap(book: Rulebook, players: [Player], lineup: Lineup) -> Int {
   require players.size <= max_players
 
-  spread(range_list(0, book.team_count).map(team => Int(strength(players, lineup, team).size)))
+  spread(
+    range_list(0, book.team_count)
+      .map(team => Int(strength(book.bonuses, players, lineup, team).size))
+  )
 }
 
 pub spec fn skill_gap(book: Rulebook, players: [Player], lineup: Lineup) -> Int {
   require players.size <= max_players
 
-  spread(range_list(0, book.team_count).map(team => mean_skill(players, lineup, team)))
+  spread(range_list(0, book.team_count).map(team => mean_skill(book, players, lineup, team)))
 }
 
 pub spec fn party_gap(book: Rulebook, players: [Player], lineup: Lineup) -> Int {

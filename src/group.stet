@@ -1,5 +1,6 @@
 // The players that a lobby proposes, and the lineup that it gets back.
 
+import ./bonus { Bonuses, max_bonus }
 import ./rulebook { GroupWait, Headcount, Role, Rulebook, TeamCount, max_players }
 
 pub data Player {
@@ -68,6 +69,18 @@ pub fn party_size(players: [Player], at: Position) -> Headcount {
 
   party = players[at].party else return 1
   players.count(player => player.party == party)
+}
+
+// No skill is further from zero than this, even with a bonus.
+pub const max_skill = (1 << 31) + max_bonus
+
+// Returns what a player counts for in their team's mean skill.
+pub fn counted_skill(bonuses: Bonuses, players: [Player], at: Position) -> Int {
+  require at < players.size <= max_players
+  claim result == players[at].skill + bonuses.for_party(party_size(players, at))
+  claim result.abs() <= max_skill
+
+  Int(players[at].skill) + bonuses.for_party(party_size(players, at))
 }
 
 // Whether everyone is on a team with their friends, and no team is empty.

@@ -1,20 +1,22 @@
 // Says what it means for a lineup to meet the rules, and works out when one first does. Every time
 // that a caller is told comes from here, and not from the search for a lineup.
 
-import ./group { Lineup, Player, Seat, party_size, waiting_since }
-import ./rulebook { Headcount, Rule, Rulebook, TeamCount, max_players }
+import ./bonus { Bonuses }
+import ./group { Lineup, Player, Seat, counted_skill, max_skill, party_size, waiting_since }
+import ./rulebook { Headcount, Rule, Rulebook, max_players }
 import ./schedule { endless, is_enough }
 
 // Whether the lineup meets one rule, as it stands after `wait`.
 pub spec fn meets_rule(
+  book: Rulebook,
   rule: Rule,
-  teams: TeamCount,
   players: [Player],
   lineup: Lineup,
   wait: Duration,
 ) -> Bool {
   require players.size <= max_players
 
+  teams = book.team_count
   seats = lineup.seats[..players.size]
   match rule.measure {
     :team_size => every team in 0..teams {
@@ -38,7 +40,8 @@ pub spec fn meets_rule(
     :team_skill_gap => every a in 0..teams {
       every b in 0..teams {
         rule.schedule.allows(
-          strength(players, lineup, a).lead_over(strength(players, lineup, b)),
+          strength(book.bonuses, players, lineup, a)
+            .lead_over(strength(book.bonuses, players, lineup, b)),
           wait,
         )
       }
@@ -58,8 +61,7 @@ pub spec fn meets_rules(book: Rulebook, players: [Player], lineup: Lineup, now: 
   require 1 <= players.size <= max_players
 
   wait = now - waiting_since(players, book.group_wait)
-  wait >= 0s
-    and every rule in book.rules { meets_rule(rule, book.team_count, players, lineup, wait) }
+  wait >= 0s and every rule in book.rules { meets_rule(book, rule, players, lineup, wait) }
 }
 
 // The longest wait that isn't `endless`. Every step of every schedule has come by then.
@@ -73,7 +75,7 @@ pub spec fn ever_meets(book: Rulebook, rule: Rule, players: [Player], lineup: Li
   require 1 <= players.size <= max_players
 
   wait = end_of_time - waiting_since(players, book.group_wait)
-  meets_rule(rule, book.team_count, players, lineup, wait)
+  meets_rule(book, rule, players, lineup, wait)
 }
 
 // Returns the time from which a lineup meets the rules, or none if it never does.
@@ -86,7 +88,7 @@ pub fn start_time(book: Rulebook, players: [Player], lineup: Lineup) -> Moment? 
   since = waiting_since(players, book.group_wait)
   var start = since
   for rule in book.rules {
-    wait = wait_for_rule(rule, book.team_count, players, lineup)
+    wait = wait_for_rule(book, rule, players, lineup)
     met_at = since + wait
 
     // The sum is clamped if it's past the last Moment, and such a time never comes.
@@ -97,15 +99,16 @@ pub fn start_time(book: Rulebook, players: [Player], lineup: Lineup) -> Moment? 
   start
 }
 
-fn wait_for_rule(rule: Rule, teams: TeamCount, players: [Player], lineup: Lineup) -> Duration {
+fn wait_for_rule(book: Rulebook, rule: Rule, players: [Player], lineup: Lineup) -> Duration {
   require 1 <= players.size <= max_players
   claim result >= 0s
   claim every wait: Duration {
     if wait >= 0s {
-      meets_rule(rule, teams, players, lineup, wait) == is_enough(wait, result)
+      meets_rule(book, rule, players, lineup, wait) == is_enough(wait, result)
     }
   }
 
+  teams = book.team_count
   seats = lineup.seats[..players.size]
   match rule.measure {
     :team_size => longest(teams, team => rule.schedule.wait_for(team_size(seats, team)))
@@ -119,7 +122,10 @@ fn wait_for_rule(rule: Rule, teams: TeamCount, players: [Player], lineup: Lineup
       rule.schedule.wait_for(largest_party(players, lineup, a) - largest_party(players, lineup, b))
     })
     :team_skill_gap => longest_of_pairs(teams, (a, b) => {
-      rule.schedule.wait_for(strength(players, lineup, a).lead_over(strength(players, lineup, b)))
+      rule.schedule.wait_for(
+        strength(book.bonuses, players, lineup, a)
+          .lead_over(strength(book.bonuses, players, lineup, b))
+      )
     })
     :skill_spread => longest_of_pairs(players.size, (a, b) => {
       rule.schedule.wait_for(Int(players[a].skill) - players[b].skill)
@@ -198,23 +204,26 @@ pub fn largest_party(players: [Player], lineup: Lineup, team: Int) -> Headcount 
   largest
 }
 
-// The sum of up to ten skills.
-pub type TotalSkill = Int where -(max_players << 31) <= it <= max_players << 31
+// The sum of up to ten skills, with their bonuses.
+pub type TotalSkill = Int where -max_players * max_skill <= it <= max_players * max_skill
 
 pub data Strength { size: Headcount, total_skill: TotalSkill }
 
-pub fn strength(players: [Player], lineup: Lineup, team: Int) -> Strength {
+pub fn strength(bonuses: Bonuses, players: [Player], lineup: Lineup, team: Int) -> Strength {
   require players.size <= max_players
   spec positions = range_list(0, players.size)
   claim result.size == positions.count(at => lineup.seats[at].team == team)
-  claim result.total_skill
-    == positions.sum(at => if lineup.seats[at].team == team { players[at].skill } else { 0 })
+  claim result.total_skill == positions.sum(at => if lineup.seats[at].team == team {
+    counted_skill(bonuses, players, at)
+  } else {
+    0
+  })
 
   var size = 0, total_skill = 0
-  for at, player in players {
+  for at in 0..players.size {
     if lineup.seats[at].team == team {
       size += 1
-      total_skill += player.skill
+      total_skill += counted_skill(bonuses, players, at)
     }
   }
 

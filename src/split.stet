@@ -4,6 +4,7 @@
 part proofs/fairness, proofs/lineups, proofs/rivals, proofs/squads, proofs/tallies
 
 import ./balance
+import ./bonus { Bonuses }
 import ./casting { Fit, Roles, Slot }
 import ./group { Lineup, Player, PlayerSet, Position, SetBits, Team, Teams, are_friends, set_count }
 import ./judge
@@ -26,6 +27,7 @@ pub type TeamRules {
   party_gap: Waits,
   starting_party_gap: Headcount,
   skill_gap: List<Schedule>,
+  bonuses: Bonuses,
 }
   // The search relies on this: a more extreme split never has a shorter wait.
   claim every more in 0..=max_players {
@@ -41,6 +43,7 @@ pub type TeamRules {
 pub spec fn TeamRules.is_compiled_from(self, book: Rulebook) -> Bool {
   opaque
   @count == book.team_count
+    and @bonuses == book.bonuses
     and casting.are_slots_of(book, @slots)
     and book.is_well_formed()
     and (not @seeks_balance or @starting_party_gap == book.starting_party_gap())
@@ -74,6 +77,7 @@ pub fn TeamRules.new(book: Rulebook) -> TeamRules fails BadRules {
     skill_gap: book.rules
       .filter(rule => rule.measure is :team_skill_gap)
       .map(rule => rule.schedule),
+    bonuses: book.bonuses,
   }
 }
 
@@ -138,7 +142,7 @@ pub fn best_split(rules: TeamRules, players: [Player], least_wait: Duration) -> 
   }
 
   var search = Search { scratch_roles: casting.first_accepted(players) }
-  parties = search.list_squads(players)
+  parties = search.list_squads(rules.bonuses, players)
   search.form_teams(rules, players, 0, parties, Tally { wait: least_wait })
   proof rivals_are_on_course(rules, players, least_wait)
   rank = try search.best_rank
@@ -206,10 +210,10 @@ fn team_of(party: Position, split: Split, count: TeamCount) -> Team {
 // Every team size divides this, so a mean skill that's multiplied by it is a whole number.
 const mean_scale = 2520
 
-const max_scaled_mean = mean_scale << 31
+const max_scaled_mean = mean_scale * group.max_skill
 type ScaledMean = Int where -max_scaled_mean <= it <= max_scaled_mean
 
-// The players of some parties, who might form a team.
+// The players of some parties, who might form a team. Its skills include their bonuses.
 type Squad {
   members: PlayerSet = PlayerSet {},
   largest_party: Headcount = 0,
@@ -286,45 +290,54 @@ type Search {
 }
 
 // Fills in the squad for each set of the group's parties, and returns the set of them all.
-fn Search.list_squads(edit self, players: [Player]) -> Parties {
+fn Search.list_squads(edit self, bonuses: Bonuses, players: [Player]) -> Parties {
   require players.size <= max_players
   proved require every squad in @squads { squad == Squad {} }
-  claim result == all_parties(players) and are_squads(@squads, players)
+  claim result == all_parties(players) and are_squads(bonuses, @squads, players)
   claim never panics
 
   var all: Parties = 0
-  for at, player in players {
+  for at in 0..players.size {
     invariant every other: Position {
       has_party(all, other) == (other < at and leader_of(players, other) == other)
     }
 
     invariant @squads[0] == Squad {}
-    invariant every first: Position { is_party_so_far(@squads[1 << first], players, first, at) }
+    invariant every first: Position {
+      is_party_so_far(bonuses, @squads[1 << first], players, first, at)
+    }
 
     proof leaders_are_shared(players)
-    proof skills_are_bounded(players, members_of(players, 1 << leader(players, at)), at)
+    proof skills_are_bounded(bonuses, players, members_of(players, 1 << leader(players, at)), at)
     party = 1 << leader(players, at)
     all |= party
     @squads[party].members.add(at)
     @squads[party].largest_party = group.party_size(players, at)
-    @squads[party].total_skill += player.skill
+    @squads[party].total_skill += group.counted_skill(bonuses, players, at)
   }
 
   proof group.same_members(PlayerSet { bits: all }, PlayerSet { bits: all_parties(players) })
-  prove every first: Position { has_members(@squads[1 << first], players, 1 << first) } by {
-    party_is_listed(@squads[1 << first], players, first)
+  prove every first: Position {
+    has_members(bonuses, @squads[1 << first], players, 1 << first)
+  } by {
+    party_is_listed(bonuses, @squads[1 << first], players, first)
   }
 
-  proof nobody_is_listed(players)
+  proof nobody_is_listed(bonuses, players)
 
   // This visits the subsets in rising order, so each comes after its parts.
   var parties: Parties = 0
   while parties != all {
     decreases all - parties
-    invariant is_subset(parties, all) and has_members(@squads[0], players, 0)
-    invariant every first: Position { has_members(@squads[1 << first], players, 1 << first) }
+    invariant is_subset(parties, all) and has_members(bonuses, @squads[0], players, 0)
+    invariant every first: Position {
+      has_members(bonuses, @squads[1 << first], players, 1 << first)
+    }
+
     invariant every done: Parties {
-      if is_subset(done, all) and 0 < done <= parties { is_squad(@squads[done], players, done) }
+      if is_subset(done, all) and 0 < done <= parties {
+        is_squad(bonuses, @squads[done], players, done)
+      }
     }
 
     proof next_subset(parties, all)
@@ -332,16 +345,16 @@ fn Search.list_squads(edit self, players: [Player]) -> Parties {
     proof first_and_others(parties, all)
     first = @squads[parties & -parties]
     others = @squads[parties & (parties - 1)]
-    prove has_members(first, players, parties & -parties)
-    prove has_members(others, players, parties & (parties - 1))
-    proof joining_squads(players, parties & -parties, parties & (parties - 1))
-    proof mean_is_exact(players, parties)
+    prove has_members(bonuses, first, players, parties & -parties)
+    prove has_members(bonuses, others, players, parties & (parties - 1))
+    proof joining_squads(bonuses, players, parties & -parties, parties & (parties - 1))
+    proof mean_is_exact(bonuses, players, parties)
     members = PlayerSet { bits: first.members.bits | others.members.bits }
     largest_party = max(first.largest_party, others.largest_party)
     total_skill = first.total_skill + others.total_skill
     prove members == members_of(players, parties)
-      and total_skill == total_skill_of(players, members)
-    prove total_skill * (mean_scale / members.size()) == scaled_mean_of(players, members)
+      and total_skill == total_skill_of(bonuses, players, members)
+    prove total_skill * (mean_scale / members.size()) == scaled_mean_of(bonuses, players, members)
     scaled_mean = total_skill * (mean_scale / members.size())
     @squads[parties] = Squad { members, largest_party, total_skill, scaled_mean }
   }
@@ -367,7 +380,7 @@ fn Search.form_teams(
 
   // It misses nothing: it ends with a split that's as good as any way to finish this one.
   claim every rival: Rival {
-    if rival.is_on_course(rules.slots, players, left, rules.count - team, so_far) {
+    if rival.is_on_course(rules, players, left, rules.count - team, so_far) {
       rival.is_matched(rules, @best_rank)
     }
   }
@@ -382,13 +395,13 @@ fn Search.form_teams(
   optional = left ^ certain
 
   var joining = optional
-  proof next_team_is_a_candidate(rules.slots, players, left, later_teams, so_far)
+  proof next_team_is_a_candidate(rules, players, left, later_teams, so_far)
   loop {
     invariant is_subset(joining, optional) and @current[..team] == (old @current)[..team]
     invariant @has_right_tables(rules, players) and @has_sound_best(rules, players)
     invariant is_no_worse(@best_rank, old @best_rank, so_far.wait)
     invariant every rival: Rival {
-      if rival.is_on_course(rules.slots, players, left, rules.count - team, so_far) {
+      if rival.is_on_course(rules, players, left, rules.count - team, so_far) {
         rival.is_matched(rules, @best_rank)
           or is_still_to_try(rival.next_team(left), certain, optional, joining)
       }
@@ -422,12 +435,12 @@ fn Search.form_teams(
 
     prove is_no_worse(@best_rank, best_before, so_far.wait)
     prove every rival: Rival {
-      if rival.is_on_course(rules.slots, players, left, rules.count - team, so_far)
+      if rival.is_on_course(rules, players, left, rules.count - team, so_far)
           and rival.next_team(left) == parties {
         rival.is_matched(rules, @best_rank)
       }
     } by {
-      prove rival.goes_through(rules.slots, players, parties, rest, later_teams, so_far)
+      prove rival.goes_through(rules, players, parties, rest, later_teams, so_far)
     }
 
     proof no_candidate_is_skipped(certain, optional, joining)
@@ -463,9 +476,9 @@ fn Search.try_team(
 
   // It only gives up on a rival that's no better than the best split so far.
   claim every rival: Rival {
-    if rival.goes_through(rules.slots, players, parties, rest, later_teams, so_far) {
+    if rival.goes_through(rules, players, parties, rest, later_teams, so_far) {
       if result is some(tally) {
-        rival.is_on_course(rules.slots, players, rest, later_teams, tally)
+        rival.is_on_course(rules, players, rest, later_teams, tally)
       } else {
         rival.is_matched(rules, @best_rank)
       }
@@ -477,12 +490,12 @@ fn Search.try_team(
   proof rest_is_covered(rules, players, parties, rest, later_teams, so_far)
   if rest.count_ones() < later_teams { return none }
 
-  proof mean_is_exact(players, parties)
-  prove is_squad(@squads[parties], players, parties)
+  proof mean_is_exact(rules.bonuses, players, parties)
+  prove is_squad(rules.bonuses, @squads[parties], players, parties)
   var tally = so_far
   tally.add(@squads[parties], 1)
   if later_teams > 0 { tally.add(@squads[rest], later_teams) }
-  prove later_teams == 0 or is_squad(@squads[rest], players, rest)
+  prove later_teams == 0 or is_squad(rules.bonuses, @squads[rest], players, rest)
   proof rivals_stay_on_course(rules, players, parties, rest, later_teams, so_far, tally)
   if not @is_promising(tally.rank(rules)) { return none }
 

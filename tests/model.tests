@@ -50,6 +50,8 @@ fn Limit.text(self, step_length: Duration) -> Text {
   text
 }
 
+data Bonus { size: Int, amount: Int }
+
 data World {
   team_count: Int,
   role_count: Int,
@@ -59,6 +61,7 @@ data World {
   counts_longest_wait: Bool,
   step_length: Duration,
   limits: List<Limit>,
+  bonuses: List<Bonus>,
 }
 
 fn World.text(self) -> Text {
@@ -67,6 +70,7 @@ fn World.text(self) -> Text {
   text.add("\nregions " + List.filled_by(@region_count, region => "r{region}").join(" "))
   if @counts_longest_wait { text.add("\nwait longest") }
   for limit in @limits { text.add("\n" + limit.text(@step_length)) }
+  for bonus in @bonuses { text.add("\nparty_bonus {bonus.size} = {bonus.amount}") }
   text
 }
 
@@ -145,8 +149,13 @@ fn party_gap(teams: [List<Player>]) -> Int {
   spread(teams.filter_map(team => team.map(player => party_size(team, player)).max()))
 }
 
-fn skill_gap(teams: [List<Player>]) -> Int {
-  spread(teams.map(team => team.sum(player => Int(player.skill)) * parts / team.size))
+fn World.counted_skill(self, team: [Player], player: Player) -> Int {
+  reached = @bonuses.filter(bonus => bonus.size <= party_size(team, player))
+  player.skill + (reached.max_by(bonus => bonus.size)?.amount else 0)
+}
+
+fn World.skill_gap(self, teams: [List<Player>]) -> Int {
+  spread(teams.map(team => team.sum(player => @counted_skill(team, player)) * parts / team.size))
 }
 
 fn World.allows_skills(self, players: [Player], step: Int) -> Bool {
@@ -159,12 +168,12 @@ fn World.score(self, players: [Player], split: [Int], step: Int) -> Score? {
   if not teams.all(team => @allows(:team_size, team.size, step)) { return none }
   if not @allows(:team_size_gap, size_gap(teams), step) { return none }
   if not @allows(:party_gap, party_gap(teams), step) { return none }
-  if not @allows(:team_skill_gap, skill_gap(teams), step, parts) { return none }
+  if not @allows(:team_skill_gap, @skill_gap(teams), step, parts) { return none }
   if not @allows_skills(players, step) { return none }
 
   var compromises = 0
   for team in teams { compromises += try @fewest_compromises(team, [], step) }
-  (size_gap(teams), compromises, @starting_miss(:party_gap, party_gap(teams)), skill_gap(teams))
+  (size_gap(teams), compromises, @starting_miss(:party_gap, party_gap(teams)), @skill_gap(teams))
 }
 
 // A region's worst ping, its total ping and its position. The lowest is the best.
@@ -269,7 +278,7 @@ fn World.can_meet(self, teams: [List<Player>], measures: [Measure], step: Int) -
     :team_size_gap => @allows(measure, size_gap(teams), step)
     :role(role) => @allows(measure, roles.count(each => each == role), step)
     :party_gap => @allows(measure, party_gap(teams), step)
-    :team_skill_gap => @allows(measure, skill_gap(teams), step, parts)
+    :team_skill_gap => @allows(measure, @skill_gap(teams), step, parts)
     :skill_spread | :ping => panic("these don't depend on the teams")
   })))
 }
@@ -338,6 +347,18 @@ fn random_limit(edit rng: Rng, measure: Measure, start: Int, stride: Int) -> Lim
   Limit { measure, operator, is_hard, values }
 }
 
+// Half of the worlds have none. The lines come in any order, and a larger party may get less.
+fn random_bonuses(edit rng: Rng, scale: Scale) -> List<Bonus> {
+  sizes: List<Int> = pick(edit rng, [[2, 3, 4], List.filled_by(9, at => at + 2)])
+  var bonuses = List<Bonus>()
+  for size in rng.sample(sizes, if rng.chance(0.5) { 0 } else { rng.between(1, sizes.size) }) {
+    amount = if rng.chance(0.1) { 1_000_000 } else { rng.below(min(8 * scale.skill, 1_000_000)) }
+    bonuses.push(Bonus { size, amount })
+  }
+
+  bonuses
+}
+
 fn random_world(edit rng: Rng, scale: Scale, player_count: Int, team_count: Int) -> World {
   role_count = pick(edit rng, [1, 2, 3, 4, 33, 64])
   positions: List<Role> = [0, 1, 2, 3, 8, 16, 31, 32, 33, 63]
@@ -375,6 +396,7 @@ fn random_world(edit rng: Rng, scale: Scale, player_count: Int, team_count: Int)
     // The longest puts the third step just before or just after the end of the clock.
     step_length: pick(edit rng, [1us, 1s, 1s, 1000 * 365 * 24h, last_microsecond * 1us / 3]),
     limits: rng.sample(limits, rng.below(limits.size + 1)),
+    bonuses: random_bonuses(edit rng, scale),
   }
 }
 

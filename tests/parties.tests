@@ -75,3 +75,39 @@ test "the strictest starting limit is the one to be close to, wherever its line 
   limits = each("{strict}\n{loose}", "{loose}\n{strict}")
   expect teams_for("{late_fours}\n{limits}", two_pairs_and_four(), 30s) == "00111100"
 }
+
+const handicaps = """
+  hard team_size = 4
+  party_bonus 5 = 100
+  party_bonus 3 = 40
+  party_bonus 2 = 20
+  team_skill_gap <= 39, 40 after 30s, 100 after 1m
+  hard skill_spread <= 0
+  """
+
+test "a party's bonus counts in its team's mean, and not in the spread of skills" {
+  skill: i32 = each(1000, i32.max_value(), i32.min_value())
+  friends = party(1, 4, skill)
+  expect verdict(handicaps, friends + alone([skill; 4])) == :wait_until(at(30s))
+  expect teams_for(handicaps, friends + party(2, 2, skill) + party(3, 2, skill)) == "00001111"
+}
+
+test "a pair with a bonus gets a weaker teammate" {
+  players = party(1, 2) + alone([900, 1100, 1000, 1000])
+  expect teams_for("hard team_size = 3", players) is "001101" | "001110"
+  expect teams_for("hard team_size = 3\nparty_bonus 2 = 100", players) == "000111"
+}
+
+test "a bonus can be why a group is impossible" {
+  players = party(1, 2) + alone([1000; 2])
+  lines = "hard team_size = 2\nhard team_skill_gap <= 19"
+  expect verdict("{lines}\nparty_bonus {each("2 = 19", "3 = 20")}", players) is :ready(_)
+  expect verdict("{lines}\nparty_bonus 2 = 20", players) == :impossible(:team_skill_gap)
+}
+
+test "the largest bonus on the highest skill is exact" {
+  players = party(1, 9, i32.max_value()) + alone([i32.min_value()])
+  gap = (1 << 32) - 1 + 1_000_000
+  lines = "party_bonus 2 = 1000000\nparty_bonus 10 = 0\nteam_skill_gap <= {gap - 1}, {gap} after 1s"
+  expect verdict(lines, players) == :wait_until(at(1s))
+}

@@ -156,6 +156,12 @@ void an_impossible_group_gets_a_reason(const Rules& rules) {
   assert(reason.measure == Measure::ping && !reason.role);
 }
 
+void a_party_has_its_bonus() {
+  // The friends' mean was 100 below the others', and is now 50 below.
+  const Rules rules(std::string(doubles) + "party_bonus 2 = 50");
+  assert(is_expected_match(rules.evaluate(four_players(), 5s)));
+}
+
 void each_reason_keeps_its_name() {
   const std::vector<Player> players = {
       {std::nullopt, 0, 0s, healer, {ping(10)}},
@@ -319,6 +325,7 @@ int main() {
   a_verdict_is_the_same_however_the_group_is_held(rules);
   a_group_can_hold_what_converts_to_players(rules);
   an_impossible_group_gets_a_reason(rules);
+  a_party_has_its_bonus();
   each_reason_keeps_its_name();
   the_largest_numbers_arrive_whole();
   the_deepest_calls_fit_the_promised_stack();

@@ -23,12 +23,13 @@ proof fn rival_has_its_balance(
     == (tally.strongest - tally.weakest) * (balance.parts / mean_scale)
 
   lineup_is_measured(rules, players, lineup)
-  sizes =
-    range_list(0, book.team_count).map(team => Int(judge.strength(players, lineup, team).size))
-  means = range_list(0, book.team_count).map(team => balance.mean_skill(players, lineup, team))
+  sizes = range_list(0, book.team_count)
+    .map(team => Int(judge.strength(rules.bonuses, players, lineup, team).size))
+  means =
+    range_list(0, book.team_count).map(team => balance.mean_skill(book, players, lineup, team))
   prove every team in 0..rules.count {
     sizes[team] == size_in(players, lineup, team)
-      and means[team] == mean_in(players, lineup, team) * (balance.parts / mean_scale)
+      and means[team] == mean_in(rules, players, lineup, team) * (balance.parts / mean_scale)
   } by {
     team_is_measured(rules, players, lineup, team)
   }

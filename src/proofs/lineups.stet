@@ -11,8 +11,7 @@ pub spec fn meets_team_rules(
 ) -> Bool {
   opaque
   players.size <= max_players and every rule in book.rules {
-    rule.measure is :ping | :skill_spread
-      or judge.meets_rule(rule, book.team_count, players, lineup, wait)
+    rule.measure is :ping | :skill_spread or judge.meets_rule(book, rule, players, lineup, wait)
   }
 }
 
@@ -29,8 +28,8 @@ spec fn size_in(players: [Player], lineup: Lineup, team: Int) -> Int {
   team_in(players, lineup, team).size()
 }
 
-spec fn mean_in(players: [Player], lineup: Lineup, team: Int) -> Int {
-  scaled_mean_of(players, team_in(players, lineup, team))
+spec fn mean_in(rules: TeamRules, players: [Player], lineup: Lineup, team: Int) -> Int {
+  scaled_mean_of(rules.bonuses, players, team_in(players, lineup, team))
 }
 
 spec fn cast_in(players: [Player], lineup: Lineup, team: Int) -> [Role?] {
@@ -39,41 +38,50 @@ spec fn cast_in(players: [Player], lineup: Lineup, team: Int) -> [Role?] {
   casting.cast_of(players, team_in(players, lineup, team), lineup.roles())
 }
 
-proof fn counts_agree(players: [Player], lineup: Lineup, team: Team, end: Headcount) {
+proof fn counts_agree(
+  rules: TeamRules,
+  players: [Player],
+  lineup: Lineup,
+  team: Team,
+  end: Headcount,
+) {
   require end <= players.size <= max_players
   decreases end
 
   spec members = team_in(players, lineup, team)
   claim lineup.seats[..end].count(seat => seat.team == team) == size_before(members, end)
   claim range_list(0, end).count(at => lineup.seats[at].team == team) == size_before(members, end)
-  claim range_list(0, end)
-      .sum(at => if lineup.seats[at].team == team { players[at].skill } else { 0 })
-    == skill_before(players, members, end)
+  claim range_list(0, end).sum(at => if lineup.seats[at].team == team {
+    group.counted_skill(rules.bonuses, players, at)
+  } else {
+    0
+  }) == skill_before(rules.bonuses, players, members, end)
 
-  if end > 0 { counts_agree(players, lineup, team, end - 1) }
+  if end > 0 { counts_agree(rules, players, lineup, team, end - 1) }
 }
 
 proof fn team_is_measured(rules: TeamRules, players: [Player], lineup: Lineup, team: Team) {
   require is_seated(rules, players, lineup), team < rules.count
 
   spec size = size_in(players, lineup, team)
-  spec strength = judge.strength(players, lineup, team)
+  spec strength = judge.strength(rules.bonuses, players, lineup, team)
   claim size > 0
     and strength.size == size
     and lineup.seats[..players.size].count(seat => seat.team == team) == size
-  claim mean_in(players, lineup, team) * size == strength.total_skill * mean_scale
-  claim mean_in(players, lineup, team).abs() <= max_scaled_mean
+  claim mean_in(rules, players, lineup, team) * size == strength.total_skill * mean_scale
+  claim mean_in(rules, players, lineup, team).abs() <= max_scaled_mean
 
   members = team_in(players, lineup, team)
-  counts_agree(players, lineup, team, players.size)
-  nobody_after(players, members, players.size, max_players)
+  counts_agree(rules, players, lineup, team, players.size)
+  nobody_after(rules.bonuses, players, members, players.size, max_players)
   size_counts_members(members)
-  skills_are_bounded(players, members, max_players)
+  skills_are_bounded(rules.bonuses, players, members, max_players)
   prove any at in 0..players.size { members.has(at) }
   prove size > 0
-  prove strength.total_skill == total_skill_of(players, members)
-  prove mean_in(players, lineup, team) * size == total_skill_of(players, members) * mean_scale
-      and mean_in(players, lineup, team).abs() <= max_scaled_mean by {
+  prove strength.total_skill == total_skill_of(rules.bonuses, players, members)
+  prove mean_in(rules, players, lineup, team) * size
+        == total_skill_of(rules.bonuses, players, members) * mean_scale
+      and mean_in(rules, players, lineup, team).abs() <= max_scaled_mean by {
     // Each size divides the scale.
     cases size
   }
@@ -93,6 +101,7 @@ proof fn lead_is_scaled(
 
 // Whether the rules allow a team's size and roles, and how far it's ahead of another.
 spec fn allows_pair(
+  rules: TeamRules,
   book: Rulebook,
   players: [Player],
   lineup: Lineup,
@@ -101,7 +110,7 @@ spec fn allows_pair(
   wait: Duration,
 ) -> Bool {
   size = size_in(players, lineup, a)
-  lead = mean_in(players, lineup, a) - mean_in(players, lineup, b)
+  lead = mean_in(rules, players, lineup, a) - mean_in(rules, players, lineup, b)
   book.allows(:team_size, :at_least, size, wait)
     and book.allows(:team_size, :at_most, size, wait)
     and book.allows(:team_size_gap, :at_most, size - size_in(players, lineup, b), wait)
@@ -114,7 +123,7 @@ proof fn lineup_is_measured(rules: TeamRules, players: [Player], lineup: Lineup)
   spec seats = lineup.seats[..players.size]
   claim every team in 0..rules.count {
     size_in(players, lineup, team) > 0
-      and mean_in(players, lineup, team).abs() <= max_scaled_mean
+      and mean_in(rules, players, lineup, team).abs() <= max_scaled_mean
       and seats.count(seat => seat.team == team) == size_in(players, lineup, team)
   } by {
     team_is_measured(rules, players, lineup, team)
@@ -129,17 +138,20 @@ proof fn lineup_is_measured(rules: TeamRules, players: [Player], lineup: Lineup)
 
   claim every a in 0..rules.count {
     every b in 0..rules.count {
-      judge.strength(players, lineup, a).lead_over(judge.strength(players, lineup, b))
-        == (mean_in(players, lineup, a) - mean_in(players, lineup, b)).ceil_div(mean_scale)
+      judge.strength(rules.bonuses, players, lineup, a)
+          .lead_over(judge.strength(rules.bonuses, players, lineup, b))
+        == (mean_in(rules, players, lineup, a) - mean_in(rules, players, lineup, b)).ceil_div(
+          mean_scale
+        )
     }
   } by {
     team_is_measured(rules, players, lineup, a)
     team_is_measured(rules, players, lineup, b)
     lead_is_scaled(
-      judge.strength(players, lineup, a),
-      judge.strength(players, lineup, b),
-      mean_in(players, lineup, a),
-      mean_in(players, lineup, b),
+      judge.strength(rules.bonuses, players, lineup, a),
+      judge.strength(rules.bonuses, players, lineup, b),
+      mean_in(rules, players, lineup, a),
+      mean_in(rules, players, lineup, b),
     )
   }
 }
@@ -153,7 +165,7 @@ spec fn allows_teams(
 ) -> Bool {
   every a in 0..rules.count {
     role_wait_of(rules.slots, players, team_in(players, lineup, a), lineup.roles()) <= wait
-      and every b in 0..rules.count { allows_pair(book, players, lineup, a, b, wait) }
+      and every b in 0..rules.count { allows_pair(rules, book, players, lineup, a, b, wait) }
   }
 }
 
@@ -172,8 +184,7 @@ proof fn judge_allows(
 
   lineup_is_measured(rules, players, lineup)
   prove every rule in book.rules {
-    rule.measure is :ping | :skill_spread
-      or judge.meets_rule(rule, book.team_count, players, lineup, wait)
+    rule.measure is :ping | :skill_spread or judge.meets_rule(book, rule, players, lineup, wait)
   } by {
     prove rule.is_well_formed(book.roles.size)
     if rule.measure is :role(role) {
@@ -186,7 +197,7 @@ proof fn judge_allows(
       prove every team in 0..rules.count {
         rule.schedule.allows(size_in(players, lineup, team), wait)
       } by {
-        prove allows_pair(book, players, lineup, team, team, wait)
+        prove allows_pair(rules, book, players, lineup, team, team, wait)
       }
     }
   }
@@ -213,7 +224,7 @@ proof fn judge_demands(
   }
 
   prove every a in 0..rules.count {
-    every b in 0..rules.count { allows_pair(book, players, lineup, a, b, wait) }
+    every b in 0..rules.count { allows_pair(rules, book, players, lineup, a, b, wait) }
   }
 }
 
@@ -251,32 +262,36 @@ proof fn tally_is_enough(
 
   rank_follows_rules(rules, book, tally, wait)
   prove every a in 0..rules.count {
-    every b in 0..rules.count { allows_pair(book, players, lineup, a, b, wait) }
+    every b in 0..rules.count { allows_pair(rules, book, players, lineup, a, b, wait) }
   } by {
-    prove (mean_in(players, lineup, a) - mean_in(players, lineup, b)).ceil_div(mean_scale)
-      <= (tally.strongest - tally.weakest).ceil_div(mean_scale)
+    prove (mean_in(rules, players, lineup, a) - mean_in(rules, players, lineup, b)).ceil_div(
+      mean_scale
+    ) <= (tally.strongest - tally.weakest).ceil_div(mean_scale)
   }
 
   judge_allows(rules, book, players, lineup, wait)
 }
 
 // The tally of a lineup's first teams, with nothing to spare.
-spec fn extremes(players: [Player], lineup: Lineup, count: TeamCount) -> Tally {
+spec fn extremes(rules: TeamRules, players: [Player], lineup: Lineup, count: TeamCount) -> Tally {
   decreases count
-  require every team in 0..count { mean_in(players, lineup, team).abs() <= max_scaled_mean }
+  require every team in 0..count {
+    mean_in(rules, players, lineup, team).abs() <= max_scaled_mean
+  }
+
   claim every team in 0..count {
     result.smallest <= size_in(players, lineup, team) <= result.largest
-      and result.weakest <= mean_in(players, lineup, team) <= result.strongest
+      and result.weakest <= mean_in(rules, players, lineup, team) <= result.strongest
   }
 
   claim any team in 0..count { result.smallest == size_in(players, lineup, team) }
   claim any team in 0..count { result.largest == size_in(players, lineup, team) }
-  claim any team in 0..count { result.weakest == mean_in(players, lineup, team) }
-  claim any team in 0..count { result.strongest == mean_in(players, lineup, team) }
+  claim any team in 0..count { result.weakest == mean_in(rules, players, lineup, team) }
+  claim any team in 0..count { result.strongest == mean_in(rules, players, lineup, team) }
 
   size = size_in(players, lineup, count - 1)
-  mean = mean_in(players, lineup, count - 1)
-  others = if count == 1 { Tally { wait: 0s } } else { extremes(players, lineup, count - 1) }
+  mean = mean_in(rules, players, lineup, count - 1)
+  others = if count == 1 { Tally { wait: 0s } } else { extremes(rules, players, lineup, count - 1) }
   Tally {
     wait: 0s,
     smallest: min(size, others.smallest),
@@ -302,7 +317,7 @@ spec fn as_rival(rules: TeamRules, players: [Player], lineup: Lineup, wait: Dura
     0,
     rules.slots.size,
   )
-  tally = Tally { ..extremes(players, lineup, rules.count), wait, role_compromises }
+  tally = Tally { ..extremes(rules, players, lineup, rules.count), wait, role_compromises }
   Rival { teams: lineup.teams(), roles: lineup.roles(), tally }
 }
 

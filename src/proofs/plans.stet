@@ -22,17 +22,14 @@ proof fn group_rules_are_met(book: Rulebook, players: [Player], lineup: Lineup, 
     region.is_reachable(players, lineup.region),
     0s <= wait < endless
   claim (least_wait_in(book, players, lineup.region) <= wait) == every rule in book.rules {
-    if rule.measure is :ping | :skill_spread {
-      judge.meets_rule(rule, book.team_count, players, lineup, wait)
-    }
+    if rule.measure is :ping | :skill_spread { judge.meets_rule(book, rule, players, lineup, wait) }
   }
 
   worst = region.worst_ping(players, lineup.region)
   prove every rule in book.rules {
     if rule.measure is :ping {
       rule.schedule.bound is :at_most
-        and judge.meets_rule(rule, book.team_count, players, lineup, wait)
-          == rule.schedule.allows(worst, wait)
+        and judge.meets_rule(book, rule, players, lineup, wait) == rule.schedule.allows(worst, wait)
     }
   }
 }
@@ -51,8 +48,8 @@ proof fn rules_are_in_two_parts(book: Rulebook, players: [Player], lineup: Lineu
   if wait < 0s { return }
   whole_wait = now - group.waiting_since(players, book.group_wait)
   prove every rule in book.rules {
-    judge.meets_rule(rule, book.team_count, players, lineup, whole_wait)
-      == judge.meets_rule(rule, book.team_count, players, lineup, wait)
+    judge.meets_rule(book, rule, players, lineup, whole_wait)
+      == judge.meets_rule(book, rule, players, lineup, wait)
   }
 
   group_rules_are_met(book, players, lineup, wait)

@@ -8,12 +8,12 @@ data Rival { teams: Teams, roles: Roles, tally: Tally }
 
 spec fn Tally.allows(
   self,
-  slots: [Slot],
+  rules: TeamRules,
   players: [Player],
   team: PlayerSet,
   roles: Roles,
 ) -> Bool {
-  @covers(players, team) and role_wait_of(slots, players, team, roles) <= @wait
+  @covers(rules, players, team) and role_wait_of(rules.slots, players, team, roles) <= @wait
 }
 
 spec fn roster_of(players: [Player], teams: Teams, team: Int) -> PlayerSet {
@@ -35,7 +35,7 @@ spec fn Tally.admits(
 ) -> Bool {
   total_compromises(rules, players, teams, roles) <= @role_compromises
     and every team in 0..rules.count {
-      @allows(rules.slots, players, roster_of(players, teams, team), roles)
+      @allows(rules, players, roster_of(players, teams, team), roles)
     }
 }
 
@@ -105,7 +105,7 @@ spec fn Rival.next_team(self, left: Parties) -> Parties {
 // more than `spare` compromises.
 spec fn Rival.can_finish(
   self,
-  slots: [Slot],
+  rules: TeamRules,
   players: [Player],
   left: Parties,
   count: Int,
@@ -118,13 +118,13 @@ spec fn Rival.can_finish(
   parties = @next_team(left)
   members = members_of(players, parties)
   left != 0
-    and @tally.allows(slots, players, members, @roles)
+    and @tally.allows(rules, players, members, @roles)
     and @can_finish(
-      slots,
+      rules,
       players,
       left ^ parties,
       count - 1,
-      spare - compromises_of(slots, players, members, @roles),
+      spare - compromises_of(rules.slots, players, members, @roles),
     )
 }
 
@@ -134,7 +134,7 @@ spec fn Rival.spare(self, so_far: Tally) -> Int {
 
 spec fn Rival.is_on_course(
   self,
-  slots: [Slot],
+  rules: TeamRules,
   players: [Player],
   left: Parties,
   count: Int,
@@ -142,13 +142,13 @@ spec fn Rival.is_on_course(
 ) -> Bool {
   casting.are_accepted(players, @roles)
     and so_far.is_within(@tally)
-    and @can_finish(slots, players, left, count, @spare(so_far))
+    and @can_finish(rules, players, left, count, @spare(so_far))
 }
 
 // Whether the rival is on course, with these parties as its next team.
 spec fn Rival.goes_through(
   self,
-  slots: [Slot],
+  rules: TeamRules,
   players: [Player],
   parties: Parties,
   rest: Parties,
@@ -158,13 +158,13 @@ spec fn Rival.goes_through(
   members = members_of(players, parties)
   casting.are_accepted(players, @roles)
     and so_far.is_within(@tally)
-    and @tally.allows(slots, players, members, @roles)
+    and @tally.allows(rules, players, members, @roles)
     and @can_finish(
-      slots,
+      rules,
       players,
       rest,
       later_teams,
-      @spare(so_far) - compromises_of(slots, players, members, @roles),
+      @spare(so_far) - compromises_of(rules.slots, players, members, @roles),
     )
 }
 
@@ -211,7 +211,7 @@ proof fn next_team_has_first(rival: Rival, left: Parties) {
 }
 
 proof fn next_team_is_a_candidate(
-  slots: [Slot],
+  rules: TeamRules,
   players: [Player],
   left: Parties,
   later_teams: Headcount,
@@ -219,7 +219,7 @@ proof fn next_team_is_a_candidate(
 ) {
   spec certain = if later_teams == 0 { left } else { left & -left }
   claim every rival: Rival {
-    if rival.is_on_course(slots, players, left, later_teams + 1, so_far) {
+    if rival.is_on_course(rules, players, left, later_teams + 1, so_far) {
       is_still_to_try(rival.next_team(left), certain, left ^ certain, left ^ certain)
     }
   } by {
@@ -229,7 +229,7 @@ proof fn next_team_is_a_candidate(
 }
 
 proof fn spare_compromises_do_no_harm(
-  slots: [Slot],
+  rules: TeamRules,
   players: [Player],
   rival: Rival,
   left: Parties,
@@ -237,15 +237,15 @@ proof fn spare_compromises_do_no_harm(
   spare: Int,
   more: Int,
 ) {
-  require rival.can_finish(slots, players, left, count, spare), more >= spare
+  require rival.can_finish(rules, players, left, count, spare), more >= spare
   decreases count
-  claim rival.can_finish(slots, players, left, count, more)
+  claim rival.can_finish(rules, players, left, count, more)
 
   if count > 0 {
     parties = rival.next_team(left)
-    used = compromises_of(slots, players, members_of(players, parties), rival.roles)
+    used = compromises_of(rules.slots, players, members_of(players, parties), rival.roles)
     spare_compromises_do_no_harm(
-      slots,
+      rules,
       players,
       rival,
       left ^ parties,
@@ -257,26 +257,26 @@ proof fn spare_compromises_do_no_harm(
 }
 
 proof fn totals_are_covered(
-  slots: [Slot],
+  rules: TeamRules,
   players: [Player],
   rival: Rival,
   left: Parties,
   count: Int,
   spare: Int,
 ) {
-  require rival.can_finish(slots, players, left, count, spare),
+  require rival.can_finish(rules, players, left, count, spare),
     is_subset(left, all_parties(players)),
     count >= 0
   decreases count
 
   spec size = members_of(players, left).size()
-  spec total = total_skill_of(players, members_of(players, left))
+  spec total = total_skill_of(rules.bonuses, players, members_of(players, left))
   claim left.count_ones() >= count
   claim count * rival.tally.smallest <= size <= count * rival.tally.largest
   claim rival.tally.weakest * size <= total * mean_scale <= rival.tally.strongest * size
 
   if count == 0 {
-    nobody_is_listed(players)
+    nobody_is_listed(rules.bonuses, players)
     return
   }
 
@@ -287,40 +287,46 @@ proof fn totals_are_covered(
   prove parties != 0 and parties & rest == 0 and parties | rest == left
   prove left.count_ones() > rest.count_ones()
   totals_are_covered(
-    slots,
+    rules,
     players,
     rival,
     rest,
     count - 1,
-    spare - compromises_of(slots, players, members, rival.roles),
+    spare - compromises_of(rules.slots, players, members, rival.roles),
   )
-  joining_squads(players, parties, rest)
-  mean_is_exact(players, parties)
+  joining_squads(rules.bonuses, players, parties, rest)
+  mean_is_exact(rules.bonuses, players, parties)
 }
 
-spec fn Tally.covers_averages(self, players: [Player], parties: Parties, count: Headcount) -> Bool {
+spec fn Tally.covers_averages(
+  self,
+  rules: TeamRules,
+  players: [Player],
+  parties: Parties,
+  count: Headcount,
+) -> Bool {
   members = members_of(players, parties)
   count == 0
     or (@smallest <= members.size() / count
       and members.size().ceil_div(count) <= @largest
-      and @weakest <= scaled_mean_of(players, members) <= @strongest)
+      and @weakest <= scaled_mean_of(rules.bonuses, players, members) <= @strongest)
 }
 
 // This is why `Tally.add` may count a squad before it's split into teams.
 proof fn averages_are_covered(
-  slots: [Slot],
+  rules: TeamRules,
   players: [Player],
   rival: Rival,
   left: Parties,
   count: Headcount,
   spare: Int,
 ) {
-  require rival.can_finish(slots, players, left, count, spare),
+  require rival.can_finish(rules, players, left, count, spare),
     is_subset(left, all_parties(players))
-  claim left.count_ones() >= count and rival.tally.covers_averages(players, left, count)
+  claim left.count_ones() >= count and rival.tally.covers_averages(rules, players, left, count)
 
-  totals_are_covered(slots, players, rival, left, count, spare)
-  if count > 0 { mean_is_exact(players, left) }
+  totals_are_covered(rules, players, rival, left, count, spare)
+  if count > 0 { mean_is_exact(rules.bonuses, players, left) }
 }
 
 proof fn rank_never_falls(rules: TeamRules, tally: Tally, wider: Tally) {
@@ -341,7 +347,7 @@ proof fn rivals_are_no_better(
 ) {
   claim rank_of(rules, so_far).wait >= so_far.wait
   claim every rival: Rival {
-    if rival.is_on_course(rules.slots, players, left, count, so_far) {
+    if rival.is_on_course(rules, players, left, count, so_far) {
       rank_of(rules, so_far) <= rank_of(rules, rival.tally)
     }
   } by {
@@ -359,12 +365,13 @@ proof fn rest_is_covered(
 ) {
   require is_subset(rest, all_parties(players))
   claim every rival: Rival {
-    if rival.goes_through(rules.slots, players, parties, rest, later_teams, so_far) {
-      rest.count_ones() >= later_teams and rival.tally.covers_averages(players, rest, later_teams)
+    if rival.goes_through(rules, players, parties, rest, later_teams, so_far) {
+      rest.count_ones() >= later_teams
+        and rival.tally.covers_averages(rules, players, rest, later_teams)
     }
   } by {
     used = compromises_of(rules.slots, players, members_of(players, parties), rival.roles)
-    averages_are_covered(rules.slots, players, rival, rest, later_teams, rival.spare(so_far) - used)
+    averages_are_covered(rules, players, rival, rest, later_teams, rival.spare(so_far) - used)
   }
 }
 
@@ -382,7 +389,7 @@ proof fn rivals_stay_on_course(
   spec members = members_of(players, parties)
 
   require every rival: Rival {
-    if rival.goes_through(rules.slots, players, parties, rest, later_teams, so_far) {
+    if rival.goes_through(rules, players, parties, rest, later_teams, so_far) {
       tally.is_within(rival.tally)
         and tally.role_compromises
           <= so_far.role_compromises + compromises_of(rules.slots, players, members, rival.roles)
@@ -390,14 +397,14 @@ proof fn rivals_stay_on_course(
   }
 
   claim every rival: Rival {
-    if rival.goes_through(rules.slots, players, parties, rest, later_teams, so_far) {
-      rival.is_on_course(rules.slots, players, rest, later_teams, tally)
+    if rival.goes_through(rules, players, parties, rest, later_teams, so_far) {
+      rival.is_on_course(rules, players, rest, later_teams, tally)
         and rank_of(rules, tally) <= rank_of(rules, rival.tally)
     }
   } by {
     spare = rival.spare(so_far) - compromises_of(rules.slots, players, members, rival.roles)
     spare_compromises_do_no_harm(
-      rules.slots,
+      rules,
       players,
       rival,
       rest,
@@ -471,14 +478,14 @@ spec fn compromises_on(
 proof fn rival_can_finish(rules: TeamRules, players: [Player], rival: Rival, chosen: PlayerSet) {
   require group.is_split(rival.teams, rules.count, players), chosen.bits < 1 << rules.count
   require every team in 0..rules.count {
-    rival.tally.allows(rules.slots, players, roster_of(players, rival.teams, team), rival.roles)
+    rival.tally.allows(rules, players, roster_of(players, rival.teams, team), rival.roles)
   }
 
   decreases chosen.bits
 
   spec left = parties_on(players, rival.teams, chosen)
   claim rival.can_finish(
-    rules.slots,
+    rules,
     players,
     left,
     chosen.size(),
@@ -511,7 +518,7 @@ proof fn rival_is_on_course(
   least_wait: Duration,
 ) {
   require rival.is_valid(rules, players, least_wait)
-  claim rival.is_on_course(rules.slots, players, all_parties(players), rules.count, Tally {
+  claim rival.is_on_course(rules, players, all_parties(players), rules.count, Tally {
     wait: least_wait,
   })
 
@@ -526,7 +533,7 @@ proof fn rival_is_on_course(
   prove compromises_on(rules, players, rival, chosen)
     == total_compromises(rules, players, rival.teams, rival.roles)
   spare_compromises_do_no_harm(
-    rules.slots,
+    rules,
     players,
     rival,
     all_parties(players),
@@ -540,7 +547,7 @@ proof fn rivals_are_on_course(rules: TeamRules, players: [Player], least_wait: D
   spec start = Tally { wait: least_wait }
   claim every rival: Rival {
     if rival.is_valid(rules, players, least_wait) {
-      rival.is_on_course(rules.slots, players, all_parties(players), rules.count, start)
+      rival.is_on_course(rules, players, all_parties(players), rules.count, start)
     }
   } by {
     rival_is_on_course(rules, players, rival, least_wait)
@@ -567,7 +574,7 @@ proof fn best_is_best(
   claim is_best_split(rules, players, least_wait, best)
 
   prove every tally: Tally {
-    if tally.accounts_for(rules.slots, players, search.best[..rules.count])
+    if tally.accounts_for(rules, players, search.best[..rules.count])
         and search.best_rank == rank_of(rules, tally) {
       tally.is_best(rules, players, least_wait, best.teams)
     }

@@ -47,74 +47,96 @@ spec fn size_before(set: PlayerSet, end: Headcount) -> Int {
 }
 
 // The total skill of a set's players who come before `end`.
-spec fn skill_before(players: [Player], set: PlayerSet, end: Headcount) -> Int {
+spec fn skill_before(bonuses: Bonuses, players: [Player], set: PlayerSet, end: Headcount) -> Int {
   if end == 0 { return 0 }
-  skill_before(players, set, end - 1)
-    + if set.has(end - 1) and end <= players.size { Int(players[end - 1].skill) } else { 0 }
+  skill_before(bonuses, players, set, end - 1)
+    + if set.has(end - 1) and end <= players.size <= max_players {
+      group.counted_skill(bonuses, players, end - 1)
+    } else {
+      0
+    }
 }
 
-spec fn total_skill_of(players: [Player], set: PlayerSet) -> Int {
+spec fn total_skill_of(bonuses: Bonuses, players: [Player], set: PlayerSet) -> Int {
   opaque
-  skill_before(players, set, max_players)
+  skill_before(bonuses, players, set, max_players)
 }
 
-spec fn scaled_mean_of(players: [Player], set: PlayerSet) -> Int {
+spec fn scaled_mean_of(bonuses: Bonuses, players: [Player], set: PlayerSet) -> Int {
   opaque
-  if set.size() == 0 { 0 } else { total_skill_of(players, set) * (mean_scale / set.size()) }
+  if set.size() == 0 {
+    0
+  } else {
+    total_skill_of(bonuses, players, set) * (mean_scale / set.size())
+  }
 }
 
-spec fn has_members(squad: Squad, players: [Player], parties: Parties) -> Bool {
+spec fn has_members(bonuses: Bonuses, squad: Squad, players: [Player], parties: Parties) -> Bool {
   squad.members == members_of(players, parties)
-    and squad.total_skill == total_skill_of(players, squad.members)
+    and squad.total_skill == total_skill_of(bonuses, players, squad.members)
 }
 
-spec fn is_squad(squad: Squad, players: [Player], parties: Parties) -> Bool {
-  has_members(squad, players, parties)
-    and squad.scaled_mean == scaled_mean_of(players, squad.members)
+spec fn is_squad(bonuses: Bonuses, squad: Squad, players: [Player], parties: Parties) -> Bool {
+  has_members(bonuses, squad, players, parties)
+    and squad.scaled_mean == scaled_mean_of(bonuses, players, squad.members)
 }
 
-spec fn are_squads(squads: [Squad; set_count], players: [Player]) -> Bool {
+spec fn are_squads(bonuses: Bonuses, squads: [Squad; set_count], players: [Player]) -> Bool {
   opaque
   every parties: Parties {
     if parties != 0 and is_subset(parties, all_parties(players)) {
-      is_squad(squads[parties], players, parties)
+      is_squad(bonuses, squads[parties], players, parties)
     }
   }
 }
 
-spec fn is_party_so_far(squad: Squad, players: [Player], first: Position, end: Headcount) -> Bool {
+spec fn is_party_so_far(
+  bonuses: Bonuses,
+  squad: Squad,
+  players: [Player],
+  first: Position,
+  end: Headcount,
+) -> Bool {
   members = members_of(players, 1 << first)
-  squad.total_skill == skill_before(players, members, end)
+  squad.total_skill == skill_before(bonuses, players, members, end)
     and every at: Position { squad.members.has(at) == (at < end and members.has(at)) }
 }
 
 proof fn size_counts_members(set: PlayerSet) { claim set.size() == size_before(set, max_players) }
 
-proof fn skills_are_bounded(players: [Player], set: PlayerSet, end: Headcount) {
+proof fn skills_are_bounded(bonuses: Bonuses, players: [Player], set: PlayerSet, end: Headcount) {
   decreases end
-  claim skill_before(players, set, end).abs() <= size_before(set, end) * (1 << 31)
+  claim skill_before(bonuses, players, set, end).abs() <= size_before(set, end) * group.max_skill
 
-  if end > 0 { skills_are_bounded(players, set, end - 1) }
+  if end > 0 { skills_are_bounded(bonuses, players, set, end - 1) }
 }
 
-proof fn nobody_after(players: [Player], set: PlayerSet, start: Headcount, end: Headcount) {
+proof fn nobody_after(
+  bonuses: Bonuses,
+  players: [Player],
+  set: PlayerSet,
+  start: Headcount,
+  end: Headcount,
+) {
   require start <= end, every at in start..end { not set.has(at) }
   decreases end
-  claim skill_before(players, set, end) == skill_before(players, set, start)
+  claim skill_before(bonuses, players, set, end) == skill_before(bonuses, players, set, start)
   claim size_before(set, end) == size_before(set, start)
 
-  if start < end { nobody_after(players, set, start, end - 1) }
+  if start < end { nobody_after(bonuses, players, set, start, end - 1) }
 }
 
-proof fn party_is_listed(squad: Squad, players: [Player], first: Position) {
-  require players.size <= max_players, is_party_so_far(squad, players, first, players.size)
-  claim has_members(squad, players, 1 << first)
+proof fn party_is_listed(bonuses: Bonuses, squad: Squad, players: [Player], first: Position) {
+  require players.size <= max_players, is_party_so_far(bonuses, squad, players, first, players.size)
+  claim has_members(bonuses, squad, players, 1 << first)
 
   group.same_members(squad.members, members_of(players, 1 << first))
-  nobody_after(players, squad.members, players.size, max_players)
+  nobody_after(bonuses, players, squad.members, players.size, max_players)
 }
 
-proof fn nobody_is_listed(players: [Player]) { claim has_members(Squad {}, players, 0) }
+proof fn nobody_is_listed(bonuses: Bonuses, players: [Player]) {
+  claim has_members(bonuses, Squad {}, players, 0)
+}
 
 proof fn next_subset(parties: Parties, all: Parties) {
   require is_subset(parties, all), parties != all
@@ -135,6 +157,7 @@ proof fn first_and_others(parties: Parties, all: Parties) {
 }
 
 proof fn sums_add_up(
+  bonuses: Bonuses,
   players: [Player],
   a: PlayerSet,
   b: PlayerSet,
@@ -143,43 +166,44 @@ proof fn sums_add_up(
 ) {
   require every at: Position { Int(both.has(at)) == Int(a.has(at)) + Int(b.has(at)) }
   decreases end
-  claim skill_before(players, both, end)
-    == skill_before(players, a, end) + skill_before(players, b, end)
+  claim skill_before(bonuses, players, both, end)
+    == skill_before(bonuses, players, a, end) + skill_before(bonuses, players, b, end)
   claim size_before(both, end) == size_before(a, end) + size_before(b, end)
 
-  if end > 0 { sums_add_up(players, a, b, both, end - 1) }
+  if end > 0 { sums_add_up(bonuses, players, a, b, both, end - 1) }
 }
 
-proof fn joining_squads(players: [Player], first: Parties, others: Parties) {
+proof fn joining_squads(bonuses: Bonuses, players: [Player], first: Parties, others: Parties) {
   require first & others == 0
 
   spec a = members_of(players, first)
   spec b = members_of(players, others)
   spec both = members_of(players, first | others)
   claim both.bits == a.bits | b.bits and both.size() == a.size() + b.size()
-  claim total_skill_of(players, both) == total_skill_of(players, a) + total_skill_of(players, b)
+  claim total_skill_of(bonuses, players, both)
+    == total_skill_of(bonuses, players, a) + total_skill_of(bonuses, players, b)
 
-  sums_add_up(players, a, b, both, max_players)
+  sums_add_up(bonuses, players, a, b, both, max_players)
   group.same_members(both, PlayerSet { bits: a.bits | b.bits })
 }
 
 // Nothing is lost to rounding, whatever the team's size.
-proof fn mean_is_exact(players: [Player], parties: Parties) {
+proof fn mean_is_exact(bonuses: Bonuses, players: [Player], parties: Parties) {
   require parties != 0, is_subset(parties, all_parties(players))
 
   spec members = members_of(players, parties)
-  spec mean = scaled_mean_of(players, members)
+  spec mean = scaled_mean_of(bonuses, players, members)
   claim members.size() > 0
-    and mean * members.size() == total_skill_of(players, members) * mean_scale
+    and mean * members.size() == total_skill_of(bonuses, players, members) * mean_scale
   claim mean.abs() <= max_scaled_mean
-    and total_skill_of(players, members).abs() <= max_players << 31
+    and total_skill_of(bonuses, players, members).abs() <= max_players * group.max_skill
 
   first_and_others(parties, all_parties(players))
   prove has_party(parties, parties.trailing_zeros())
     and has_party(all_parties(players), parties.trailing_zeros())
   prove members.has(parties.trailing_zeros())
   size_counts_members(members)
-  skills_are_bounded(players, members, max_players)
-  prove mean * members.size() == total_skill_of(players, members) * mean_scale
+  skills_are_bounded(bonuses, players, members, max_players)
+  prove mean * members.size() == total_skill_of(bonuses, players, members) * mean_scale
     and mean.abs() <= max_scaled_mean
 }

@@ -50,7 +50,7 @@ proof fn the_longest_wait_is_enough(book: Rulebook, players: [Player], lineup: L
   spec wait = waited(book, players, judge.end_of_time)
   claim every rule in book.rules {
     judge.ever_meets(book, rule, players, lineup)
-      == judge.meets_rule(rule, book.team_count, players, lineup, wait)
+      == judge.meets_rule(book, rule, players, lineup, wait)
   }
 }
 

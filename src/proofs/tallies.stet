@@ -3,7 +3,7 @@
 part of split
 
 spec fn skill_gap_wait(limits: [Schedule], gap: Int, least: Duration) -> Duration {
-  require gap.abs() <= 1 << 32
+  require gap.abs() <= 2 * group.max_skill
   claim every limit in limits { limit.wait_for(gap) <= result }
   claim result == least or any limit in limits { limit.wait_for(gap) == result }
   claim result >= least
@@ -30,10 +30,10 @@ spec fn rank_of(rules: TeamRules, tally: Tally) -> Rank {
 }
 
 // Whether a team's size and mean skill are within the tally's.
-spec fn Tally.covers(self, players: [Player], team: PlayerSet) -> Bool {
+spec fn Tally.covers(self, rules: TeamRules, players: [Player], team: PlayerSet) -> Bool {
   team.size() > 0
     and @smallest <= team.size() <= @largest
-    and @weakest <= scaled_mean_of(players, team) <= @strongest
+    and @weakest <= scaled_mean_of(rules.bonuses, players, team) <= @strongest
 }
 
 // Whether the tally's wait, sizes and skills are within another's.
@@ -81,7 +81,7 @@ proof fn best_fit_is_unique(
 }
 
 spec fn Search.has_right_tables(self, rules: TeamRules, players: [Player]) -> Bool {
-  are_squads(@squads, players)
+  are_squads(rules.bonuses, @squads, players)
     and casting.can_seat(rules.slots, players)
     and casting.are_accepted(players, @scratch_roles)
     and every parties: Parties {
@@ -106,18 +106,18 @@ spec fn is_partition(teams: [Parties], left: Parties, all: Parties) -> Bool {
 }
 
 // Whether these teams, with their best roles, are no worse than the tally says.
-spec fn Tally.accounts_for(self, slots: [Slot], players: [Player], teams: [Parties]) -> Bool {
+spec fn Tally.accounts_for(self, rules: TeamRules, players: [Player], teams: [Parties]) -> Bool {
   opaque
-  (every parties in teams { @covers(players, members_of(players, parties)) })
+  (every parties in teams { @covers(rules, players, members_of(players, parties)) })
     and every roles: Roles {
       if casting.are_accepted(players, roles) and every parties in teams {
-        casting.are_best(roles, slots, players, members_of(players, parties))
+        casting.are_best(roles, rules.slots, players, members_of(players, parties))
       } {
         (every parties in teams {
-          role_wait_of(slots, players, members_of(players, parties), roles) <= @wait
+          role_wait_of(rules.slots, players, members_of(players, parties), roles) <= @wait
         })
           and teams.sum(
-            parties => compromises_of(slots, players, members_of(players, parties), roles)
+            parties => compromises_of(rules.slots, players, members_of(players, parties), roles)
           ) <= @role_compromises
       }
     }
@@ -132,7 +132,7 @@ spec fn is_partial_split(
 ) -> Bool {
   is_subset(left, all_parties(players))
     and is_partition(teams, left, all_parties(players))
-    and tally.accounts_for(rules.slots, players, teams)
+    and tally.accounts_for(rules, players, teams)
     and 0 <= tally.role_compromises <= teams.size * (1 << 56)
 }
 
@@ -158,7 +158,7 @@ spec fn takes_in(
 ) -> Bool {
   members = members_of(players, parties)
   before.is_within(after)
-    and after.covers(players, members)
+    and after.covers(rules, players, members)
     and is_best_fit(fit, rules.slots, players, members)
     and fit.wait <= after.wait
     and after.role_compromises == before.role_compromises + fit.compromises
@@ -198,7 +198,7 @@ proof fn one_more_team(
   claim is_partial_split(rules, players, teams + [parties], left ^ parties, after)
 
   partition_grows(teams, left, all_parties(players), parties)
-  prove after.accounts_for(rules.slots, players, teams + [parties])
+  prove after.accounts_for(rules, players, teams + [parties])
 }
 
 proof fn team_of_finds_party(split: Split, count: TeamCount, all: Parties, first: Position) {
