@@ -10,8 +10,21 @@ pub type Bonus = Int where 0 <= it <= max_bonus
 // The size that a `party_bonus` line gives.
 pub type PartySize = Int where 2 <= it <= max_players
 
-// The bonus that each size's line gives, if it has a line.
-pub data Bonuses { lines: [Bonus?; max_players + 1] = [none; max_players + 1] }
+pub type Bonuses {
+  // The bonus that each size's line gives, if it has a line.
+  pub readonly lines: [Bonus?; max_players + 1],
+  pub readonly is_empty: Bool,
+}
+  claim if @is_empty {
+    every line in @lines { line is none }
+  }
+
+pub fn Bonuses.new() -> Bonuses { Bonuses { lines: [none; max_players + 1], is_empty: true } }
+
+pub fn Bonuses.put(edit self, size: PartySize, bonus: Bonus) {
+  @lines[size] = bonus
+  @is_empty = false
+}
 
 // Returns the bonus from the line with the largest size that a party reaches.
 pub fn Bonuses.for_party(self, size: Headcount) -> Bonus {

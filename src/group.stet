@@ -80,6 +80,8 @@ pub fn counted_skill(bonuses: Bonuses, players: [Player], at: Position) -> Int {
   claim result == players[at].skill + bonuses.for_party(party_size(players, at))
   claim result.abs() <= max_skill
 
+  // Finding a party's size takes time, which rules with no bonus shouldn't pay for.
+  if bonuses.is_empty { return players[at].skill }
   Int(players[at].skill) + bonuses.for_party(party_size(players, at))
 }
 

@@ -121,12 +121,13 @@ fn wait_for_rule(book: Rulebook, rule: Rule, players: [Player], lineup: Lineup) 
     :party_gap => longest_of_pairs(teams, (a, b) => {
       rule.schedule.wait_for(largest_party(players, lineup, a) - largest_party(players, lineup, b))
     })
-    :team_skill_gap => longest_of_pairs(teams, (a, b) => {
-      rule.schedule.wait_for(
-        strength(book.bonuses, players, lineup, a)
-          .lead_over(strength(book.bonuses, players, lineup, b))
+    :team_skill_gap => {
+      strengths = team_strengths(book, players, lineup)
+      longest_of_pairs(
+        teams,
+        (a, b) => rule.schedule.wait_for(strengths[a].lead_over(strengths[b])),
       )
-    })
+    }
     :skill_spread => longest_of_pairs(players.size, (a, b) => {
       rule.schedule.wait_for(Int(players[a].skill) - players[b].skill)
     })
@@ -228,6 +229,20 @@ pub fn strength(bonuses: Bonuses, players: [Player], lineup: Lineup, team: Int) 
   }
 
   Strength { size, total_skill }
+}
+
+fn team_strengths(book: Rulebook, players: [Player], lineup: Lineup) -> [Strength; max_players] {
+  require players.size <= max_players
+  claim every team in 0..book.team_count {
+    result[team] == strength(book.bonuses, players, lineup, team)
+  }
+
+  var strengths = [Strength { size: 0, total_skill: 0 }; max_players]
+  for team in 0..book.team_count {
+    strengths[team] = strength(book.bonuses, players, lineup, team)
+  }
+
+  strengths
 }
 
 // Returns how far one team's mean skill is above another's. It's rounded up, so comparing it with

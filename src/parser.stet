@@ -27,7 +27,7 @@ type Draft {
   regions: List<Text> = [],
   group_wait: GroupWait? = none,
   rules: List<Rule> = [],
-  bonuses: Bonuses = Bonuses {},
+  bonuses: Bonuses = Bonuses(),
 } where roles.size <= max_roles
   claim every rule in @rules { rule.is_well_formed(@roles.size) }
 
@@ -170,7 +170,7 @@ fn read_bonus(text: Str, edit bonuses: Bonuses) {
 
   bonus = parse_bonus(bonus_text) else fail expected("a bonus from 0 to {max_bonus}", bonus_text)
   if bonuses.lines[size] is not none { fail repeated("party_bonus {size}") }
-  bonuses.lines[size] = bonus
+  bonuses.put(size, bonus)
 }
 
 fn parse_party_size(text: Str) -> PartySize? { PartySize.of(try text.to_int()) }

@@ -17,7 +17,7 @@ test "the heading names the teams, roles and regions" {
     regions: ["eu", "us"],
     group_wait: :shortest,
     rules: [],
-    bonuses: Bonuses {},
+    bonuses: Bonuses(),
   }
 
   expect parse(heading + "wait longest").group_wait == :longest

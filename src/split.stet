@@ -15,6 +15,29 @@ import ./schedule { Bound, Schedule }
 // The wait that each number of players needs.
 type Waits = [Duration; max_players + 1]
 
+type PartyLimits { waits: Waits, starting_gap: Headcount }
+  claim every more in 0..=max_players {
+    every fewer in 0..=more { @waits[fewer] <= @waits[more] }
+  }
+
+spec fn PartyLimits.is_compiled_from(self, book: Rulebook) -> Bool {
+  book.is_well_formed()
+    and @starting_gap == book.starting_party_gap()
+    and every gap in 0..=max_players {
+      @waits[gap] == book.wait_for_bound(:party_gap, :at_most, gap)
+    }
+}
+
+fn party_limits(book: Rulebook) -> PartyLimits? {
+  proved require book.is_well_formed()
+
+  if not book.rules.any(rule => rule.measure is :party_gap) { return none }
+  PartyLimits {
+    waits: tabulate(book, :party_gap, :at_most),
+    starting_gap: book.starting_party_gap(),
+  }
+}
+
 // The rules that depend on how a group is split, in the form that the search reads.
 pub type TeamRules {
   pub readonly count: TeamCount,
@@ -24,8 +47,8 @@ pub type TeamRules {
   smallest_team: Waits,
   largest_team: Waits,
   size_gap: Waits,
-  party_gap: Waits,
-  starting_party_gap: Headcount,
+  // This is none if there's no such rule, and then the search spends no time on parties' sizes.
+  party_gap: PartyLimits?,
   skill_gap: List<Schedule>,
   bonuses: Bonuses,
 }
@@ -35,7 +58,6 @@ pub type TeamRules {
       @smallest_team[more] <= @smallest_team[fewer]
         and @largest_team[fewer] <= @largest_team[more]
         and @size_gap[fewer] <= @size_gap[more]
-        and @party_gap[fewer] <= @party_gap[more]
     }
   }
   claim every limit in @skill_gap { limit.bound is :at_most }
@@ -46,12 +68,15 @@ pub spec fn TeamRules.is_compiled_from(self, book: Rulebook) -> Bool {
     and @bonuses == book.bonuses
     and casting.are_slots_of(book, @slots)
     and book.is_well_formed()
-    and (not @seeks_balance or @starting_party_gap == book.starting_party_gap())
+    and (if @party_gap is some(limits) {
+      limits.is_compiled_from(book)
+    } else {
+      every rule in book.rules { rule.measure is not :party_gap }
+    })
     and (every size in 0..=max_players {
       @smallest_team[size] == book.wait_for_bound(:team_size, :at_least, size)
         and @largest_team[size] == book.wait_for_bound(:team_size, :at_most, size)
         and @size_gap[size] == book.wait_for_bound(:team_size_gap, :at_most, size)
-        and @party_gap[size] == book.wait_for_bound(:party_gap, :at_most, size)
     })
     and (every limit in @skill_gap {
       any rule in book.rules { rule.measure is :team_skill_gap and rule.schedule == limit }
@@ -72,8 +97,7 @@ pub fn TeamRules.new(book: Rulebook) -> TeamRules fails BadRules {
     smallest_team: tabulate(book, :team_size, :at_least),
     largest_team: tabulate(book, :team_size, :at_most),
     size_gap: tabulate(book, :team_size_gap, :at_most),
-    party_gap: tabulate(book, :party_gap, :at_most),
-    starting_party_gap: book.starting_party_gap(),
+    party_gap: party_limits(book),
     skill_gap: book.rules
       .filter(rule => rule.measure is :team_skill_gap)
       .map(rule => rule.schedule),
@@ -91,12 +115,10 @@ pub fn TeamRules.up_to(self, last: Measure) -> TeamRules {
       result.smallest_team[size] == book.up_to(last).wait_for_bound(:team_size, :at_least, size)
         and result.largest_team[size] == book.up_to(last).wait_for_bound(:team_size, :at_most, size)
         and result.size_gap[size] == book.up_to(last).wait_for_bound(:team_size_gap, :at_most, size)
-        and result.party_gap[size] == book.up_to(last).wait_for_bound(:party_gap, :at_most, size)
     } by {
       rulebook.later_measures_need_no_wait(book, last, :team_size, :at_least, size)
       rulebook.later_measures_need_no_wait(book, last, :team_size, :at_most, size)
       rulebook.later_measures_need_no_wait(book, last, :team_size_gap, :at_most, size)
-      rulebook.later_measures_need_no_wait(book, last, :party_gap, :at_most, size)
     }
   }
 
@@ -104,7 +126,7 @@ pub fn TeamRules.up_to(self, last: Measure) -> TeamRules {
     ..self,
     size_gap: if last is :team_size { [0s; max_players + 1] } else { @size_gap },
     slots: casting.slots_up_to(@slots, last),
-    party_gap: if last is :party_gap { @party_gap } else { [0s; max_players + 1] },
+    party_gap: if last is :party_gap { @party_gap } else { none },
     skill_gap: [],
     seeks_balance: false,
   }
@@ -143,6 +165,7 @@ pub fn best_split(rules: TeamRules, players: [Player], least_wait: Duration) -> 
 
   var search = Search { scratch_roles: casting.first_accepted(players) }
   parties = search.list_squads(rules.bonuses, players)
+  if rules.party_gap is not none { search.party_sizes = party_sizes(players) }
   search.form_teams(rules, players, 0, parties, Tally { wait: least_wait })
   proof rivals_are_on_course(rules, players, least_wait)
   rank = try search.best_rank
@@ -214,12 +237,7 @@ const max_scaled_mean = mean_scale * group.max_skill
 type ScaledMean = Int where -max_scaled_mean <= it <= max_scaled_mean
 
 // The players of some parties, who might form a team. Its skills include their bonuses.
-type Squad {
-  members: PlayerSet = PlayerSet {},
-  largest_party: Headcount = 0,
-  total_skill: Int = 0,
-  scaled_mean: ScaledMean = 0,
-}
+type Squad { members: PlayerSet = PlayerSet {}, total_skill: Int = 0, scaled_mean: ScaledMean = 0 }
 
 // How good a split is. Lower is better, and earlier fields matter more.
 type Rank {
@@ -248,41 +266,71 @@ type Tally {
 
 // Counts a squad that will be split into this many teams. However that's done, some team is at
 // least as large as their average and some team at least as small, and the same goes for skill.
-// One team gets the squad's largest party, and none gets a larger one.
 fn Tally.add(edit self, squad: Squad, teams: TeamCount) {
   size = squad.members.size()
   @smallest = min(@smallest, size / teams)
   @largest = max(@largest, size.ceil_div(teams))
-  @low_party = min(@low_party, squad.largest_party)
-  @high_party = max(@high_party, squad.largest_party)
   @weakest = min(@weakest, squad.scaled_mean)
   @strongest = max(@strongest, squad.scaled_mean)
 }
 
+// Counts the largest party of a squad. However the squad is split, one team gets that party.
+fn Tally.add_party(edit self, size: Headcount) {
+  @low_party = min(@low_party, size)
+  @high_party = max(@high_party, size)
+}
+
 // This runs for every team that the search tries, and a call would add up to 20% to its time.
 inline fn Tally.rank(self, rules: TeamRules) -> Rank {
-  require @smallest <= @largest, @low_party <= @high_party
+  require @smallest <= @largest, rules.party_gap is none or @low_party <= @high_party
   claim result == rank_of(rules, self)
 
   size_gap = @largest - @smallest
-  party_gap = @high_party - @low_party
   scaled_skill_gap = @strongest - @weakest
 
-  var wait = max(@wait, max(rules.size_gap[size_gap], rules.party_gap[party_gap]))
+  var wait = max(@wait, rules.size_gap[size_gap])
   wait = max(wait, max(rules.smallest_team[@smallest], rules.largest_team[@largest]))
   for limit in rules.skill_gap {
     wait = max(wait, limit.wait_for(scaled_skill_gap.ceil_div(mean_scale)))
   }
 
+  var party_excess = 0
+  if rules.party_gap is some(limits) {
+    party_gap = @high_party - @low_party
+    wait = max(wait, limits.waits[party_gap])
+    party_excess = max(0, party_gap - limits.starting_gap)
+  }
+
   if not rules.seeks_balance { return Rank { wait } }
-  party_excess = max(0, party_gap - rules.starting_party_gap)
   Rank { wait, size_gap, role_compromises: @role_compromises, party_excess, scaled_skill_gap }
+}
+
+// The size of each player's party.
+type PartySizes = [Headcount; max_players]
+
+fn party_sizes(players: [Player]) -> PartySizes {
+  require players.size <= max_players
+
+  var sizes: PartySizes = [0; max_players]
+  for at in 0..players.size { sizes[at] = group.party_size(players, at) }
+  sizes
+}
+
+fn largest_party(sizes: PartySizes, members: PlayerSet) -> Headcount {
+  var largest: Headcount = 0
+  for at, size in sizes {
+    largest = max(largest, if members.has(at) { size } else { 0 })
+  }
+
+  largest
 }
 
 type Search {
   // These two are indexed by a set of parties. A fit is only worked out when it's needed.
   squads: [Squad; set_count] = [Squad {}; set_count],
   fits: [Fit?; set_count] = [none; set_count],
+  // This is only filled in if the party gap is limited.
+  party_sizes: PartySizes = [0; max_players],
   scratch_roles: Roles,
   current: Split = [0; max_players],
   best: Split = [0; max_players],
@@ -312,7 +360,6 @@ fn Search.list_squads(edit self, bonuses: Bonuses, players: [Player]) -> Parties
     party = 1 << leader(players, at)
     all |= party
     @squads[party].members.add(at)
-    @squads[party].largest_party = group.party_size(players, at)
     @squads[party].total_skill += group.counted_skill(bonuses, players, at)
   }
 
@@ -350,13 +397,12 @@ fn Search.list_squads(edit self, bonuses: Bonuses, players: [Player]) -> Parties
     proof joining_squads(bonuses, players, parties & -parties, parties & (parties - 1))
     proof mean_is_exact(bonuses, players, parties)
     members = PlayerSet { bits: first.members.bits | others.members.bits }
-    largest_party = max(first.largest_party, others.largest_party)
     total_skill = first.total_skill + others.total_skill
     prove members == members_of(players, parties)
       and total_skill == total_skill_of(bonuses, players, members)
     prove total_skill * (mean_scale / members.size()) == scaled_mean_of(bonuses, players, members)
     scaled_mean = total_skill * (mean_scale / members.size())
-    @squads[parties] = Squad { members, largest_party, total_skill, scaled_mean }
+    @squads[parties] = Squad { members, total_skill, scaled_mean }
   }
 
   all
@@ -495,6 +541,13 @@ fn Search.try_team(
   var tally = so_far
   tally.add(@squads[parties], 1)
   if later_teams > 0 { tally.add(@squads[rest], later_teams) }
+  if rules.party_gap is not none {
+    tally.add_party(largest_party(@party_sizes, @squads[parties].members))
+    if later_teams > 0 {
+      tally.add_party(largest_party(@party_sizes, @squads[rest].members))
+    }
+  }
+
   prove later_teams == 0 or is_squad(rules.bonuses, @squads[rest], players, rest)
   proof rivals_stay_on_course(rules, players, parties, rest, later_teams, so_far, tally)
   if not @is_promising(tally.rank(rules)) { return none }
