@@ -48,8 +48,13 @@ std::string with_hard_roles(std::string text) {
   return text + "\nhard role " + rules.roles().back() + " >= 1\nhard team_skill_gap <= 0";
 }
 
-// Nobody has a party, since each party makes the search shorter.
-std::vector<Player> random_group(const Rules& rules, std::mt19937& random) {
+std::string with_parties(std::string_view text) {
+  return std::string(text) +
+         "\nparty_gap <= 0, 1 after 10s, 2 after 1m\nparty_bonus 2 = 20\nparty_bonus 4 = 60";
+}
+
+// Only the first `friend_count` players have a party, since each party makes the search shorter.
+std::vector<Player> random_group(const Rules& rules, int friend_count, std::mt19937& random) {
   std::vector<Player> group(fair_match_max_players);
   for (Player& player : group) {
     player.skill = 1000 + random() % 1000;
@@ -57,13 +62,15 @@ std::vector<Player> random_group(const Rules& rules, std::mt19937& random) {
     player.pings.resize(rules.regions().size());
     for (Ping& delay : player.pings) delay = ping(10 + random() % 80);
   }
+  for (int at = 0; at < friend_count; ++at) group[at].party = random() % (friend_count / 2);
   return group;
 }
 
-void measure(const std::string& name, const Rules& rules, int group_count) {
+void measure(const std::string& name, const Rules& rules, int group_count, int friend_count = 0) {
   std::mt19937 random(1);
   std::vector<std::vector<Player>> groups(group_count);
-  std::generate(groups.begin(), groups.end(), [&] { return random_group(rules, random); });
+  std::generate(groups.begin(), groups.end(),
+                [&] { return random_group(rules, friend_count, random); });
 
   int ready = 0, impossible = 0;
   auto start = std::chrono::steady_clock::now();
@@ -93,5 +100,14 @@ int main() {
   for (int teams : {2, 3, 4, 5, 6}) {
     measure(std::to_string(teams) + " teams of any size, 64 roles, hard limits",
             Rules(with_hard_roles(any_sizes(teams, fair_match_max_roles))), 200);
+  }
+
+  for (int friends : {0, 2, 6}) {
+    const std::string name = "party rules, " + std::to_string(friends) + " friends";
+    const std::string text = with_parties(five_a_side);
+    measure(name + ", five a side", Rules(text), 5000, friends);
+    measure(name + ", hard limits", Rules(with_hard_roles(text)), 2000, friends);
+    measure(name + ", 4 teams, 64 roles",
+            Rules(with_hard_roles(with_parties(any_sizes(4, fair_match_max_roles)))), 200, friends);
   }
 }
