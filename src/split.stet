@@ -15,21 +15,24 @@ import ./schedule { Bound, Schedule }
 // The wait that each number of players needs.
 type Waits = [Duration; max_players + 1]
 
+// The wait that each party gap needs, and the largest gap that needs none.
 type PartyLimits { waits: Waits, starting_gap: Headcount }
   claim every more in 0..=max_players {
     every fewer in 0..=more { @waits[fewer] <= @waits[more] }
   }
 
-spec fn PartyLimits.is_compiled_from(self, book: Rulebook) -> Bool {
+spec fn are_party_limits_of(book: Rulebook, compiled: PartyLimits?) -> Bool {
+  limits = compiled else return every rule in book.rules { rule.measure is not :party_gap }
   book.is_well_formed()
-    and @starting_gap == book.starting_party_gap()
+    and limits.starting_gap == book.starting_party_gap()
     and every gap in 0..=max_players {
-      @waits[gap] == book.wait_for_bound(:party_gap, :at_most, gap)
+      limits.waits[gap] == book.wait_for_bound(:party_gap, :at_most, gap)
     }
 }
 
 fn party_limits(book: Rulebook) -> PartyLimits? {
   proved require book.is_well_formed()
+  claim are_party_limits_of(book, result)
 
   if not book.rules.any(rule => rule.measure is :party_gap) { return none }
   PartyLimits {
@@ -68,11 +71,7 @@ pub spec fn TeamRules.is_compiled_from(self, book: Rulebook) -> Bool {
     and @bonuses == book.bonuses
     and casting.are_slots_of(book, @slots)
     and book.is_well_formed()
-    and (if @party_gap is some(limits) {
-      limits.is_compiled_from(book)
-    } else {
-      every rule in book.rules { rule.measure is not :party_gap }
-    })
+    and are_party_limits_of(book, @party_gap)
     and (every size in 0..=max_players {
       @smallest_team[size] == book.wait_for_bound(:team_size, :at_least, size)
         and @largest_team[size] == book.wait_for_bound(:team_size, :at_most, size)
@@ -120,6 +119,16 @@ pub fn TeamRules.up_to(self, last: Measure) -> TeamRules {
       rulebook.later_measures_need_no_wait(book, last, :team_size, :at_most, size)
       rulebook.later_measures_need_no_wait(book, last, :team_size_gap, :at_most, size)
     }
+
+    prove every gap in 0..=max_players {
+      last is not :party_gap
+        or book.up_to(last).wait_for_bound(:party_gap, :at_most, gap)
+          == book.wait_for_bound(:party_gap, :at_most, gap)
+    } by {
+      rulebook.later_measures_need_no_wait(book, last, :party_gap, :at_most, gap)
+    }
+
+    prove are_party_limits_of(book.up_to(last), result.party_gap)
   }
 
   TeamRules {
@@ -310,6 +319,7 @@ type PartySizes = [Headcount; max_players]
 
 fn party_sizes(players: [Player]) -> PartySizes {
   require players.size <= max_players
+  claim are_party_sizes(result, players)
 
   var sizes: PartySizes = [0; max_players]
   for at in 0..players.size { sizes[at] = group.party_size(players, at) }
@@ -317,6 +327,12 @@ fn party_sizes(players: [Player]) -> PartySizes {
 }
 
 fn largest_party(sizes: PartySizes, members: PlayerSet) -> Headcount {
+  claim every at: Position {
+    if members.has(at) { sizes[at] <= result }
+  }
+
+  claim result == 0 or any at: Position { members.has(at) and sizes[at] == result }
+
   var largest: Headcount = 0
   for at, size in sizes {
     largest = max(largest, if members.has(at) { size } else { 0 })
@@ -542,6 +558,8 @@ fn Search.try_team(
   tally.add(@squads[parties], 1)
   if later_teams > 0 { tally.add(@squads[rest], later_teams) }
   if rules.party_gap is not none {
+    proof largest_party_is_found(@party_sizes, players, @squads[parties].members)
+    proof largest_party_is_found(@party_sizes, players, @squads[rest].members)
     tally.add_party(largest_party(@party_sizes, @squads[parties].members))
     if later_teams > 0 {
       tally.add_party(largest_party(@party_sizes, @squads[rest].members))

@@ -7,6 +7,32 @@ proof fn spread_is_between(values: [Int], low: Int, high: Int) {
   claim balance.spread(values) == high - low
 }
 
+proof fn rival_has_its_party_gap(
+  rules: TeamRules,
+  book: Rulebook,
+  players: [Player],
+  lineup: Lineup,
+  wait: Duration,
+) {
+  require rules.is_compiled_from(book), is_seated(rules, players, lineup)
+
+  spec tally = as_rival(rules, players, lineup, wait).tally
+  claim balance.party_excess(book.rules, balance.party_gap(book, players, lineup))
+    == party_excess_of(rules, tally.party_gap())
+
+  lineup_is_measured(rules, players, lineup)
+  parties =
+    range_list(0, book.team_count).map(team => Int(judge.largest_party(players, lineup, team)))
+  prove every team in 0..rules.count { parties[team] == party_in(players, lineup, team) }
+  spread_is_between(parties, tally.low_party, tally.high_party)
+  excess_follows_rules(rules, book, tally.party_gap())
+}
+
+proof fn excess_follows_rules(rules: TeamRules, book: Rulebook, gap: Headcount) {
+  require rules.is_compiled_from(book)
+  claim balance.party_excess(book.rules, gap) == party_excess_of(rules, gap)
+}
+
 proof fn rival_has_its_balance(
   rules: TeamRules,
   book: Rulebook,
@@ -77,6 +103,8 @@ pub proof fn chosen_is_fairest(
   lineup_is_measured(rules, players, chosen)
   rival_has_its_balance(rules, book, players, chosen, wait)
   rival_has_its_balance(rules, book, players, other, wait)
+  rival_has_its_party_gap(rules, book, players, chosen, wait)
+  rival_has_its_party_gap(rules, book, players, other, wait)
   ours = as_rival(rules, players, chosen, wait).tally
   theirs = as_rival(rules, players, other, wait).tally
   prove every tally: Tally {
@@ -91,6 +119,7 @@ pub proof fn chosen_is_fairest(
 
     prove rank_of(rules, tally).wait == wait
     prove tally.smallest <= ours.smallest and ours.largest <= tally.largest
+    prove party_excess_of(rules, ours.party_gap()) <= party_excess_of(rules, tally.party_gap())
     prove tally.weakest <= ours.weakest and ours.strongest <= tally.strongest
     prove ours.role_compromises <= tally.role_compromises and theirs.smallest <= theirs.largest
   }

@@ -32,6 +32,10 @@ spec fn mean_in(rules: TeamRules, players: [Player], lineup: Lineup, team: Int) 
   scaled_mean_of(rules.bonuses, players, team_in(players, lineup, team))
 }
 
+spec fn party_in(players: [Player], lineup: Lineup, team: Int) -> Headcount {
+  largest_party_of(players, team_in(players, lineup, team))
+}
+
 spec fn cast_in(players: [Player], lineup: Lineup, team: Int) -> [Role?] {
   require players.size <= max_players
 
@@ -79,12 +83,16 @@ proof fn team_is_measured(rules: TeamRules, players: [Player], lineup: Lineup, t
   prove any at in 0..players.size { members.has(at) }
   prove size > 0
   prove strength.total_skill == total_skill_of(rules.bonuses, players, members)
-  prove mean_in(rules, players, lineup, team) * size
-        == total_skill_of(rules.bonuses, players, members) * mean_scale
-      and mean_in(rules, players, lineup, team).abs() <= max_scaled_mean by {
-    // Each size divides the scale.
-    cases size
-  }
+  scaling_is_exact(
+    size,
+    total_skill_of(rules.bonuses, players, members),
+    mean_in(rules, players, lineup, team),
+  )
+}
+
+proof fn party_is_measured(players: [Player], lineup: Lineup, team: Team) {
+  require players.size <= max_players
+  claim judge.largest_party(players, lineup, team) == party_in(players, lineup, team)
 }
 
 proof fn lead_is_scaled(
@@ -114,6 +122,12 @@ spec fn allows_pair(
   book.allows(:team_size, :at_least, size, wait)
     and book.allows(:team_size, :at_most, size, wait)
     and book.allows(:team_size_gap, :at_most, size - size_in(players, lineup, b), wait)
+    and book.allows(
+      :party_gap,
+      :at_most,
+      party_in(players, lineup, a) - party_in(players, lineup, b),
+      wait,
+    )
     and book.allows(:team_skill_gap, :at_most, lead.ceil_div(mean_scale), wait)
 }
 
@@ -127,6 +141,12 @@ proof fn lineup_is_measured(rules: TeamRules, players: [Player], lineup: Lineup)
       and seats.count(seat => seat.team == team) == size_in(players, lineup, team)
   } by {
     team_is_measured(rules, players, lineup, team)
+  }
+
+  claim every team in 0..rules.count {
+    judge.largest_party(players, lineup, team) == party_in(players, lineup, team)
+  } by {
+    party_is_measured(players, lineup, team)
   }
 
   claim every team in 0..rules.count {
@@ -239,6 +259,7 @@ proof fn rank_follows_rules(rules: TeamRules, book: Rulebook, tally: Tally, wait
       and book.allows(:team_size, :at_least, tally.smallest, wait)
       and book.allows(:team_size, :at_most, tally.largest, wait)
       and book.allows(:team_size_gap, :at_most, tally.largest - tally.smallest, wait)
+      and book.allows(:party_gap, :at_most, tally.party_gap(), wait)
       and book.allows(:team_skill_gap, :at_most, gap, wait))
 
   prove every limit in rules.skill_gap { limit.allows(gap, wait) == (limit.wait_for(gap) <= wait) }
@@ -267,6 +288,8 @@ proof fn tally_is_enough(
     prove (mean_in(rules, players, lineup, a) - mean_in(rules, players, lineup, b)).ceil_div(
       mean_scale
     ) <= (tally.strongest - tally.weakest).ceil_div(mean_scale)
+    prove rules.party_gap is none
+      or party_in(players, lineup, a) - party_in(players, lineup, b) <= tally.party_gap()
   }
 
   judge_allows(rules, book, players, lineup, wait)
@@ -281,21 +304,27 @@ spec fn extremes(rules: TeamRules, players: [Player], lineup: Lineup, count: Tea
 
   claim every team in 0..count {
     result.smallest <= size_in(players, lineup, team) <= result.largest
+      and result.low_party <= party_in(players, lineup, team) <= result.high_party
       and result.weakest <= mean_in(rules, players, lineup, team) <= result.strongest
   }
 
   claim any team in 0..count { result.smallest == size_in(players, lineup, team) }
   claim any team in 0..count { result.largest == size_in(players, lineup, team) }
+  claim any team in 0..count { result.low_party == party_in(players, lineup, team) }
+  claim any team in 0..count { result.high_party == party_in(players, lineup, team) }
   claim any team in 0..count { result.weakest == mean_in(rules, players, lineup, team) }
   claim any team in 0..count { result.strongest == mean_in(rules, players, lineup, team) }
 
   size = size_in(players, lineup, count - 1)
+  party = party_in(players, lineup, count - 1)
   mean = mean_in(rules, players, lineup, count - 1)
   others = if count == 1 { Tally { wait: 0s } } else { extremes(rules, players, lineup, count - 1) }
   Tally {
     wait: 0s,
     smallest: min(size, others.smallest),
     largest: max(size, others.largest),
+    low_party: min(party, others.low_party),
+    high_party: max(party, others.high_party),
     weakest: min(mean, others.weakest),
     strongest: max(mean, others.strongest),
   }

@@ -298,6 +298,33 @@ proof fn totals_are_covered(
   mean_is_exact(rules.bonuses, players, parties)
 }
 
+// The largest of the parties that are left is the largest on one of the rival's teams.
+proof fn largest_party_is_covered(
+  rules: TeamRules,
+  players: [Player],
+  rival: Rival,
+  left: Parties,
+  count: Int,
+  spare: Int,
+) {
+  require rival.can_finish(rules, players, left, count, spare), count > 0
+  decreases count
+  claim rival.tally.covers_party(rules, players, members_of(players, left))
+
+  parties = rival.next_team(left)
+  rest = left ^ parties
+  next_team_has_first(rival, left)
+  prove parties | rest == left
+  if count == 1 {
+    prove parties == left
+    return
+  }
+
+  used = compromises_of(rules.slots, players, members_of(players, parties), rival.roles)
+  largest_party_is_covered(rules, players, rival, rest, count - 1, spare - used)
+  joining_parties(players, parties, rest)
+}
+
 spec fn Tally.covers_averages(
   self,
   rules: TeamRules,
@@ -309,6 +336,7 @@ spec fn Tally.covers_averages(
   count == 0
     or (@smallest <= members.size() / count
       and members.size().ceil_div(count) <= @largest
+      and @covers_party(rules, players, members)
       and @weakest <= scaled_mean_of(rules.bonuses, players, members) <= @strongest)
 }
 
@@ -326,7 +354,10 @@ proof fn averages_are_covered(
   claim left.count_ones() >= count and rival.tally.covers_averages(rules, players, left, count)
 
   totals_are_covered(rules, players, rival, left, count, spare)
-  if count > 0 { mean_is_exact(rules.bonuses, players, left) }
+  if count > 0 {
+    mean_is_exact(rules.bonuses, players, left)
+    largest_party_is_covered(rules, players, rival, left, count, spare)
+  }
 }
 
 proof fn rank_never_falls(rules: TeamRules, tally: Tally, wider: Tally) {
@@ -336,6 +367,7 @@ proof fn rank_never_falls(rules: TeamRules, tally: Tally, wider: Tally) {
   gap = (tally.strongest - tally.weakest).ceil_div(mean_scale)
   wider_gap = (wider.strongest - wider.weakest).ceil_div(mean_scale)
   prove every limit in rules.skill_gap { limit.wait_for(gap) <= limit.wait_for(wider_gap) }
+  prove tally.party_gap() <= wider.party_gap()
 }
 
 proof fn rivals_are_no_better(

@@ -71,6 +71,33 @@ spec fn scaled_mean_of(bonuses: Bonuses, players: [Player], set: PlayerSet) -> I
   }
 }
 
+// The size of the largest party among a set's players who come before `end`.
+spec fn largest_party_before(players: [Player], set: PlayerSet, end: Headcount) -> Headcount {
+  require end <= players.size <= max_players
+  decreases end
+  claim every at in 0..end {
+    if set.has(at) { group.party_size(players, at) <= result }
+  }
+
+  claim result == 0 or any at in 0..end { set.has(at) and group.party_size(players, at) == result }
+
+  if end == 0 { return 0 }
+  others = largest_party_before(players, set, end - 1)
+  if set.has(end - 1) { max(others, group.party_size(players, end - 1)) } else { others }
+}
+
+spec fn largest_party_of(players: [Player], set: PlayerSet) -> Headcount {
+  opaque
+  if players.size > max_players { 0 } else { largest_party_before(players, set, players.size) }
+}
+
+spec fn are_party_sizes(sizes: PartySizes, players: [Player]) -> Bool {
+  opaque
+  players.size <= max_players and every at: Position {
+    sizes[at] == if at < players.size { group.party_size(players, at) } else { 0 }
+  }
+}
+
 spec fn has_members(bonuses: Bonuses, squad: Squad, players: [Player], parties: Parties) -> Bool {
   squad.members == members_of(players, parties)
     and squad.total_skill == total_skill_of(bonuses, players, squad.members)
@@ -187,6 +214,12 @@ proof fn joining_squads(bonuses: Bonuses, players: [Player], first: Parties, oth
   group.same_members(both, PlayerSet { bits: a.bits | b.bits })
 }
 
+// Each size divides the scale.
+proof fn scaling_is_exact(size: Headcount, total: Int, mean: Int) {
+  require size > 0, total.abs() <= size * group.max_skill, mean == total * (mean_scale / size)
+  claim mean * size == total * mean_scale and mean.abs() <= max_scaled_mean by { cases size }
+}
+
 // Nothing is lost to rounding, whatever the team's size.
 proof fn mean_is_exact(bonuses: Bonuses, players: [Player], parties: Parties) {
   require parties != 0, is_subset(parties, all_parties(players))
@@ -206,4 +239,21 @@ proof fn mean_is_exact(bonuses: Bonuses, players: [Player], parties: Parties) {
   skills_are_bounded(bonuses, players, members, max_players)
   prove mean * members.size() == total_skill_of(bonuses, players, members) * mean_scale
     and mean.abs() <= max_scaled_mean
+}
+
+proof fn joining_parties(players: [Player], first: Parties, others: Parties) {
+  claim largest_party_of(players, members_of(players, first | others)) == max(
+    largest_party_of(players, members_of(players, first)),
+    largest_party_of(players, members_of(players, others)),
+  )
+
+  prove every at: Position {
+    members_of(players, first | others).has(at)
+      == (members_of(players, first).has(at) or members_of(players, others).has(at))
+  }
+}
+
+proof fn largest_party_is_found(sizes: PartySizes, players: [Player], set: PlayerSet) {
+  require are_party_sizes(sizes, players)
+  claim largest_party(sizes, set) == largest_party_of(players, set)
 }

@@ -12,6 +12,16 @@ spec fn skill_gap_wait(limits: [Schedule], gap: Int, least: Duration) -> Duratio
   max(skill_gap_wait(limits[..limits.size - 1], gap, least), last.wait_for(gap))
 }
 
+spec fn Tally.party_gap(self) -> Headcount { max(0, @high_party - @low_party) }
+
+spec fn party_wait(rules: TeamRules, gap: Headcount, least: Duration) -> Duration {
+  if rules.party_gap is some(limits) { max(least, limits.waits[gap]) } else { least }
+}
+
+spec fn party_excess_of(rules: TeamRules, gap: Headcount) -> Int {
+  if rules.party_gap is some(limits) { max(0, gap - limits.starting_gap) } else { 0 }
+}
+
 spec fn rank_of(rules: TeamRules, tally: Tally) -> Rank {
   opaque
   size_gap = max(0, tally.largest - tally.smallest)
@@ -20,27 +30,37 @@ spec fn rank_of(rules: TeamRules, tally: Tally) -> Rank {
     rules.size_gap[size_gap],
     max(rules.smallest_team[tally.smallest], rules.largest_team[tally.largest]),
   )
-  wait = skill_gap_wait(
+  skill_wait = skill_gap_wait(
     rules.skill_gap,
     scaled_skill_gap.ceil_div(mean_scale),
     max(tally.wait, size_wait),
   )
+  wait = party_wait(rules, tally.party_gap(), skill_wait)
+  party_excess = party_excess_of(rules, tally.party_gap())
   if not rules.seeks_balance { return Rank { wait } }
-  Rank { wait, size_gap, role_compromises: tally.role_compromises, scaled_skill_gap }
+  Rank { wait, size_gap, role_compromises: tally.role_compromises, party_excess, scaled_skill_gap }
 }
 
-// Whether a team's size and mean skill are within the tally's.
+// Without a limit on the party gap, the search doesn't count parties.
+spec fn Tally.covers_party(self, rules: TeamRules, players: [Player], set: PlayerSet) -> Bool {
+  rules.party_gap is none or @low_party <= largest_party_of(players, set) <= @high_party
+}
+
+// Whether a team's size, largest party and mean skill are within the tally's.
 spec fn Tally.covers(self, rules: TeamRules, players: [Player], team: PlayerSet) -> Bool {
   team.size() > 0
     and @smallest <= team.size() <= @largest
+    and @covers_party(rules, players, team)
     and @weakest <= scaled_mean_of(rules.bonuses, players, team) <= @strongest
 }
 
-// Whether the tally's wait, sizes and skills are within another's.
+// Whether the tally's wait, sizes, parties and skills are within another's.
 spec fn Tally.is_within(self, other: Tally) -> Bool {
   @wait <= other.wait
     and other.smallest <= @smallest
     and @largest <= other.largest
+    and other.low_party <= @low_party
+    and @high_party <= other.high_party
     and other.weakest <= @weakest
     and @strongest <= other.strongest
 }
@@ -82,6 +102,7 @@ proof fn best_fit_is_unique(
 
 spec fn Search.has_right_tables(self, rules: TeamRules, players: [Player]) -> Bool {
   are_squads(rules.bonuses, @squads, players)
+    and (rules.party_gap is none or are_party_sizes(@party_sizes, players))
     and casting.can_seat(rules.slots, players)
     and casting.are_accepted(players, @scratch_roles)
     and every parties: Parties {
