@@ -3,7 +3,7 @@
 
 pub module
 
-part laws, src/reasons, src/proofs/plans, src/proofs/stages
+part laws, src/reasons, src/proofs/parties, src/proofs/plans, src/proofs/stages
 
 import ./src/balance
 import ./src/casting
@@ -11,7 +11,7 @@ import ./src/group
 import ./src/judge
 import ./src/parser
 import ./src/region
-import ./src/rulebook { Rulebook, max_players, max_roles }
+import ./src/rulebook { Rule, Rulebook, max_players, max_roles }
 import ./src/schedule { endless }
 import ./src/split { TeamRules }
 import ./src/written

@@ -1,4 +1,5 @@
-// What holds of a group's verdicts as time passes, and as its rules are reordered.
+// What holds of a group's verdicts as time passes, and as its rules are reordered or given
+// other bonuses.
 
 part of fair_match
 
@@ -68,6 +69,127 @@ pub proof fn a_hard_ping_is_never_exceeded(
       prove rule.measure is :ping and rule.schedule.steps[0].limit == limit
       hard_limits_never_loosen(rules, players, now)
     }
+  }
+}
+
+// Whatever the size of my party, every team has one that's as close to it as the rules now demand.
+pub proof fn no_team_faces_too_large_a_party(
+  rules: Rules,
+  players: [Player],
+  now: Moment,
+  at: Size,
+) {
+  require at < rules.book.rules.size
+
+  spec rule = rules.book.rules[at]
+
+  require rule.measure is :party_gap
+
+  claim if rules.evaluate(players, now) returns :ready(lineup) {
+    wait = now - group.waiting_since(players, rules.book.group_wait)
+    every me in 0..players.size {
+      every team in 0..rules.book.team_count {
+        any other in 0..players.size {
+          gap = group.party_size(players, me) - group.party_size(players, other)
+          lineup.seats[other].team == team and rule.schedule.allows(gap, wait)
+        }
+      }
+    }
+  } by {
+    if rules.evaluate(players, now) returns :ready(lineup) {
+      parties_are_close(
+        rules.book,
+        rule,
+        players,
+        lineup,
+        now - group.waiting_since(players, rules.book.group_wait),
+      )
+    }
+  }
+}
+
+// If the rules' text says `hard party_gap <= 3`, then five friends never face only lone players.
+pub proof fn a_hard_party_gap_is_never_exceeded(
+  text: Str,
+  line: Str,
+  limit: Int,
+  players: [Player],
+  now: Moment,
+) {
+  spec words = line.cut('#').0.word_list()
+
+  require text.trim_prefix("\u{feff}").lines().has(line)
+  require words.size == 4 and words[0] == "hard" and words[1] == "party_gap" and words[2] == "<="
+  require parsed_int(words[3]) == limit
+
+  claim if compile(text) returns rules and rules.evaluate(players, now) returns :ready(lineup) {
+    every me in 0..players.size {
+      every team in 0..rules.book.team_count {
+        any other in 0..players.size {
+          lineup.seats[other].team == team
+            and group.party_size(players, me) - group.party_size(players, other) <= limit
+        }
+      }
+    }
+  }
+
+  if compile(text) returns rules {
+    prove written.keeps_hard_line(rules.book.rules, rules.book.roles, line)
+    prove any rule in rules.book.rules {
+      written.is_fixed_limit(rule, :at_most, words[1..], rules.book.roles)
+    }
+
+    if rules.book.rules.find_where(
+      rule => written.is_fixed_limit(rule, :at_most, words[1..], rules.book.roles)
+    ) is some(at) {
+      rule = rules.book.rules[at]
+      prove rule.measure is :party_gap and rule.schedule.steps[0].limit == limit
+      no_team_faces_too_large_a_party(rules, players, now, at)
+    }
+  }
+}
+
+// Unless the teams' mean skills are limited, no bonus changes when a group is ready.
+pub proof fn a_bonus_only_delays_a_match_through_mean_skills(
+  rules: Rules,
+  other: Rules,
+  players: [Player],
+  now: Moment,
+) {
+  require other.book == Rulebook { ..rules.book, bonuses: other.book.bonuses }
+  require every rule in rules.book.rules { rule.measure is not :team_skill_gap }
+  claim if rules.evaluate(players, now) returns :ready(_) {
+    other.evaluate(players, now) is :ready(_)
+  }
+
+  if rules.evaluate(players, now) returns :ready(lineup) {
+    bonuses_only_move_means(
+      rules.book,
+      other.book,
+      players,
+      lineup,
+      now - group.waiting_since(players, rules.book.group_wait),
+    )
+    prove qualifies(other.book, players, lineup, now)
+  }
+}
+
+// No bonus makes or mends any reason but `team_skill_gap`.
+pub proof fn a_bonus_changes_no_other_reason(
+  rules: Rules,
+  other: Rules,
+  players: [Player],
+  now: Moment,
+) {
+  require other.book == Rulebook { ..rules.book, bonuses: other.book.bonuses }
+  claim if rules.evaluate(players, now) returns :impossible(reason)
+      and reason is not :team_skill_gap {
+    other.evaluate(players, now) == :impossible(reason)
+  }
+
+  if rules.evaluate(players, now) returns :impossible(reason) and reason is not :team_skill_gap {
+    reasons_ignore_bonuses(rules.book, other.book, players, reason)
+    a_reason_is_always_given(other, players, now, reason)
   }
 }
 

@@ -197,6 +197,8 @@ pub fn largest_party(players: [Player], lineup: Lineup, team: Int) -> Headcount 
     lineup.seats[at].team == team and party_size(players, at) == result
   }
 
+  claim never panics
+
   var largest: Headcount = 0
   for at in 0..players.size {
     if lineup.seats[at].team == team { largest = max(largest, party_size(players, at)) }
