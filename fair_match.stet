@@ -51,6 +51,13 @@ export fn compile(text: Str) -> Rules fails BadRules {
     }
   }
 
+  // Each `party_bonus` line is kept, with the size and the bonus that it gives.
+  claim if succeeds {
+    every line in text.trim_prefix("\u{feff}").lines() {
+      written.keeps_bonus_line(result.book.bonuses, line)
+    }
+  }
+
   book = parser.parse(text)
   team_rules = TeamRules(book)
   stages = list_stages(book, team_rules)

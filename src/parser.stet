@@ -39,6 +39,12 @@ pub fn parse(text: Str) -> Rulebook fails BadRules {
     }
   }
 
+  claim if succeeds {
+    every line in text.trim_prefix("\u{feff}").lines() {
+      written.keeps_bonus_line(result.bonuses, line)
+    }
+  }
+
   var draft = Draft {}
 
   // Some editors begin a file with a byte order mark.
@@ -102,6 +108,11 @@ fn Draft.read_line(edit self, line: Str) {
     written.has_fixed_limits(@rules, words[1..], @roles)
   }
 
+  claim keeps_bonuses(old @bonuses, @bonuses)
+  claim if succeeds and words.size > 0 and words[0] == "party_bonus" {
+    written.has_bonus(@bonuses, words[1..])
+  }
+
   (keyword, rest) = first_word(line)
   match keyword {
     "" => {}
@@ -139,7 +150,7 @@ fn Draft.read_line(edit self, line: Str) {
 
 // Reads a rule such as "ping <= 50, 80 after 20s".
 fn Draft.read_rule(edit self, text: Str) {
-  claim (old @rules).is_prefix_of(@rules) and @roles == old @roles
+  claim (old @rules).is_prefix_of(@rules) and @roles == old @roles and @bonuses == old @bonuses
   claim if succeeds and not text.has(',') {
     written.has_fixed_limits(@rules, text.word_list(), @roles)
   }
@@ -159,8 +170,17 @@ fn Draft.read_rule(edit self, text: Str) {
   }
 }
 
+spec fn keeps_bonuses(before: Bonuses, after: Bonuses) -> Bool {
+  every size in 0..=max_players {
+    before.lines[size] is none or after.lines[size] == before.lines[size]
+  }
+}
+
 // Reads what follows `party_bonus`, such as "2 = 20".
 fn read_bonus(text: Str, edit bonuses: Bonuses) {
+  claim keeps_bonuses(old bonuses, bonuses)
+  claim if succeeds { written.has_bonus(bonuses, text.word_list()) }
+
   (size_text, rest) = first_word(text)
   size = parse_party_size(size_text)
     else fail expected("a party size from 2 to {max_players}", size_text)
@@ -169,6 +189,7 @@ fn read_bonus(text: Str, edit bonuses: Bonuses) {
   if bonus_text.has(',') { fail BadLine { reason: "a bonus can't change with waiting" } }
 
   bonus = parse_bonus(bonus_text) else fail expected("a bonus from 0 to {max_bonus}", bonus_text)
+  proof is_one_word(bonus_text)
   if bonuses.lines[size] is not none { fail repeated("party_bonus {size}") }
   bonuses.put(size, bonus)
 }

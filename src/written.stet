@@ -1,7 +1,8 @@
-// Says what a `hard` line means, from its words alone, so that claims can tie a rulebook to the
-// text that its author wrote. The parser shares no code with it.
+// Says what a `hard` line and a `party_bonus` line mean, from their words alone, so that claims can
+// tie a rulebook to the text that its author wrote. The parser shares no code with it.
 
-import ./rulebook { Measure, Rule }
+import ./bonus { Bonuses }
+import ./rulebook { Measure, Rule, max_players }
 import ./schedule { Bound }
 
 pub type Word = List<u8>
@@ -53,4 +54,20 @@ pub spec fn keeps_hard_line(rules: [Rule], roles: [Text], line: [u8]) -> Bool {
   } else {
     true
   }
+}
+
+// Whether words such as `2 = 20` give a size, and the bonus that's kept for it.
+pub spec fn has_bonus(bonuses: Bonuses, words: [Word]) -> Bool {
+  words.size == 3
+    and parsed_int(words[0]) is some(size)
+    and 2 <= size <= max_players
+    and words[1] == "="
+    and bonuses.lines[size] is some(bonus)
+    and parsed_int(words[2]) == bonus
+}
+
+// Whether the rules have the bonus that this line gives, if it gives one.
+pub spec fn keeps_bonus_line(bonuses: Bonuses, line: [u8]) -> Bool {
+  words = line.cut('#').0.word_list()
+  if words.size > 0 and words[0] == "party_bonus" { has_bonus(bonuses, words[1..]) } else { true }
 }
