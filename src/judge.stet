@@ -121,13 +121,7 @@ fn wait_for_rule(book: Rulebook, rule: Rule, players: [Player], lineup: Lineup) 
     :party_gap => longest_of_pairs(teams, (a, b) => {
       rule.schedule.wait_for(largest_party(players, lineup, a) - largest_party(players, lineup, b))
     })
-    :team_skill_gap => {
-      strengths = team_strengths(book, players, lineup)
-      longest_of_pairs(
-        teams,
-        (a, b) => rule.schedule.wait_for(strengths[a].lead_over(strengths[b])),
-      )
-    }
+    :team_skill_gap => wait_for_leads(rule, team_strengths(book, players, lineup)[..teams])
     :skill_spread => longest_of_pairs(players.size, (a, b) => {
       rule.schedule.wait_for(Int(players[a].skill) - players[b].skill)
     })
@@ -139,6 +133,10 @@ fn wait_for_rule(book: Rulebook, rule: Rule, players: [Player], lineup: Lineup) 
       }
     })
   }
+}
+
+fn wait_for_leads(rule: Rule, teams: [Strength]) -> Duration {
+  longest_of_pairs(teams.size, (a, b) => rule.schedule.wait_for(teams[a].lead_over(teams[b])))
 }
 
 inline fn longest(count: Size, wait_for: pure fn(Size) -> Duration) -> Duration {
