@@ -270,6 +270,7 @@ fn Rules.plan(self, players: [Player]) -> Plan {
   spread_wait = @book.wait_for_bound(:skill_spread, :at_most, group.skill_spread(players))
   if spread_wait > time_left { return :blocked_by(:skill_spread) }
 
+  // The search needs a slot for every role that a player accepts.
   proof casting.slots_seat_any_group(@book, @team_rules.slots, players)
   least_wait = max(ping_wait, spread_wait)
   best = split.best_split(@team_rules, players, least_wait) else {
@@ -281,6 +282,8 @@ fn Rules.plan(self, players: [Player]) -> Plan {
   lineup = Lineup(best.teams, roles, server.region)
 
   prove is_playable(@book, players, lineup)
+
+  // What's proved of the search and of the roles now holds of this lineup.
   proof lineup_is_chosen(self, players, least_wait, best, roles, lineup)
   prove every other: Lineup {
     every now: Moment {

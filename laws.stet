@@ -59,14 +59,13 @@ pub proof fn a_hard_ping_is_never_exceeded(
 
   if compile(text) returns rules {
     prove written.keeps_hard_line(rules.book.rules, rules.book.roles, line)
-    prove any rule in rules.book.rules {
-      written.is_fixed_limit(rule, :at_most, words[1..], rules.book.roles)
-    }
 
     if rules.book.rules.first_where(
       rule => written.is_fixed_limit(rule, :at_most, words[1..], rules.book.roles)
     ) is some(rule) {
       prove rule.measure is :ping and rule.schedule.steps[0].limit == limit
+
+      // The line's rule has only one step, so a match meets it after any wait.
       hard_limits_never_loosen(rules, players, now)
     }
   }
@@ -134,7 +133,6 @@ pub proof fn a_hard_party_gap_is_never_exceeded(
   }
 
   if compile(text) returns rules {
-    prove written.keeps_hard_line(rules.book.rules, rules.book.roles, line)
     prove any rule in rules.book.rules {
       written.is_fixed_limit(rule, :at_most, words[1..], rules.book.roles)
     }

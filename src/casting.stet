@@ -378,6 +378,7 @@ fn recruit(
   decreases movable.bits
 
   for at, player in players {
+    // Nothing changes until a player is found.
     invariant idle == old idle and roles == old roles
 
     if idle.has(at) and player.accepts(role) {
@@ -391,6 +392,8 @@ fn recruit(
   for at, player in players {
     invariant movable.bits <= old movable.bits and only_shrinks(old movable, movable)
     invariant idle == old idle and roles == old roles
+
+    // Everyone so far who could take the role has been tried, or has it already.
     invariant every tried in 0..at {
       if players[tried].accepts(role) { not movable.has(tried) or roles[tried] == role }
     }

@@ -124,11 +124,7 @@ pub fn TeamRules.up_to(self, last: Measure) -> TeamRules {
       last is not :party_gap
         or book.up_to(last).wait_for_bound(:party_gap, :at_most, gap)
           == book.wait_for_bound(:party_gap, :at_most, gap)
-    } by {
-      rulebook.later_measures_need_no_wait(book, last, :party_gap, :at_most, gap)
     }
-
-    prove are_party_limits_of(book.up_to(last), result.party_gap)
   }
 
   TeamRules {

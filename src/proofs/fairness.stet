@@ -25,12 +25,6 @@ proof fn rival_has_its_party_gap(
     range_list(0, book.team_count).map(team => Int(judge.largest_party(players, lineup, team)))
   prove every team in 0..rules.count { parties[team] == party_in(players, lineup, team) }
   spread_is_between(parties, tally.low_party, tally.high_party)
-  excess_follows_rules(rules, book, tally.party_gap())
-}
-
-proof fn excess_follows_rules(rules: TeamRules, book: Rulebook, gap: Headcount) {
-  require rules.is_compiled_from(book)
-  claim balance.party_excess(book.rules, gap) == party_excess_of(rules, gap)
 }
 
 proof fn rival_has_its_balance(
@@ -118,6 +112,8 @@ pub proof fn chosen_is_fairest(
     }
 
     prove rank_of(rules, tally).wait == wait
+
+    // The chosen lineup is within the best tally on every measure of balance.
     prove tally.smallest <= ours.smallest and ours.largest <= tally.largest
     prove party_excess_of(rules, ours.party_gap()) <= party_excess_of(rules, tally.party_gap())
     prove tally.weakest <= ours.weakest and ours.strongest <= tally.strongest

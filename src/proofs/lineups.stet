@@ -261,8 +261,6 @@ proof fn rank_follows_rules(rules: TeamRules, book: Rulebook, tally: Tally, wait
       and book.allows(:team_size_gap, :at_most, tally.largest - tally.smallest, wait)
       and book.allows(:party_gap, :at_most, tally.party_gap(), wait)
       and book.allows(:team_skill_gap, :at_most, gap, wait))
-
-  prove every limit in rules.skill_gap { limit.allows(gap, wait) == (limit.wait_for(gap) <= wait) }
 }
 
 // A lineup is allowed once the wait of any tally that admits it has passed.

@@ -53,13 +53,10 @@ proof fn reasons_ignore_bonuses(
   require other == Rulebook { ..book, bonuses: other.bonuses }, reason is not :team_skill_gap
   claim group.is_valid(other, players) and is_reason(other, players, reason)
 
-  prove group_obstacle(other, players) == group_obstacle(book, players)
+  // Only `team_skill_gap` reads the bonuses, and it comes last.
   prove every lineup: Lineup {
     every end in 0..=Measure.team_skill_gap.place() {
       is_left(other, players, lineup, end) == is_left(book, players, lineup, end)
     }
-  } by {
-    wait = judge.end_of_time - group.waiting_since(players, book.group_wait)
-    bonuses_only_move_means(book, other, players, lineup, wait)
   }
 }

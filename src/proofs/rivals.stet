@@ -367,7 +367,6 @@ proof fn rank_never_falls(rules: TeamRules, tally: Tally, wider: Tally) {
   gap = (tally.strongest - tally.weakest).ceil_div(mean_scale)
   wider_gap = (wider.strongest - wider.weakest).ceil_div(mean_scale)
   prove every limit in rules.skill_gap { limit.wait_for(gap) <= limit.wait_for(wider_gap) }
-  prove tally.party_gap() <= wider.party_gap()
 }
 
 proof fn rivals_are_no_better(

@@ -214,10 +214,12 @@ proof fn joining_squads(bonuses: Bonuses, players: [Player], first: Parties, oth
   group.same_members(both, PlayerSet { bits: a.bits | b.bits })
 }
 
-// Each size divides the scale.
 proof fn scaling_is_exact(size: Headcount, total: Int, mean: Int) {
   require size > 0, total.abs() <= size * group.max_skill, mean == total * (mean_scale / size)
-  claim mean * size == total * mean_scale and mean.abs() <= max_scaled_mean by { cases size }
+  claim mean * size == total * mean_scale and mean.abs() <= max_scaled_mean by {
+    // Each size divides the scale.
+    cases size
+  }
 }
 
 // Nothing is lost to rounding, whatever the team's size.
@@ -231,10 +233,8 @@ proof fn mean_is_exact(bonuses: Bonuses, players: [Player], parties: Parties) {
   claim mean.abs() <= max_scaled_mean
     and total_skill_of(bonuses, players, members).abs() <= max_players * group.max_skill
 
-  first_and_others(parties, all_parties(players))
   prove has_party(parties, parties.trailing_zeros())
     and has_party(all_parties(players), parties.trailing_zeros())
-  prove members.has(parties.trailing_zeros())
   size_counts_members(members)
   skills_are_bounded(bonuses, players, members, max_players)
   prove mean * members.size() == total_skill_of(bonuses, players, members) * mean_scale

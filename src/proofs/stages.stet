@@ -182,6 +182,8 @@ proof fn a_reason_is_always_given(rules: Rules, players: [Player], now: Moment, 
   if rules.plan(players) is :from(_, lineup) {
     // This can't happen, since that lineup would be left at every measure.
     prove judge.meets_rules(rules.book, players, lineup, judge.end_of_time)
+
+    // But the reason says that none is.
     nothing_is_left(rules.book, players, lineup, reason)
   }
 }
