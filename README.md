@@ -60,6 +60,8 @@ hard team_size_gap <= 0                         # The largest team minus the sma
 role healer >= 1, 0 after 1m30s                 # Healers on each team.
 hard role tank = 1
 skill_spread <= 400, 800 after 30s              # The best player minus the worst.
+party_gap <= 1, 2 after 1m, any after 3m        # See "Friends against strangers".
+party_bonus 2 = 20
 team_skill_gap <= 50, 150 after 45s             # The highest team mean minus the lowest.
 ping <= 60, 100 after 20s, any after 2m         # Each player's delay, in milliseconds.
 hard ping <= 150
@@ -68,19 +70,48 @@ hard ping <= 150
 - Every rule has to hold, and what has no rule has no limit. `any` lifts that one rule.
 - Each step of a schedule has to be later than the one before, and no stricter.
 - A limit with no schedule never loosens. `hard` also makes it an error to give it one.
-- Only `team_size` and `role` take `>=` and `=`. Put spaces around an operator.
+- Of the limits, only `team_size` and `role` take `>=` and `=`. Put spaces around an operator.
 - Each rule has its own line, which ends with LF or CR LF. Any other line break inside a line is an error.
 - If a line runs into a `roles` or `regions` line, only two things are caught there: an operator, and `wait` followed by `shortest` or `longest`. Any other words are read as names.
 
-Of the lineups that qualify earliest, you get the one with the most even team sizes, then the roles closest to the starting rules, and then the closest mean skills. The region is the one whose worst ping is lowest.
+Of the lineups that qualify earliest, you get the one with the most even team sizes, then the roles closest to the starting rules, then the party gap closest to them, and then the closest mean skills. The region is the one whose worst ping is lowest.
 
 **Without a size rule, a match can be one against three.** A group keeps the lineup that qualified first, however long it has waited. Under only `team_skill_gap <= 50, 500 after 10s`, players of 1000, 1200, 1200 and 600 play one against three even after an hour. This line prevents it, as does a limit of 1 if you want to allow odd groups:
 ```text
 hard team_size_gap <= 0
 ```
 
+## Friends against strangers
+Friends who queue together tend to beat strangers of equal skill. There's a limit and a handicap for that, which work alone or together. A party's size is the number of players in the group who have that party, and someone who queued alone is a party of one.
+
+**The limit.** Take the size of each team's largest party. The party gap is the highest of these minus the lowest, so it's 0 with one team.
+```text
+hard team_size = 5
+party_gap <= 1, 2 after 1m, any after 3m
+```
+| The group | Its gap | It plays after | With `hard party_gap <= 3` too |
+|-|-|-|-|
+| A party of three, a pair and five lone players | 1 | No wait | No wait |
+| Parties of five, three and two | 2 | 1m | 1m |
+| A party of five and five lone players | 4 | 3m | Never, for `party_gap` |
+
+When several lineups qualify together, "closest" is the amount by which the gap exceeds the strictest starting `party_gap` limit. All gaps within that limit are equally good, and with no limit so is every gap.
+
+**The handicap.** With these lines, each player in a party of two or three counts 20 higher, and each in a party of four or more counts 60 higher:
+```text
+hard team_size = 4
+party_bonus 2 = 20
+party_bonus 4 = 60
+team_skill_gap <= 50, 100 after 30s
+```
+If everyone's skill is 1000, a party of four against four lone players has means of 1060 and 1000, and waits 30s. Against two pairs the means are 1060 and 1020, and it plays at once.
+- A party takes the line with the largest size that it reaches, whatever the lines' order. Bonuses don't add up, and a party that reaches no line gets none.
+- The bonus counts wherever a team's mean skill does: in `team_skill_gap` and in choosing the closest means. It doesn't count in `skill_spread`.
+- The size is from 2 to 10, and each size can have one line. The bonus is from 0 to 1,000,000, and a larger party may have a smaller one.
+- A bonus isn't a limit, so it takes only `=`, and no `hard`, `any` or schedule.
+
 ## Why a group is impossible
-The measures are taken in this order: `ping`, `skill_spread`, `team_size`, `team_size_gap`, each role in the order of the `roles` line, and `team_skill_gap`. The reason is the first at which no lineup is left: none can ever meet all the rules on that measure and on those before it, together. So a group with no healer is told about the role, and not to look for closer skills.
+The measures are taken in this order: `ping`, `skill_spread`, `team_size`, `team_size_gap`, each role in the order of the `roles` line, `party_gap`, and `team_skill_gap`. The reason is the first at which no lineup is left: none can ever meet all the rules on that measure and on those before it, together. So a group with no healer is told about the role, and not to look for closer skills.
 - "Ever" means before the clock ends, about 18,000 years after zero.
 - A group with no region in common fails at `ping`, and one with fewer parties than teams fails at `team_size`, even with no such rule.
 - The order of the limits' lines makes no difference.
@@ -92,22 +123,25 @@ These hold for every group and all compiled rules. The claims are on `compile` a
 - Everyone can reach the region, and no other such region has a lower worst ping. Ties go to the lower total, and then to the first.
 - A match meets every rule as it stands at that time.
 - Each `hard` line of the text becomes a limit with the measure, operator and number that it gives. A match meets it, however long the wait.
+- Whatever the size of your party, every team in your match has one that's smaller by no more than the `party_gap` limits allow at that time, and never by more than a `hard` line says.
+- Each `party_bonus` line of the text is kept, with its size and its bonus. A team's mean counts each player's skill, and once for each player the bonus of the largest size that their party reaches.
+- A bonus changes no reason but `team_skill_gap`. With no limit on that, it never changes when a group is ready.
 - A group is ready exactly when some lineup meets the rules, whatever its teams, roles and region. So the time that it's told is the earliest there is, and it's only called impossible if no lineup would do after any wait.
 - A group that's ready stays ready, with the same lineup.
-- No lineup that qualifies as soon is better balanced, by team sizes, then roles, and then exact mean skills.
+- No lineup that qualifies as soon is better balanced, by team sizes, then roles, then party gap, and then exact mean skills.
 - An impossible group's reason is real. No lineup can ever meet the rules up to and including that measure, and no earlier measure already rules the group out.
 - Putting the compiled limits in another order never changes the reason.
 - Only a malformed group is refused.
 - No index, sum or other run-time check fails in `compile` or `evaluate`. `evaluate` also always ends, and allocates nothing, though the C++ header around it does.
 
-The proofs stop at the compiled rules, apart from `hard` lines, and at the library's edge. They don't cover running out of stack or memory.
+The proofs stop at the compiled rules, apart from `hard` and `party_bonus` lines, and at the library's edge. They don't cover running out of stack or memory.
 
-To judge what they say, read src/judge.stet for what it means to meet a rule, src/balance.stet for "better balanced", and src/written.stet for what a `hard` line means. The lemmas are in src/proofs/, and `stet doc FILE --code` prints a file without its proofs.
+To judge what they say, read src/judge.stet for what it means to meet a rule, src/balance.stet for "better balanced", and src/written.stet for what those two kinds of line mean. A party's size is in src/group.stet, and its bonus in src/bonus.stet. The lemmas are in src/proofs/, and `stet doc FILE --code` prints a file without its proofs.
 
 ## What's only tested
-tests/model.tests compares over 7,000 random cases with a model that writes its own rule text and tries every lineup. It draws numbers up to the ends of their types, steps past the end of the clock, and up to 64 roles.
-- Reading the rest of the text: the `teams`, `roles`, `regions` and `wait` lines, and rules without `hard`. Also that no rule is added which the text doesn't have, and that a limit or a `wait` line which runs into another line is refused.
-- That `compile` accepts good rules, and refuses those that no group could meet.
+tests/model.tests compares over 7,000 random cases with a model that writes its own rule text and tries every lineup. It draws numbers up to the ends of their types, steps past the end of the clock, up to 64 roles, party gap limits and bonuses.
+- Reading the rest of the text: the `teams`, `roles`, `regions` and `wait` lines, and limits without `hard`. Also that no rule or bonus is added which the text doesn't have, and that a limit or a `wait` line which runs into another line is refused.
+- That `compile` accepts good rules, and refuses a size's second `party_bonus` line, and rules that no group could meet.
 - That reordering the limits' lines in the text gives the same reason, since the proof starts from the compiled limits.
 - The order of the teams' numbers, how roles are spread where the rules leave a choice, and the wording of errors.
 - The C++ header, sharing rules between threads, and that calls fit in 1.1 MB of stack.
@@ -124,3 +158,5 @@ An impossible group needs up to seven more searches, to find its reason:
 | Five-a-side, with three to five roles | 0.04 to 0.16 ms | 0.4 ms |
 | Five-a-side, with limits on 64 roles | 0.2 ms | 3 ms |
 | Teams of any size, with limits on 64 roles | 0.2 to 0.8 ms | 12 ms |
+
+With a `party_gap` limit and bonuses, a random five-a-side group takes 10 to 30 µs if it's ready or told to wait, and 20 to 60 µs if it's impossible. The slowest that we found take 0.25 ms. With limits on 64 roles as well, a random impossible group takes about 0.2 ms five-a-side, and 1 ms with four teams of any size. Rules that have neither line spend no time on parties' sizes.

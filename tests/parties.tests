@@ -111,3 +111,12 @@ test "the largest bonus on the highest skill is exact" {
   lines = "party_bonus 2 = 1000000\nparty_bonus 10 = 0\nteam_skill_gap <= {gap - 1}, {gap} after 1s"
   expect verdict(lines, players) == :wait_until(at(1s))
 }
+
+test "the examples in README.md get the times that it gives" {
+  players = party(1, 3) + party(2, 2) + alone([1000; 5])
+  expect verdict(five_a_side + each("", "\nhard party_gap <= 3"), players) is :ready(_)
+
+  lines = "hard team_size = 4\nparty_bonus 2 = 20\nparty_bonus 4 = 60\nteam_skill_gap <= 50, 100 after 30s"
+  expect verdict(lines, party(1, 4) + alone([1000; 4])) == :wait_until(at(30s))
+  expect teams_for(lines, party(1, 4) + party(2, 2) + party(3, 2)) == "00001111"
+}
