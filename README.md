@@ -115,6 +115,7 @@ The measures are taken in this order: `ping`, `skill_spread`, `team_size`, `team
 - "Ever" means before the clock ends, about 18,000 years after zero.
 - A group with no region in common fails at `ping`, and one with fewer parties than teams fails at `team_size`, even with no such rule.
 - The order of the limits' lines makes no difference.
+- Only rules with a `party_gap` line give that reason. A C++ `switch` that lists every `Measure` needs a case for it to stay quiet under `-Wswitch`.
 
 ## What's proved
 These hold for every group and all compiled rules. The claims are on `compile` and `evaluate` in fair_match.stet, and in laws.stet.
