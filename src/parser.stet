@@ -4,7 +4,10 @@ part proofs/words
 
 import time
 import ./bonus { Bonus, Bonuses, PartySize, max_bonus }
-import ./rulebook { GroupWait, Measure, Role, Rule, Rulebook, TeamCount, max_players, max_roles }
+import ./rulebook {
+  GroupWait, Margin, Measure, Preference, Role, Rule, Rulebook, TeamCount, max_margin, max_players,
+  max_roles,
+}
 import ./schedule { Bound, Schedule, Step, endless }
 import ./written
 
@@ -25,6 +28,7 @@ type Draft {
   team_count: TeamCount? = none,
   roles: List<Text> = [],
   regions: List<Text> = [],
+  preference: Preference? = none,
   group_wait: GroupWait? = none,
   rules: List<Rule> = [],
   bonuses: Bonuses = Bonuses(),
@@ -65,6 +69,7 @@ pub fn parse(text: Str) -> Rulebook fails BadRules {
     team_count,
     roles: draft.roles,
     regions: draft.regions,
+    preference: draft.preference,
     group_wait: draft.group_wait else :shortest,
     rules: draft.rules,
     bonuses: draft.bonuses,
@@ -134,6 +139,10 @@ fn Draft.read_line(edit self, line: Str) {
       if not @regions.is_empty() { fail repeated(keyword) }
       @regions = parse_names(rest)
     }
+    "prefer_region" => {
+      if @preference is not none { fail repeated(keyword) }
+      @preference = parse_preference(rest, @regions)
+    }
     "wait" => {
       if @group_wait is not none { fail repeated(keyword) }
       group_wait = GroupWait.from_name(rest) else fail expected("`shortest` or `longest`", rest)
@@ -194,6 +203,24 @@ fn read_bonus(text: Str, edit bonuses: Bonuses) {
   bonuses.put(size, bonus)
 }
 
+// Reads what follows `prefer_region`, such as "frankfurt = 20".
+fn parse_preference(text: Str, regions: [Text]) -> Preference {
+  (name, rest) = first_word(text)
+  region = regions.find_where(each => each == name)
+    else fail expected("a region from an earlier `regions` line", name)
+  (operator, margin_text) = first_word(rest)
+  if operator != "=" { fail expected("`=`", operator) }
+  if margin_text.has(',') {
+    fail BadLine { reason: "a margin can't change with waiting" }
+  }
+
+  margin =
+    parse_margin(margin_text) else fail expected("a margin from 0 to {max_margin}", margin_text)
+  Preference { region, margin }
+}
+
+fn parse_margin(text: Str) -> Margin? { Margin.of(try text.to_int()) }
+
 fn parse_party_size(text: Str) -> PartySize? { PartySize.of(try text.to_int()) }
 
 fn parse_bonus(text: Str) -> Bonus? { Bonus.of(try text.to_int()) }
@@ -248,6 +275,7 @@ fn parse_measure(text: Str, roles: [Text]) -> (Measure, Str) {
       (:role(role), comparison)
     }
     "party_bonus" => fail BadLine { reason: "a bonus isn't a limit, so it can't be `hard`" }
+    "prefer_region" => fail BadLine { reason: "a preference isn't a limit, so it can't be `hard`" }
     else => fail expected("a rule", keyword)
   }
 }

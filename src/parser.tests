@@ -15,6 +15,7 @@ test "the heading names the teams, roles and regions" {
     team_count: 2,
     roles: ["tank", "healer"],
     regions: ["eu", "us"],
+    preference: none,
     group_wait: :shortest,
     rules: [],
     bonuses: Bonuses(),
@@ -93,6 +94,41 @@ test "a party takes the line with the largest size that it reaches, whatever the
     == [0, 0, 1_000_000, 1_000_000, 60, 60, 60, 60, 60, 0]
 }
 
+test "a preference comes anywhere after the `regions` line" {
+  margin: Margin = each(0, 20, 1000)
+  line = "prefer_region us = {margin}  # Ours.\n"
+  text =
+    each(heading + line, "regions eu us\n{line}teams 2\nroles tank", "{heading}ping <= 9\n{line}")
+  expect parse(text).preference == Preference { region: 1, margin }
+  expect refusal("teams 2\nroles tank\n{line}regions eu us")
+    == "line 3: expected a region from an earlier `regions` line, not `us`"
+}
+
+test line_refusal {
+  "prefer_region tokyo = 20" => "expected a region from an earlier `regions` line, not `tokyo`"
+  "prefer_region = 20"       => "expected a region from an earlier `regions` line, not `=`"
+  "prefer_region"            => "expected a region from an earlier `regions` line"
+}
+
+test line_refusal {
+  "prefer_region eu"                   => "expected `=`"
+  "prefer_region eu <= 20"             => "expected `=`, not `<=`"
+  "prefer_region eu us = 20"           => "expected `=`, not `us`"
+  "prefer_region eu ="                 => "expected a margin from 0 to 1000"
+  "prefer_region eu = -1"              => "expected a margin from 0 to 1000, not `-1`"
+  "prefer_region eu = 1001"            => "expected a margin from 0 to 1000, not `1001`"
+  "prefer_region eu = 2.5"             => "expected a margin from 0 to 1000, not `2.5`"
+  "prefer_region eu = any"             => "expected a margin from 0 to 1000, not `any`"
+  "prefer_region eu = 20 after 1m"     => "expected a margin from 0 to 1000, not `20 after 1m`"
+  "prefer_region eu = 20, 40 after 1m" => "a margin can't change with waiting"
+  "hard prefer_region eu = 20"         => "a preference isn't a limit, so it can't be `hard`"
+}
+
+test "there's one preference, even if the second is the same" {
+  lines = "prefer_region eu = 20\nprefer_region {each("us = 10", "eu = 20")}"
+  expect refusal(heading + lines) == "line 5: `prefer_region` appears twice"
+}
+
 test refusal {
   ""                           => "there's no `teams` line"
   "teams 1"                    => "there's no `roles` line"
@@ -129,6 +165,7 @@ const first_lines: List<Text> = [
   "ping <= 5",
   "ping <= 5, 6 after 1s",
   "party_bonus 2 = 20",
+  "prefer_region eu = 20",
   "",
 ]
 
@@ -178,6 +215,7 @@ test "whichever line break is lost, the rules are refused" {
     "regions eu",
     "wait {each(GroupWait.all).name}",
     "party_bonus 2 = 20",
+    "prefer_region eu = 20",
   ]
   all = lines + limit_lines
   (first, second) = (each(all), each(all))
@@ -224,6 +262,8 @@ test "any text is read or refused" (text: Text) {
         "ping <= 1, 2 after ",
         "party_bonus ",
         "party_bonus 2 = ",
+        "prefer_region ",
+        "prefer_region eu = ",
       )
       + text
   )

@@ -53,10 +53,19 @@ pub spec fn Rule.is_well_formed(self, role_count: Size) -> Bool {
 // Which player's wait counts as the group's.
 pub type GroupWait = shortest | longest
 
+pub const max_margin = 1000
+
+// The most milliseconds that playing in the preferred region may add to a match's worst ping.
+pub type Margin = Int where 0 <= it <= max_margin
+
+// The region is a position in the rulebook's list of regions.
+pub data Preference { region: Size, margin: Margin }
+
 pub data Rulebook {
   team_count: TeamCount,
   roles: List<Text>,
   regions: List<Text>,
+  preference: Preference?,
   group_wait: GroupWait,
   // All of these have to hold, including several on one measure.
   rules: List<Rule>,
