@@ -116,8 +116,12 @@ export fn Rules.evaluate(self, players: [Player], now: Moment) -> Verdict fails 
     is_playable(@book, players, lineup) and judge.meets_rules(@book, players, lineup, now)
   }
 
+  // The match is in the best region by ping, unless the preferred one will do.
   claim if succeeds and result is :ready(lineup) {
-    region.is_best(players, @book.regions.size, lineup.region)
+    any best in 0..@book.regions.size {
+      region.is_best(players, @book.regions.size, best)
+        and region.is_chosen(@book, players, best, now, lineup.region)
+    }
   }
 
   // If any lineup at all meets the rules, the group is ready.
@@ -137,7 +141,11 @@ export fn Rules.evaluate(self, players: [Player], now: Moment) -> Verdict fails 
 
   group.validate(@book, players)
   match @plan(players) {
-    :from(start, lineup) => if now >= start { :ready(lineup) } else { :wait_until(start) }
+    :from(start, lineup) => {
+      if now < start { return :wait_until(start) }
+      server = region.apply_preference(@book, players, lineup.region, now)
+      :ready(Lineup { ..lineup, region: server })
+    }
     :blocked_by(measure) => :impossible(measure)
     :no_lineup_within(time_left) => :impossible(@team_obstacle(players, time_left))
   }
@@ -232,7 +240,8 @@ type Plan =
   // The rules on teams allow nothing in the time that's left. It takes more searches to say why.
   | no_lineup_within(Duration)
 
-// This isn't told the time, which is why waiting can't cost a group its match.
+// This isn't told the time, which is why waiting can't cost a group its match. Nor does it look at
+// the preferred region, which is why that can't change a group's teams, roles, time or reason.
 fn Rules.plan(self, players: [Player]) -> Plan {
   require 1 <= players.size <= max_players, players.all(player => player.roles != 0)
   proved require group.is_valid(@book, players)

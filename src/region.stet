@@ -1,7 +1,8 @@
 // Chooses where a group's server should be.
 
-import ./group { Player }
-import ./rulebook { max_players }
+import ./group { Player, waiting_since }
+import ./judge { longest_wait }
+import ./rulebook { Rulebook, max_players }
 
 pub data Choice { region: Size, worst_ping: u32, total_ping: Int }
 
@@ -58,6 +59,42 @@ pub fn best_region(players: [Player], region_count: Size) -> Choice? {
   }
 
   best
+}
+
+// Whether a match at `now` belongs in `region`, given the group's best region by ping alone.
+pub spec fn is_chosen(
+  book: Rulebook,
+  players: [Player],
+  best: Size,
+  now: Moment,
+  region: Size,
+) -> Bool {
+  require players.size >= 1
+
+  preference = book.preference else return region == best
+  worst = worst_ping(players, preference.region)
+  is_usable = is_reachable(players, preference.region)
+    and worst <= worst_ping(players, best) + preference.margin
+    and book.allows(:ping, :at_most, worst, now - waiting_since(players, book.group_wait))
+
+  region == if is_usable { preference.region } else { best }
+}
+
+// Returns the region for a match that could be played in `best` at `now`.
+pub fn apply_preference(book: Rulebook, players: [Player], best: Size, now: Moment) -> Size {
+  require 1 <= players.size <= max_players
+  proved require is_reachable(players, best), now >= waiting_since(players, book.group_wait)
+  claim is_chosen(book, players, best, now, result)
+
+  preference = book.preference else return best
+  preferred = measure(players, preference.region) else return best
+  nearest = measure(players, best) else panic("everyone can reach the best region")
+  if Int(preferred.worst_ping) - nearest.worst_ping > preference.margin { return best }
+
+  // A preference never breaks a ping limit, and nobody waits for one to loosen for its sake.
+  wait = min(now - waiting_since(players, book.group_wait), longest_wait)
+  if book.wait_for_bound(:ping, :at_most, preferred.worst_ping) > wait { return best }
+  preferred.region
 }
 
 fn Choice.beats(self, other: Choice) -> Bool {
