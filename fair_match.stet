@@ -116,11 +116,11 @@ export fn Rules.evaluate(self, players: [Player], now: Moment) -> Verdict fails 
     is_playable(@book, players, lineup) and judge.meets_rules(@book, players, lineup, now)
   }
 
-  // The match is in the best region by ping, unless the preferred one will do.
+  // The match is in the best region by ping, unless the preferred one will do from the start.
   claim if succeeds and result is :ready(lineup) {
-    any best in 0..@book.regions.size {
+    judge.start_time(@book, players, lineup) is some(start) and any best in 0..@book.regions.size {
       region.is_best(players, @book.regions.size, best)
-        and region.is_chosen(@book, players, best, now, lineup.region)
+        and region.is_chosen(@book, players, best, start, lineup.region)
     }
   }
 
@@ -143,7 +143,7 @@ export fn Rules.evaluate(self, players: [Player], now: Moment) -> Verdict fails 
   match @plan(players) {
     :from(start, lineup) => {
       if now < start { return :wait_until(start) }
-      server = region.apply_preference(@book, players, lineup.region, now)
+      server = region.apply_preference(@book, players, lineup.region, start)
       :ready(Lineup { ..lineup, region: server })
     }
     :blocked_by(measure) => :impossible(measure)

@@ -3,19 +3,11 @@
 
 part of fair_match
 
-// A group that's ready stays ready, with the same teams and roles. Its region is the same too,
-// unless a ping limit had been keeping it from the preferred one.
+// A group that's ready stays ready, with the same lineup.
 pub proof fn waiting_keeps_a_match(rules: Rules, players: [Player], now: Moment, later: Moment) {
   require later >= now
   claim if rules.evaluate(players, now) returns :ready(lineup) {
-    rules.evaluate(players, later) is :ready(kept)
-      and kept.seats == lineup.seats
-      and if kept.region != lineup.region {
-        worst = region.worst_ping(players, kept.region)
-        wait = now - group.waiting_since(players, rules.book.group_wait)
-        rules.book.preference?.region == kept.region
-          and not rules.book.allows(:ping, :at_most, worst, wait)
-      }
+    rules.evaluate(players, later) == :ready(lineup)
   }
 }
 

@@ -61,12 +61,12 @@ pub fn best_region(players: [Player], region_count: Size) -> Choice? {
   best
 }
 
-// Whether a match at `now` belongs in `region`, given the group's best region by ping alone.
+// Whether a group that first qualifies at `start` belongs in `region`, given its best one by ping.
 pub spec fn is_chosen(
   book: Rulebook,
   players: [Player],
   best: Size,
-  now: Moment,
+  start: Moment,
   region: Size,
 ) -> Bool {
   require players.size >= 1
@@ -75,16 +75,16 @@ pub spec fn is_chosen(
   worst = worst_ping(players, preference.region)
   is_usable = is_reachable(players, preference.region)
     and worst <= worst_ping(players, best) + preference.margin
-    and book.allows(:ping, :at_most, worst, now - waiting_since(players, book.group_wait))
+    and book.allows(:ping, :at_most, worst, start - waiting_since(players, book.group_wait))
 
   region == if is_usable { preference.region } else { best }
 }
 
-// Returns the region for a match that could be played in `best` at `now`.
-pub fn apply_preference(book: Rulebook, players: [Player], best: Size, now: Moment) -> Size {
+// Returns the region for a group that first qualifies at `start`, in its `best` region by ping.
+pub fn apply_preference(book: Rulebook, players: [Player], best: Size, start: Moment) -> Size {
   require 1 <= players.size <= max_players
-  proved require is_reachable(players, best), now >= waiting_since(players, book.group_wait)
-  claim is_chosen(book, players, best, now, result)
+  proved require is_reachable(players, best), start >= waiting_since(players, book.group_wait)
+  claim is_chosen(book, players, best, start, result)
 
   preference = book.preference else return best
   preferred = measure(players, preference.region) else return best
@@ -92,7 +92,7 @@ pub fn apply_preference(book: Rulebook, players: [Player], best: Size, now: Mome
   if Int(preferred.worst_ping) - nearest.worst_ping > preference.margin { return best }
 
   // A preference never breaks a ping limit, and nobody waits for one to loosen for its sake.
-  wait = min(now - waiting_since(players, book.group_wait), longest_wait)
+  wait = min(start - waiting_since(players, book.group_wait), longest_wait)
   if book.wait_for_bound(:ping, :at_most, preferred.worst_ping) > wait { return best }
   preferred.region
 }

@@ -83,19 +83,19 @@ test "a preference never breaks a ping limit that doesn't loosen" {
 
 const loosening = "prefer_region frankfurt = 20\nping <= 40, 60 after 30s"
 
-test "a group plays at once in its nearest region, until the limit allows the preferred one" {
-  expect region_for(loosening, duel(near_london), each(0s, 30s - 1us)) == "london"
-  expect region_for(loosening, duel(near_london), each(30s, 1h)) == "frankfurt"
-}
+test "a group doesn't wait for the limit to allow the preferred region, or move when it does" {
+  expect region_for(loosening, duel(near_london), each(0s, 30s - 1us, 30s, 1h)) == "london"
 
-test "a group waits only until the limit allows its nearest region" {
   lines = "{loosening}\nping <= 20, any after 10s"
   expect verdict(lines, duel(near_london)) == :wait_until(at(10s))
-  expect region_for(lines, duel(near_london), 10s) == "london"
+  expect region_for(lines, duel(near_london), each(10s, 1h)) == "london"
 }
 
-test "the limit on the preferred region goes by the group's wait" {
-  players = duel(near_london, second_queued: 10s)
-  expect region_for(loosening, players, 30s) == "london"
-  expect region_for("{loosening}\nwait longest", players, 30s) == "frankfurt"
+test "a group that has to wait anyway gets the preferred region if the limit allows it by then" {
+  (wait, region) = each((29s, "london"), (30s, "frankfurt"))
+  (counted, since) = each(("shortest", 10s), ("longest", 0s))
+  players = duel(near_london, skill_gap: 200, second_queued: 10s)
+  lines = "{loosening}\nwait {counted}\nteam_skill_gap <= 100, 300 after {wait}"
+  expect verdict(lines, players) == :wait_until(at(since + wait))
+  expect region_for(lines, players, each(since + wait, 1h)) == region
 }
