@@ -52,12 +52,15 @@ fn Limit.text(self, step_length: Duration) -> Text {
 
 data Bonus { size: Int, amount: Int }
 
+data Preference { region: Int, margin: Int }
+
 data World {
   team_count: Int,
   role_count: Int,
   // The few roles that players accept and limits name. The rest only take up positions.
   popular_roles: List<Role>,
   region_count: Int,
+  preference: Preference?,
   counts_longest_wait: Bool,
   step_length: Duration,
   limits: List<Limit>,
@@ -71,6 +74,10 @@ fn World.text(self) -> Text {
   if @counts_longest_wait { text.add("\nwait longest") }
   for limit in @limits { text.add("\n" + limit.text(@step_length)) }
   for bonus in @bonuses { text.add("\nparty_bonus {bonus.size} = {bonus.amount}") }
+  if @preference is some(Preference { region, margin }) {
+    text.add("\nprefer_region r{region} = {margin}")
+  }
+
   text
 }
 
@@ -191,6 +198,12 @@ fn World.best_site(self, players: [Player], step: Int) -> Site? {
   List.filled_by(@region_count, at => at).filter_map(at => @site(players, at, step)).min()
 }
 
+fn World.chosen_site(self, players: [Player], best: Site, step: Int) -> Site {
+  preference = @preference else return best
+  preferred = @site(players, preference.region, step) else return best
+  if preferred.0 <= best.0 + preference.margin { preferred } else { best }
+}
+
 // Lists the splits, with the teams numbered in the order that they first appear.
 fn all_splits(player_count: Int, team_count: Int) -> List<List<Int>> {
   if player_count == 0 { return [[]] }
@@ -227,7 +240,7 @@ fn World.first_match(self, players: [Player]) -> Answer? {
 
 fn World.expect_as_good(self, players: [Player], lineup: Lineup, best: Answer) {
   seats = lineup.seats[..players.size]
-  expect @site(players, lineup.region, best.step) == best.site
+  expect @site(players, lineup.region, best.step) == @chosen_site(players, best.site, best.step)
   expect @score(players, seats.map(seat => Int(seat.team)), best.step) == best.score
   for at, seat in seats {
     expect players[at].roles & (u64(1) << seat.role) != 0
@@ -359,6 +372,13 @@ fn random_bonuses(edit rng: Rng, scale: Scale) -> List<Bonus> {
   bonuses
 }
 
+// Half of the worlds have none. A margin is often just enough for some region, or just too little.
+fn random_preference(edit rng: Rng, scale: Scale, region_count: Int) -> Preference? {
+  if rng.chance(0.5) { return none }
+  margin = (rng.below(8) * scale.ping - rng.below(2)).clamp(0, 1000)
+  Preference { region: rng.below(region_count), margin }
+}
+
 fn random_world(edit rng: Rng, scale: Scale, player_count: Int, team_count: Int) -> World {
   role_count = pick(edit rng, [1, 2, 3, 4, 33, 64])
   positions: List<Role> = [0, 1, 2, 3, 8, 16, 31, 32, 33, 63]
@@ -387,11 +407,13 @@ fn random_world(edit rng: Rng, scale: Scale, player_count: Int, team_count: Int)
     }
   }
 
+  region_count = rng.between(1, 3)
   World {
     team_count,
     role_count,
     popular_roles,
-    region_count: rng.between(1, 3),
+    region_count,
+    preference: random_preference(edit rng, scale, region_count),
     counts_longest_wait: rng.chance(0.5),
     // The longest puts the third step just before or just after the end of the clock.
     step_length: pick(edit rng, [1us, 1s, 1s, 1000 * 365 * 24h, last_microsecond * 1us / 3]),
@@ -457,9 +479,12 @@ fn compare(seed: Int, player_count: Int, team_count: Int, friend_count: Size = 0
 
   start = since + best.step * world.step_length
   for now in [since - 1h, start - 1us] { expect rules.evaluate(players, now) == :wait_until(start) }
+
+  indifferent = fair_match.compile(World { ..world, preference: none }.text())
   for now in [start, start + 1h] {
     :ready(lineup) = rules.evaluate(players, now) else panic("seed {seed} should be ready")
     world.expect_as_good(players, lineup, best)
+    expect indifferent.evaluate(players, now) == :ready(Lineup { ..lineup, region: best.site.2 })
   }
 
   if best.step == 0 { :at_once } else { :later }
