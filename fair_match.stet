@@ -141,10 +141,13 @@ export fn Rules.evaluate(self, players: [Player], now: Moment) -> Verdict fails 
 
   group.validate(@book, players)
   match @plan(players) {
-    :from(start, lineup) => {
+    :from(start, planned) => {
       if now < start { return :wait_until(start) }
-      server = region.apply_preference(@book, players, lineup.region, start)
-      :ready(Lineup { ..lineup, region: server })
+      server = region.apply_preference(@book, players, planned.region, start)
+      lineup = Lineup { ..planned, region: server }
+      proof moving_keeps_the_start(@book, players, planned, start, lineup)
+      proof moving_keeps_the_balance(@book, players, planned, lineup)
+      :ready(lineup)
     }
     :blocked_by(measure) => :impossible(measure)
     :no_lineup_within(time_left) => :impossible(@team_obstacle(players, time_left))
