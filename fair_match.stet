@@ -3,7 +3,12 @@
 
 pub module
 
-part laws, src/reasons, src/proofs/parties, src/proofs/plans, src/proofs/stages
+part laws
+part src/reasons
+part src/proofs/parties
+part src/proofs/plans
+part src/proofs/preference
+part src/proofs/stages
 
 import ./src/balance
 import ./src/casting

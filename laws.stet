@@ -1,5 +1,5 @@
 // What holds of a group's verdicts as time passes, and as its rules are reordered or given
-// other bonuses.
+// other bonuses or a preferred region.
 
 part of fair_match
 
@@ -188,6 +188,58 @@ pub proof fn a_bonus_changes_no_other_reason(
   if rules.evaluate(players, now) returns :impossible(reason) and reason is not :team_skill_gap {
     reasons_ignore_bonuses(rules.book, other.book, players, reason)
     a_reason_is_always_given(other, players, now, reason)
+  }
+}
+
+// Nobody's ping is more than the margin above the worst that there'd be with no preference, and a
+// match only moves to the preferred region.
+pub proof fn a_preference_costs_at_most_its_margin(
+  rules: Rules,
+  indifferent: Rules,
+  players: [Player],
+  now: Moment,
+) {
+  require indifferent.book == Rulebook { ..rules.book, preference: none }
+  claim if rules.evaluate(players, now) returns :ready(lineup)
+      and indifferent.evaluate(players, now) returns :ready(usual)
+      and lineup.region != usual.region {
+    rules.book.preference is some(preference)
+      and lineup.region == preference.region
+      and every player in players {
+        player.ping(lineup.region) is some(ping)
+          and ping <= region.worst_ping(players, usual.region) + preference.margin
+      }
+  }
+}
+
+// A preference never changes a group's teams, roles, time or reason.
+pub proof fn a_preference_changes_only_the_region(
+  text: Str,
+  other_text: Str,
+  players: [Player],
+  now: Moment,
+) {
+  claim if compile(text) returns rules
+      and compile(other_text) returns indifferent
+      and indifferent.book == (Rulebook { ..rules.book, preference: none })
+      and indifferent.evaluate(players, now) returns verdict {
+    match verdict {
+      :ready(usual) =>
+        rules.evaluate(players, now) is :ready(lineup) and lineup.seats == usual.seats
+      else => rules.evaluate(players, now) == verdict
+    }
+  }
+
+  if compile(text) returns rules
+      and compile(other_text) returns indifferent
+      and indifferent.book == (Rulebook { ..rules.book, preference: none })
+      and indifferent.evaluate(players, now) returns verdict {
+    prove identical(indifferent.team_rules, rules.team_rules)
+    plans_ignore_the_preference(rules, indifferent, players)
+    if verdict is :impossible(reason) {
+      reasons_ignore_the_preference(indifferent.book, rules.book, players, reason)
+      a_reason_is_always_given(rules, players, now, reason)
+    }
   }
 }
 
