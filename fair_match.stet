@@ -63,6 +63,13 @@ export fn compile(text: Str) -> Rules fails BadRules {
     }
   }
 
+  // A `prefer_region` line is kept, with the region and the margin that it gives.
+  claim if succeeds {
+    every line in text.trim_prefix("\u{feff}").lines() {
+      written.keeps_preference_line(result.book.preference, result.book.regions, line)
+    }
+  }
+
   book = parser.parse(text)
   team_rules = TeamRules(book)
   stages = list_stages(book, team_rules)

@@ -49,6 +49,12 @@ pub fn parse(text: Str) -> Rulebook fails BadRules {
     }
   }
 
+  claim if succeeds {
+    every line in text.trim_prefix("\u{feff}").lines() {
+      written.keeps_preference_line(result.preference, result.regions, line)
+    }
+  }
+
   var draft = Draft {}
 
   // Some editors begin a file with a byte order mark.
@@ -116,6 +122,12 @@ fn Draft.read_line(edit self, line: Str) {
   claim keeps_bonuses(old @bonuses, @bonuses)
   claim if succeeds and words.size > 0 and words[0] == "party_bonus" {
     written.has_bonus(@bonuses, words[1..])
+  }
+
+  claim (old @regions).is_prefix_of(@regions)
+  claim old @preference is none or @preference == old @preference
+  claim if succeeds and words.size > 0 and words[0] == "prefer_region" {
+    written.names_preference(words[1..], @regions, @preference)
   }
 
   (keyword, rest) = first_word(line)
@@ -205,6 +217,8 @@ fn read_bonus(text: Str, edit bonuses: Bonuses) {
 
 // Reads what follows `prefer_region`, such as "frankfurt = 20".
 fn parse_preference(text: Str, regions: [Text]) -> Preference {
+  claim if succeeds { written.names_preference(text.word_list(), regions, result) }
+
   (name, rest) = first_word(text)
   region = regions.find_where(each => each == name)
     else fail expected("a region from an earlier `regions` line", name)
@@ -216,6 +230,7 @@ fn parse_preference(text: Str, regions: [Text]) -> Preference {
 
   margin =
     parse_margin(margin_text) else fail expected("a margin from 0 to {max_margin}", margin_text)
+  proof is_one_word(margin_text)
   Preference { region, margin }
 }
 

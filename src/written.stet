@@ -1,8 +1,8 @@
-// Says what a `hard` line and a `party_bonus` line mean, from their words alone, so that claims can
-// tie a rulebook to the text that its author wrote. The parser shares no code with it.
+// Says what `hard`, `party_bonus` and `prefer_region` lines mean, from their words alone, so that
+// claims can tie a rulebook to the text that its author wrote. The parser shares no code with it.
 
 import ./bonus { Bonuses }
-import ./rulebook { Measure, Rule, max_players }
+import ./rulebook { Measure, Preference, Rule, max_players }
 import ./schedule { Bound }
 
 pub type Word = List<u8>
@@ -70,4 +70,24 @@ pub spec fn has_bonus(bonuses: Bonuses, words: [Word]) -> Bool {
 pub spec fn keeps_bonus_line(bonuses: Bonuses, line: [u8]) -> Bool {
   words = line.cut('#').0.word_list()
   if words.size > 0 and words[0] == "party_bonus" { has_bonus(bonuses, words[1..]) } else { true }
+}
+
+// Whether words such as `frankfurt = 20` give the preference's region and its margin.
+pub spec fn names_preference(words: [Word], regions: [Text], preference: Preference?) -> Bool {
+  Preference { region, margin } = preference else return false
+  words.size == 3
+    and region < regions.size
+    and words[0] == regions[region]
+    and words[1] == "="
+    and parsed_int(words[2]) == margin
+}
+
+// Whether the rules have the preference that this line states, if it states one.
+pub spec fn keeps_preference_line(preference: Preference?, regions: [Text], line: [u8]) -> Bool {
+  words = line.cut('#').0.word_list()
+  if words.size > 0 and words[0] == "prefer_region" {
+    names_preference(words[1..], regions, preference)
+  } else {
+    true
+  }
 }
