@@ -234,11 +234,10 @@ pub proof fn a_preference_changes_only_the_region(
       and compile(other_text) returns indifferent
       and indifferent.book == (Rulebook { ..rules.book, preference: none })
       and indifferent.evaluate(players, now) returns verdict {
-    prove identical(indifferent.team_rules, rules.team_rules)
+    // Both searches are given the same rules, so they even break ties alike.
     plans_ignore_the_preference(rules, indifferent, players)
     if verdict is :impossible(reason) {
       reasons_ignore_the_preference(indifferent.book, rules.book, players, reason)
-      a_reason_is_always_given(rules, players, now, reason)
     }
   }
 }

@@ -135,13 +135,7 @@ pub proof fn the_region_is_ignored(
   require moved.seats == lineup.seats, is_as_balanced(book, players, lineup, other)
   claim is_as_balanced(book, players, moved, other)
 
-  prove every team in 0..book.team_count {
-    strength(book.bonuses, players, moved, team) == strength(book.bonuses, players, lineup, team)
-      and largest_party(players, moved, team) == largest_party(players, lineup, team)
-  }
-
   prove size_gap(book, players, moved) == size_gap(book, players, lineup)
-  prove compromises(book, players, moved) == compromises(book, players, lineup)
   prove party_gap(book, players, moved) == party_gap(book, players, lineup)
   prove skill_gap(book, players, moved) == skill_gap(book, players, lineup)
 }

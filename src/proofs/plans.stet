@@ -214,6 +214,7 @@ proof fn moving_keeps_the_start(
     prove if now >= start { wait >= waited(book, players, start) }
   }
 
+  // The new region is allowed no sooner than the best one, and no later than the start.
   rules_are_in_two_parts(book, players, planned, start)
   no_region_is_sooner(book, players, planned.region)
   prove wait_for_region(book, players, planned.region)
