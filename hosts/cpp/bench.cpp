@@ -88,6 +88,8 @@ void measure(const std::string& name, const Rules& rules, int group_count, int f
 
 int main() {
   measure("five a side", Rules(five_a_side), 20000);
+  measure("five a side, a preferred region",
+          Rules(std::string(five_a_side) + "prefer_region c = 10"), 20000);
   measure("five a side, 1,000 steps", Rules(with_ramps()), 5000);
   for (int roles : {3, int(fair_match_max_roles)}) {
     for (int teams : {1, 2, 3, 4, 5, 6, 10}) {

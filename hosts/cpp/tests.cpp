@@ -162,6 +162,16 @@ void a_party_has_its_bonus() {
   assert(is_expected_match(rules.evaluate(four_players(), 5s)));
 }
 
+void the_preferred_region_has_its_margin() {
+  // The worst pings are 30 in eu, and 90 in us.
+  std::vector<Player> players = four_players();
+  players[1].pings[0] = ping(30);
+  const Rules enough(std::string(doubles) + "prefer_region us = 60");
+  assert(is_expected_match(enough.evaluate(players, 45s)));
+  const Rules too_little(std::string(doubles) + "prefer_region us = 59");
+  assert(std::get<Ready>(too_little.evaluate(players, 45s)).region == 0);
+}
+
 void each_reason_keeps_its_name() {
   const std::vector<Player> players = {
       {std::nullopt, 0, 0s, healer, {ping(10)}},
@@ -326,6 +336,7 @@ int main() {
   a_group_can_hold_what_converts_to_players(rules);
   an_impossible_group_gets_a_reason(rules);
   a_party_has_its_bonus();
+  the_preferred_region_has_its_margin();
   each_reason_keeps_its_name();
   the_largest_numbers_arrive_whole();
   the_deepest_calls_fit_the_promised_stack();
