@@ -52,6 +52,7 @@ Bad rules or a malformed group throw `fair_match::Error`. Threads can share one 
 teams 2                       # 1 to 10
 roles tank healer damage      # 1 to 64, before any rule about a role
 regions frankfurt virginia
+prefer_region frankfurt = 20  # Optional. See "Preferring a region".
 wait shortest                 # Optional. `longest` counts from the first player to queue.
 
 team_size >= 5, 4 after 3m                      # Players on each team.
@@ -74,7 +75,7 @@ hard ping <= 150
 - Each rule has its own line, which ends with LF or CR LF. Any other line break inside a line is an error.
 - If a line runs into a `roles` or `regions` line, only two things are caught there: an operator, and `wait` followed by `shortest` or `longest`. Any other words are read as names.
 
-Of the lineups that qualify earliest, you get the one with the most even team sizes, then the roles closest to the starting rules, then the party gap closest to them, and then the closest mean skills. The region is the one whose worst ping is lowest.
+Of the lineups that qualify earliest, you get the one with the most even team sizes, then the roles closest to the starting rules, then the party gap closest to them, and then the closest mean skills. The region is the one whose worst ping is lowest, unless you prefer another.
 
 **Without a size rule, a match can be one against three.** A group keeps the lineup that qualified first, however long it has waited. Under only `team_skill_gap <= 50, 500 after 10s`, players of 1000, 1200, 1200 and 600 play one against three even after an hour. This line prevents it, as does a limit of 1 if you want to allow odd groups:
 ```text
@@ -110,6 +111,26 @@ If everyone's skill is 1000, a party of four against four lone players has means
 - The size is from 2 to 10, and each size can have one line. The bonus is from 0 to 1,000,000, and a larger party may have a smaller one.
 - A bonus isn't a limit, so it takes only `=`, and no `hard`, `any` or schedule.
 
+## Preferring a region
+If your servers are cheapest in one region, name it, with a margin in milliseconds:
+```text
+regions frankfurt london virginia
+prefer_region frankfurt = 20
+```
+Take the region that a group would get without that line. It plays in the preferred region instead if everyone can reach it, and its worst ping there is no more than the margin higher.
+
+| The worst ping in frankfurt | In london | The group plays in |
+|-|-|-|
+| 50 | 30 | frankfurt |
+| 51 | 30 | london |
+| Someone has no route | 30 | london |
+
+- Only the two worst pings are compared. So one player's own ping may rise by more than the margin, and with a margin of 0 the preferred region wins a tie.
+- A preference never changes a group's teams, roles, time or reason.
+- There can be one such line, anywhere after the `regions` line. The margin is a whole number from 0 to 1000. It takes only `=`, and no `hard`, `any` or schedule.
+
+**The `ping` limits come first.** They have to allow the preferred region by the time that the group first qualifies. Under `ping <= 40, 60 after 30s`, the first group above plays at once in london. It still gets london if you propose it after an hour, since a group keeps the lineup that qualified first. If another rule makes it wait 30s anyway, it plays in frankfurt.
+
 ## Why a group is impossible
 The measures are taken in this order: `ping`, `skill_spread`, `team_size`, `team_size_gap`, each role in the order of the `roles` line, `party_gap`, and `team_skill_gap`. The reason is the first at which no lineup is left: none can ever meet all the rules on that measure and on those before it, together. So a group with no healer is told about the role, and not to look for closer skills.
 - "Ever" means before the clock ends, about 18,000 years after zero.
@@ -121,7 +142,10 @@ The measures are taken in this order: `ping`, `skill_spread`, `team_size`, `team
 These hold for every group and all compiled rules. The claims are on `compile` and `evaluate` in fair_match.stet, and in laws.stet.
 - Friends who queued together are on one team, and no team is empty.
 - Each player gets one team, and exactly one role, which they accepted.
-- Everyone can reach the region, and no other such region has a lower worst ping. Ties go to the lower total, and then to the first.
+- Everyone can reach the region. With no preference, no other such region has a lower worst ping. Ties go to the lower total, and then to the first.
+- The preferred region replaces that one exactly when everyone can reach it, it's within the margin, and the `ping` limits allow it when the group first qualifies. So a preference never adds more than its margin to a match's worst ping, and never sends a match anywhere else.
+- Rules that differ only in having a preference give the same teams, roles, times and reasons.
+- A `prefer_region` line of the text is kept, with its region and its margin.
 - A match meets every rule as it stands at that time.
 - Each `hard` line of the text becomes a limit with the measure, operator and number that it gives. A match meets it, however long the wait.
 - Whatever the size of your party, every team in your match has one that's smaller by no more than the `party_gap` limits allow at that time, and never by more than a `hard` line says.
@@ -135,14 +159,14 @@ These hold for every group and all compiled rules. The claims are on `compile` a
 - Only a malformed group is refused.
 - No index, sum or other run-time check fails in `compile` or `evaluate`. `evaluate` also always ends, and allocates nothing, though the C++ header around it does.
 
-The proofs stop at the compiled rules, apart from `hard` and `party_bonus` lines, and at the library's edge. They don't cover running out of stack or memory.
+The proofs stop at the compiled rules, apart from `hard`, `party_bonus` and `prefer_region` lines, and at the library's edge. They don't cover running out of stack or memory.
 
-To judge what they say, read src/judge.stet for what it means to meet a rule, src/balance.stet for "better balanced", and src/written.stet for what those two kinds of line mean. A party's size is in src/group.stet, and its bonus in src/bonus.stet. The lemmas are in src/proofs/, and `stet doc FILE --code` prints a file without its proofs.
+To judge what they say, read src/judge.stet for what it means to meet a rule, src/balance.stet for "better balanced", and src/written.stet for what those three kinds of line mean. The choice of region is in src/region.stet. A party's size is in src/group.stet, and its bonus in src/bonus.stet. The lemmas are in src/proofs/, and `stet doc FILE --code` prints a file without its proofs.
 
 ## What's only tested
-tests/model.tests compares over 7,000 random cases with a model that writes its own rule text and tries every lineup. It draws numbers up to the ends of their types, steps past the end of the clock, up to 64 roles, party gap limits and bonuses.
-- Reading the rest of the text: the `teams`, `roles`, `regions` and `wait` lines, and limits without `hard`. Also that no rule or bonus is added which the text doesn't have, and that a limit or a `wait` line which runs into another line is refused.
-- That `compile` accepts good rules, and refuses a size's second `party_bonus` line, and rules that no group could meet.
+tests/model.tests compares over 7,000 random cases with a model that writes its own rule text and tries every lineup. It draws numbers up to the ends of their types, steps past the end of the clock, up to 64 roles, party gap limits, bonuses and preferred regions.
+- Reading the rest of the text: the `teams`, `roles`, `regions` and `wait` lines, and limits without `hard`. Also that no rule, bonus or preference is added which the text doesn't have, and that a limit or a `wait` line which runs into another line is refused.
+- That `compile` accepts good rules, and refuses a size's second `party_bonus` line, a `prefer_region` line that's repeated or comes too early, and rules that no group could meet.
 - That reordering the limits' lines in the text gives the same reason, since the proof starts from the compiled limits.
 - The order of the teams' numbers, how roles are spread where the rules leave a choice, and the wording of errors.
 - The C++ header, sharing rules between threads, and that calls fit in 1.1 MB of stack.
