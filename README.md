@@ -139,29 +139,47 @@ The measures are taken in this order: `ping`, `skill_spread`, `team_size`, `team
 - Only rules with a `party_gap` line give that reason. A C++ `switch` that lists every `Measure` needs a case for it to stay quiet under `-Wswitch`.
 
 ## What's proved
-These hold for every group and all compiled rules. The claims are on `compile` and `evaluate` in fair_match.stet, and in laws.stet.
+These hold for every group and all compiled rules. A lineup is a choice of teams, roles and region.
+
+**Reading your text.** Only these three kinds of line are proved to be read correctly:
+- Each `hard` line becomes a limit with the measure, operator and number that it gives. A match meets it, however long the wait.
+- Each `party_bonus` line is kept, with its size and its bonus.
+- A `prefer_region` line is kept, with its region and its margin.
+
+Reading any other line is only tested, even if it's a limit with no schedule. So from here on, "the rules" are what `compile` made of your text.
+
+**A match**
+- It meets every rule as it stands at that time.
 - Friends who queued together are on one team, and no team is empty.
 - Each player gets one team, and exactly one role, which they accepted.
-- Everyone can reach the region. With no preference, no other such region has a lower worst ping. Ties go to the lower total, and then to the first.
+- The teams' largest parties differ in size by no more than the `party_gap` limits allow at that time, and never by more than a `hard` line says.
+- No lineup that qualifies as soon is better balanced, by team sizes, then roles, then party gap, and then exact mean skills. One that qualifies later may be, even if the group has already waited that long.
+- That balance judges roles only by the total number of players by which the teams miss the starting role limits. Which roles go short, where the total is the same, isn't proved.
+
+**Waiting**
+- A group is ready exactly when some lineup meets the rules. So the time that it's told is the earliest there is, and it's only called impossible if no lineup would do after any wait.
+- A group that's ready stays ready, with the same lineup, if you pass the same players in the same order.
+- An impossible group's reason is real. No lineup can ever meet the rules up to and including that measure, and no earlier measure already rules the group out.
+- Putting the rules' limits in another order never changes the reason.
+
+**Bonuses**
+- In a team's mean skill, each player gets their party's bonus once. It's the bonus of the largest size that the party reaches.
+- If a group is impossible for any reason but `team_skill_gap`, no bonus changes that.
+- With no `team_skill_gap` limit, a bonus never changes when a group is ready.
+
+**The region**
+- Everyone can reach it. With no preference, no other region that they can all reach has a lower worst ping. Ties go to the lower total ping, and then to the first listed.
 - The preferred region replaces that one exactly when everyone can reach it, it's within the margin, and the `ping` limits allow it when the group first qualifies. So a preference never adds more than its margin to a match's worst ping, and never sends a match anywhere else.
 - Rules that differ only in having a preference give the same teams, roles, times and reasons.
-- A `prefer_region` line of the text is kept, with its region and its margin.
-- A match meets every rule as it stands at that time.
-- Each `hard` line of the text becomes a limit with the measure, operator and number that it gives. A match meets it, however long the wait.
-- Whatever the size of your party, every team in your match has one that's smaller by no more than the `party_gap` limits allow at that time, and never by more than a `hard` line says.
-- Each `party_bonus` line of the text is kept, with its size and its bonus. A team's mean counts each player's skill, and once for each player the bonus of the largest size that their party reaches.
-- A bonus changes no reason but `team_skill_gap`. With no limit on that, it never changes when a group is ready.
-- A group is ready exactly when some lineup meets the rules, whatever its teams, roles and region. So the time that it's told is the earliest there is, and it's only called impossible if no lineup would do after any wait.
-- A group that's ready stays ready, with the same lineup.
-- No lineup that qualifies as soon is better balanced, by team sizes, then roles, then party gap, and then exact mean skills.
-- An impossible group's reason is real. No lineup can ever meet the rules up to and including that measure, and no earlier measure already rules the group out.
-- Putting the compiled limits in another order never changes the reason.
-- Only a malformed group is refused.
-- No index, sum or other run-time check fails in `compile` or `evaluate`. `evaluate` also always ends, and allocates nothing, though the C++ header around it does.
 
-The proofs stop at the compiled rules, apart from `hard`, `party_bonus` and `prefer_region` lines, and at the library's edge. They don't cover running out of stack or memory.
+**Calls**
+- `evaluate` refuses every malformed group, and no other, as long as the times are in range.
+- No index, sum or other run-time check fails in `compile` or `evaluate`.
+- `evaluate` always ends. It allocates nothing, though the C++ header around it does.
 
-To judge what they say, read src/judge.stet for what it means to meet a rule, src/balance.stet for "better balanced", and src/written.stet for what those three kinds of line mean. The choice of region is in src/region.stet. A party's size is in src/group.stet, and its bonus in src/bonus.stet. The lemmas are in src/proofs/, and `stet doc FILE --code` prints a file without its proofs.
+The proofs don't cover the C++ header, or running out of stack or memory.
+
+The claims are on `compile` and `evaluate` in fair_match.stet, and in laws.stet. To judge what they say, read src/judge.stet for what it means to meet a rule, src/balance.stet for "better balanced", and src/written.stet for what the three proved kinds of line mean. The choice of region is in src/region.stet. A party's size is in src/group.stet, and its bonus in src/bonus.stet. The lemmas are in src/proofs/, and `stet doc FILE --code` prints a file without its proofs.
 
 ## What's only tested
 tests/model.tests compares over 7,000 random cases with a model that writes its own rule text and tries every lineup. It draws numbers up to the ends of their types, steps past the end of the clock, up to 64 roles, party gap limits, bonuses and preferred regions.
