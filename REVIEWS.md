@@ -33,3 +33,39 @@ All of it was from C++, through hosts/cpp/fair_match.hpp.
 - Hosts: a global `Rules`, `fork`, fibers, 1,000 threads, rules made on one thread and freed on another, rules replaced under eight busy threads, and 300,000 rounds of reloads and errors. No answer changed, and memory didn't grow with the rounds.
 - Size: 100,000 regions, steps or limits compile in under 0.4 s. A group then takes under 10 ms, except for 0.85 s under 100,000 `team_skill_gap` lines. A search for slow groups under 64 roles reached 19 ms, against README.md's 12 ms, on a machine that takes about twice README.md's averages.
 - README.md's first example, linked with the library from `stet build`, and test/hosts.sh.
+
+## 2027-01-08, a second review, at 87cf6cd
+No new bug, but the one above is wider than its example. I found no wrong team, time, reason or region.
+
+### The bug above also happens with maximums
+```text
+teams 1
+roles tank healer
+regions eu
+role tank <= 1, any after 30s
+role healer <= 1, any after 1m
+```
+Six lone players have skill 1000 and a ping of 10, and queued at 0. Two accept only healer, and four accept both roles. It's now 1m, which is the time that they're rightly told to wait for.
+
+- **The right answer:** three tanks and three healers. Each rule has to loosen by the same step either way, and both lineups miss the starting maximums by four players. NOTES.md says that the roles are then spread evenly.
+- **What the program did:** four tanks and two healers. With four more players who accept both, it gives eight tanks and two healers. With `1m` in place of `30s`, both groups are split evenly.
+
+Of 147,000 random teams that needed a role rule to loosen, 1,446 got less even roles than they could have had with the same wait and the same total missed.
+
+### For the owner to decide
+I saw each of these, and SPEC.md, README.md and NOTES.md rule out none of them. The five above are still open.
+1. **In C++20, `player.pings.emplace_back(900)` is a ping of 0.** Two such players are ready at once under `hard ping <= 150`, where `ping(900)` makes them impossible. It's the caller's slip, and C++17 refuses it, but C++20 gives no warning under `-Wall -Wextra -Wconversion`. Should it fail to compile, or mean 900?
+2. **Running out of memory can kill the process.** If an allocation fails while a malformed group's message is made, it prints `fair_match: Memory` and aborts. The library's other failed allocations threw `std::bad_alloc`. README.md leaves memory out of the proofs.
+3. **A `#` inside a name starts a comment.** `regions eu#1 eu#2` compiles with no error, as the one region `eu`.
+4. **The header says that a group is "any range of Players",** but `rules.evaluate(queue | std::views::filter(…), now)` doesn't compile. Arrays, spans and the `take`, `reverse` and `values` views work.
+5. **Calling `evaluate` on a `Rules` that was moved from crashes,** and doesn't throw.
+
+### What I tried
+All of it was through hosts/cpp/fair_match.hpp, with the library from `stet release`, which the first review didn't try.
+- README.md's commands and first example, as written. The release passed, and the example prints what README.md says.
+- 167,000 damaged copies of README.md's sample rules: cut at every character, with a character added, lost, changed or swapped, or with any two lines joined. A reader written for this review agreed on every refusal and its line, except that the library also refuses a tab inside a wait. The 55,000 that compile gave the same answers, on six groups each, as a plain rewriting of them did under `stet build`'s library.
+- The roles of 359,000 random teams of two to six, against every possible choice. None needed a longer wait, or missed the starting rules by more, than it had to.
+- hosts/cpp/tests.cpp as C++17, 20 and 23, static, with link-time optimization, hardened, and under valgrind and the address, undefined-behavior and thread sanitizers. All passed.
+- Hosts: a plugin loaded and unloaded 2,000 times, no free file descriptors, a signal every 50 µs, changed floating-point modes, and calls while a thread or the process exits. No answer changed.
+- Failing each allocation in turn. Besides the abort above, one crashed inside glibc's own `pthread_getattr_np`, on a new thread's first call.
+- Speed under README.md's sample rules: a search for slow groups reached 0.36 ms, and four threads judged four times as many groups as one.
