@@ -1,8 +1,5 @@
 # Notes
 
-## Open question
-**What if the preferred region is within its margin, but over a `ping` limit?** The `prefer_region` ticket doesn't mention limits. Playing there would break rule 3 or 4, and waiting for it would break rule 13. So the group plays on time in its nearest region. The limits count as they stand when the group first qualifies, even if it's proposed after they've loosened further. Moving it then would give it a lineup that needs more loosening, against rule 7, and a ready group is promised the same lineup however long it waits. Should a late group move anyway? That would send more matches to the preferred region, but both promises would have to leave the region out.
-
 ## Rules that must always hold
 1. **Friends stay together.** Friends who queued together are on one team.
 2. **I play a role that I chose.** Each player gets exactly one role, which they accepted.
@@ -32,7 +29,7 @@
 - "Closest to the starting rules" counts the players by which all the teams miss the starting role minimums and maximums. For the party gap, it's the amount over the strictest starting `party_gap` limit, hard or not.
 - Mean skills are compared exactly, so a gap of 50.5 breaks a limit of 50.
 - A group's nearest region is the one with the lowest worst ping, of those that everyone can reach. In a tie, the lower total wins, and then the one listed first.
-- A match is in the preferred region if everyone can reach it, its worst ping is at most the margin above the nearest region's, and the `ping` limits allow it by the time that the group first qualifies. Otherwise it's in the nearest.
+- A match is in the preferred region if everyone can reach it, its worst ping is at most the margin above the nearest region's, and the `ping` limits allow it by the time that the group first qualifies. Otherwise it's in the nearest, even if the group is proposed after those limits have loosened further.
 - A group with no region in common is impossible, and the reason is `ping`, even if there's no ping rule.
 - An impossible group gets one reason, which is the first measure at which no lineup is left: `ping`, `skill_spread`, `team_size`, `team_size_gap`, each role in the order of the `roles` line, `party_gap`, and `team_skill_gap`.
 - If `now` is before the time that the group's wait counts from, the group is told to wait.
