@@ -144,6 +144,9 @@ export fn Rules.evaluate(self, players: [Player], now: Moment) -> Verdict fails 
   // No lineup that qualifies as soon is better balanced.
   claim if succeeds and result is :ready(lineup) { is_fairest(@book, players, lineup) }
 
+  // No other roles suit a team better: by its own wait, then the starting rules, and then evenness.
+  claim if succeeds and result is :ready(lineup) { has_best_roles(@book, players, lineup) }
+
   claim if succeeds and result is :impossible(measure) { is_reason(@book, players, measure) }
 
   // If ping alone rules the group out, that's the reason, and skill spread comes next.
@@ -201,6 +204,17 @@ spec fn is_fairest(book: Rulebook, players: [Player], lineup: Lineup) -> Bool {
     }
 
     if is_as_soon { balance.is_as_balanced(book, players, lineup, other) }
+  }
+}
+
+spec fn has_best_roles(book: Rulebook, players: [Player], lineup: Lineup) -> Bool {
+  opaque
+  every other: Lineup {
+    every team in 0..book.team_count {
+      if is_playable(book, players, other) and other.teams() == lineup.teams() {
+        balance.is_as_well_cast(book, players, lineup, other, team)
+      }
+    }
   }
 }
 

@@ -1,9 +1,10 @@
-// Says what it means for one lineup to be better balanced than another. Only claims use this, and
-// it takes nothing from the search.
+// Says what it means for one lineup to be better balanced than another, or to give a team better
+// roles. Only claims use this, and it takes nothing from the search.
 
 import ./group { Lineup, Player }
 import ./judge { largest_party, strength }
 import ./rulebook { Role, Rule, Rulebook, max_players }
+import ./schedule { endless }
 
 // A mean of up to ten numbers is a whole number of these parts.
 pub const parts = 2 * 3 * 4 * 5 * 6 * 7 * 8 * 9 * 10
@@ -138,4 +139,63 @@ pub proof fn the_region_is_ignored(
   prove size_gap(book, players, moved) == size_gap(book, players, lineup)
   prove party_gap(book, players, moved) == party_gap(book, players, lineup)
   prove skill_gap(book, players, moved) == skill_gap(book, players, lineup)
+}
+
+// How many of a team's players are in each role, in the order that the roles are listed.
+pub spec fn headcounts(book: Rulebook, players: [Player], lineup: Lineup, team: Int) -> [Int] {
+  require players.size <= max_players
+
+  seats = lineup.seats[..players.size]
+  range_list(0, book.roles.size)
+    .map(role => Int(seats.count(seat => seat.team == team and seat.role == role)))
+}
+
+// Whether a team with these headcounts meets all the role rules after `wait`.
+pub spec fn allows_roles(book: Rulebook, counts: [Int], wait: Duration) -> Bool {
+  0s <= wait < endless and counts.size == book.roles.size and every role, count in counts {
+    book.allows(:role(role), :at_least, count, wait)
+      and book.allows(:role(role), :at_most, count, wait)
+  }
+}
+
+// The players who'd be left out if no role could have more than `room`.
+pub spec fn overflow(counts: [Int], room: Int) -> Int { counts.sum(count => max(0, count - room)) }
+
+// Roles that never overflow by more, whatever the room, have no more players in the fullest role,
+// or in the two fullest together, and so on. A tie goes to the roles that are listed first.
+pub spec fn is_as_even(counts: [Int], other: [Int]) -> Bool {
+  opaque
+  is_tie = every room in 0..=max_players { overflow(counts, room) == overflow(other, room) }
+  counts.size == other.size
+    and (every room in 0..=max_players { overflow(counts, room) <= overflow(other, room) })
+    and (not is_tie or every end in 0..=counts.size { counts[..end].sum() >= other[..end].sum() })
+}
+
+// Whether a team's roles need no longer a wait than in the other lineup, and miss the starting rules
+// by no more. If neither tells them apart, they have to be as even.
+pub spec fn is_as_well_cast(
+  book: Rulebook,
+  players: [Player],
+  lineup: Lineup,
+  other: Lineup,
+  team: Int,
+) -> Bool {
+  opaque
+  if players.size > max_players { return false }
+
+  ours = headcounts(book, players, lineup, team)
+  theirs = headcounts(book, players, other, team)
+  our_misses = team_compromises(book, players, lineup, team)
+  their_misses = team_compromises(book, players, other, team)
+  is_later = any wait: Duration {
+    allows_roles(book, theirs, wait) and not allows_roles(book, ours, wait)
+  }
+
+  is_sooner = any wait: Duration {
+    allows_roles(book, ours, wait) and not allows_roles(book, theirs, wait)
+  }
+
+  not is_later
+    and our_misses <= their_misses
+    and (is_sooner or our_misses < their_misses or is_as_even(ours, theirs))
 }

@@ -238,6 +238,21 @@ fn World.first_match(self, players: [Player]) -> Answer? {
   none
 }
 
+// The first step that allows a team's roles, their compromises, their headcounts from the fullest
+// down, and their negated headcounts in the order that they're listed. The lowest is the best.
+type RoleRank = (Int, Int, List<Int>, List<Int>)
+
+// Returns none if the roles are never allowed.
+fn World.role_rank(self, roles: [Int]) -> RoleRank? {
+  counts = @popular_roles.sorted().map(role => Int(roles.count(each => each == role)))
+  for step in 0..=last_step {
+    compromises = @compromises(roles, step) else continue
+    return (step, compromises, counts.sorted().reversed(), counts.map(count => -count))
+  }
+
+  none
+}
+
 fn World.expect_as_good(self, players: [Player], lineup: Lineup, best: Answer) {
   seats = lineup.seats[..players.size]
   expect @site(players, lineup.region, best.step) == @chosen_site(players, best.site, best.step)
@@ -250,8 +265,10 @@ fn World.expect_as_good(self, players: [Player], lineup: Lineup, best: Answer) {
   }
 
   var compromises = 0
-  for team in 0..@team_count {
+  teams = @teams(players, seats.map(seat => Int(seat.team))) else panic("the split has a score")
+  for team, members in teams {
     roles = seats.filter(seat => seat.team == team).map(seat => Int(seat.role))
+    expect @role_rank(roles) == @castings(members).filter_map(other => @role_rank(other)).min()
     compromises += @compromises(roles, best.step) else panic("the roles break a rule")
   }
 
@@ -458,7 +475,10 @@ fn compare(seed: Int, player_count: Int, team_count: Int, friend_count: Size = 0
 
   for edit friend in players[..friend_count] { friend.party = 99 }
   rng.shuffle(edit players)
+  compare_in(world, players, seed)
+}
 
+fn compare_in(world: World, players: [Player], seed: Int) -> Outcome {
   answer = world.first_match(players)
   rules = fair_match.compile(world.text()) catch e {
     expect e.reason == "no group of up to 10 could meet these rules" and answer is none
@@ -534,4 +554,46 @@ test "a large party, which makes the teams uneven, gets the model's answers" {
       for seed in 0..40 { _ = compare(seed, 10, team_count, friend_count) }
     }
   }
+}
+
+// Each role has a tight minimum or maximum, which is lifted at a step of its own. So most teams
+// need several rules to loosen, and then have a choice of roles.
+fn random_role_limits(edit rng: Rng, roles: [Role]) -> List<Limit> {
+  var limits = List<Limit>()
+  for role in roles {
+    limit = random_limit(edit rng, :role(role), rng.below(4), pick(edit rng, [-1, 1]))
+    lifted_at = rng.between(1, last_step)
+    values = List.filled_by(last_step + 1, step => if step < lifted_at {
+      limit.values[step]
+    } else {
+      none
+    })
+
+    limits.push(Limit { ..limit, is_hard: false, values })
+  }
+
+  limits
+}
+
+test "a team that needs role rules to loosen gets the model's roles" {
+  set_time_limit(120s)
+  var outcomes = List<Outcome>()
+  for seed in 0..2000 {
+    var rng = random.new(seed)
+    team_count = rng.between(1, 2)
+    player_count = rng.between(2, if team_count == 1 { 10 } else { 7 })
+    scale = random_scale(edit rng)
+    var world = random_world(edit rng, scale, player_count, team_count)
+    world.limits = random_role_limits(edit rng, world.popular_roles)
+
+    pings: List<u32?> = List.filled(world.region_count, 0)
+    var players = List<Player>()
+    for _ in 0..player_count {
+      players.push(random_player(edit rng, scale, world.popular_roles, pings))
+    }
+
+    outcomes.push(compare_in(world, players, seed))
+  }
+
+  expect outcomes.count(outcome => outcome is :later) > outcomes.size / 3
 }
