@@ -14,6 +14,7 @@
 11. **A party's bonus counts once.** It counts exactly once for each of its players in their team's mean skill, and nowhere else.
 12. **A preferred region costs us no more than its margin.** The preference never adds more than its margin to our match's worst ping, and never sends us to any region but the preferred one.
 13. **A preferred region changes only where we play.** It never changes our teams, our roles, the time we're told or the reason we're given.
+14. **Our team's roles are spread as evenly as they can be** without a longer wait, or missing the starting role rules by more.
 
 ## Other rules
 - A group's wait is that of the last player to queue, unless the rules say `wait longest`.
@@ -25,7 +26,6 @@
 - Every player in the group plays. Choosing the group is the caller's job.
 - No team is empty. A group with fewer parties than teams is impossible, and the reason is `team_size` unless ping or skill spread comes first.
 - Teams are numbered in the order of their first players, and the same input always gives the same lineup.
-- A team's roles need as little loosening as they can, even if the group has to wait longer for another rule. Where that leaves a choice, they're spread evenly, starting with those listed first.
 - "Closest to the starting rules" counts the players by which all the teams miss the starting role minimums and maximums. For the party gap, it's the amount over the strictest starting `party_gap` limit, hard or not.
 - Mean skills are compared exactly, so a gap of 50.5 breaks a limit of 50.
 - A group's nearest region is the one with the lowest worst ping, of those that everyone can reach. In a tie, the lower total wins, and then the one listed first.

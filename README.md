@@ -82,6 +82,25 @@ Of the lineups that qualify earliest, you get the one with the most even team si
 hard team_size_gap <= 0
 ```
 
+## A team's roles
+Once the teams are settled, each one's roles are chosen by these, in order:
+1. The shortest wait at which that team meets all the role rules, even if the group waits longer for something else.
+2. The fewest players, in total, by which it misses the starting minimums and maximums.
+3. The most even spread: the fewest players in its fullest role, then in its next fullest, and so on.
+4. The most players in the role listed first, then in the second, and so on.
+
+Nothing else counts, such as which rule loosened sooner within that wait.
+```text
+roles tank healer
+role tank <= 1, any after 30s
+role healer <= 1, any after 1m
+```
+| The team | It plays after | Tanks | Healers |
+|-|-|-|-|
+| Six who accept both | 30s | 5 | 1 |
+| Eight who accept both, and two healers | 1m | 5 | 5 |
+| Five who accept both, and two healers | 1m | 4 | 3 |
+
 ## Friends against strangers
 Friends who queue together tend to beat strangers of equal skill. There's a limit and a handicap for that, which work alone or together. A party's size is the number of players in the group who have that party, and someone who queued alone is a party of one.
 
@@ -154,7 +173,11 @@ Reading any other line is only tested, even if it's a limit with no schedule. So
 - Each player gets one team, and exactly one role, which they accepted.
 - The teams' largest parties differ in size by no more than the `party_gap` limits allow at that time, and never by more than a `hard` line says.
 - No lineup that qualifies as soon is better balanced, by team sizes, then roles, then party gap, and then exact mean skills. One that qualifies later may be, even if the group has already waited that long.
-- That balance judges roles only by the total number of players by which the teams miss the starting role limits. Which roles go short, where the total is the same, isn't proved.
+- That balance judges roles only by the total number of players by which the teams miss the starting role limits.
+
+**A team's roles**
+- No other roles that its players accept would meet the role rules sooner, or miss the starting role limits by fewer players.
+- Of those that do as well on both counts, none is spread more evenly. If one is just as even, it has no more players in the role listed first, or in the first two together, and so on.
 
 **Waiting**
 - A group is ready exactly when some lineup meets the rules. So the time that it's told is the earliest there is, and it's only called impossible if no lineup would do after any wait.
@@ -179,14 +202,14 @@ Reading any other line is only tested, even if it's a limit with no schedule. So
 
 The proofs don't cover the C++ header, or running out of stack or memory.
 
-The claims are on `compile` and `evaluate` in fair_match.stet, and in laws.stet. To judge what they say, read src/judge.stet for what it means to meet a rule, src/balance.stet for "better balanced", and src/written.stet for what the three proved kinds of line mean. The choice of region is in src/region.stet. A party's size is in src/group.stet, and its bonus in src/bonus.stet. The lemmas are in src/proofs/, and `stet doc FILE --code` prints a file without its proofs.
+The claims are on `compile` and `evaluate` in fair_match.stet, and in laws.stet. To judge what they say, read src/judge.stet for what it means to meet a rule, src/balance.stet for "better balanced" and "more evenly", and src/written.stet for what the three proved kinds of line mean. The choice of region is in src/region.stet. A party's size is in src/group.stet, and its bonus in src/bonus.stet. The lemmas are in src/proofs/, and `stet doc FILE --code` prints a file without its proofs.
 
 ## What's only tested
-tests/model.tests compares over 7,000 random cases with a model that writes its own rule text and tries every lineup. It draws numbers up to the ends of their types, steps past the end of the clock, up to 64 roles, party gap limits, bonuses and preferred regions.
+tests/model.tests compares over 9,000 random cases with a model that writes its own rule text and tries every lineup. It draws numbers up to the ends of their types, steps past the end of the clock, up to 64 roles, party gap limits, bonuses and preferred regions.
 - Reading the rest of the text: the `teams`, `roles`, `regions` and `wait` lines, and limits without `hard`. Also that no rule, bonus or preference is added which the text doesn't have, and that a limit or a `wait` line which runs into another line is refused.
 - That `compile` accepts good rules, and refuses a size's second `party_bonus` line, a `prefer_region` line that's repeated or comes too early, and rules that no group could meet.
 - That reordering the limits' lines in the text gives the same reason, since the proof starts from the compiled limits.
-- The order of the teams' numbers, how roles are spread where the rules leave a choice, and the wording of errors.
+- The order of the teams' numbers, and the wording of errors.
 - The C++ header, sharing rules between threads, and that calls fit in 1.1 MB of stack.
 
 Text that isn't UTF-8, and a time that's out of range, are checked on every call from C++, and throw an `Error` that says so.
@@ -203,3 +226,5 @@ An impossible group needs up to seven more searches, to find its reason:
 | Teams of any size, with limits on 64 roles | 0.2 to 0.8 ms | 12 ms |
 
 With a `party_gap` limit and bonuses, a random five-a-side group takes 10 to 30 µs if it's ready or told to wait, and 20 to 60 µs if it's impossible. The slowest that we found take 0.25 ms. With limits on 64 roles as well, a random impossible group takes about 0.2 ms five-a-side, and 1 ms with four teams of any size. Rules that have neither line spend no time on parties' sizes.
+
+Compiled rules keep a table for each different wait at which a role rule loosens. That's about 1 KB each with three roles. At the very most, with 64 roles that each loosen at eleven times of their own, the rules take 16 MB more, and about 10 ms to compile.

@@ -11,7 +11,7 @@ part src/proofs/preference
 part src/proofs/stages
 
 import ./src/balance
-import ./src/casting
+import ./src/casting { SlotOrders }
 import ./src/group
 import ./src/judge
 import ./src/parser
@@ -40,9 +40,15 @@ pub type Verdict =
   | impossible(Measure)
 
 // Compiled rules. They never change, so any number of threads can use them at once.
-pub type Rules { book: Rulebook, team_rules: TeamRules, stages: List<Stage> }
+pub type Rules {
+  book: Rulebook,
+  team_rules: TeamRules,
+  slot_orders: SlotOrders,
+  stages: List<Stage>,
+}
   claim @team_rules.count == @book.team_count and @team_rules.is_compiled_from(@book)
   claim @book.is_well_formed() and @team_rules.seeks_balance
+  claim casting.are_orders_of(@team_rules.slots, @slot_orders)
   claim are_stages_of(@book, @stages)
 
 // Compiles rules from text, whose format is in README.md.
@@ -72,8 +78,9 @@ export fn compile(text: Str) -> Rules fails BadRules {
 
   book = parser.parse(text)
   team_rules = TeamRules(book)
+  slot_orders = casting.compile_orders(team_rules.slots)
   stages = list_stages(book, team_rules)
-  rules = Rules { book, team_rules, stages }
+  rules = Rules { book, team_rules, slot_orders, stages }
   if not rules.can_be_met() {
     fail BadRules { line: none, reason: "no group of up to {max_players} could meet these rules" }
   }
@@ -162,6 +169,7 @@ export fn Rules.evaluate(self, players: [Player], now: Moment) -> Verdict fails 
       lineup = Lineup { ..planned, region: server }
       proof moving_keeps_the_start(@book, players, planned, start, lineup)
       proof moving_keeps_the_balance(@book, players, planned, lineup)
+      proof moving_keeps_the_roles(@book, players, planned, lineup)
       :ready(lineup)
     }
     :blocked_by(measure) => :impossible(measure)
@@ -289,6 +297,7 @@ fn Rules.plan(self, players: [Player]) -> Plan {
   }
 
   claim if result is :from(_, lineup) { is_fairest(@book, players, lineup) }
+  claim if result is :from(_, lineup) { has_best_roles(@book, players, lineup) }
   claim if result is :blocked_by(measure) { is_reason(@book, players, measure) }
   claim if group_obstacle(@book, players) is some(measure) { result == :blocked_by(measure) }
   claim if result is :no_lineup_within(time_left) {
@@ -316,12 +325,15 @@ fn Rules.plan(self, players: [Player]) -> Plan {
     return :blocked_by(:team_size)
   }
 
-  roles = casting.cast_teams(@team_rules.slots, players, best.teams, @team_rules.count)
+  roles = casting.cast_teams(
+    @team_rules.slots, @slot_orders, players, best.teams, @team_rules.count, best.role_waits,
+  )
   lineup = Lineup(best.teams, roles, server.region)
 
   prove is_playable(@book, players, lineup)
 
   // What's proved of the search and of the roles now holds of this lineup.
+  proof roles_are_best(self, players, best, roles)
   proof lineup_is_chosen(self, players, least_wait, best, roles, lineup)
   prove every other: Lineup {
     every now: Moment {
@@ -333,6 +345,7 @@ fn Rules.plan(self, players: [Player]) -> Plan {
 
   start = judge.start_time(@book, players, lineup) else return :no_lineup_within(time_left)
   proof planned_is_fairest(self, players, lineup, start)
+  proof planned_has_best_roles(self, players, lineup, start)
   :from(start, lineup)
 }
 

@@ -36,6 +36,15 @@ pub proof fn hard_limits_never_loosen(rules: Rules, players: [Player], now: Mome
       if rule.schedule.steps.size == 1 { judge.meets_rule(rules.book, rule, players, lineup, 0s) }
     }
   }
+
+  if rules.evaluate(players, now) returns :ready(lineup) {
+    wait = now - group.waiting_since(players, rules.book.group_wait)
+    prove every rule in rules.book.rules {
+      if rule.schedule.steps.size == 1 { judge.meets_rule(rules.book, rule, players, lineup, 0s) }
+    } by {
+      one_step_needs_no_wait(rules.book, rule, players, lineup, wait)
+    }
+  }
 }
 
 // The same from a player's side: if the rules' text says `hard ping <= 150`, then nobody plays with

@@ -171,8 +171,8 @@ pub spec fn is_as_even(counts: [Int], other: [Int]) -> Bool {
     and (not is_tie or every end in 0..=counts.size { counts[..end].sum() >= other[..end].sum() })
 }
 
-// Whether a team's roles need no longer a wait than in the other lineup, and miss the starting rules
-// by no more. If neither tells them apart, they have to be as even.
+// Whether a team's roles need no longer a wait than in the other lineup, and miss the starting
+// rules by no more. If neither tells them apart, they have to be as even.
 pub spec fn is_as_well_cast(
   book: Rulebook,
   players: [Player],

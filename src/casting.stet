@@ -4,9 +4,10 @@
 // filled come first, starting with those that stay required for longest, and then come the others
 // in the order that they open. So after any wait, the required slots are a prefix of the list, and
 // so are the open ones. Filling the slots in order, and moving players to make room, fills as many
-// of every prefix as can be filled. One pass therefore gives the best roles for all waits at once.
+// of every prefix as can be filled. One pass therefore finds a team's shortest wait and its fewest
+// compromises. Its most even roles take a pass in the order for that wait.
 
-part proofs/filling, proofs/limits, proofs/recruiting, proofs/slots
+part proofs/evenness, proofs/filling, proofs/limits, proofs/orders, proofs/recruiting, proofs/slots
 
 import ./balance
 import ./group { Player, PlayerSet, Position, Teams, roster }
@@ -16,6 +17,9 @@ import ./schedule
 
 // The place of a team's nth player in some role.
 pub type Slot { role: Role, nth: Int, required_until: Duration, open_from: Duration }
+
+// Returns the wait at which a slot stops being required, or opens.
+fn Slot.step(self) -> Duration { max(@required_until, @open_from) }
 
 spec fn Slot.is_from(self, book: Rulebook) -> Bool {
   @role < book.roles.size
@@ -45,6 +49,7 @@ pub spec fn are_slots_of(book: Rulebook, slots: [Slot]) -> Bool {
   opaque
   are_numbered(slots)
     and are_in_order(slots)
+    and are_sorted(slots)
     and (every slot in slots { slot.is_from(book) })
     and every role in 0..book.roles.size { slot_count(slots, role) == max_players + 1 }
 }
@@ -94,9 +99,54 @@ fn Slot.up_to(self, last: Measure) -> Slot {
   Slot { ..self, required_until: 0s, open_from: 0s }
 }
 
+// The slots in the order that suits a team whose roles need each wait. A team that needs no wait
+// takes them as they were compiled.
+pub type SlotOrders = Map<Duration, List<Slot>>
+
+// These are sorted in advance, so that judging a group needs no sort and no memory.
+pub fn compile_orders(slots: [Slot]) -> SlotOrders {
+  claim are_orders_of(slots, result)
+
+  var orders = SlotOrders()
+  for at, slot in slots {
+    invariant every done in slots[..at] { done.step() <= 0s or orders.has(done.step()) }
+    invariant every wait: Duration {
+      if orders.get(wait) is some(order) { is_order_for(order, slots, wait) }
+    }
+
+    wait = slot.step()
+    if wait > 0s and not orders.has(wait) { orders[wait] = delayed_to(slots, wait) }
+  }
+
+  orders
+}
+
+pub fn order_for(slots: [Slot], orders: SlotOrders, wait: Duration) -> [Slot] {
+  if orders.get(wait) is some(order) { order } else { slots }
+}
+
+// Returns the slots that there would be if each step that comes before `wait` came at `wait`. A
+// team that needs that long gains nothing from an earlier step, so it shouldn't favor that step's
+// role.
+fn delayed_to(slots: [Slot], wait: Duration) -> List<Slot> {
+  claim is_order_for(result, slots, wait)
+
+  var delayed = slots.map(slot => slot.delayed_to(wait))
+  sort(edit delayed)
+  delayed
+}
+
+fn Slot.delayed_to(self, wait: Duration) -> Slot {
+  Slot {
+    ..self,
+    required_until: if @required_until > 0s { max(@required_until, wait) } else { 0s },
+    open_from: if @open_from > 0s { max(@open_from, wait) } else { 0s },
+  }
+}
+
 // Where the rules don't care, every role gets one player before any gets two.
 fn sort(edit slots: [Slot]) {
-  slots.sort_by(slot => (-slot.required_until, slot.open_from, slot.nth))
+  slots.sort_by(slot => (-slot.required_until, slot.open_from, slot.nth, slot.role))
 }
 
 // A role for each player in a group.
@@ -117,14 +167,28 @@ pub fn first_accepted(players: [Player]) -> Roles {
   roles
 }
 
+// The shortest wait after which each team can meet the role rules.
+pub type RoleWaits = [Duration; max_players]
+
 // Returns everyone's role, once the teams are settled.
-pub fn cast_teams(slots: [Slot], players: [Player], teams: Teams, count: TeamCount) -> Roles {
+pub fn cast_teams(
+  slots: [Slot],
+  orders: SlotOrders,
+  players: [Player],
+  teams: Teams,
+  count: TeamCount,
+  waits: RoleWaits,
+) -> Roles {
   require players.size <= max_players, players.all(player => player.roles != 0)
   claim are_accepted(players, result)
-  claim if can_seat(slots, players) {
-    every team in 0..count {
-      are_best(result, slots, players, roster(players.size, teams, team))
-    }
+  claim every team in 0..count {
+    members = roster(players.size, teams, team)
+    follows(
+      order_for(slots, orders, waits[team]),
+      players,
+      members,
+      cast_of(players, members, result),
+    )
   }
 
   var rosters = [PlayerSet {}; max_players]
@@ -141,15 +205,19 @@ pub fn cast_teams(slots: [Slot], players: [Player], teams: Teams, count: TeamCou
   var roles = first_accepted(players)
   for team, members in rosters[..count] {
     invariant are_accepted(players, roles)
-    invariant if can_seat(slots, players) {
-      every done in 0..team {
-        are_best(roles, slots, players, roster(players.size, teams, done))
-      }
+    invariant every done in 0..team {
+      others = roster(players.size, teams, done)
+      follows(
+        order_for(slots, orders, waits[done]),
+        players,
+        others,
+        cast_of(players, others, roles),
+      )
     }
 
     proof group.same_members(members, roster(players.size, teams, team))
     spec before = roles
-    _ = cast_team(slots, players, members, edit roles)
+    _ = cast_team(order_for(slots, orders, waits[team]), players, members, edit roles)
     prove every done in 0..team {
       others = roster(players.size, teams, done)
       cast_of(players, others, roles) == cast_of(players, others, before)
@@ -224,6 +292,15 @@ pub spec fn are_best(roles: Roles, slots: [Slot], players: [Player], team: Playe
   }
 }
 
+// Whether a cast is what comes of filling these slots in order.
+pub spec fn follows(slots: [Slot], players: [Player], team: PlayerSet, cast: [Role?]) -> Bool {
+  opaque
+  not can_seat(slots, players)
+    or (fills_first(slots, players, team, cast) and any fit: Fit {
+      is_fit_of(fit, slots, cast) and is_unbeaten(fit, slots, players, team)
+    })
+}
+
 // Whether the slots are in order, and have room for everyone in any role that they accept.
 pub spec fn can_seat(slots: [Slot], players: [Player]) -> Bool {
   opaque
@@ -255,6 +332,7 @@ pub fn cast_team(slots: [Slot], players: [Player], team: PlayerSet, edit roles: 
   claim if can_seat(slots, players) {
     is_fit_of(result, slots, cast_of(players, team, roles))
       and is_unbeaten(result, slots, players, team)
+      and fills_first(slots, players, team, cast_of(players, team, roles))
   }
 
   // Once a slot can't be filled, no later slot of its role can.

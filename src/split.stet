@@ -5,7 +5,7 @@ part proofs/fairness, proofs/lineups, proofs/rivals, proofs/squads, proofs/talli
 
 import ./balance
 import ./bonus { Bonuses }
-import ./casting { Fit, Roles, Slot }
+import ./casting { Fit, RoleWaits, Roles, Slot }
 import ./group { Lineup, Player, PlayerSet, Position, SetBits, Team, Teams, are_friends, set_count }
 import ./judge
 import ./parser { BadRules }
@@ -153,8 +153,9 @@ fn tabulate(book: Rulebook, measure: Measure, bound: Bound) -> Waits {
   waits
 }
 
-// Each player's team, and the wait that the teams need with their best roles.
-pub data Choice { teams: Teams, wait: Duration }
+// Each player's team, the wait that the teams need with their best roles, and each one's wait for
+// its roles alone.
+pub data Choice { teams: Teams, wait: Duration, role_waits: RoleWaits }
 
 // Returns the split with the lowest Rank, or none if there are fewer parties than teams. The group
 // has to wait for `least_wait` anyway, so a split gains nothing by qualifying sooner than that.
@@ -167,6 +168,8 @@ pub fn best_split(rules: TeamRules, players: [Player], least_wait: Duration) -> 
   } else {
     has_no_rival(rules, players, least_wait)
   }
+
+  claim if result is some(best) { has_role_waits(rules, players, best) }
 
   var search = Search { scratch_roles: casting.first_accepted(players) }
   parties = search.list_squads(rules.bonuses, players)
@@ -181,7 +184,23 @@ pub fn best_split(rules: TeamRules, players: [Player], least_wait: Duration) -> 
   }
 
   proof rosters_are_members(players, search.best, rules.count, teams)
-  best = Choice { teams, wait: rank.wait }
+  var role_waits: RoleWaits = [0s; max_players]
+  for team in 0..rules.count {
+    invariant search.has_right_tables(rules, players)
+    invariant every done in 0..team {
+      casting.is_shortest_wait(
+        role_waits[done],
+        rules.slots,
+        players,
+        members_of(players, search.best[done]),
+      )
+    }
+
+    proof team_is_a_squad(search.best[..rules.count], all_parties(players), team)
+    role_waits[team] = search.fit_of(rules, players, search.best[team]).wait
+  }
+
+  best = Choice { teams, wait: rank.wait, role_waits }
   proof best_is_best(rules, players, least_wait, search, best)
   best
 }
@@ -567,6 +586,23 @@ fn Search.try_team(
   if not @is_promising(tally.rank(rules)) { return none }
 
   // Roles come last, since they cost the most to work out.
+  fit = @fit_of(rules, players, parties)
+  tally.wait = max(tally.wait, fit.wait)
+  tally.role_compromises += fit.compromises
+
+  // No rival has better roles for this team.
+  prove casting.is_unbeaten(fit, rules.slots, players, @squads[parties].members)
+  proof rivals_stay_on_course(rules, players, parties, rest, later_teams, so_far, tally)
+  if @is_promising(tally.rank(rules)) { tally } else { none }
+}
+
+inline fn Search.fit_of(edit self, rules: TeamRules, players: [Player], parties: Parties) -> Fit {
+  require players.size <= max_players
+  proved require @has_right_tables(rules, players)
+  proved require parties != 0 and is_subset(parties, all_parties(players))
+  claim @has_right_tables(rules, players) and @fits[parties] == result
+  claim is_best_fit(result, rules.slots, players, members_of(players, parties))
+
   members = @squads[parties].members
   fit = @fits[parties] else casting.cast_team(rules.slots, players, members, edit @scratch_roles)
 
@@ -576,13 +612,7 @@ fn Search.try_team(
   }
 
   @fits[parties] = fit
-  tally.wait = max(tally.wait, fit.wait)
-  tally.role_compromises += fit.compromises
-
-  // No rival has better roles for this team.
-  prove casting.is_unbeaten(fit, rules.slots, players, members)
-  proof rivals_stay_on_course(rules, players, parties, rest, later_teams, so_far, tally)
-  if @is_promising(tally.rank(rules)) { tally } else { none }
+  fit
 }
 
 fn Search.is_promising(self, rank: Rank) -> Bool {

@@ -65,6 +65,11 @@ spec fn fills_most(slots: [Slot], players: [Player], team: PlayerSet, cast: [Rol
   }
 }
 
+spec fn fills_first(slots: [Slot], players: [Player], team: PlayerSet, cast: [Role?]) -> Bool {
+  opaque
+  every end in 0..=slots.size { fills_most(slots[..end], players, team, cast) }
+}
+
 spec fn is_best_so_far(
   slots: [Slot],
   players: [Player],
@@ -346,6 +351,7 @@ proof fn beats_rival(
 
   claim role_wait(slots, ours) <= role_wait(slots, theirs)
     and misses(slots, ours, 0s) <= misses(slots, theirs, 0s)
+  claim every end in 0..=slots.size { fills(slots[..end], theirs) <= fills(slots[..end], ours) }
 
   one_slot_each(slots, ours, _ => true)
   one_slot_each(slots[..done], ours, _ => true)
@@ -390,6 +396,7 @@ proof fn all_are_cast(
 
   spec cast = cast_of(players, team, roles)
   claim is_fit_of(fit, slots, cast) and is_unbeaten(fit, slots, players, team)
+  claim fills_first(slots, players, team, cast)
 
   prove every at in 0..players.size { not (team.has(at) and idle.has(at)) } by {
     if done == slots.size {
@@ -416,6 +423,9 @@ proof fn all_are_cast(
     if are_accepted(players, rival) {
       fit.wait <= role_wait(slots, cast_of(players, team, rival))
         and fit.compromises <= misses(slots, cast_of(players, team, rival), 0s)
+        and every end in 0..=slots.size {
+          fills(slots[..end], cast_of(players, team, rival)) <= fills(slots[..end], cast)
+        }
     }
   } by {
     beats_rival(slots, done, players, team, roles, rival)

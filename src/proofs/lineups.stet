@@ -248,6 +248,24 @@ proof fn judge_demands(
   }
 }
 
+pub proof fn roles_are_allowed(
+  rules: TeamRules,
+  book: Rulebook,
+  players: [Player],
+  lineup: Lineup,
+  wait: Duration,
+  team: Team,
+) {
+  require rules.is_compiled_from(book), is_seated(rules, players, lineup), team < rules.count
+  require 0s <= wait < schedule.endless, meets_team_rules(book, players, lineup, wait)
+
+  spec members = group.roster(players.size, lineup.teams(), team)
+  claim casting.role_wait(rules.slots, casting.cast_of(players, members, lineup.roles())) <= wait
+
+  judge_demands(rules, book, players, lineup, wait)
+  prove allows_pair(rules, book, players, lineup, team, team, wait)
+}
+
 proof fn rank_follows_rules(rules: TeamRules, book: Rulebook, tally: Tally, wait: Duration) {
   require rules.is_compiled_from(book),
     tally.smallest <= tally.largest,
@@ -437,6 +455,16 @@ pub spec fn allows_a_lineup(
   }
 }
 
+// Shows that any teams have best roles.
+pub spec fn some_best_roles(rules: TeamRules, players: [Player], teams: Teams) -> Roles {
+  opaque
+
+  require players.size <= max_players, casting.can_seat(rules.slots, players)
+  claim are_best_roles(rules, players, teams, result)
+
+  casting.cast_teams(rules.slots, Map(), players, teams, rules.count, [0s; max_players])
+}
+
 proof fn best_wait_is_exact(
   rules: TeamRules,
   book: Rulebook,
@@ -452,7 +480,7 @@ proof fn best_wait_is_exact(
 
   if best.wait <= wait {
     // The best teams with their best roles are such a lineup.
-    roles = casting.cast_teams(rules.slots, players, best.teams, rules.count)
+    roles = some_best_roles(rules, players, best.teams)
     lineup = Lineup(best.teams, roles, 0)
     prove every tally: Tally {
       if tally.is_best(rules, players, wait, best.teams) and rank_of(rules, tally).wait <= wait {

@@ -55,6 +55,18 @@ proof fn rules_are_in_two_parts(book: Rulebook, players: [Player], lineup: Lineu
   group_rules_are_met(book, players, lineup, wait)
 }
 
+proof fn one_step_needs_no_wait(
+  book: Rulebook,
+  rule: Rule,
+  players: [Player],
+  lineup: Lineup,
+  wait: Duration,
+) {
+  require players.size <= max_players, rule.schedule.steps.size == 1
+  require wait >= 0s, judge.meets_rule(book, rule, players, lineup, wait)
+  claim judge.meets_rule(book, rule, players, lineup, 0s)
+}
+
 proof fn playable_is_seated(rules: Rules, players: [Player], lineup: Lineup) {
   require group.is_valid(rules.book, players), is_playable(rules.book, players, lineup)
   claim split.is_seated(rules.team_rules, players, lineup)
@@ -91,6 +103,52 @@ proof fn nothing_is_playable(rules: Rules, players: [Player], least_wait: Durati
     split.has_no_rival(rules.team_rules, players, least_wait)
   claim every lineup: Lineup { not is_playable(rules.book, players, lineup) } by {
     split.no_lineup_was_missed(rules.team_rules, players, least_wait, lineup)
+  }
+}
+
+spec fn are_evenest_roles(
+  rules: Rules,
+  players: [Player],
+  teams: group.Teams,
+  roles: casting.Roles,
+) -> Bool {
+  opaque
+  players.size <= max_players and every team in 0..rules.book.team_count {
+    members = group.roster(players.size, teams, team)
+    casting.are_evenest(roles, rules.book, rules.team_rules.slots, players, members)
+  }
+}
+
+proof fn roles_are_best(rules: Rules, players: [Player], best: split.Choice, roles: casting.Roles) {
+  spec slots = rules.team_rules.slots
+
+  require casting.are_accepted(players, roles), casting.can_seat(slots, players)
+  require split.has_role_waits(rules.team_rules, players, best)
+  require every team in 0..rules.team_rules.count {
+    members = group.roster(players.size, best.teams, team)
+    order = casting.order_for(slots, rules.slot_orders, best.role_waits[team])
+    casting.follows(order, players, members, casting.cast_of(players, members, roles))
+  }
+
+  claim split.are_best_roles(rules.team_rules, players, best.teams, roles)
+  claim are_evenest_roles(rules, players, best.teams, roles)
+
+  known = split.some_best_roles(rules.team_rules, players, best.teams)
+  prove every team in 0..rules.team_rules.count {
+    members = group.roster(players.size, best.teams, team)
+    casting.are_best(roles, slots, players, members)
+      and casting.are_evenest(roles, rules.book, slots, players, members)
+  } by {
+    casting.its_own_order_is_best(
+      rules.book,
+      slots,
+      rules.slot_orders,
+      players,
+      group.roster(players.size, best.teams, team),
+      best.role_waits[team],
+      known,
+      roles,
+    )
   }
 }
 
@@ -186,6 +244,32 @@ proof fn planned_is_fairest(rules: Rules, players: [Player], planned: Lineup, st
   }
 }
 
+proof fn planned_has_best_roles(rules: Rules, players: [Player], planned: Lineup, start: Moment) {
+  require is_planned(rules, players, planned), qualifies(rules.book, players, planned, start)
+  require are_evenest_roles(rules, players, planned.teams(), planned.roles())
+  claim has_best_roles(rules.book, players, planned)
+
+  rules_are_in_two_parts(rules.book, players, planned, start)
+  prove every other: Lineup {
+    every team in 0..rules.book.team_count {
+      if is_playable(rules.book, players, other) and other.teams() == planned.teams() {
+        balance.is_as_well_cast(rules.book, players, planned, other, team)
+      }
+    }
+  } by {
+    playable_is_seated(rules, players, other)
+    split.roles_are_allowed(
+      rules.team_rules,
+      rules.book,
+      players,
+      planned,
+      waited(rules.book, players, start),
+      team,
+    )
+    casting.evenest_are_well_cast(rules.book, rules.team_rules.slots, players, planned, other, team)
+  }
+}
+
 // A lineup that's moved to the preferred region starts at the same time.
 proof fn moving_keeps_the_start(
   book: Rulebook,
@@ -247,5 +331,24 @@ proof fn moving_keeps_the_balance(
     }
   } by {
     balance.the_region_is_ignored(book, players, planned, moved, other)
+  }
+}
+
+proof fn moving_keeps_the_roles(book: Rulebook, players: [Player], planned: Lineup, moved: Lineup) {
+  require moved.seats == planned.seats, has_best_roles(book, players, planned)
+  claim has_best_roles(book, players, moved)
+
+  prove moved.teams() == planned.teams()
+  prove every other: Lineup {
+    every team in 0..book.team_count {
+      if balance.is_as_well_cast(book, players, planned, other, team) {
+        balance.is_as_well_cast(book, players, moved, other, team)
+      }
+    }
+  } by {
+    prove balance.headcounts(book, players, moved, team)
+      == balance.headcounts(book, players, planned, team)
+    prove balance.team_compromises(book, players, moved, team)
+      == balance.team_compromises(book, players, planned, team)
   }
 }

@@ -62,6 +62,14 @@ pub spec fn are_best_roles(
   }
 }
 
+pub spec fn has_role_waits(rules: TeamRules, players: [Player], best: Choice) -> Bool {
+  opaque
+  players.size <= max_players and every team in 0..rules.count {
+    members = group.roster(players.size, best.teams, team)
+    casting.is_shortest_wait(best.role_waits[team], rules.slots, players, members)
+  }
+}
+
 // Whether the teams, with their best roles, are within the tally, and no rival's ranks lower.
 spec fn Tally.is_best(
   self,

@@ -58,36 +58,66 @@ spec fn are_sorted(slots: [Slot]) -> Bool {
   every at, slot in slots {
     every before in 0..at {
       other = slots[before]
-      (-other.required_until, other.open_from, other.nth)
-        <= (-slot.required_until, slot.open_from, slot.nth)
+      (-other.required_until, other.open_from, other.nth, other.role)
+        <= (-slot.required_until, slot.open_from, slot.nth, slot.role)
     }
   }
 }
 
-proof fn roles_are_in_order(book: Rulebook, slots: [Slot], first: Size, second: Size) {
-  require are_sorted(slots), first < second < slots.size, slots[first].role == slots[second].role
-  require slots[first].is_from(book), slots[second].is_from(book)
-  claim slots[first].nth <= slots[second].nth
-
-  (a, b) = (slots[first], slots[second])
-  if b.nth < a.nth {
-    rulebook.milder_waits_less(book, :role(a.role), :at_least, a.nth - 1, b.nth - 1)
-    rulebook.milder_waits_less(book, :role(a.role), :at_most, b.nth, a.nth)
+// Whether a role's later slots are required for no longer than its earlier ones, and open no
+// sooner.
+spec fn are_graded(slots: [Slot]) -> Bool {
+  opaque
+  every a in slots {
+    every b in slots {
+      if a.role == b.role and a.nth < b.nth {
+        a.required_until >= b.required_until and a.open_from <= b.open_from
+      }
+    }
   }
 }
 
-proof fn is_numbered(book: Rulebook, listed: [Slot], slots: [Slot], at: Size) {
-  require are_complete(book, listed)
-  require is_permutation(slots, listed), are_sorted(slots), at < slots.size
+proof fn rules_grade_slots(book: Rulebook, slots: [Slot]) {
   require every slot in slots { slot.is_from(book) }
+  claim are_graded(slots)
+
+  prove every a in slots {
+    every b in slots {
+      if a.role == b.role and a.nth < b.nth {
+        a.required_until >= b.required_until and a.open_from <= b.open_from
+      }
+    }
+  } by {
+    rulebook.milder_waits_less(book, :role(a.role), :at_least, b.nth - 1, a.nth - 1)
+    rulebook.milder_waits_less(book, :role(a.role), :at_most, a.nth, b.nth)
+  }
+}
+
+proof fn roles_are_in_order(slots: [Slot], first: Size, second: Size) {
+  require are_sorted(slots), are_graded(slots), first <= second < slots.size
+  claim if slots[first].role == slots[second].role { slots[first].nth <= slots[second].nth }
+}
+
+proof fn is_numbered(listed: [Slot], slots: [Slot], at: Size) {
+  require is_permutation(slots, listed), are_sorted(slots), are_graded(slots), at < slots.size
+
+  spec role = slots[at].role
+  spec nth = slots[at].nth
+
+  require count_below(listed, role, nth) == nth - 1, count_below(listed, role, nth + 1) == nth
+
   claim slots[at].nth == slot_count(slots[..at], slots[at].role) + 1
 
-  (role, nth) = (slots[at].role, slots[at].nth)
-  prove count_below(listed, role, nth) == nth - 1 and count_below(listed, role, nth + 1) == nth
   prove every before in 0..at {
     if slots[before].role == role { slots[before].nth <= nth }
   } by {
-    roles_are_in_order(book, slots, before, at)
+    roles_are_in_order(slots, before, at)
+  }
+
+  prove every after in at..slots.size {
+    if slots[after].role == role { slots[after].nth >= nth }
+  } by {
+    roles_are_in_order(slots, at, after)
   }
 
   prove slots[at..].count(slot => slot.role == role and slot.nth < nth) == 0
@@ -99,10 +129,12 @@ proof fn sorting_makes_slots(book: Rulebook, listed: [Slot], slots: [Slot]) {
   require is_permutation(slots, listed), are_sorted(slots)
   claim are_slots_of(book, slots)
 
+  rules_grade_slots(book, slots)
   prove every at in 0..slots.size {
     slots[at].nth == slot_count(slots[..at], slots[at].role) + 1
   } by {
-    is_numbered(book, listed, slots, at)
+    prove slots[at].is_from(book)
+    is_numbered(listed, slots, at)
   }
 
   prove every role in 0..book.roles.size { slot_count(slots, role) == max_players + 1 } by {

@@ -222,6 +222,13 @@ proof fn one_more_team(
   prove after.accounts_for(rules, players, teams + [parties])
 }
 
+proof fn team_is_a_squad(teams: [Parties], all: Parties, team: Size) {
+  require is_partition(teams, 0, all), team < teams.size
+  claim teams[team] != 0 and is_subset(teams[team], all)
+
+  group.same_members(PlayerSet { bits: teams[team] & all }, PlayerSet { bits: teams[team] })
+}
+
 proof fn team_of_finds_party(split: Split, count: TeamCount, all: Parties, first: Position) {
   require is_partition(split[..count], 0, all), has_party(all, first)
   claim team_of(first, split, count) < count

@@ -1,0 +1,144 @@
+// Shows that the order for a team's own wait gives it the same wait and compromises as any other.
+
+part of casting
+
+spec fn is_order_for(order: [Slot], slots: [Slot], wait: Duration) -> Bool {
+  opaque
+  is_permutation(order, slots.map(slot => slot.delayed_to(wait))) and are_sorted(order)
+}
+
+pub spec fn are_orders_of(slots: [Slot], orders: SlotOrders) -> Bool {
+  opaque
+  (every slot in slots { slot.step() <= 0s or orders.has(slot.step()) }) and every wait: Duration {
+    if orders.get(wait) is some(order) { is_order_for(order, slots, wait) }
+  }
+}
+
+// Whether this is the wait that a team needs with its best roles, whichever those are.
+pub spec fn is_shortest_wait(
+  wait: Duration,
+  slots: [Slot],
+  players: [Player],
+  team: PlayerSet,
+) -> Bool {
+  opaque
+  every roles: Roles {
+    if are_accepted(players, roles) and are_best(roles, slots, players, team) {
+      role_wait(slots, cast_of(players, team, roles)) == wait
+    }
+  }
+}
+
+proof fn each_wait_has_an_order(book: Rulebook, slots: [Slot], orders: SlotOrders, cast: [Role?]) {
+  require are_slots_of(book, slots), are_orders_of(slots, orders)
+
+  spec wait = role_wait(slots, cast)
+  claim is_order_for(order_for(slots, orders, wait), slots, wait)
+
+  if wait == 0s {
+    prove every slot in slots { slot.delayed_to(wait) == slot }
+    prove slots.map(slot => slot.delayed_to(wait)) == slots
+  } else {
+    prove any slot in slots { slot.step() == wait }
+  }
+}
+
+proof fn count_delayed(slots: [Slot], wait: Duration, role: Role, below: Int) {
+  require are_numbered(slots), below >= 1
+  decreases slots.size
+  claim count_below(slots.map(slot => slot.delayed_to(wait)), role, below)
+    == min(below - 1, slot_count(slots, role))
+
+  if slots.size > 0 { count_delayed(slots[..slots.size - 1], wait, role, below) }
+}
+
+// Whether a slot is one of the rulebook's roles', and has no step before `wait`.
+spec fn Slot.is_delayed(self, book: Rulebook, wait: Duration) -> Bool {
+  @role < book.roles.size
+    and 1 <= @nth <= max_players + 1
+    and min(@required_until, @open_from) == 0s
+    and (@step() == 0s or @step() >= wait)
+}
+
+proof fn delaying_keeps_seats(
+  book: Rulebook,
+  slots: [Slot],
+  order: [Slot],
+  wait: Duration,
+  players: [Player],
+) {
+  require are_slots_of(book, slots), is_order_for(order, slots, wait), can_seat(slots, players)
+  claim can_seat(order, players) and every slot in order { slot.is_delayed(book, wait) }
+
+  delayed = slots.map(slot => slot.delayed_to(wait))
+  rules_grade_slots(book, slots)
+  prove are_graded(delayed)
+  prove are_graded(order)
+  prove every slot in delayed { slot.is_delayed(book, wait) }
+  prove every slot in order { slot.is_delayed(book, wait) }
+  prove every role: Role { slot_count(order, role) == slot_count(slots, role) }
+  prove every at in 0..order.size {
+    order[at].nth == slot_count(order[..at], order[at].role) + 1
+  } by {
+    prove slot_count(slots, order[at].role) == max_players + 1
+    count_delayed(slots, wait, order[at].role, order[at].nth)
+    count_delayed(slots, wait, order[at].role, order[at].nth + 1)
+    is_numbered(delayed, order, at)
+  }
+
+  prove are_in_order(order)
+}
+
+proof fn delaying_keeps_misses(slots: [Slot], order: [Slot], wait: Duration, cast: [Role?]) {
+  require is_order_for(order, slots, wait), wait >= 0s
+  claim misses(order, cast, 0s) == misses(slots, cast, 0s)
+  claim (role_wait(order, cast) <= wait) == (role_wait(slots, cast) <= wait)
+
+  delayed = slots.map(slot => slot.delayed_to(wait))
+  prove misses(delayed, cast, 0s) == misses(slots, cast, 0s)
+  prove misses(delayed, cast, wait) == misses(slots, cast, wait)
+  prove misses(order, cast, wait) == misses(delayed, cast, wait)
+  prove (misses(order, cast, wait) == 0) == (role_wait(order, cast) <= wait)
+  prove (misses(slots, cast, wait) == 0) == (role_wait(slots, cast) <= wait)
+}
+
+// `known` is any of the team's best roles, which shows that the wait can be met.
+pub proof fn its_own_order_is_best(
+  book: Rulebook,
+  slots: [Slot],
+  orders: SlotOrders,
+  players: [Player],
+  team: PlayerSet,
+  wait: Duration,
+  known: Roles,
+  roles: Roles,
+) {
+  require are_slots_of(book, slots), are_orders_of(slots, orders), can_seat(slots, players)
+  require are_accepted(players, known), are_best(known, slots, players, team)
+  require are_accepted(players, roles), is_shortest_wait(wait, slots, players, team)
+
+  spec order = order_for(slots, orders, wait)
+  spec ours = cast_of(players, team, roles)
+
+  require follows(order, players, team, ours)
+
+  claim are_best(roles, slots, players, team) and are_evenest(roles, book, slots, players, team)
+
+  best = cast_of(players, team, known)
+  prove role_wait(slots, best) == wait
+  each_wait_has_an_order(book, slots, orders, best)
+  delaying_keeps_seats(book, slots, order, wait, players)
+  delaying_keeps_misses(slots, order, wait, best)
+  delaying_keeps_misses(slots, order, wait, ours)
+  prove role_wait(order, ours) <= role_wait(order, best)
+    and misses(order, ours, 0s) <= misses(order, best, 0s)
+  prove role_wait(slots, ours) == wait and misses(slots, ours, 0s) == misses(slots, best, 0s)
+  prove every rival: Roles {
+    if are_accepted(players, rival) and is_no_worse(slots, cast_of(players, team, rival), ours) {
+      balance.is_as_even(headcounts(book, ours), headcounts(book, cast_of(players, team, rival)))
+    }
+  } by {
+    delaying_keeps_misses(slots, order, wait, cast_of(players, team, rival))
+    no_rival_is_more_even(book, order, wait, players, team, roles, rival)
+  }
+}
