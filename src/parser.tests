@@ -148,6 +148,23 @@ test "a limit isn't lost in the line before it" {
     == "line 3: expected a name, not `<=`"
 }
 
+test "a limit isn't lost among the names if its operator lacks a space" {
+  (line, name) =
+    each(("roles damage hard ping <=150", "<=150"), ("roles damage team_size>= 5", "team_size>="))
+  expect refusal("teams 2\n{line}\nregions eu") == "line 2: expected a name, not `{name}`"
+}
+
+test "a region's name can't hold an operator, though a comment can" {
+  (line, name) = each(
+    ("regions eu hard ping<=150", "ping<=150"),
+    ("regions eu ping < 150", "<"),
+    ("regions eu prefer_region eu=20", "eu=20"),
+  )
+  expect refusal("teams 2\nroles damage\n{line}") == "line 3: expected a name, not `{name}`"
+  expect parse("teams 2\nroles damage\nregions eu-1 são_paulo #ping <=150").regions
+    == ["eu-1", "são_paulo"]
+}
+
 test "a `wait` line isn't lost among the names" {
   expect refusal("teams 2\nroles tank healer wait longest\nregions eu")
     == "line 2: `wait longest` needs a line of its own"
