@@ -76,6 +76,11 @@ export fn compile(text: Str) -> Rules fails BadRules {
     }
   }
 
+  // No limit is lost among the names of the roles or the regions.
+  claim if succeeds {
+    every line in text.trim_prefix("\u{feff}").lines() { not written.hides_limit(line) }
+  }
+
   book = parser.parse(text)
   team_rules = TeamRules(book)
   slot_orders = casting.compile_orders(team_rules.slots)

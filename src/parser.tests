@@ -246,6 +246,26 @@ test "whichever line break is lost, the rules are refused" {
   expect parse(joined.join("\n")) fails BadRules { .. }
 }
 
+test "a limit that runs into the names is refused, however its operator is spaced" {
+  subject = each("hard ping", "team_size", "role tank", "party_bonus 2", "prefer_region eu")
+  operator = each("<=", ">=", "=", "<", ">", "< =", "==")
+  spaces: List<Text> = ["", " ", "\t", "\u{a0}"]
+  (names, other) = each(("roles tank", "regions eu"), ("regions eu", "roles tank"))
+  line = "{names}{each(spaces)}{subject}{each(spaces)}{operator}{each(spaces)}5"
+  name = line.words().first_where(word => operator.bytes.any(byte => word.has(byte)))
+    else panic("the line has an operator")
+  expect refusal("teams 2\n{line}\n{other}") == "line 2: expected a name, not `{name}`"
+}
+
+test "a name can hold any printable character but an operator's, a comma or a comment's" {
+  character = Char(u8(each(33..127)))
+  if character is '<' | '>' | '=' | ',' | '#' { return }
+
+  name = "a{character}b"
+  book = parse("teams 2\nroles {name}# <=>\nregions {name}")
+  expect book.roles == [name] and book.regions == [name]
+}
+
 const near_misses: List<Text> = ["wait", "shortest", "longest", "waiter", "Wait", "long", "tank"]
 
 test "names are only refused for a `wait` line if they spell one" {

@@ -1,5 +1,6 @@
-// Says what `hard`, `party_bonus` and `prefer_region` lines mean, from their words alone, so that
-// claims can tie a rulebook to the text that its author wrote. The parser shares no code with it.
+// Says what `hard`, `party_bonus` and `prefer_region` lines mean, and what a line of names mustn't
+// hold, from their words alone, so that claims can tie a rulebook to the text that its author
+// wrote. The parser shares no code with it.
 
 import ./bonus { Bonuses }
 import ./rulebook { Measure, Preference, Rule, max_players }
@@ -90,4 +91,15 @@ pub spec fn keeps_preference_line(preference: Preference?, regions: [Text], line
   } else {
     true
   }
+}
+
+// Every limit has one of these characters, however it's spaced.
+pub spec fn has_operator(words: [Word]) -> Bool {
+  any word in words { word.has('<') or word.has('>') or word.has('=') }
+}
+
+// Whether this is a line of names that a limit may have run into.
+pub spec fn hides_limit(line: [u8]) -> Bool {
+  words = line.cut('#').0.word_list()
+  words.size > 0 and (words[0] == "roles" or words[0] == "regions") and has_operator(words[1..])
 }
