@@ -15,6 +15,7 @@
 12. **A preferred region costs us no more than its margin.** The preference never adds more than its margin to our match's worst ping, and never sends us to any region but the preferred one.
 13. **A preferred region changes only where we play.** It never changes our teams, our roles, the time we're told or the reason we're given.
 14. **Our team's roles are spread as evenly as they can be** without a longer wait, or missing the starting role rules by more.
+15. **A limit that runs into a line of names is refused,** however its operator is spaced.
 
 ## Other rules
 - A group's wait is that of the last player to queue, unless the rules say `wait longest`.

@@ -73,7 +73,8 @@ hard ping <= 150
 - A limit with no schedule never loosens. `hard` also makes it an error to give it one.
 - Of the limits, only `team_size` and `role` take `>=` and `=`. Put spaces around an operator.
 - Each rule has its own line, which ends with LF or CR LF. Any other line break inside a line is an error.
-- If a line runs into a `roles` or `regions` line, only two things are caught there: an operator, and `wait` followed by `shortest` or `longest`. Any other words are read as names.
+- A role's or a region's name can't hold `<`, `>`, `=` or a comma. A space ends it, and so does `#`, which starts a comment wherever it stands.
+- If a line runs into a `roles` or `regions` line, only two things are caught there: those four characters, however they're spaced, and `wait` followed by `shortest` or `longest`. Any other words are read as names.
 
 Of the lineups that qualify earliest, you get the one with the most even team sizes, then the roles closest to the starting rules, then the party gap closest to them, and then the closest mean skills. The region is the one whose worst ping is lowest, unless you prefer another.
 
@@ -165,6 +166,8 @@ These hold for every group and all compiled rules. A lineup is a choice of teams
 - Each `party_bonus` line is kept, with its size and its bonus.
 - A `prefer_region` line is kept, with its region and its margin.
 
+No limit is lost in a `roles` or `regions` line: rules that compile have no `<`, `>` or `=` there, outside a comment.
+
 Reading any other line is only tested, even if it's a limit with no schedule. So from here on, "the rules" are what `compile` made of your text.
 
 **A match**
@@ -206,7 +209,7 @@ The claims are on `compile` and `evaluate` in fair_match.stet, and in laws.stet.
 
 ## What's only tested
 tests/model.tests compares over 9,000 random cases with a model that writes its own rule text and tries every lineup. It draws numbers up to the ends of their types, steps past the end of the clock, up to 64 roles, party gap limits, bonuses and preferred regions.
-- Reading the rest of the text: the `teams`, `roles`, `regions` and `wait` lines, and limits without `hard`. Also that no rule, bonus or preference is added which the text doesn't have, and that a limit or a `wait` line which runs into another line is refused.
+- Reading the rest of the text: the `teams`, `roles`, `regions` and `wait` lines, and limits without `hard`. Also that no rule, bonus or preference is added which the text doesn't have, and that a limit which runs into any other kind of line is refused, as is a `wait` line that runs into another.
 - That `compile` accepts good rules, and refuses a size's second `party_bonus` line, a `prefer_region` line that's repeated or comes too early, and rules that no group could meet.
 - That reordering the limits' lines in the text gives the same reason, since the proof starts from the compiled limits.
 - The order of the teams' numbers, and the wording of errors.

@@ -55,6 +55,10 @@ pub fn parse(text: Str) -> Rulebook fails BadRules {
     }
   }
 
+  claim if succeeds {
+    every line in text.trim_prefix("\u{feff}").lines() { not written.hides_limit(line) }
+  }
+
   var draft = Draft {}
 
   // Some editors begin a file with a byte order mark.
@@ -128,6 +132,10 @@ fn Draft.read_line(edit self, line: Str) {
   claim old @preference is none or @preference == old @preference
   claim if succeeds and words.size > 0 and words[0] == "prefer_region" {
     written.names_preference(words[1..], @regions, @preference)
+  }
+
+  claim if succeeds and words.size > 0 and (words[0] == "roles" or words[0] == "regions") {
+    not written.has_operator(words[1..])
   }
 
   (keyword, rest) = first_word(line)
@@ -243,13 +251,19 @@ fn parse_bonus(text: Str) -> Bonus? { Bonus.of(try text.to_int()) }
 fn parse_team_count(text: Str) -> TeamCount? { TeamCount.of(try text.to_int()) }
 
 fn parse_names(text: Str) -> List<Text> {
+  claim if succeeds { not written.has_operator(text.word_list()) }
+
   if text.is_empty() or text.has(',') { fail expected("names with spaces between them", text) }
+
+  // Otherwise a limit that ran into this line would be read as more names.
+  for name in text.words() {
+    if name.has('<') or name.has('>') or name.has('=') { fail expected("a name", name) }
+  }
 
   var names = Set<Text>()
   var previous: Str = ""
   for name in text.words() {
-    // Otherwise a limit or a `wait` line that ran into this line would be read as more names.
-    if name is "<=" | ">=" | "=" { fail expected("a name", name) }
+    // A `wait` line has no operator, so it's caught by its words.
     if previous == "wait" and GroupWait.from_name(name) is not none {
       fail BadLine { reason: "`wait {name}` needs a line of its own" }
     }
