@@ -156,6 +156,26 @@ void an_impossible_group_gets_a_reason(const Rules& rules) {
   assert(reason.measure == Measure::ping && !reason.role);
 }
 
+constexpr std::string_view duel = "teams 2\nroles damage\nregions eu\nhard ping <= 150";
+
+Player duelist(std::int32_t skill = 1000, Ping delay = ping(10)) {
+  return {std::nullopt, skill, 0s, 1, {delay}};
+}
+
+void a_high_or_unset_ping_rules_a_group_out() {
+  Player high = duelist();
+  high.pings.clear();
+  Player unreachable = high, unset = high;
+  high.pings.emplace_back(ping(900));
+  unreachable.pings.push_back(no_route);
+  unset.pings.resize(1);
+
+  const Rules rules(duel);
+  for (const Player& player : {high, unreachable, unset}) {
+    assert(std::get<Impossible>(rules.evaluate({player, player}, 0s)).measure == Measure::ping);
+  }
+}
+
 void a_party_has_its_bonus() {
   // The friends' mean was 100 below the others', and is now 50 below.
   const Rules rules(std::string(doubles) + "party_bonus 2 = 50");
@@ -335,6 +355,7 @@ int main() {
   a_verdict_is_the_same_however_the_group_is_held(rules);
   a_group_can_hold_what_converts_to_players(rules);
   an_impossible_group_gets_a_reason(rules);
+  a_high_or_unset_ping_rules_a_group_out();
   a_party_has_its_bonus();
   the_preferred_region_has_its_margin();
   each_reason_keeps_its_name();
