@@ -8,6 +8,7 @@
 #include <list>
 #include <random>
 #include <thread>
+#include <type_traits>
 
 #include "fair_match.hpp"
 
@@ -174,6 +175,41 @@ void a_high_or_unset_ping_rules_a_group_out() {
   for (const Player& player : {high, unreachable, unset}) {
     assert(std::get<Impossible>(rules.evaluate({player, player}, 0s)).measure == Measure::ping);
   }
+}
+
+// Whether `T{args...}` compiles. The first parameter has to be void.
+template <class Void, class T, class... Args>
+constexpr bool takes_braces = false;
+template <class T, class... Args>
+constexpr bool takes_braces<std::void_t<decltype(T{std::declval<Args>()...})>, T, Args...> = true;
+
+// A list could also take a number for its size, so that `{2, ping(95)}` would be two pings of 95.
+template <class... Numbers>
+constexpr bool are_never_pings =
+    (... && !(std::is_constructible_v<Ping, Numbers> || std::is_assignable_v<Ping&, Numbers> ||
+              takes_braces<void, Ping, Numbers> || takes_braces<void, std::vector<Ping>, Numbers> ||
+              takes_braces<void, std::vector<Ping>, Numbers, Ping>));
+
+enum Delay { slow = 900 };
+static_assert(are_never_pings<bool, char, short, std::uint16_t, int, const int&, std::uint32_t,
+                              std::int64_t, std::size_t, float, double, Delay>);
+static_assert(!std::is_constructible_v<Ping, int, int>);
+
+void the_ping_that_is_given_is_judged() {
+  for (std::uint32_t given : {1u, 2u, 150u, 256u, 900u, 65536u, UINT32_MAX}) {
+    const Player player = duelist(1000, ping(given));
+    const auto [is_some, value] = player.pings[0];
+    assert(is_some && value == given);
+
+    auto under = [&](std::uint32_t limit) {
+      const Rules rules("teams 1\nroles damage\nregions eu\nhard ping <= " + std::to_string(limit));
+      return rules.evaluate({player}, 0s);
+    };
+    assert(std::holds_alternative<Ready>(under(given)));
+    assert(std::holds_alternative<Impossible>(under(given - 1)));
+  }
+
+  static_assert(ping(0).is_some && ping(0).value == 0 && !no_route.is_some && !Ping{}.is_some);
 }
 
 void a_party_has_its_bonus() {
@@ -356,6 +392,7 @@ int main() {
   a_group_can_hold_what_converts_to_players(rules);
   an_impossible_group_gets_a_reason(rules);
   a_high_or_unset_ping_rules_a_group_out();
+  the_ping_that_is_given_is_judged();
   a_party_has_its_bonus();
   the_preferred_region_has_its_margin();
   each_reason_keeps_its_name();
