@@ -16,6 +16,7 @@
 13. **A preferred region changes only where we play.** It never changes our teams, our roles, the time we're told or the reason we're given.
 14. **Our team's roles are spread as evenly as they can be** without a longer wait, or missing the starting role rules by more.
 15. **A limit that runs into a line of names is refused,** however its operator is spaced.
+16. **The ping that I give is the ping that's judged.**
 
 ## Other rules
 - A group's wait is that of the last player to queue, unless the rules say `wait longest`.

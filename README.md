@@ -45,6 +45,8 @@ stet release --lib c fair_match.stet -o dist
 c++ -std=c++17 -O2 -Idist -Ihosts/cpp duel.cpp dist/*.o dist/libfair_match.a -pthread -o dist/duel
 dist/duel
 ```
+Write a ping as `ping(20)`, which takes a `uint32_t` of milliseconds, or as `no_route`. A bare number doesn't build, and a ping that's left unset is no route.
+
 Bad rules or a malformed group throw `fair_match::Error`. Threads can share one `Rules`. Leave each call 1.1 MB of stack, as the default thread size on Linux does. hosts/cpp/ has the C++ header, a longer demo (lobby.cpp), tests and a benchmark, and test/hosts.sh builds and runs them.
 
 ## Writing rules

@@ -9,6 +9,7 @@
 #include <stdexcept>
 #include <string>
 #include <string_view>
+#include <type_traits>
 #include <utility>
 #include <variant>
 #include <vector>
@@ -24,7 +25,23 @@ namespace fair_match {
 // The time since any starting point that the caller likes, such as steady_clock's.
 using Time = std::chrono::microseconds;
 
-using Ping = fair_match_U32OrNone;
+// Write one as `ping(20)` or `no_route`, and read it by `is_some` and `value`. One that's left unset
+// is no route.
+struct Ping : fair_match_U32OrNone {
+  constexpr Ping() noexcept : Ping(false, 0) {}
+
+  // This takes only a real bool, so that a number can't end up in `is_some`.
+  template <class Bool, class = std::enable_if_t<std::is_same_v<Bool, bool>>>
+  constexpr Ping(Bool has_route, std::uint32_t milliseconds) noexcept
+      : fair_match_U32OrNone{has_route, milliseconds} {}
+
+  // Without this, a list such as `{20, ping(95)}` would take the bare number for its size.
+  Ping(std::uint32_t) = delete;  // Write `ping(20)`.
+};
+
+// The library reads a player's pings in place.
+static_assert(sizeof(Ping) == sizeof(fair_match_U32OrNone) && std::is_standard_layout_v<Ping>);
+
 constexpr Ping ping(std::uint32_t milliseconds) { return {true, milliseconds}; }
 constexpr Ping no_route{false, 0};
 
