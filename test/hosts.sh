@@ -29,6 +29,9 @@ for standard in c++17 c++20; do
   done
 done
 
+build out_of_memory
+dist/out_of_memory
+
 build lobby
 dist/lobby > dist/lobby.txt
 diff hosts/cpp/lobby.expected dist/lobby.txt
