@@ -15,17 +15,25 @@ namespace {
 
 // Allocations count from 1, so none fails while `failing` is 0.
 long allocations = 0, failing = 0;
+long blocks_in_use = 0;
 
 bool has_memory() { return ++allocations != failing; }
 
-void* allocate(std::size_t size) { return has_memory() ? std::calloc(1, size) : nullptr; }
+void* allocate(std::size_t size) {
+  if (!has_memory()) return nullptr;
+  ++blocks_in_use;
+  return std::calloc(1, size);
+}
 
 void* resize(void* block, std::size_t size) {
   return has_memory() ? std::realloc(block, size) : nullptr;
 }
 
 // If this is inlined, gcc takes it for a `free` of something that came from the standard `new`.
-[[gnu::noinline]] void release(void* block) { std::free(block); }
+[[gnu::noinline]] void release(void* block) {
+  if (block) --blocks_in_use;
+  std::free(block);
+}
 
 const fair_match_Allocator allocator = {allocate, allocate, resize, release};
 
@@ -69,6 +77,36 @@ void a_player_with_no_role_never_aborts(const Rules& rules) {
   fail_each_allocation(rules, "player 1 accepts no role", [&] { rules.evaluate(players, 0s); });
 }
 
+void judging_any_group_never_aborts_or_leaks() {
+  const Rules rules(std::string(duel) + "\nrole damage <= 1, any after 1s");
+  auto judge = [&](const std::vector<Player>& players, std::string_view expected, Time now = 1s) {
+    const long before = blocks_in_use;
+    fail_each_allocation(rules, expected, [&] { rules.evaluate(players, now); });
+    assert(blocks_in_use == before);
+  };
+
+  // These are ready, told to wait, and impossible.
+  judge(good_players(10), "");
+  judge(good_players(10), "", 0s);
+  judge(good_players(1), "");
+
+  judge(good_players(), "times must be within about 18,000 years of zero", Time::max());
+  judge({}, "the group has no players");
+  judge(good_players(11), "the group has more than 10 players");
+  judge({{{}, 0, 0s, 0, {ping(10)}}}, "player 0 accepts no role");
+  judge({{{}, 0, 0s, 2, {ping(10)}}}, "player 0 accepts a role that the rules don't have");
+  judge({{{}, 0, 0s, 1, {}}}, "player 0 doesn't have one ping for each region");
+}
+
+void loading_any_rules_never_aborts(const Rules& rules) {
+  const std::string text = std::string(duel) + "\nrole damage <= 1, any after 1s";
+  fail_each_allocation(rules, "", [&] { Rules{text}; });
+  fail_each_allocation(rules, "", [&] { Rules{rules}; });
+  fail_each_allocation(rules, "line 1: expected a name, not `a=b`", [] { Rules("roles a=b"); });
+  fail_each_allocation(rules, "line 1: the rules must be UTF-8", [] { Rules("\xff"); });
+  fail_each_allocation(rules, "the rules have no role named bard", [&] { rules.role_bit("bard"); });
+}
+
 }  // namespace
 
 void* operator new(std::size_t size) {
@@ -82,5 +120,7 @@ int main() {
   fair_match_use_allocator(&allocator);
   const Rules rules(duel);
   a_player_with_no_role_never_aborts(rules);
+  judging_any_group_never_aborts_or_leaks();
+  loading_any_rules_never_aborts(rules);
   std::cout << "The out-of-memory tests passed.\n";
 }
