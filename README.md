@@ -47,7 +47,7 @@ dist/duel
 ```
 Write a ping as `ping(20)`, which takes a `uint32_t` of milliseconds, or as `no_route`. A bare number doesn't build, and a ping that's left unset is no route.
 
-Bad rules or a malformed group throw `fair_match::Error`. Threads can share one `Rules`. Leave each call 1.1 MB of stack, as the default thread size on Linux does. hosts/cpp/ has the C++ header, a longer demo (lobby.cpp), tests and a benchmark, and test/hosts.sh builds and runs them.
+Bad rules or a malformed group throw `fair_match::Error`. Running out of memory throws `std::bad_alloc`, and you can carry on with the same rules. Threads can share one `Rules`. Leave each call 1.1 MB of stack, as the default thread size on Linux does. hosts/cpp/ has the C++ header, a longer demo (lobby.cpp), tests and a benchmark, and test/hosts.sh builds and runs them.
 
 ## Writing rules
 ```text
@@ -216,6 +216,7 @@ tests/model.tests compares over 9,000 random cases with a model that writes its 
 - That reordering the limits' lines in the text gives the same reason, since the proof starts from the compiled limits.
 - The order of the teams' numbers, and the wording of errors.
 - The C++ header, sharing rules between threads, and that calls fit in 1.1 MB of stack.
+- That each failed allocation throws. Judging a group then leaks nothing, though compiling rules may.
 
 Text that isn't UTF-8, and a time that's out of range, are checked on every call from C++, and throw an `Error` that says so.
 

@@ -138,6 +138,10 @@ class Rules {
   }
 
  private:
+  // Frees what the library made, even if copying it throws.
+  template <class Value>
+  using Owner = std::unique_ptr<Value, void (*)(Value*)>;
+
   struct Compiled {
     fair_match_Rules handle;
 
@@ -146,9 +150,8 @@ class Rules {
       const auto* bytes = reinterpret_cast<const std::uint8_t*>(text.data());
       check(fair_match_try_compile_bytes(nullptr, {bytes, text.size()}, &result));
       if (result.kind == fair_match_RulesOrBadRules_failed) {
-        std::string message = describe(result.failed);
-        fair_match_drop_BadRules(&result.failed);
-        throw Error(message);
+        const Owner<fair_match_BadRules> owner(&result.failed, fair_match_drop_BadRules);
+        throw Error(describe(result.failed));
       }
       handle = result.ok;
     }
@@ -207,10 +210,12 @@ class Rules {
   }
 
   static std::string describe(const fair_match_BadGroup& problem) {
-    fair_match_Text text = fair_match_describe(&problem);
-    std::string message(text.data, text.size);
-    fair_match_drop_Text(&text);
-    return message;
+    // Without a heap, a message that ran out of memory halfway would leak.
+    fair_match_Heap heap{};
+    const Owner<fair_match_Heap> owner(&heap, fair_match_free_heap);
+    fair_match_Text text;
+    check(fair_match_try_describe(&heap, &problem, &text));
+    return std::string(text.data, text.size);
   }
 
   std::shared_ptr<const Compiled> compiled_;
