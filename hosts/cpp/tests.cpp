@@ -9,6 +9,9 @@
 #include <random>
 #include <thread>
 #include <type_traits>
+#if __cplusplus >= 202002L
+#include <ranges>
+#endif
 
 #include "fair_match.hpp"
 
@@ -212,6 +215,22 @@ void the_ping_that_is_given_is_judged() {
   static_assert(ping(0).is_some && ping(0).value == 0 && !no_route.is_some && !Ping{}.is_some);
 }
 
+#if __cplusplus >= 202002L
+void a_group_can_be_filtered_from_a_queue() {
+  const Rules rules(duel);
+  std::vector<Player> queue = {duelist(), duelist(), duelist(5, ping(900))};
+  auto is_strong = [](const Player& player) { return player.skill == 1000; };
+  auto seats = [](const Verdict& verdict) { return std::get<Ready>(verdict).seats.size(); };
+
+  assert(seats(rules.evaluate(queue | std::views::filter(is_strong), 0s)) == 2);
+  auto named = queue | std::views::filter(is_strong);
+  assert(seats(rules.evaluate(named, 0s)) == 2);
+
+  for (const Player& player : queue) assert(player.pings.size() == 1);
+  assert(std::get<Impossible>(rules.evaluate(queue, 0s)).measure == Measure::ping);
+}
+#endif
+
 void a_party_has_its_bonus() {
   // The friends' mean was 100 below the others', and is now 50 below.
   const Rules rules(std::string(doubles) + "party_bonus 2 = 50");
@@ -393,6 +412,9 @@ int main() {
   an_impossible_group_gets_a_reason(rules);
   a_high_or_unset_ping_rules_a_group_out();
   the_ping_that_is_given_is_judged();
+#if __cplusplus >= 202002L
+  a_group_can_be_filtered_from_a_queue();
+#endif
   a_party_has_its_bonus();
   the_preferred_region_has_its_margin();
   each_reason_keeps_its_name();
