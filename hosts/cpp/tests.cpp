@@ -107,6 +107,22 @@ struct Cursor {
   const Player& operator*() { return buffer = rows[at]; }
 };
 
+// A range that can't be copied, or read while it's const.
+struct Batch {
+  std::unique_ptr<std::vector<Player>> players;
+
+  auto begin() { return players->begin(); }
+  auto end() { return players->end(); }
+};
+
+// A range that offers its players to be moved from.
+struct Handover {
+  std::vector<Player>& players;
+
+  auto begin() const { return std::make_move_iterator(players.begin()); }
+  auto end() const { return std::make_move_iterator(players.end()); }
+};
+
 std::string text_of(const Verdict& verdict) {
   if (auto* wait = std::get_if<WaitUntil>(&verdict)) {
     return "wait until " + std::to_string(wait->time.count());
@@ -137,12 +153,34 @@ void a_verdict_is_the_same_however_the_group_is_held(const Rules& rules) {
     const Verdict expected = rules.evaluate(players, now);
     ++counts[expected.index()];
 
-    auto is_same = [&](const auto& group) {
-      return text_of(rules.evaluate(group, now)) == text_of(expected);
+    // A player who had been moved from would have lost their pings.
+    auto is_same = [&](auto&& group) {
+      const Verdict verdict = rules.evaluate(std::forward<decltype(group)>(group), now);
+      for (const Player& player : players) assert(player.pings.size() == 2);
+      return text_of(verdict) == text_of(expected);
     };
     assert(is_same(std::list<Player>(players.begin(), players.end())));
     assert(is_same(Cursor{players, buffer}));
     assert(is_same(tickets_for(players)));
+    assert(is_same(Batch{std::make_unique<std::vector<Player>>(players)}));
+    assert(is_same(Handover{players}));
+    assert(is_same(std::move(players)));
+    Player array[] = {players[0], players[1], players[2], players[3]};
+    assert(is_same(array));
+    assert(text_of(rules.evaluate<std::vector<Player>>(players, now)) == text_of(expected));
+
+#if __cplusplus >= 202002L
+    const auto filter = std::views::filter([](const Player& player) { return player.roles != 0; });
+    std::vector<Player> queue = players;
+    queue.insert(queue.begin() + round % 5, Player{});
+    auto named = queue | filter;
+    assert(is_same(queue | filter) && is_same(named) && is_same(std::as_const(named)));
+    assert(is_same(std::as_const(queue) | filter | std::views::take(4)));
+    assert(is_same(named | std::views::transform([](Player player) { return Ticket{player}; })));
+    assert(is_same(tickets_for(queue) | filter));
+    auto give_up = [](Player& player) -> Player&& { return std::move(player); };
+    assert(is_same(players | filter | std::views::transform(give_up)));
+#endif
   }
 
   for (int count : counts) assert(count >= 100);
