@@ -45,7 +45,7 @@ stet release --lib c fair_match.stet -o dist
 c++ -std=c++17 -O2 -Idist -Ihosts/cpp duel.cpp dist/*.o dist/libfair_match.a -pthread -o dist/duel
 dist/duel
 ```
-Write a ping as `ping(20)`, which takes a `uint32_t` of milliseconds, or as `no_route`. A bare number doesn't build, and a ping that's left unset is no route.
+A group is any range of players, such as a vector or `queue | std::views::filter(…)`, and your players are left unchanged. Write a ping as `ping(20)`, which takes a `uint32_t` of milliseconds, or as `no_route`. A bare number doesn't build, and a ping that's left unset is no route.
 
 Bad rules or a malformed group throw `fair_match::Error`. Running out of memory throws `std::bad_alloc`, and you can carry on with the same rules. Threads can share one `Rules`. Leave each call 1.1 MB of stack, as the default thread size on Linux does. hosts/cpp/ has the C++ header, a longer demo (lobby.cpp), tests and a benchmark, and test/hosts.sh builds and runs them.
 
@@ -215,7 +215,7 @@ tests/model.tests compares over 9,000 random cases with a model that writes its 
 - That `compile` accepts good rules, and refuses a size's second `party_bonus` line, a `prefer_region` line that's repeated or comes too early, and rules that no group could meet.
 - That reordering the limits' lines in the text gives the same reason, since the proof starts from the compiled limits.
 - The order of the teams' numbers, and the wording of errors.
-- The C++ header, sharing rules between threads, and that calls fit in 1.1 MB of stack.
+- The C++ header, as C++17 and C++20, including that a bare number doesn't build as a ping. Also sharing rules between threads, and that calls fit in 1.1 MB of stack.
 - That each failed allocation throws. Judging a group then leaks nothing, though compiling rules may.
 
 Text that isn't UTF-8, and a time that's out of range, are checked on every call from C++, and throw an `Error` that says so.

@@ -3,6 +3,7 @@
 
 #include <chrono>
 #include <cstdint>
+#include <iterator>
 #include <memory>
 #include <new>
 #include <optional>
@@ -25,8 +26,8 @@ namespace fair_match {
 // The time since any starting point that the caller likes, such as steady_clock's.
 using Time = std::chrono::microseconds;
 
-// Write one as `ping(20)` or `no_route`, and read it by `is_some` and `value`. One that's left unset
-// is no route.
+// Write one as `ping(20)` or `no_route`, and read it by `is_some` and `value`. One that's left
+// unset is no route.
 struct Ping : fair_match_U32OrNone {
   constexpr Ping() noexcept : Ping(false, 0) {}
 
@@ -93,6 +94,17 @@ struct Error : std::runtime_error {
   using std::runtime_error::runtime_error;
 };
 
+namespace detail {
+
+using std::begin;
+
+template <class T, class = void>
+inline constexpr bool is_range = false;
+template <class T>
+inline constexpr bool is_range<T, std::void_t<decltype(begin(std::declval<T&>()))>> = true;
+
+}  // namespace detail
+
 // Compiled rules. They never change, so any number of threads can use them at once.
 class Rules {
  public:
@@ -112,29 +124,24 @@ class Rules {
     throw Error("the rules have no role named " + std::string(name));
   }
 
-  // The group is any range of Players, or of what converts to them, such as reference_wrappers.
+  // The group is any range of Players, or of what converts to them, such as reference_wrappers. Its
+  // players are left unchanged.
   template <class Group = std::vector<Player>>
   Verdict evaluate(const Group& group, Time now) const {
-    // These are copies, since a range's item may only last until the next one is read.
-    std::vector<Player> copies;
-    copies.reserve(fair_match_max_players);
-    for (Player player : group) copies.push_back(std::move(player));
-
-    std::vector<fair_match_Player> players;
-    players.reserve(copies.size());
-    for (const Player& player : copies) players.push_back(borrow(player));
-
-    fair_match_VerdictOrBadGroup result;
-    const fair_match_TryStatus status = fair_match_try_Rules_evaluate(
-        nullptr, &compiled_->handle, {players.data(), players.size()}, now.count(), &result);
-
-    // `evaluate` is proved not to panic, so this comes from the test of the times that it's given.
-    if (status == fair_match_PANICKED) {
-      throw Error("times must be within about 18,000 years of zero");
+    if constexpr (detail::is_range<const Group>) {
+      return judge(group, now);
+    } else {
+      // Reading a filtered view makes it remember where it begins, so this reads a copy.
+      return judge(Group(group), now);
     }
-    check(status);
-    if (result.kind == fair_match_VerdictOrBadGroup_failed) throw Error(describe(result.failed));
-    return convert(result.ok, players.size());
+  }
+
+  // The same, for a range that can't be copied or read while it's const, such as a generator.
+  template <class Group, class Range = std::remove_reference_t<Group>,
+            class = std::enable_if_t<!detail::is_range<const Range> &&
+                                     !std::is_copy_constructible_v<Range>>>
+  Verdict evaluate(Group&& group, Time now) const {
+    return judge(group, now);
   }
 
  private:
@@ -160,6 +167,40 @@ class Rules {
     Compiled& operator=(const Compiled&) = delete;
     ~Compiled() { fair_match_drop_Rules(&handle); }
   };
+
+  template <class Group>
+  Verdict judge(Group&& group, Time now) const {
+    // These are copies, since a range's item may only last until the next one is read.
+    std::vector<Player> copies;
+    copies.reserve(fair_match_max_players);
+    for (auto&& item : group) copies.push_back(copy_of(std::forward<decltype(item)>(item)));
+
+    std::vector<fair_match_Player> players;
+    players.reserve(copies.size());
+    for (const Player& player : copies) players.push_back(borrow(player));
+
+    fair_match_VerdictOrBadGroup result;
+    const fair_match_TryStatus status = fair_match_try_Rules_evaluate(
+        nullptr, &compiled_->handle, {players.data(), players.size()}, now.count(), &result);
+
+    // `evaluate` is proved not to panic, so this comes from the test of the times that it's given.
+    if (status == fair_match_PANICKED) {
+      throw Error("times must be within about 18,000 years of zero");
+    }
+    check(status);
+    if (result.kind == fair_match_VerdictOrBadGroup_failed) throw Error(describe(result.failed));
+    return convert(result.ok, players.size());
+  }
+
+  // An rvalue may still be the caller's own player, so an item is read as const if it can be.
+  template <class Item>
+  static Player copy_of(Item&& item) {
+    if constexpr (std::is_convertible_v<decltype(std::as_const(item)), Player>) {
+      return std::as_const(item);
+    } else {
+      return std::forward<Item>(item);
+    }
+  }
 
   // A plain call would abort the process on a time that's out of range, or if it ran out of memory
   // or stack. The `try` forms give a status instead.
