@@ -215,7 +215,8 @@ tests/model.tests compares over 9,000 random cases with a model that writes its 
 - That `compile` accepts good rules, and refuses a size's second `party_bonus` line, a `prefer_region` line that's repeated or comes too early, and rules that no group could meet.
 - That reordering the limits' lines in the text gives the same reason, since the proof starts from the compiled limits.
 - The order of the teams' numbers, and the wording of errors.
-- The C++ header, as C++17 and C++20, including that a bare number doesn't build as a ping. Also sharing rules between threads, and that calls fit in 1.1 MB of stack.
+- The C++ header, as C++17 and C++20, including that a bare number doesn't build as a ping.
+- Sharing rules between threads, and that calls fit in 1.1 MB of stack.
 - That each failed allocation throws. Judging a group then leaks nothing, though compiling rules may.
 
 Text that isn't UTF-8, and a time that's out of range, are checked on every call from C++, and throw an `Error` that says so.

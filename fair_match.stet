@@ -339,7 +339,6 @@ fn Rules.plan(self, players: [Player]) -> Plan {
 
   // What's proved of the search and of the roles now holds of this lineup.
   proof roles_are_best(self, players, best, roles)
-  proof lineup_is_chosen(self, players, least_wait, best, roles, lineup)
   prove every other: Lineup {
     every now: Moment {
       if qualifies(@book, players, other, now) { judge.meets_rules(@book, players, lineup, now) }

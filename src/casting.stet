@@ -110,9 +110,6 @@ pub fn compile_orders(slots: [Slot]) -> SlotOrders {
   var orders = SlotOrders()
   for at, slot in slots {
     invariant every done in slots[..at] { done.step() <= 0s or orders.has(done.step()) }
-    invariant every wait: Duration {
-      if orders.get(wait) is some(order) { is_order_for(order, slots, wait) }
-    }
 
     wait = slot.step()
     if wait > 0s and not orders.has(wait) { orders[wait] = delayed_to(slots, wait) }
@@ -125,9 +122,8 @@ pub fn order_for(slots: [Slot], orders: SlotOrders, wait: Duration) -> [Slot] {
   if orders.get(wait) is some(order) { order } else { slots }
 }
 
-// Returns the slots that there would be if each step that comes before `wait` came at `wait`. A
-// team that needs that long gains nothing from an earlier step, so it shouldn't favor that step's
-// role.
+// Returns the slots that there would be if each step before `wait` came at `wait`. A team that
+// needs that long gains nothing from an earlier step, so it shouldn't favor that step's role.
 fn delayed_to(slots: [Slot], wait: Duration) -> List<Slot> {
   claim is_order_for(result, slots, wait)
 
@@ -205,19 +201,12 @@ pub fn cast_teams(
   var roles = first_accepted(players)
   for team, members in rosters[..count] {
     invariant are_accepted(players, roles)
-    invariant every done in 0..team {
-      others = roster(players.size, teams, done)
-      follows(
-        order_for(slots, orders, waits[done]),
-        players,
-        others,
-        cast_of(players, others, roles),
-      )
-    }
 
     proof group.same_members(members, roster(players.size, teams, team))
     spec before = roles
     _ = cast_team(order_for(slots, orders, waits[team]), players, members, edit roles)
+
+    // The earlier teams keep their roles.
     prove every done in 0..team {
       others = roster(players.size, teams, done)
       cast_of(players, others, roles) == cast_of(players, others, before)

@@ -186,7 +186,6 @@ pub fn best_split(rules: TeamRules, players: [Player], least_wait: Duration) -> 
   proof rosters_are_members(players, search.best, rules.count, teams)
   var role_waits: RoleWaits = [0s; max_players]
   for team in 0..rules.count {
-    invariant search.has_right_tables(rules, players)
     invariant every done in 0..team {
       casting.is_shortest_wait(
         role_waits[done],

@@ -91,10 +91,6 @@ proof fn fills_more_ahead(
   end = slots.find_where(slot => not slot.is_ahead(wait, kind, rounds, first_roles)) else slots.size
   prove every at in 0..slots.size {
     slots[at].is_ahead(wait, kind, rounds, first_roles) == (at < end)
-  } by {
-    if at > end {
-      prove slots[end].is_delayed(book, wait) and slots[at].is_delayed(book, wait)
-    }
   }
 
   count_prefix(slots, ours, end, slot => slot.is_ahead(wait, kind, rounds, first_roles))
@@ -194,11 +190,6 @@ proof fn count_late(slots: [Slot], cast: [Role?], counts: [Int], rounds: Int, fi
   role = counts.size - 1
   count_late(slots, cast, counts[..role], rounds, first_roles)
   count_late_in_role(slots, cast, rounds, first_roles, role)
-  prove late_players(counts, rounds, first_roles)
-      == late_players(counts[..role], rounds, first_roles)
-        + max(0, counts[role] - rounds - Int(role < first_roles)) by {
-    cases role < first_roles
-  }
 }
 
 proof fn late_slots_are_late_players(
@@ -261,8 +252,6 @@ proof fn fewer_late_is_more_even(ours: [Int], theirs: [Int]) {
   } {
     prove every end in 0..=ours.size { ours[..end].sum() >= theirs[..end].sum() } by {
       ties_go_to_the_first(ours, theirs, 0, end)
-      prove balance.overflow(ours[..end], 0) == ours[..end].sum()
-      prove balance.overflow(theirs[..end], 0) == theirs[..end].sum()
     }
   }
 }
@@ -290,13 +279,7 @@ proof fn no_rival_is_more_even(
 
   fills_one_each(slots, players, team, roles)
   fills_one_each(slots, players, team, rival)
-  count_pairwise(ours, theirs, part => part is not none)
-  prove fills(slots, ours) <= fills(slots, theirs)
-  prove every end in 0..=slots.size {
-    fills(slots[..end], theirs) <= fills(slots[..end], ours)
-  } by {
-    prove fills_most(slots[..end], players, team, ours)
-  }
+  prove every end in 0..=slots.size { fills(slots[..end], theirs) <= fills(slots[..end], ours) }
 
   prove every rounds in 0..=max_players {
     every first_roles in 0..=book.roles.size {

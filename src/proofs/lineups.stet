@@ -263,7 +263,6 @@ pub proof fn roles_are_allowed(
   claim casting.role_wait(rules.slots, casting.cast_of(players, members, lineup.roles())) <= wait
 
   judge_demands(rules, book, players, lineup, wait)
-  prove allows_pair(rules, book, players, lineup, team, team, wait)
 }
 
 proof fn rank_follows_rules(rules: TeamRules, book: Rulebook, tally: Tally, wait: Duration) {

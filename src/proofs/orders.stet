@@ -35,12 +35,7 @@ proof fn each_wait_has_an_order(book: Rulebook, slots: [Slot], orders: SlotOrder
   spec wait = role_wait(slots, cast)
   claim is_order_for(order_for(slots, orders, wait), slots, wait)
 
-  if wait == 0s {
-    prove every slot in slots { slot.delayed_to(wait) == slot }
-    prove slots.map(slot => slot.delayed_to(wait)) == slots
-  } else {
-    prove any slot in slots { slot.step() == wait }
-  }
+  if wait == 0s { prove slots.map(slot => slot.delayed_to(wait)) == slots }
 }
 
 proof fn count_delayed(slots: [Slot], wait: Duration, role: Role, below: Int) {
@@ -72,17 +67,11 @@ proof fn delaying_keeps_seats(
 
   delayed = slots.map(slot => slot.delayed_to(wait))
   rules_grade_slots(book, slots)
-  prove are_graded(delayed)
-  prove are_graded(order)
-  prove every slot in delayed { slot.is_delayed(book, wait) }
   prove every slot in order { slot.is_delayed(book, wait) }
-  prove every role: Role { slot_count(order, role) == slot_count(slots, role) }
   prove every at in 0..order.size {
     order[at].nth == slot_count(order[..at], order[at].role) + 1
   } by {
-    prove slot_count(slots, order[at].role) == max_players + 1
     count_delayed(slots, wait, order[at].role, order[at].nth)
-    count_delayed(slots, wait, order[at].role, order[at].nth + 1)
     is_numbered(delayed, order, at)
   }
 
@@ -97,7 +86,6 @@ proof fn delaying_keeps_misses(slots: [Slot], order: [Slot], wait: Duration, cas
   delayed = slots.map(slot => slot.delayed_to(wait))
   prove misses(delayed, cast, 0s) == misses(slots, cast, 0s)
   prove misses(delayed, cast, wait) == misses(slots, cast, wait)
-  prove misses(order, cast, wait) == misses(delayed, cast, wait)
   prove (misses(order, cast, wait) == 0) == (role_wait(order, cast) <= wait)
   prove (misses(slots, cast, wait) == 0) == (role_wait(slots, cast) <= wait)
 }

@@ -152,23 +152,6 @@ proof fn roles_are_best(rules: Rules, players: [Player], best: split.Choice, rol
   }
 }
 
-proof fn lineup_is_chosen(
-  rules: Rules,
-  players: [Player],
-  least_wait: Duration,
-  best: split.Choice,
-  roles: casting.Roles,
-  lineup: Lineup,
-) {
-  require group.is_valid(rules.book, players), is_playable(rules.book, players, lineup)
-  require split.is_best_split(rules.team_rules, players, least_wait, best),
-    split.are_best_roles(rules.team_rules, players, best.teams, roles)
-  require lineup.teams() == best.teams, lineup.roles() == roles
-  claim split.is_chosen(rules.team_rules, players, least_wait, lineup)
-
-  playable_is_seated(rules, players, lineup)
-}
-
 // Whether a lineup is the one that `plan` makes.
 spec fn is_planned(rules: Rules, players: [Player], lineup: Lineup) -> Bool {
   group.is_valid(rules.book, players)
@@ -257,7 +240,6 @@ proof fn planned_has_best_roles(rules: Rules, players: [Player], planned: Lineup
       }
     }
   } by {
-    playable_is_seated(rules, players, other)
     split.roles_are_allowed(
       rules.team_rules,
       rules.book,
@@ -338,17 +320,11 @@ proof fn moving_keeps_the_roles(book: Rulebook, players: [Player], planned: Line
   require moved.seats == planned.seats, has_best_roles(book, players, planned)
   claim has_best_roles(book, players, moved)
 
-  prove moved.teams() == planned.teams()
   prove every other: Lineup {
     every team in 0..book.team_count {
       if balance.is_as_well_cast(book, players, planned, other, team) {
         balance.is_as_well_cast(book, players, moved, other, team)
       }
     }
-  } by {
-    prove balance.headcounts(book, players, moved, team)
-      == balance.headcounts(book, players, planned, team)
-    prove balance.team_compromises(book, players, moved, team)
-      == balance.team_compromises(book, players, planned, team)
   }
 }

@@ -80,17 +80,6 @@ spec fn are_graded(slots: [Slot]) -> Bool {
 proof fn rules_grade_slots(book: Rulebook, slots: [Slot]) {
   require every slot in slots { slot.is_from(book) }
   claim are_graded(slots)
-
-  prove every a in slots {
-    every b in slots {
-      if a.role == b.role and a.nth < b.nth {
-        a.required_until >= b.required_until and a.open_from <= b.open_from
-      }
-    }
-  } by {
-    rulebook.milder_waits_less(book, :role(a.role), :at_least, b.nth - 1, a.nth - 1)
-    rulebook.milder_waits_less(book, :role(a.role), :at_most, a.nth, b.nth)
-  }
 }
 
 proof fn roles_are_in_order(slots: [Slot], first: Size, second: Size) {
@@ -133,7 +122,6 @@ proof fn sorting_makes_slots(book: Rulebook, listed: [Slot], slots: [Slot]) {
   prove every at in 0..slots.size {
     slots[at].nth == slot_count(slots[..at], slots[at].role) + 1
   } by {
-    prove slots[at].is_from(book)
     is_numbered(listed, slots, at)
   }
 

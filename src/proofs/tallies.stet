@@ -225,8 +225,6 @@ proof fn one_more_team(
 proof fn team_is_a_squad(teams: [Parties], all: Parties, team: Size) {
   require is_partition(teams, 0, all), team < teams.size
   claim teams[team] != 0 and is_subset(teams[team], all)
-
-  group.same_members(PlayerSet { bits: teams[team] & all }, PlayerSet { bits: teams[team] })
 }
 
 proof fn team_of_finds_party(split: Split, count: TeamCount, all: Parties, first: Position) {
