@@ -217,7 +217,7 @@ tests/model.tests compares over 9,000 random cases with a model that writes its 
 - The order of the teams' numbers, and the wording of errors.
 - The C++ header, as C++17 and C++20, including that a bare number doesn't build as a ping.
 - Sharing rules between threads, and that calls fit in 1.1 MB of stack.
-- That each failed allocation throws. Judging a group then leaks nothing, though compiling rules may.
+- That each failed allocation throws. Judging a group then leaks nothing, though compiling rules may. This leaves out glibc's own allocations on a thread's first call, where a review saw one crash inside `pthread_getattr_np`.
 
 Text that isn't UTF-8, and a time that's out of range, are checked on every call from C++, and throw an `Error` that says so.
 
