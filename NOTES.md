@@ -3,20 +3,16 @@
 ## Rules that must always hold
 1. **Friends stay together.** Friends who queued together are on one team.
 2. **I play a role that I chose.** Each player gets exactly one role, which they accepted.
-3. **Hard limits never loosen,** however long anyone has waited.
-4. **No match starts early.** A match meets every rule as it stands at that time, in a region that everyone can reach.
-5. **Waiting never costs us a match.** A group that's acceptable now stays acceptable, if nothing else changes.
-6. **The time we're told is the real one.** The group qualifies at that time and no sooner, and it's called impossible only if no wait would do.
-7. **The teams are fair.** Of the lineups that need the least loosening, we get the best balanced: by team sizes, then roles, then party gap, and then mean skills.
-8. **The reason that we're given is real.** No lineup can ever meet the rules up to and including that measure, and no earlier measure already rules us out.
-9. **The order of the limits doesn't matter.** Putting their lines in another order never changes the reason.
-10. **Strangers don't face too large a party.** A match's party gap is never larger than the rules allow at that time, and never above a hard limit.
-11. **A party's bonus counts once.** It counts exactly once for each of its players in their team's mean skill, and nowhere else.
-12. **A preferred region costs us no more than its margin.** The preference never adds more than its margin to our match's worst ping, and never sends us to any region but the preferred one.
-13. **A preferred region changes only where we play.** It never changes our teams, our roles, the time we're told or the reason we're given.
-14. **Our team's roles are spread as evenly as they can be** without a longer wait, or missing the starting role rules by more.
-15. **A limit that runs into a line of names is refused,** however its operator is spaced.
-16. **The ping that I give is the ping that's judged.**
+3. **No match breaks a limit.** A match meets every limit as it stands at that time, in a region that everyone can reach. A hard limit never loosens, however long anyone has waited.
+4. **Waiting never costs us a match.** A group that's acceptable now stays acceptable, if nothing else changes.
+5. **The time we're told is the real one.** The group qualifies at that time and no sooner, and it's called impossible only if no wait would do.
+6. **The teams are fair.** Of the lineups that need the least loosening, we get the best balanced: by team sizes, then roles, then party gap, and then mean skills.
+7. **Our team's roles are spread as evenly as they can be** without a longer wait, or missing the starting role rules by more.
+8. **The reason that we're given is real.** No lineup can ever meet the rules up to and including that measure, and no earlier measure already rules us out. The order of the limits' lines never changes it.
+9. **A party's bonus counts once.** It counts exactly once for each of its players in their team's mean skill, and nowhere else.
+10. **A preferred region changes only where we play, and costs no more than its margin.** It never changes our teams, roles, time or reason, never adds more than its margin to our worst ping, and never sends us to any region but the preferred one.
+11. **A limit that runs into a line of names is refused,** however its operator is spaced.
+12. **The ping that I give is the ping that's judged.**
 
 ## Other rules
 - A group's wait is that of the last player to queue, unless the rules say `wait longest`.
