@@ -1,6 +1,6 @@
-import ./src/samples { damage, healer, player, player_with_pings, rules_text, tank }
+import ./src/samples { at, damage, healer, player, player_with_pings, rules_text, tank, verdict }
 
-const doubles = """
+const doubles = rules_text("""
   hard team_size = 2
   role healer >= 1, 0 after 1m
   hard role tank <= 1
@@ -8,32 +8,26 @@ const doubles = """
   team_skill_gap <= 50, 100 after 40s
   ping <= 50, 80 after 20s, any after 2m
   hard ping <= 150
-  """
-
-fn at(time: Duration) -> Moment { Moment.epoch() + time }
-
-fn verdict(players: [Player], time: Duration, extra: Str = "") -> Verdict {
-  compile(rules_text("{doubles}\n{extra}")).evaluate(players, at(time))
-}
+  """)
 
 fn three_and(fourth: Player) -> List<Player> { [player(), player(), player(), fourth] }
 
 test "a good group gets teams, roles and a region at once" {
   players = [player(900, healer), player(1000, healer), player(1100, tank), player(1200, damage)]
-  :ready(lineup) = verdict(players, 0s) else panic("the group is ready")
+  :ready(lineup) = verdict(doubles, players) else panic("the group is ready")
   expect lineup.seats[..4].map(seat => (seat.team, seat.role)) == [(0, 1), (1, 1), (1, 0), (0, 2)]
   expect lineup.region == 0
 }
 
 test "a group is ready from exactly the time that it's told" {
   players = three_and(player_with_pings([90, 80]))
-  expect verdict(players, each(0s, 20s - 1us)) == :wait_until(at(20s))
-  expect verdict(players, each(20s, 1000h)) is :ready(Lineup { region: 1, .. })
+  expect verdict(doubles, players, each(0s, 20s - 1us)) == :wait_until(at(20s))
+  expect verdict(doubles, players, each(20s, 1000h)) is :ready(Lineup { region: 1, .. })
 }
 
 test "a hard limit holds after its soft one has gone" {
-  expect verdict(three_and(player_with_pings([150, none])), 0s) == :wait_until(at(2m))
-  expect verdict(three_and(player_with_pings([151, none])), 1000h) == :impossible(:ping)
+  expect verdict(doubles, three_and(player_with_pings([150, none]))) == :wait_until(at(2m))
+  expect verdict(doubles, three_and(player_with_pings([151, none])), 1000h) == :impossible(:ping)
 }
 
 test "`any` allows the largest values that there are" {
@@ -44,12 +38,12 @@ test "`any` allows the largest values that there are" {
 }
 
 test "an impossible group is told what's in its way" {
-  expect verdict([player(); 3], 0s) == :impossible(:team_size)
-  expect verdict([player(party: 1); 4], 0s) == :impossible(:team_size)
-  expect verdict([player(roles: tank); 4], 0s) == :impossible(:role(0))
-  expect verdict(three_and(player(1601)), 0s) == :impossible(:skill_spread)
-  expect verdict(three_and(player(1201)), 0s) == :impossible(:team_skill_gap)
-  expect verdict(three_and(player_with_pings([none, none])), 0s) == :impossible(:ping)
+  expect verdict(doubles, [player(); 3]) == :impossible(:team_size)
+  expect verdict(doubles, [player(party: 1); 4]) == :impossible(:team_size)
+  expect verdict(doubles, [player(roles: tank); 4]) == :impossible(:role(0))
+  expect verdict(doubles, three_and(player(1601))) == :impossible(:skill_spread)
+  expect verdict(doubles, three_and(player(1201))) == :impossible(:team_skill_gap)
+  expect verdict(doubles, three_and(player_with_pings([none, none]))) == :impossible(:ping)
 }
 
 test "the reason follows the order of the measures, and not that of the lines" {
@@ -58,30 +52,27 @@ test "the reason follows the order of the measures, and not that of the lines" {
   reasons = [Measure.team_size, :team_size_gap, :role(1), :team_skill_gap]
   first = each(0..4)
   text = rules_text(each(copy lines[first..], lines[first..].reversed()).join("\n"))
-  expect compile(text).evaluate(players, at(0s)) == :impossible(reasons[first])
-  expect compile(text + "\nskill_spread <= 8").evaluate(players, at(0s))
-    == :impossible(:skill_spread)
-  expect compile(text + "\nskill_spread <= 8\nping <= 19").evaluate(players, at(0s))
-    == :impossible(:ping)
+  expect verdict(text, players) == :impossible(reasons[first])
+  expect verdict(text + "\nskill_spread <= 8", players) == :impossible(:skill_spread)
+  expect verdict(text + "\nskill_spread <= 8\nping <= 19", players) == :impossible(:ping)
 }
 
 test "a step that falls past the end of the clock is as good a reason as a hard limit" {
   players = [player(0), player(0), player(9)]
   text = rules_text("team_size_gap <= 0\nskill_spread <= 8, any after 20000y")
-  expect compile(text).evaluate(players, at(0s)) == :impossible(:skill_spread)
-  expect compile(text + "\nping <= 19, any after 20000y").evaluate(players, at(0s))
-    == :impossible(:ping)
+  expect verdict(text, players) == :impossible(:skill_spread)
+  expect verdict(text + "\nping <= 19, any after 20000y", players) == :impossible(:ping)
 }
 
 test "friends who don't fit on a team are never split up" {
   friend = player(party: 1)
-  expect verdict([friend, friend, friend, player()], 1000h) == :impossible(:team_size)
+  expect verdict(doubles, [friend, friend, friend, player()], 1000h) == :impossible(:team_size)
 }
 
 test "the newest player's wait counts, unless the rules say otherwise" {
   players = three_and(player(1200, queued: 15s))
-  expect verdict(players, 15s) == :wait_until(at(55s))
-  expect verdict(players, 15s, "wait longest") == :wait_until(at(40s))
+  expect verdict(doubles, players, 15s) == :wait_until(at(55s))
+  expect verdict("{doubles}\nwait longest", players, 15s) == :wait_until(at(40s))
 }
 
 test "a group keeps the lineup that qualified first, so only a size rule stops one against three" {
@@ -94,11 +85,11 @@ test "a group keeps the lineup that qualified first, so only a size rule stops o
 }
 
 test "a clock that's behind the queue's only delays the match" {
-  expect verdict(three_and(player(queued: 1s)), 0s) == :wait_until(at(1s))
+  expect verdict(doubles, three_and(player(queued: 1s))) == :wait_until(at(1s))
 }
 
 test "a malformed group is the caller's mistake, and gets no verdict" {
-  expect verdict([player(); 11], 0s) fails :too_many_players
+  expect verdict(doubles, [player(); 11]) fails :too_many_players
 }
 
 test "rules that nobody could ever meet are refused" {

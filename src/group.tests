@@ -1,4 +1,4 @@
-import ./samples { book_with, player, player_with_pings }
+import ./samples { at, book_with, player, player_with_pings }
 
 test "a group has one to ten players" {
   book = book_with("")
@@ -17,6 +17,6 @@ test "a player's roles and pings have to match the rulebook" {
 
 test "a group's wait is its shortest or its longest" {
   players = [player(queued: 5s), player(queued: 9s), player(queued: -2s), player(queued: 0s)]
-  expect waiting_since(players, :shortest) == Moment.epoch() + 9s
-  expect waiting_since(players, :longest) == Moment.epoch() - 2s
+  expect waiting_since(players, :shortest) == at(9s)
+  expect waiting_since(players, :longest) == at(-2s)
 }

@@ -1,5 +1,6 @@
 // Rules and players for the other tests to start from.
 
+import fair_match { Verdict }
 import ./group { Player }
 import ./parser
 import ./rulebook { Rulebook }
@@ -10,6 +11,8 @@ pub const damage: u64 = 4
 pub const any_role: u64 = 7
 
 const nearby: [u32?; 2] = [20, 30]
+
+pub fn at(time: Duration) -> Moment { Moment.epoch() + time }
 
 pub fn rules_text(lines: Str, teams: Int = 2) -> Text {
   "teams {teams}\nroles tank healer damage\nregions eu us\n{lines}"
@@ -24,7 +27,14 @@ pub fn player(
   party: u64? = none,
   queued: Duration = 0s,
 ) -> Player {
-  Player { party, skill, queued_at: Moment.epoch() + queued, roles, pings: nearby }
+  Player { party, skill, queued_at: at(queued), roles, pings: nearby }
 }
 
 pub fn player_with_pings(pings: [u32?]) -> Player { Player { ..player(), pings } }
+
+// Players who queued alone.
+pub fn with_skills(skills: [i32]) -> List<Player> { skills.map(skill => player(skill)) }
+
+pub fn verdict(rules: Str, players: [Player], time: Duration = 0s) -> Verdict {
+  fair_match.compile(rules).evaluate(players, at(time))
+}

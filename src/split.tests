@@ -1,12 +1,10 @@
-import ./samples { book_with, damage, healer, player, tank }
+import ./samples { book_with, damage, healer, player, tank, with_skills }
 
 // Returns each player's team as a digit.
 fn teams_for(rules: Str, players: [Player], teams: Int = 2, least_wait: Duration = 0s) -> Text? {
   split = try best_split(TeamRules(book_with(rules, teams)), players, least_wait)
   split.teams[..players.size].map(team => "{team}").join("")
 }
-
-fn with_skills(skills: [i32]) -> List<Player> { skills.map(skill => player(skill)) }
 
 test "the teams' mean skills are as close as they can be" {
   expect teams_for("", with_skills([10, 20, 30, 40])) == "0110"

@@ -1,7 +1,7 @@
 // The preferred region, and the margin and the limits that it has to stay within.
 
-import fair_match { Player, Verdict }
-import /src/samples { player }
+import fair_match { Player }
+import /src/samples { at, player, verdict }
 
 // The delays to frankfurt, london and virginia.
 type Pings = [u32?; 3]
@@ -11,17 +11,11 @@ const heading = "teams 2\nroles damage\nregions frankfurt london virginia\n"
 // The worst pings are 45 in frankfurt, and 30 in london.
 const near_london: [Pings; 2] = [[40, 25, 90], [45, 30, 100]]
 
-fn at(time: Duration) -> Moment { Moment.epoch() + time }
-
 fn duel(pings: [Pings], skill_gap: i32 = 0, second_queued: Duration = 0s) -> List<Player> {
   [
     Player { ..player(roles: 1), pings: pings[0] },
     Player { ..player(1000 + skill_gap, roles: 1, queued: second_queued), pings: pings[1] },
   ]
-}
-
-fn verdict(lines: Str, players: [Player], time: Duration = 0s) -> Verdict {
-  fair_match.compile(heading + lines).evaluate(players, at(time))
 }
 
 // Returns the region's name, or none if the group isn't ready.
@@ -58,15 +52,16 @@ test "everyone has to be able to reach the preferred region" {
   expect region_for(line, duel(cut_off)) == "virginia"
 
   apart: [Pings; 2] = [[none, 30, none], [10, none, 20]]
-  expect verdict(line, duel(apart)) == :impossible(:ping)
+  expect verdict(heading + line, duel(apart)) == :impossible(:ping)
 }
 
 test "a preference changes neither the time nor the reason" {
   players = duel(near_london, skill_gap: 200)
   lines = "prefer_region frankfurt = 20\nteam_skill_gap <= 100, 300 after 30s"
-  expect verdict(lines, players) == :wait_until(at(30s))
+  expect verdict(heading + lines, players) == :wait_until(at(30s))
   expect region_for(lines, players, each(30s, 1h)) == "frankfurt"
-  expect verdict("{lines}\nhard team_skill_gap <= 100", players) == :impossible(:team_skill_gap)
+  expect verdict("{heading}{lines}\nhard team_skill_gap <= 100", players)
+    == :impossible(:team_skill_gap)
 }
 
 test "the margin is exact on the largest pings" {
@@ -87,7 +82,7 @@ test "a group doesn't wait for the limit to allow the preferred region, or move 
   expect region_for(loosening, duel(near_london), each(0s, 30s - 1us, 30s, 1h)) == "london"
 
   lines = "{loosening}\nping <= 20, any after 10s"
-  expect verdict(lines, duel(near_london)) == :wait_until(at(10s))
+  expect verdict(heading + lines, duel(near_london)) == :wait_until(at(10s))
   expect region_for(lines, duel(near_london), each(10s, 1h)) == "london"
 }
 
@@ -96,6 +91,6 @@ test "a group that has to wait anyway gets the preferred region if the limit all
   (counted, since) = each(("shortest", 10s), ("longest", 0s))
   players = duel(near_london, skill_gap: 200, second_queued: 10s)
   lines = "{loosening}\nwait {counted}\nteam_skill_gap <= 100, 300 after {wait}"
-  expect verdict(lines, players) == :wait_until(at(since + wait))
+  expect verdict(heading + lines, players) == :wait_until(at(since + wait))
   expect region_for(lines, players, each(since + wait, 1h)) == region
 }

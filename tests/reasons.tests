@@ -1,14 +1,14 @@
 // Groups that are impossible for more than one rule, and the reason that each should get.
 
 import fair_match { Measure, Player }
-import /src/samples { player }
+import /src/samples { player, verdict }
 
 // Tries the limits in every order.
 fn expect_reason(roles: Str, limits: [Text], players: [Player], reason: Measure) {
   var text = "teams 2\nregions eu us\nroles {roles}"
   var left = copy limits
   while not left.is_empty() { text.add("\n" + left.remove(each(0..left.size))) }
-  expect fair_match.compile(text).evaluate(players, Moment.epoch() + 1h) == :impossible(reason)
+  expect verdict(text, players, 1h) == :impossible(reason)
 }
 
 // A player accepts roles by their positions in the `roles` line.

@@ -1,7 +1,7 @@
 // Which roles a team gets, where the rules leave a choice.
 
 import fair_match { Player }
-import /src/samples { damage, healer, player, tank }
+import /src/samples { at, damage, healer, player, tank }
 
 fn accepting(roles: u64, count: Size, party: u64? = none) -> List<Player> {
   List.filled(count, player(roles: roles, party: party))
@@ -11,8 +11,8 @@ fn accepting(roles: u64, count: Size, party: u64? = none) -> List<Player> {
 // role, as in "1 3, 2 2".
 fn headcounts_after(wait: Duration, lines: Str, players: [Player]) -> Text {
   rules = fair_match.compile("regions eu us\n{lines}")
-  start = Moment.epoch() + wait
-  expect rules.evaluate(players, Moment.epoch()) == :wait_until(start)
+  start = at(wait)
+  expect rules.evaluate(players, at(0s)) == :wait_until(start)
   :ready(lineup) = rules.evaluate(players, start) else panic("the group is ready")
   expect rules.evaluate(players, start + 1h) == :ready(lineup)
 
