@@ -1,16 +1,6 @@
-import ./src/samples { at, damage, healer, player, player_with_pings, rules_text, tank, verdict }
-
-const doubles = rules_text("""
-  hard team_size = 2
-  role healer >= 1, 0 after 1m
-  hard role tank <= 1
-  skill_spread <= 300, 600 after 30s
-  team_skill_gap <= 50, 100 after 40s
-  ping <= 50, 80 after 20s, any after 2m
-  hard ping <= 150
-  """)
-
-fn three_and(fourth: Player) -> List<Player> { [player(), player(), player(), fourth] }
+import ./src/samples {
+  at, damage, doubles, healer, player, player_with_pings, rules_text, tank, three_and, verdict,
+}
 
 test "a good group gets teams, roles and a region at once" {
   players = [player(900, healer), player(1000, healer), player(1100, tank), player(1200, damage)]
@@ -35,33 +25,6 @@ test "`any` allows the largest values that there are" {
   far = player_with_pings([u32.max_value(), none])
   players = [Player { ..far, skill: i32.min_value() }, player(i32.max_value())]
   expect rules.evaluate(players, at(0s)) is :ready(_)
-}
-
-test "an impossible group is told what's in its way" {
-  expect verdict(doubles, [player(); 3]) == :impossible(:team_size)
-  expect verdict(doubles, [player(party: 1); 4]) == :impossible(:team_size)
-  expect verdict(doubles, [player(roles: tank); 4]) == :impossible(:role(0))
-  expect verdict(doubles, three_and(player(1601))) == :impossible(:skill_spread)
-  expect verdict(doubles, three_and(player(1201))) == :impossible(:team_skill_gap)
-  expect verdict(doubles, three_and(player_with_pings([none, none]))) == :impossible(:ping)
-}
-
-test "the reason follows the order of the measures, and not that of the lines" {
-  players = [player(0, tank), player(0, tank), player(9, tank)]
-  lines = ["team_size >= 2", "team_size_gap <= 0", "role healer >= 1", "team_skill_gap <= 1"]
-  reasons = [Measure.team_size, :team_size_gap, :role(1), :team_skill_gap]
-  first = each(0..4)
-  text = rules_text(each(copy lines[first..], lines[first..].reversed()).join("\n"))
-  expect verdict(text, players) == :impossible(reasons[first])
-  expect verdict(text + "\nskill_spread <= 8", players) == :impossible(:skill_spread)
-  expect verdict(text + "\nskill_spread <= 8\nping <= 19", players) == :impossible(:ping)
-}
-
-test "a step that falls past the end of the clock is as good a reason as a hard limit" {
-  players = [player(0), player(0), player(9)]
-  text = rules_text("team_size_gap <= 0\nskill_spread <= 8, any after 20000y")
-  expect verdict(text, players) == :impossible(:skill_spread)
-  expect verdict(text + "\nping <= 19, any after 20000y", players) == :impossible(:ping)
 }
 
 test "friends who don't fit on a team are never split up" {

@@ -18,6 +18,16 @@ pub fn rules_text(lines: Str, teams: Int = 2) -> Text {
   "teams {teams}\nroles tank healer damage\nregions eu us\n{lines}"
 }
 
+pub const doubles = rules_text("""
+  hard team_size = 2
+  role healer >= 1, 0 after 1m
+  hard role tank <= 1
+  skill_spread <= 300, 600 after 30s
+  team_skill_gap <= 50, 100 after 40s
+  ping <= 50, 80 after 20s, any after 2m
+  hard ping <= 150
+  """)
+
 pub fn book_with(lines: Str, teams: Int = 2) -> Rulebook { parser.parse(rules_text(lines, teams)) }
 
 // A player who's near both regions.
@@ -34,6 +44,8 @@ pub fn player_with_pings(pings: [u32?]) -> Player { Player { ..player(), pings }
 
 // Players who queued alone.
 pub fn with_skills(skills: [i32]) -> List<Player> { skills.map(skill => player(skill)) }
+
+pub fn three_and(fourth: Player) -> List<Player> { [player(), player(), player(), fourth] }
 
 pub fn verdict(rules: Str, players: [Player], time: Duration = 0s) -> Verdict {
   fair_match.compile(rules).evaluate(players, at(time))

@@ -1,7 +1,7 @@
-// Groups that are impossible for more than one rule, and the reason that each should get.
+// Groups that are impossible, and the reason that each should get.
 
 import fair_match { Measure, Player }
-import /src/samples { player, verdict }
+import /src/samples { doubles, player, player_with_pings, rules_text, tank, three_and, verdict }
 
 // Tries the limits in every order.
 fn expect_reason(roles: Str, limits: [Text], players: [Player], reason: Measure) {
@@ -15,6 +15,26 @@ fn expect_reason(roles: Str, limits: [Text], players: [Player], reason: Measure)
 const first: u64 = 1
 const second: u64 = 2
 const third: u64 = 4
+
+test "an impossible group is told what's in its way" {
+  expect verdict(doubles, [player(); 3]) == :impossible(:team_size)
+  expect verdict(doubles, [player(party: 1); 4]) == :impossible(:team_size)
+  expect verdict(doubles, [player(roles: tank); 4]) == :impossible(:role(0))
+  expect verdict(doubles, three_and(player(1601))) == :impossible(:skill_spread)
+  expect verdict(doubles, three_and(player(1201))) == :impossible(:team_skill_gap)
+  expect verdict(doubles, three_and(player_with_pings([none, none]))) == :impossible(:ping)
+}
+
+test "the reason follows the order of the measures, and not that of the lines" {
+  players = [player(0, tank), player(0, tank), player(9, tank)]
+  lines = ["team_size >= 2", "team_size_gap <= 0", "role healer >= 1", "team_skill_gap <= 1"]
+  reasons = [Measure.team_size, :team_size_gap, :role(1), :team_skill_gap]
+  skipped = each(0..4)
+  text = rules_text(each(copy lines[skipped..], lines[skipped..].reversed()).join("\n"))
+  expect verdict(text, players) == :impossible(reasons[skipped])
+  expect verdict(text + "\nskill_spread <= 8", players) == :impossible(:skill_spread)
+  expect verdict(text + "\nskill_spread <= 8\nping <= 19", players) == :impossible(:ping)
+}
 
 test "a group with no healer isn't sent to look for closer skills" {
   players = [player(1000, second), player(1200, second), player(1200, second), player(600, second)]
@@ -45,6 +65,13 @@ test "of two roles that need the same players, the reason is the later in the `r
   limits: List<Text> = ["hard role healer >= 1", "hard role tank >= 1"]
   roles = each("tank healer damage", "healer tank damage")
   expect_reason(roles, limits, [flexible, flexible, damage, damage], :role(1))
+}
+
+test "a ping's or a skill spread's step that falls past the end of the clock never comes" {
+  players = [player(0), player(0), player(9)]
+  text = rules_text("team_size_gap <= 0\nskill_spread <= 8, any after 20000y")
+  expect verdict(text, players) == :impossible(:skill_spread)
+  expect verdict(text + "\nping <= 19, any after 20000y", players) == :impossible(:ping)
 }
 
 test "a team's or a role's step that falls past the end of the clock never comes" {
