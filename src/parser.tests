@@ -141,37 +141,17 @@ test refusal {
   "wait longest\nwait longest" => "line 2: `wait` appears twice"
 }
 
-test "a limit isn't lost in the line before it" {
-  expect refusal(heading + "# Limits\rhard ping <= 150")
-    == "line 4: a line has to end with LF or CR LF"
-  expect refusal("teams 2\nregions eu\nroles tank healer; hard ping <= 150")
-    == "line 3: expected a name, not `<=`"
-}
-
-test "a limit isn't lost among the names if its operator lacks a space" {
-  (line, name) =
-    each(("roles damage hard ping <=150", "<=150"), ("roles damage team_size>= 5", "team_size>="))
-  expect refusal("teams 2\n{line}\nregions eu") == "line 2: expected a name, not `{name}`"
-}
-
-test "a region's name can't hold an operator, though a comment can" {
-  (line, name) = each(
-    ("regions eu hard ping<=150", "ping<=150"),
-    ("regions eu ping < 150", "<"),
-    ("regions eu prefer_region eu=20", "eu=20"),
-  )
-  expect refusal("teams 2\nroles damage\n{line}") == "line 3: expected a name, not `{name}`"
-  expect parse("teams 2\nroles damage\nregions eu-1 são_paulo #ping <=150").regions
-    == ["eu-1", "são_paulo"]
-}
-
-test "a `wait` line isn't lost among the names" {
-  expect refusal("teams 2\nroles tank healer wait longest\nregions eu")
-    == "line 2: `wait longest` needs a line of its own"
-  expect refusal("teams 2\nregions eu wait shortest\nroles tank")
-    == "line 2: `wait shortest` needs a line of its own"
-  expect parse("teams 2\nroles waiter longest\nregions eu").roles == ["waiter", "longest"]
-  expect parse("teams 2\nroles wait tank\nregions eu").roles == ["wait", "tank"]
+// Two lines that run together.
+test refusal {
+  "\n# Limits\rhard ping <= 150"   => "line 2: a line has to end with LF or CR LF"
+  "roles tank; hard ping <= 150"   => "line 1: expected a name, not `<=`"
+  "roles damage hard ping <=150"   => "line 1: expected a name, not `<=150`"
+  "roles damage team_size>= 5"     => "line 1: expected a name, not `team_size>=`"
+  "regions eu hard ping<=150"      => "line 1: expected a name, not `ping<=150`"
+  "regions eu ping < 150"          => "line 1: expected a name, not `<`"
+  "regions eu prefer_region eu=20" => "line 1: expected a name, not `eu=20`"
+  "roles tank healer wait longest" => "line 1: `wait longest` needs a line of its own"
+  "regions eu wait shortest"       => "line 1: `wait shortest` needs a line of its own"
 }
 
 const first_lines: List<Text> = [
@@ -214,18 +194,18 @@ test "a limit stays with its role if the glue adds another" {
   expect_no_lost_limit("roles tank", "a tank\n", "role tank = 1")
 }
 
-test "whatever Unicode calls a line break, the limit after it is kept or the text is refused" {
+test "no kind of Unicode line break hides a limit, even after a comment" {
   glue = each("\r", "\r\r\n", "\n\r", "\u{b}", "\u{c}", "\u{85}", "\u{2028}", "\u{2029}")
   expect_no_lost_limit(each(first_lines) + each("", " # Why"), glue, each(limit_lines))
 }
 
-test "whatever joins a limit to another line, it's kept or the text is refused" (glue: Text) {
+test "no text between two lines hides a limit, unless it starts a comment" (glue: Text) {
   // A comment is meant to hide the rest of its line.
   if glue.has('#') { return }
   expect_no_lost_limit(each(first_lines), each(glue, "", " ", "; ", "\\n"), each(limit_lines))
 }
 
-test "whichever line break is lost, the rules are refused" {
+test "any two kinds of rule are refused if they share a line" {
   lines: List<Text> = [
     "teams 2",
     "roles tank",
@@ -246,7 +226,7 @@ test "whichever line break is lost, the rules are refused" {
   expect parse(joined.join("\n")) fails BadRules { .. }
 }
 
-test "a limit that runs into the names is refused, however its operator is spaced" {
+test "an operator among the names is refused, however it's spaced" {
   subject = each("hard ping", "team_size", "role tank", "party_bonus 2", "prefer_region eu")
   operator = each("<=", ">=", "=", "<", ">", "< =", "==")
   spaces: List<Text> = ["", " ", "\t", "\u{a0}"]
@@ -264,6 +244,11 @@ test "a name can hold any printable character but an operator's, a comma or a co
   name = "a{character}b"
   book = parse("teams 2\nroles {name}# <=>\nregions {name}")
   expect book.roles == [name] and book.regions == [name]
+}
+
+test "names needn't be ASCII, and a comment after them can hold a limit" {
+  expect parse("teams 2\nroles damage\nregions eu-1 são_paulo #ping <=150").regions
+    == ["eu-1", "são_paulo"]
 }
 
 const near_misses: List<Text> = ["wait", "shortest", "longest", "waiter", "Wait", "long", "tank"]
