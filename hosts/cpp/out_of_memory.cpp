@@ -71,12 +71,6 @@ void fail_each_allocation(const Rules& rules, std::string_view expected,
   }
 }
 
-void a_player_with_no_role_never_aborts(const Rules& rules) {
-  std::vector<Player> players = good_players();
-  players[1].roles = 0;
-  fail_each_allocation(rules, "player 1 accepts no role", [&] { rules.evaluate(players, 0s); });
-}
-
 void judging_any_group_never_aborts_or_leaks() {
   const Rules rules(std::string(duel) + "\nrole damage <= 1, any after 1s");
   auto judge = [&](const std::vector<Player>& players, std::string_view expected, Time now = 1s) {
@@ -94,6 +88,7 @@ void judging_any_group_never_aborts_or_leaks() {
   judge({}, "the group has no players");
   judge(good_players(11), "the group has more than 10 players");
   judge({{{}, 0, 0s, 0, {ping(10)}}}, "player 0 accepts no role");
+  judge({good_players()[0], {{}, 0, 0s, 0, {ping(10)}}}, "player 1 accepts no role");
   judge({{{}, 0, 0s, 2, {ping(10)}}}, "player 0 accepts a role that the rules don't have");
   judge({{{}, 0, 0s, 1, {}}}, "player 0 doesn't have one ping for each region");
 }
@@ -119,7 +114,6 @@ void operator delete(void* block, std::size_t) noexcept { release(block); }
 int main() {
   fair_match_use_allocator(&allocator);
   const Rules rules(duel);
-  a_player_with_no_role_never_aborts(rules);
   judging_any_group_never_aborts_or_leaks();
   loading_any_rules_never_aborts(rules);
   std::cout << "The out-of-memory tests passed.\n";

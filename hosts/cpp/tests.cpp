@@ -90,10 +90,6 @@ std::vector<Ticket> tickets_for(const std::vector<Player>& players) {
   return tickets;
 }
 
-void a_group_can_hold_what_converts_to_players(const Rules& rules) {
-  assert(is_expected_match(rules.evaluate(tickets_for(four_players()), 45s)));
-}
-
 // Shows each player in turn through one buffer, as a generator or a database's cursor does.
 struct Cursor {
   const std::vector<Player>& rows;
@@ -355,7 +351,6 @@ void bad_rules_throw() {
   assert(error_from([] { Rules("\nhard ping <= 5, 6 after 1s"); }) ==
          "line 2: a hard limit can't loosen");
   assert(error_from([] { Rules{std::string_view()}; }) == "there's no `teams` line");
-  assert(error_from([] { Rules(std::string(doubles) + "# Not UTF-8: \xff"); }));
 }
 
 void rules_in_latin_1_are_told_to_be_utf8() {
@@ -381,7 +376,7 @@ void any_bytes_that_are_not_utf8_are_reported_with_their_line() {
   }
 }
 
-void any_time_beyond_the_clock_is_reported(const Rules& rules) {
+void any_time_beyond_the_clock_throws_and_leaves_the_rules_usable(const Rules& rules) {
   const Time last(std::int64_t{1} << 59);
   for (Time time : {Time::min(), -last - 1us, -last, last, last + 1us, Time::max()}) {
     std::optional<std::string> expected;
@@ -393,6 +388,7 @@ void any_time_beyond_the_clock_is_reported(const Rules& rules) {
       players[at].queued_at = time;
       assert(error_from([&] { rules.evaluate(players, 0s); }) == expected);
     }
+    assert(is_expected_match(rules.evaluate(four_players(), 45s)));
   }
 }
 
@@ -407,11 +403,6 @@ void a_malformed_group_throws_and_leaves_the_rules_usable(const Rules& rules) {
   players = four_players();
   players[2].pings.clear();
   assert(error_from(evaluate) == "player 2 doesn't have one ping for each region");
-
-  players = four_players();
-  players[0].queued_at = Time::min();
-  assert(error_from(evaluate));
-  assert(error_from([&] { rules.evaluate(four_players(), Time::max()); }));
 
   assert(is_expected_match(rules.evaluate(four_players(), 45s)));
 }
@@ -430,6 +421,7 @@ void threads_share_the_rules(const Rules& rules) {
       for (int round = 0; round < 500; ++round) {
         a_group_waits_and_then_plays(rules);
         an_impossible_group_gets_a_reason(rules);
+        any_time_beyond_the_clock_throws_and_leaves_the_rules_usable(rules);
         a_malformed_group_throws_and_leaves_the_rules_usable(rules);
         a_copy_outlives_the_original();
       }
@@ -446,7 +438,6 @@ int main() {
   a_group_waits_and_then_plays(rules);
   a_group_can_refer_to_players_in_a_queue(rules);
   a_verdict_is_the_same_however_the_group_is_held(rules);
-  a_group_can_hold_what_converts_to_players(rules);
   an_impossible_group_gets_a_reason(rules);
   a_high_or_unset_ping_rules_a_group_out();
   the_ping_that_is_given_is_judged();
@@ -461,7 +452,7 @@ int main() {
   bad_rules_throw();
   rules_in_latin_1_are_told_to_be_utf8();
   any_bytes_that_are_not_utf8_are_reported_with_their_line();
-  any_time_beyond_the_clock_is_reported(rules);
+  any_time_beyond_the_clock_throws_and_leaves_the_rules_usable(rules);
   a_malformed_group_throws_and_leaves_the_rules_usable(rules);
   a_copy_outlives_the_original();
   threads_share_the_rules(rules);
