@@ -141,6 +141,30 @@ test refusal {
   "wait longest\nwait longest" => "line 2: `wait` appears twice"
 }
 
+test "a line with two mistakes always gets the same one of their errors" {
+  expect refusal(heading + "party_bonus 2 = 5\nparty_bonus 2 = x")
+    == "line 5: expected a bonus from 0 to 1000000, not `x`"
+  expect refusal(heading + "prefer_region eu = 5\nprefer_region eu = x")
+    == "line 5: `prefer_region` appears twice"
+
+  loosening = each("party_bonus 2 = 20, 0 after 1m", "prefer_region eu = 20, 40 after 1m")
+  expect line_refusal("hard {loosening}") == "a hard limit can't loosen"
+}
+
+test "among names, a comma is reported first, and then an operator" {
+  expect refusal("teams 2\nroles b=c, d")
+    == "line 2: expected names with spaces between them, not `b=c, d`"
+  expect refusal("teams 2\nroles {each("a a", "wait longest")} b=c")
+    == "line 2: expected a name, not `b=c`"
+}
+
+test "a wait that's as long as the whole clock is refused" {
+  expect line_refusal("ping <= 5, any after 1152921504606846976us")
+    == "`1152921504606846976us` is too long a wait"
+  expect line_refusal("ping <= 5, any after 40000y")
+    == "expected a wait such as 30s or 1m30s, not `40000y`"
+}
+
 // Two lines that run together.
 test refusal {
   "\n# Limits\rhard ping <= 150"   => "line 2: a line has to end with LF or CR LF"

@@ -1,7 +1,7 @@
 // The preferred region, and the margin and the limits that it has to stay within.
 
 import fair_match { Player }
-import /src/samples { at, player, verdict }
+import /src/samples { at, healer, player, tank, verdict }
 
 // The delays to frankfurt, london and virginia.
 type Pings = [u32?; 3]
@@ -93,4 +93,33 @@ test "a group that has to wait anyway gets the preferred region if the limit all
   lines = "{loosening}\nwait {counted}\nteam_skill_gap <= 100, 300 after {wait}"
   expect verdict(heading + lines, players) == :wait_until(at(since + wait))
   expect region_for(lines, players, each(since + wait, 1h)) == region
+}
+
+test "a party's bonus can delay a match until the limit allows the preferred region" {
+  (bonus, wait, region) = each(("party_bonus 2 = 60", 40s, 1), ("", 20s, 0))
+  rules = """
+    teams 2
+    roles tank healer
+    regions eu us
+    hard team_size = 2
+    hard role tank = 1
+    party_gap <= 0, 1 after 20s
+    {bonus}
+    team_skill_gap <= 50, 100 after 40s
+    ping <= 40, 60 after 30s
+    prefer_region us = 20
+    """
+  pings: [u32?; 2] = [30, 50]
+  var players = [
+    player(roles: tank, party: 1),
+    player(roles: tank | healer, party: 1),
+    player(roles: tank | healer),
+    player(roles: healer),
+  ]
+  for edit member in players { member.pings = pings }
+
+  expect verdict(rules, players) == :wait_until(at(wait))
+  :ready(lineup) = verdict(rules, players, 40s) else panic("the group is ready")
+  expect lineup.seats[..4].map(seat => (seat.team, seat.role)) == [(0, 0), (0, 1), (1, 0), (1, 1)]
+  expect lineup.region == region
 }

@@ -74,6 +74,11 @@ test "a ping's or a skill spread's step that falls past the end of the clock nev
   expect verdict(text + "\nping <= 19, any after 20000y", players) == :impossible(:ping)
 }
 
+test "a step can be nearly as late as the whole clock is long" {
+  players = [player(roles: first | second); 2]
+  expect_reason("tank healer", ["ping <= 5, any after 36000y"], players, :ping)
+}
+
 test "a team's or a role's step that falls past the end of the clock never comes" {
   players = [player(0, first), player(100, first), player(1000, first)]
   (limit, reason) = each(
@@ -104,6 +109,15 @@ test "the party gap comes after the roles, and before the gap in skill" {
     "hard team_skill_gap <= 10",
   ]
   expect_reason("damage healer", limits, [friend, friend, stranger, stranger], reason)
+}
+
+test "the party gap comes after the last of 64 roles" {
+  names = List.filled_by(64, role => "r{role}").join(" ")
+  last = u64(1) << 63
+  (roles, reason) = each((first, Measure.role(63)), (last, Measure.party_gap))
+  friend = player(roles: last, party: 1)
+  limits: List<Text> = ["hard party_gap <= 0", "hard role r63 >= 1"]
+  expect_reason(names, limits, [friend, friend, player(roles: roles)], reason)
 }
 
 test "a party gap's step that falls past the end of the clock never comes" {

@@ -62,6 +62,14 @@ test "a team's own shortest wait comes before even roles, even if the group wait
   expect headcounts_after(2m, "{maximums}\nping <= 5, any after 2m", players) == "5 1"
 }
 
+test "each team's roles suit its own wait, whichever team comes first" {
+  rules = maximums.replace("teams 1", "teams 2")
+  sooner = accepting(tank | healer, 5, party: 1)
+  later = accepting(tank | healer, 3, party: 2) + accepting(healer, 2, party: 2)
+  expect headcounts_after(1m, rules, sooner + later) == "4 1, 3 2"
+  expect headcounts_after(1m, rules, later + sooner) == "3 2, 4 1"
+}
+
 test "a hard limit comes before even roles" {
   expect headcounts_after(1m, "{maximums}\nhard role healer <= 3", two_healers_and(8)) == "7 3"
 }

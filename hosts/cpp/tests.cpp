@@ -414,6 +414,17 @@ void a_copy_outlives_the_original() {
   assert(is_expected_match(copy.evaluate(four_players(), 45s)));
 }
 
+void rules_that_were_moved_from_can_be_assigned_new_ones() {
+  const std::string heading = "teams 2\nroles tank healer\nregions eu us\n";
+  Rules first(heading);
+  const Rules second(std::move(first));
+  first = Rules(heading + "hard ping <= 5");
+
+  const std::vector<Player> players(2, {std::nullopt, 1000, 0s, 3, {ping(10), ping(10)}});
+  assert(std::holds_alternative<Ready>(second.evaluate(players, 0s)));
+  assert(std::get<Impossible>(first.evaluate(players, 0s)).measure == Measure::ping);
+}
+
 void threads_share_the_rules(const Rules& rules) {
   std::vector<std::thread> threads;
   for (int thread = 0; thread < 8; ++thread) {
@@ -455,6 +466,7 @@ int main() {
   any_time_beyond_the_clock_throws_and_leaves_the_rules_usable(rules);
   a_malformed_group_throws_and_leaves_the_rules_usable(rules);
   a_copy_outlives_the_original();
+  rules_that_were_moved_from_can_be_assigned_new_ones();
   threads_share_the_rules(rules);
   std::cout << "The C++ tests passed.\n";
 }
