@@ -18,7 +18,8 @@ import ./src/parser
 import ./src/region
 import ./src/rulebook { Rule, Rulebook, max_players, max_roles }
 import ./src/schedule { endless }
-import ./src/split { TeamRules }
+import ./src/split
+import ./src/team_rules { TeamRules }
 import ./src/written
 
 pub type Role = rulebook.Role
