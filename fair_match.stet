@@ -127,12 +127,13 @@ export fn Rules.evaluate(self, players: [Player], now: Moment) -> Verdict fails 
     is_playable(@book, players, lineup) and judge.meets_rules(@book, players, lineup, now)
   }
 
-  // The match is in the best region by ping, unless the preferred one will do from the start.
+  // The match is in the nearest region by ping, unless the preferred one will do from the start.
   claim if succeeds and result is :ready(lineup) {
-    judge.start_time(@book, players, lineup) is some(start) and any best in 0..@book.regions.size {
-      region.is_best(players, @book.regions.size, best)
-        and region.is_chosen(@book, players, best, start, lineup.region)
-    }
+    judge.start_time(@book, players, lineup) is some(start)
+      and any nearest in 0..@book.regions.size {
+        region.is_nearest(players, @book.regions.size, nearest)
+          and region.is_chosen(@book, players, nearest, start, lineup.region)
+      }
   }
 
   // If any lineup at all meets the rules, the group is ready.

@@ -19,7 +19,9 @@ fn Rules.plan(self, players: [Player]) -> Plan {
     }
   }
 
-  claim if result is :from(_, lineup) { region.is_best(players, @book.regions.size, lineup.region) }
+  claim if result is :from(_, lineup) {
+    region.is_nearest(players, @book.regions.size, lineup.region)
+  }
 
   claim every other: Lineup {
     every now: Moment {
@@ -41,7 +43,7 @@ fn Rules.plan(self, players: [Player]) -> Plan {
   // These don't depend on the teams, so they can rule a group out without a search.
   since = group.waiting_since(players, @book.group_wait)
   time_left = min(judge.end_of_time - since, judge.longest_wait)
-  server = region.best_region(players, @book.regions.size) else return :blocked_by(:ping)
+  server = region.nearest_region(players, @book.regions.size) else return :blocked_by(:ping)
   ping_wait = @book.wait_for_bound(:ping, :at_most, server.worst_ping)
   proof no_region_is_sooner(@book, players, server.region)
   if ping_wait > time_left { return :blocked_by(:ping) }

@@ -1,7 +1,7 @@
 import ./samples { player_with_pings }
 
 fn region_for(first: [u32?; 2], second: [u32?; 2]) -> Size? {
-  best_region([player_with_pings(first), player_with_pings(second)], 2)?.region
+  nearest_region([player_with_pings(first), player_with_pings(second)], 2)?.region
 }
 
 test "the worst ping decides, then the total, and then the order" {

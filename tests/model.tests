@@ -221,7 +221,7 @@ pub fn World.score(self, players: [Player], split: [Int], step: Int) -> Score? {
   (size_gap(teams), compromises, @starting_miss(:party_gap, party_gap(teams)), @skill_gap(teams))
 }
 
-// A region's worst ping, its total ping and its position. The lowest is the best.
+// A region's worst ping, its total ping and its position. The lowest is the nearest.
 pub type Site = (Int, Int, Int)
 
 // Returns none if the region can't be used yet.
@@ -232,14 +232,14 @@ pub fn World.site(self, players: [Player], region: Int, step: Int) -> Site? {
   (try pings.max(), pings.sum(), region)
 }
 
-fn World.best_site(self, players: [Player], step: Int) -> Site? {
+fn World.nearest_site(self, players: [Player], step: Int) -> Site? {
   List.filled_by(@region_count, at => at).filter_map(at => @site(players, at, step)).min()
 }
 
-pub fn World.chosen_site(self, players: [Player], best: Site, step: Int) -> Site {
-  preference = @preference else return best
-  preferred = @site(players, preference.region, step) else return best
-  if preferred.0 <= best.0 + preference.margin { preferred } else { best }
+pub fn World.chosen_site(self, players: [Player], nearest: Site, step: Int) -> Site {
+  preference = @preference else return nearest
+  preferred = @site(players, preference.region, step) else return nearest
+  if preferred.0 <= nearest.0 + preference.margin { preferred } else { nearest }
 }
 
 pub fn World.since(self, players: [Player]) -> Moment {
@@ -259,7 +259,7 @@ pub data Answer { step: Int, score: Score, site: Site }
 pub fn World.first_match(self, players: [Player]) -> Answer? {
   splits = all_splits(players.size, @team_count)
   for step in 0..=@final_step(players) {
-    site = @best_site(players, step) else continue
+    site = @nearest_site(players, step) else continue
     score = splits.filter_map(split => @score(players, split, step)).min() else continue
     return Answer { step, score, site }
   }
@@ -282,7 +282,7 @@ fn World.can_meet(self, teams: [List<Player>], measures: [Measure], step: Int) -
 // Returns the first measure at which no lineup is left.
 pub fn World.reason(self, players: [Player]) -> Measure? {
   step = @final_step(players)
-  if @best_site(players, step) is none { return :ping }
+  if @nearest_site(players, step) is none { return :ping }
   if not @allows_skills(players, step) { return :skill_spread }
 
   var order: List<Measure> = [:team_size, :team_size_gap]

@@ -89,11 +89,11 @@ proof fn qualifying_takes_time(rules: Rules, players: [Player]) {
   }
 }
 
-proof fn no_region_is_sooner(book: Rulebook, players: [Player], best: Size) {
-  require region.is_best(players, book.regions.size, best)
+proof fn no_region_is_sooner(book: Rulebook, players: [Player], nearest: Size) {
+  require region.is_nearest(players, book.regions.size, nearest)
   claim every other in 0..book.regions.size {
     if region.is_reachable(players, other) {
-      wait_for_region(book, players, best) <= wait_for_region(book, players, other)
+      wait_for_region(book, players, nearest) <= wait_for_region(book, players, other)
     }
   }
 }
@@ -155,7 +155,7 @@ proof fn roles_are_best(rules: Rules, players: [Player], best: split.Choice, rol
 // Whether a lineup is the one that `plan` makes.
 spec fn is_planned(rules: Rules, players: [Player], lineup: Lineup) -> Bool {
   group.is_valid(rules.book, players)
-    and region.is_best(players, rules.book.regions.size, lineup.region)
+    and region.is_nearest(players, rules.book.regions.size, lineup.region)
     and split.is_chosen(
       rules.team_rules,
       players,
@@ -265,7 +265,8 @@ proof fn moving_keeps_the_start(
     judge.meets_rules(book, players, planned, now) == (now >= start)
   }
 
-  require moved.seats == planned.seats, region.is_best(players, book.regions.size, planned.region)
+  require moved.seats == planned.seats,
+    region.is_nearest(players, book.regions.size, planned.region)
   require group.is_valid(book, players),
     region.is_chosen(book, players, planned.region, start, moved.region)
   claim is_playable(book, players, moved)
@@ -280,7 +281,7 @@ proof fn moving_keeps_the_start(
     prove if now >= start { wait >= waited(book, players, start) }
   }
 
-  // The new region is allowed no sooner than the best one, and no later than the start.
+  // The new region is allowed no sooner than the nearest one, and no later than the start.
   rules_are_in_two_parts(book, players, planned, start)
   no_region_is_sooner(book, players, planned.region)
   prove wait_for_region(book, players, planned.region)

@@ -62,9 +62,9 @@ spec fn good_region(book: Rulebook, players: [Player]) -> Size {
   claim region.is_reachable(players, result)
   claim least_wait_in(book, players, result) <= waited(book, players, judge.end_of_time)
 
-  best = region.best_region(players, book.regions.size) else return 0
-  no_region_is_sooner(book, players, best.region)
-  best.region
+  nearest = region.nearest_region(players, book.regions.size) else return 0
+  no_region_is_sooner(book, players, nearest.region)
+  nearest.region
 }
 
 proof fn teams_can_move(
