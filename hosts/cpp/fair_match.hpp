@@ -129,10 +129,10 @@ class Rules {
   template <class Group = std::vector<Player>>
   Verdict evaluate(const Group& group, Time now) const {
     if constexpr (detail::is_range<const Group>) {
-      return judge(group, now);
+      return call_evaluate(copy_players(group), now);
     } else {
       // Reading a filtered view makes it remember where it begins, so this reads a copy.
-      return judge(Group(group), now);
+      return call_evaluate(copy_players(Group(group)), now);
     }
   }
 
@@ -141,7 +141,7 @@ class Rules {
             class = std::enable_if_t<!detail::is_range<const Range> &&
                                      !std::is_copy_constructible_v<Range>>>
   Verdict evaluate(Group&& group, Time now) const {
-    return judge(group, now);
+    return call_evaluate(copy_players(group), now);
   }
 
  private:
@@ -168,16 +168,29 @@ class Rules {
     ~Compiled() { fair_match_drop_Rules(&handle); }
   };
 
+  // The players have to be copied, since a range's item may only last until the next one is read.
   template <class Group>
-  Verdict judge(Group&& group, Time now) const {
-    // These are copies, since a range's item may only last until the next one is read.
+  static std::vector<Player> copy_players(Group&& group) {
     std::vector<Player> copies;
     copies.reserve(fair_match_max_players);
     for (auto&& item : group) copies.push_back(copy_of(std::forward<decltype(item)>(item)));
+    return copies;
+  }
 
+  // An rvalue may still be the caller's own player, so an item is read as const if it can be.
+  template <class Item>
+  static Player copy_of(Item&& item) {
+    if constexpr (std::is_convertible_v<decltype(std::as_const(item)), Player>) {
+      return std::as_const(item);
+    } else {
+      return std::forward<Item>(item);
+    }
+  }
+
+  Verdict call_evaluate(const std::vector<Player>& group, Time now) const {
     std::vector<fair_match_Player> players;
-    players.reserve(copies.size());
-    for (const Player& player : copies) players.push_back(borrow(player));
+    players.reserve(group.size());
+    for (const Player& player : group) players.push_back(borrow(player));
 
     fair_match_VerdictOrBadGroup result;
     const fair_match_TryStatus status = fair_match_try_Rules_evaluate(
@@ -190,16 +203,6 @@ class Rules {
     check(status);
     if (result.kind == fair_match_VerdictOrBadGroup_failed) throw Error(describe(result.failed));
     return convert(result.ok, players.size());
-  }
-
-  // An rvalue may still be the caller's own player, so an item is read as const if it can be.
-  template <class Item>
-  static Player copy_of(Item&& item) {
-    if constexpr (std::is_convertible_v<decltype(std::as_const(item)), Player>) {
-      return std::as_const(item);
-    } else {
-      return std::forward<Item>(item);
-    }
   }
 
   // A plain call would abort the process on a time that's out of range, or if it ran out of memory
