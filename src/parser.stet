@@ -170,10 +170,22 @@ fn Draft.read_line(edit self, line: Str) {
     }
     "party_bonus" => read_bonus(rest, edit @bonuses)
     "hard" => {
-      if rest.has(',') { fail BadLine { reason: "a hard limit can't loosen" } }
+      check_can_be_hard(rest)
       @read_rule(rest)
     }
     else => @read_rule(line)
+  }
+}
+
+// Refuses what can't follow `hard`, though it could be a line by itself.
+fn check_can_be_hard(text: Str) {
+  claim if succeeds { not text.has(',') }
+
+  if text.has(',') { fail BadLine { reason: "a hard limit can't loosen" } }
+  match text.words().first() else "" {
+    "party_bonus" => fail BadLine { reason: "a bonus isn't a limit, so it can't be `hard`" }
+    "prefer_region" => fail BadLine { reason: "a preference isn't a limit, so it can't be `hard`" }
+    else => {}
   }
 }
 
@@ -213,12 +225,7 @@ fn read_bonus(text: Str, edit bonuses: Bonuses) {
   (size_text, rest) = first_word(text)
   size = parse_party_size(size_text)
     else fail expected("a party size from 2 to {max_players}", size_text)
-  (operator, bonus_text) = first_word(rest)
-  if operator != "=" { fail expected("`=`", operator) }
-  if bonus_text.has(',') { fail BadLine { reason: "a bonus can't change with waiting" } }
-
-  bonus = parse_bonus(bonus_text) else fail expected("a bonus from 0 to {max_bonus}", bonus_text)
-  proof is_one_word(bonus_text)
+  bonus = parse_amount(rest, "a bonus", max_bonus)
   if bonuses.lines[size] is not none { fail repeated("party_bonus {size}") }
   bonuses.put(size, bonus)
 }
@@ -230,23 +237,29 @@ fn parse_preference(text: Str, regions: [Text]) -> Preference {
   (name, rest) = first_word(text)
   region = regions.find_where(each => each == name)
     else fail expected("a region from an earlier `regions` line", name)
-  (operator, margin_text) = first_word(rest)
-  if operator != "=" { fail expected("`=`", operator) }
-  if margin_text.has(',') {
-    fail BadLine { reason: "a margin can't change with waiting" }
-  }
-
-  margin =
-    parse_margin(margin_text) else fail expected("a margin from 0 to {max_margin}", margin_text)
-  proof is_one_word(margin_text)
-  Preference { region, margin }
+  Preference { region, margin: parse_amount(rest, "a margin", max_margin) }
 }
 
-fn parse_margin(text: Str) -> Margin? { Margin.of(try text.to_int()) }
+// Reads a number that never changes, such as "= 20". Errors call it `what`.
+fn parse_amount(text: Str, what: Str, most: Int) -> Int {
+  spec words = text.word_list()
+  claim if succeeds { 0 <= result <= most }
+  claim if succeeds {
+    words.size == 2 and words[0] == "=" and parsed_int(words[1]) == result
+  }
+
+  (operator, number) = first_word(text)
+  if operator != "=" { fail expected("`=`", operator) }
+  if number.has(',') { fail BadLine { reason: "{what} can't change with waiting" } }
+  if number.to_int() is some(amount) and 0 <= amount <= most {
+    proof is_one_word(number)
+    return amount
+  }
+
+  fail expected("{what} from 0 to {most}", number)
+}
 
 fn parse_party_size(text: Str) -> PartySize? { PartySize.of(try text.to_int()) }
-
-fn parse_bonus(text: Str) -> Bonus? { Bonus.of(try text.to_int()) }
 
 fn parse_team_count(text: Str) -> TeamCount? { TeamCount.of(try text.to_int()) }
 
@@ -255,7 +268,8 @@ fn parse_names(text: Str) -> List<Text> {
 
   if text.is_empty() or text.has(',') { fail expected("names with spaces between them", text) }
 
-  // Otherwise a limit that ran into this line would be read as more names.
+  // Otherwise a limit that ran into this line would be read as more names. This has a pass of
+  // its own so that `roles tank role tank = 1` is refused for its `=`, and not its second `tank`.
   for name in text.words() {
     if name.has('<') or name.has('>') or name.has('=') { fail expected("a name", name) }
   }
@@ -303,8 +317,6 @@ fn parse_measure(text: Str, roles: [Text]) -> (Measure, Str) {
         else fail expected("a role from an earlier `roles` line", name)
       (:role(role), comparison)
     }
-    "party_bonus" => fail BadLine { reason: "a bonus isn't a limit, so it can't be `hard`" }
-    "prefer_region" => fail BadLine { reason: "a preference isn't a limit, so it can't be `hard`" }
     else => fail expected("a rule", keyword)
   }
 }
