@@ -58,30 +58,10 @@ pub type Rules {
 export fn compile(text: Str) -> Rules fails BadRules {
   claim never panics except ["deep recursion"]
 
-  // Each `hard` line becomes limits that have no schedule, with the number that it gives.
+  // Each `hard`, `party_bonus` and `prefer_region` line is kept just as it's written, and no limit
+  // is lost among the names of the roles or the regions.
   claim if succeeds {
-    every line in text.trim_prefix("\u{feff}").lines() {
-      written.keeps_hard_line(result.book.rules, result.book.roles, line)
-    }
-  }
-
-  // Each `party_bonus` line is kept, with the size and the bonus that it gives.
-  claim if succeeds {
-    every line in text.trim_prefix("\u{feff}").lines() {
-      written.keeps_bonus_line(result.book.bonuses, line)
-    }
-  }
-
-  // A `prefer_region` line is kept, with the region and the margin that it gives.
-  claim if succeeds {
-    every line in text.trim_prefix("\u{feff}").lines() {
-      written.keeps_preference_line(result.book.preference, result.book.regions, line)
-    }
-  }
-
-  // No limit is lost among the names of the roles or the regions.
-  claim if succeeds {
-    every line in text.trim_prefix("\u{feff}").lines() { not written.hides_limit(line) }
+    every line in written.lines_of(text) { written.keeps_line(result.book, line) }
   }
 
   book = parser.parse(text)

@@ -56,9 +56,9 @@ pub proof fn a_hard_ping_is_never_exceeded(
   players: [Player],
   now: Moment,
 ) {
-  spec words = line.cut('#').0.word_list()
+  spec words = written.words_of(line)
 
-  require text.trim_prefix("\u{feff}").lines().has(line)
+  require written.lines_of(text).has(line)
   require words.size == 4 and words[0] == "hard" and words[1] == "ping" and words[2] == "<="
   require parsed_int(words[3]) == limit
 
@@ -67,7 +67,7 @@ pub proof fn a_hard_ping_is_never_exceeded(
   }
 
   if compile(text) returns rules {
-    prove written.keeps_hard_line(rules.book.rules, rules.book.roles, line)
+    prove written.keeps_line(rules.book, line)
 
     if rules.book.rules.first_where(
       rule => written.is_fixed_limit(rule, :at_most, words[1..], rules.book.roles)
@@ -124,9 +124,9 @@ pub proof fn a_hard_party_gap_is_never_exceeded(
   players: [Player],
   now: Moment,
 ) {
-  spec words = line.cut('#').0.word_list()
+  spec words = written.words_of(line)
 
-  require text.trim_prefix("\u{feff}").lines().has(line)
+  require written.lines_of(text).has(line)
   require words.size == 4 and words[0] == "hard" and words[1] == "party_gap" and words[2] == "<="
   require parsed_int(words[3]) == limit
 

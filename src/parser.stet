@@ -38,25 +38,7 @@ type Draft {
 pub fn parse(text: Str) -> Rulebook fails BadRules {
   claim if succeeds { result.is_well_formed() }
   claim if succeeds {
-    every line in text.trim_prefix("\u{feff}").lines() {
-      written.keeps_hard_line(result.rules, result.roles, line)
-    }
-  }
-
-  claim if succeeds {
-    every line in text.trim_prefix("\u{feff}").lines() {
-      written.keeps_bonus_line(result.bonuses, line)
-    }
-  }
-
-  claim if succeeds {
-    every line in text.trim_prefix("\u{feff}").lines() {
-      written.keeps_preference_line(result.preference, result.regions, line)
-    }
-  }
-
-  claim if succeeds {
-    every line in text.trim_prefix("\u{feff}").lines() { not written.hides_limit(line) }
+    every line in written.lines_of(text) { written.keeps_line(result, line) }
   }
 
   var draft = Draft {}

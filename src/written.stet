@@ -3,10 +3,29 @@
 // wrote. The parser shares no code with it.
 
 import ./bonus { Bonuses }
-import ./rulebook { Measure, Preference, Rule, max_players }
+import ./rulebook { Measure, Preference, Rule, Rulebook, max_players }
 import ./schedule { Bound }
 
 pub type Word = List<u8>
+
+// A byte order mark isn't part of the first line.
+pub spec fn lines_of(text: Str) -> [Str] { text.trim_prefix("\u{feff}").lines() }
+
+// A line's words, without its comment.
+pub spec fn words_of(line: [u8]) -> [Word] { line.cut('#').0.word_list() }
+
+// Whether the rulebook has the hard limit, the bonus or the preference that a line states, and the
+// line hides no limit among its names.
+pub spec fn keeps_line(book: Rulebook, line: [u8]) -> Bool {
+  words = words_of(line)
+  keyword = words.first() else return true
+  rest = words[1..]
+  if keyword == "hard" { return has_fixed_limits(book.rules, rest, book.roles) }
+  if keyword == "party_bonus" { return has_bonus(book.bonuses, rest) }
+  if keyword == "prefer_region" { return names_preference(rest, book.regions, book.preference) }
+  if keyword == "roles" or keyword == "regions" { return not has_operator(rest) }
+  true
+}
 
 // Whether these words, such as `ping` or `role tank`, name the measure.
 pub spec fn names_measure(words: [Word], roles: [Text], measure: Measure) -> Bool {
@@ -47,16 +66,6 @@ pub spec fn has_fixed_limits(rules: [Rule], words: [Word], roles: [Text]) -> Boo
     and (operator == ">=" or any rule in rules { is_fixed_limit(rule, :at_most, words, roles) })
 }
 
-// Whether the rules have the hard limit that this line states, if it states one.
-pub spec fn keeps_hard_line(rules: [Rule], roles: [Text], line: [u8]) -> Bool {
-  words = line.cut('#').0.word_list()
-  if words.size > 0 and words[0] == "hard" {
-    has_fixed_limits(rules, words[1..], roles)
-  } else {
-    true
-  }
-}
-
 // Whether words such as `2 = 20` give a size, and the bonus that's kept for it.
 pub spec fn has_bonus(bonuses: Bonuses, words: [Word]) -> Bool {
   words.size == 3
@@ -65,12 +74,6 @@ pub spec fn has_bonus(bonuses: Bonuses, words: [Word]) -> Bool {
     and words[1] == "="
     and bonuses.lines[size] is some(bonus)
     and parsed_int(words[2]) == bonus
-}
-
-// Whether the rules have the bonus that this line gives, if it gives one.
-pub spec fn keeps_bonus_line(bonuses: Bonuses, line: [u8]) -> Bool {
-  words = line.cut('#').0.word_list()
-  if words.size > 0 and words[0] == "party_bonus" { has_bonus(bonuses, words[1..]) } else { true }
 }
 
 // Whether words such as `frankfurt = 20` give the preference's region and its margin.
@@ -83,23 +86,7 @@ pub spec fn names_preference(words: [Word], regions: [Text], preference: Prefere
     and parsed_int(words[2]) == margin
 }
 
-// Whether the rules have the preference that this line states, if it states one.
-pub spec fn keeps_preference_line(preference: Preference?, regions: [Text], line: [u8]) -> Bool {
-  words = line.cut('#').0.word_list()
-  if words.size > 0 and words[0] == "prefer_region" {
-    names_preference(words[1..], regions, preference)
-  } else {
-    true
-  }
-}
-
 // Every limit has one of these characters, however it's spaced.
 pub spec fn has_operator(words: [Word]) -> Bool {
   any word in words { word.has('<') or word.has('>') or word.has('=') }
-}
-
-// Whether this is a line of names that a limit may have run into.
-pub spec fn hides_limit(line: [u8]) -> Bool {
-  words = line.cut('#').0.word_list()
-  words.size > 0 and (words[0] == "roles" or words[0] == "regions") and has_operator(words[1..])
 }
