@@ -1,5 +1,5 @@
-// What holds of a group's verdicts as time passes, and as its rules are reordered or given
-// other bonuses or a preferred region.
+// What holds of a group's verdicts. The laws on waiting come first, and then those on limits,
+// reasons, bonuses and the preferred region.
 
 part of fair_match
 
@@ -26,6 +26,32 @@ pub proof fn the_promised_time_is_kept(
 pub proof fn impossible_is_final(rules: Rules, players: [Player], now: Moment, other: Moment) {
   claim if rules.evaluate(players, now) returns :impossible(measure) {
     rules.evaluate(players, other) == :impossible(measure)
+  }
+}
+
+// No lineup at all could have played before the time that a group is told.
+pub proof fn no_group_waits_too_long(
+  rules: Rules,
+  players: [Player],
+  now: Moment,
+  lineup: Lineup,
+  earlier: Moment,
+) {
+  claim if rules.evaluate(players, now) returns :wait_until(start) and earlier < start {
+    not qualifies(rules.book, players, lineup, earlier)
+  }
+}
+
+// A group is only called impossible if no lineup would do, after any wait.
+pub proof fn no_good_group_is_turned_away(
+  rules: Rules,
+  players: [Player],
+  now: Moment,
+  lineup: Lineup,
+  other: Moment,
+) {
+  claim if rules.evaluate(players, now) returns :impossible(_) {
+    not qualifies(rules.book, players, lineup, other)
   }
 }
 
@@ -156,6 +182,53 @@ pub proof fn a_hard_party_gap_is_never_exceeded(
   }
 }
 
+// Changing what comes after the reason can't help: at any time, every lineup breaks a rule on that
+// measure or an earlier one.
+pub proof fn the_reason_is_real(
+  rules: Rules,
+  players: [Player],
+  now: Moment,
+  lineup: Lineup,
+  other: Moment,
+) {
+  require players.size >= 1, is_playable(rules.book, players, lineup)
+
+  spec wait = other - group.waiting_since(players, rules.book.group_wait)
+  claim if rules.evaluate(players, now) returns :impossible(reason) {
+    any rule in rules.book.rules {
+      rule.measure.place() <= reason.place()
+        and not judge.meets_rule(rules.book, rule, players, lineup, wait)
+    }
+  }
+
+  if rules.evaluate(players, now) returns :impossible(reason) {
+    nothing_is_left(rules.book, players, lineup, reason)
+    prove every rule in rules.book.rules {
+      if judge.meets_rule(rules.book, rule, players, lineup, wait) {
+        judge.ever_meets(rules.book, rule, players, lineup)
+      }
+    }
+  }
+}
+
+pub proof fn the_order_of_limits_never_changes_the_reason(
+  rules: Rules,
+  reordered: Rules,
+  players: [Player],
+  now: Moment,
+) {
+  require is_permutation(reordered.book.rules, rules.book.rules)
+  require reordered.book == Rulebook { ..rules.book, rules: reordered.book.rules }
+  claim if rules.evaluate(players, now) returns :impossible(reason) {
+    reordered.evaluate(players, now) == :impossible(reason)
+  }
+
+  if rules.evaluate(players, now) returns :impossible(reason) {
+    reasons_ignore_order(rules.book, reordered.book, players, reason)
+    a_reason_is_always_given(reordered, players, now, reason)
+  }
+}
+
 // Unless the teams' mean skills are limited, no bonus changes when a group is ready.
 pub proof fn a_bonus_only_delays_a_match_through_mean_skills(
   rules: Rules,
@@ -248,78 +321,5 @@ pub proof fn a_preference_changes_only_the_region(
     if verdict is :impossible(reason) {
       reasons_ignore_the_preference(indifferent.book, rules.book, players, reason)
     }
-  }
-}
-
-// No lineup at all could have played before the time that a group is told.
-pub proof fn no_group_waits_too_long(
-  rules: Rules,
-  players: [Player],
-  now: Moment,
-  lineup: Lineup,
-  earlier: Moment,
-) {
-  claim if rules.evaluate(players, now) returns :wait_until(start) and earlier < start {
-    not qualifies(rules.book, players, lineup, earlier)
-  }
-}
-
-// A group is only called impossible if no lineup would do, after any wait.
-pub proof fn no_good_group_is_turned_away(
-  rules: Rules,
-  players: [Player],
-  now: Moment,
-  lineup: Lineup,
-  other: Moment,
-) {
-  claim if rules.evaluate(players, now) returns :impossible(_) {
-    not qualifies(rules.book, players, lineup, other)
-  }
-}
-
-// Changing what comes after the reason can't help: at any time, every lineup breaks a rule on that
-// measure or an earlier one.
-pub proof fn the_reason_is_real(
-  rules: Rules,
-  players: [Player],
-  now: Moment,
-  lineup: Lineup,
-  other: Moment,
-) {
-  require players.size >= 1, is_playable(rules.book, players, lineup)
-
-  spec wait = other - group.waiting_since(players, rules.book.group_wait)
-  claim if rules.evaluate(players, now) returns :impossible(reason) {
-    any rule in rules.book.rules {
-      rule.measure.place() <= reason.place()
-        and not judge.meets_rule(rules.book, rule, players, lineup, wait)
-    }
-  }
-
-  if rules.evaluate(players, now) returns :impossible(reason) {
-    nothing_is_left(rules.book, players, lineup, reason)
-    prove every rule in rules.book.rules {
-      if judge.meets_rule(rules.book, rule, players, lineup, wait) {
-        judge.ever_meets(rules.book, rule, players, lineup)
-      }
-    }
-  }
-}
-
-pub proof fn the_order_of_limits_never_changes_the_reason(
-  rules: Rules,
-  reordered: Rules,
-  players: [Player],
-  now: Moment,
-) {
-  require is_permutation(reordered.book.rules, rules.book.rules)
-  require reordered.book == Rulebook { ..rules.book, rules: reordered.book.rules }
-  claim if rules.evaluate(players, now) returns :impossible(reason) {
-    reordered.evaluate(players, now) == :impossible(reason)
-  }
-
-  if rules.evaluate(players, now) returns :impossible(reason) {
-    reasons_ignore_order(rules.book, reordered.book, players, reason)
-    a_reason_is_always_given(reordered, players, now, reason)
   }
 }

@@ -126,21 +126,6 @@ pub spec fn is_as_balanced(
       )
 }
 
-pub proof fn the_region_is_ignored(
-  book: Rulebook,
-  players: [Player],
-  lineup: Lineup,
-  moved: Lineup,
-  other: Lineup,
-) {
-  require moved.seats == lineup.seats, is_as_balanced(book, players, lineup, other)
-  claim is_as_balanced(book, players, moved, other)
-
-  prove size_gap(book, players, moved) == size_gap(book, players, lineup)
-  prove party_gap(book, players, moved) == party_gap(book, players, lineup)
-  prove skill_gap(book, players, moved) == skill_gap(book, players, lineup)
-}
-
 // How many of a team's players are in each role, in the order that the roles are listed.
 pub spec fn headcounts(book: Rulebook, players: [Player], lineup: Lineup, team: Int) -> [Int] {
   require players.size <= max_players

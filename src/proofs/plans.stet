@@ -251,81 +251,3 @@ proof fn planned_has_best_roles(rules: Rules, players: [Player], planned: Lineup
     casting.evenest_are_well_cast(rules.book, rules.team_rules.slots, players, planned, other, team)
   }
 }
-
-// A lineup that's moved to the preferred region starts at the same time.
-proof fn moving_keeps_the_start(
-  book: Rulebook,
-  players: [Player],
-  planned: Lineup,
-  start: Moment,
-  moved: Lineup,
-) {
-  require book.is_well_formed(), players.size >= 1, is_playable(book, players, planned)
-  require every now: Moment {
-    judge.meets_rules(book, players, planned, now) == (now >= start)
-  }
-
-  require moved.seats == planned.seats,
-    region.is_nearest(players, book.regions.size, planned.region)
-  require group.is_valid(book, players),
-    region.is_chosen(book, players, planned.region, start, moved.region)
-  claim is_playable(book, players, moved)
-  claim every now: Moment {
-    judge.meets_rules(book, players, moved, now) == (now >= start)
-  } by {
-    rules_are_in_two_parts(book, players, planned, now)
-    rules_are_in_two_parts(book, players, moved, now)
-    wait = waited(book, players, now)
-    prove split.meets_team_rules(book, players, moved, wait)
-      == split.meets_team_rules(book, players, planned, wait)
-    prove if now >= start { wait >= waited(book, players, start) }
-  }
-
-  // The new region is allowed no sooner than the nearest one, and no later than the start.
-  rules_are_in_two_parts(book, players, planned, start)
-  no_region_is_sooner(book, players, planned.region)
-  prove wait_for_region(book, players, planned.region)
-    <= wait_for_region(book, players, moved.region)
-  prove book.allows(
-    :ping,
-    :at_most,
-    region.worst_ping(players, moved.region),
-    waited(book, players, start),
-  )
-  prove wait_for_region(book, players, moved.region) <= waited(book, players, start)
-}
-
-proof fn moving_keeps_the_balance(
-  book: Rulebook,
-  players: [Player],
-  planned: Lineup,
-  moved: Lineup,
-) {
-  require moved.seats == planned.seats, is_fairest(book, players, planned)
-  require every now: Moment {
-    qualifies(book, players, moved, now) == qualifies(book, players, planned, now)
-  }
-
-  claim is_fairest(book, players, moved)
-
-  prove every other: Lineup {
-    if balance.is_as_balanced(book, players, planned, other) {
-      balance.is_as_balanced(book, players, moved, other)
-    }
-  } by {
-    balance.the_region_is_ignored(book, players, planned, moved, other)
-  }
-}
-
-proof fn moving_keeps_the_roles(book: Rulebook, players: [Player], planned: Lineup, moved: Lineup) {
-  require moved.seats == planned.seats, has_best_roles(book, players, planned)
-  claim has_best_roles(book, players, moved)
-
-  prove every other: Lineup {
-    every team in 0..book.team_count {
-      if balance.is_as_well_cast(book, players, planned, other, team) {
-        balance.is_as_well_cast(book, players, moved, other, team)
-      }
-    }
-  }
-}
