@@ -121,14 +121,7 @@ pub proof fn no_team_faces_too_large_a_party(
 
   claim if rules.evaluate(players, now) returns :ready(lineup) {
     wait = now - group.waiting_since(players, rules.book.group_wait)
-    every me in 0..players.size {
-      every team in 0..rules.book.team_count {
-        any other in 0..players.size {
-          gap = group.party_size(players, me) - group.party_size(players, other)
-          lineup.seats[other].team == team and rule.schedule.allows(gap, wait)
-        }
-      }
-    }
+    faces_close_parties(rules.book, players, lineup, gap => rule.schedule.allows(gap, wait))
   } by {
     if rules.evaluate(players, now) returns :ready(lineup) {
       parties_are_close(
@@ -157,14 +150,7 @@ pub proof fn a_hard_party_gap_is_never_exceeded(
   require parsed_int(words[3]) == limit
 
   claim if compile(text) returns rules and rules.evaluate(players, now) returns :ready(lineup) {
-    every me in 0..players.size {
-      every team in 0..rules.book.team_count {
-        any other in 0..players.size {
-          lineup.seats[other].team == team
-            and group.party_size(players, me) - group.party_size(players, other) <= limit
-        }
-      }
-    }
+    faces_close_parties(rules.book, players, lineup, gap => gap <= limit)
   }
 
   if compile(text) returns rules {

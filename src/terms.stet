@@ -51,6 +51,24 @@ spec fn has_best_roles(book: Rulebook, players: [Player], lineup: Lineup) -> Boo
   }
 }
 
+// Whether each player finds a party on every team that's smaller than their own by no more than an
+// allowed gap.
+spec fn faces_close_parties(
+  book: Rulebook,
+  players: [Player],
+  lineup: Lineup,
+  allows: fn(Int) -> Bool,
+) -> Bool {
+  players.size <= max_players and every me in 0..players.size {
+    every team in 0..book.team_count {
+      any other in 0..players.size {
+        gap = group.party_size(players, me) - group.party_size(players, other)
+        lineup.seats[other].team == team and allows(gap)
+      }
+    }
+  }
+}
+
 spec fn waited(book: Rulebook, players: [Player], now: Moment) -> Duration {
   require players.size >= 1
 

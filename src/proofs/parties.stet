@@ -13,18 +13,16 @@ proof fn parties_are_close(
     rule.measure is :party_gap,
     rule.schedule.bound is :at_most
   require judge.meets_rule(book, rule, players, lineup, wait)
-  claim every me in 0..players.size {
+  claim faces_close_parties(book, players, lineup, gap => rule.schedule.allows(gap, wait))
+
+  prove every me in 0..players.size {
     every team in 0..book.team_count {
-      any other in 0..players.size {
-        gap = group.party_size(players, me) - group.party_size(players, other)
-        lineup.seats[other].team == team and rule.schedule.allows(gap, wait)
-      }
+      theirs = judge.largest_party(players, lineup, team)
+      theirs > 0 and rule.schedule.allows(group.party_size(players, me) - theirs, wait)
     }
   } by {
     ours = judge.largest_party(players, lineup, lineup.seats[me].team)
-    theirs = judge.largest_party(players, lineup, team)
-    prove theirs > 0 and rule.schedule.allows(ours - theirs, wait)
-    prove rule.schedule.allows(group.party_size(players, me) - theirs, wait)
+    prove rule.schedule.allows(ours - judge.largest_party(players, lineup, team), wait)
   }
 }
 
