@@ -5,32 +5,35 @@ part of fair_match
 // The rules on one measure and on those before it.
 type Stage { measure: Measure, rules: TeamRules }
 
-// A measure with no rule needs no stage, since it rules nothing out. Nor does `team_skill_gap`,
-// which is the reason if nothing else is.
+// A measure with no rule needs no stage, since it rules nothing out.
 fn list_stages(book: Rulebook, team_rules: TeamRules) -> List<Stage> {
   proved require team_rules.is_compiled_from(book), book.is_well_formed()
   claim are_stages_of(book, result)
 
+  measures = staged_measures(book)
   var stages = List<Stage>()
-  for at in 0..book.roles.size + 2 {
-    invariant are_stages_before(book, stages, Measure.team_size.place() + at)
-
-    measure: Measure = match at {
-      0 => :team_size
-      1 => :team_size_gap
-      else => :role(at - 2)
-    }
+  for at, measure in measures {
+    invariant are_stages_before(book, stages, (measures.get(at) else :team_skill_gap).place())
 
     if book.rules.any(rule => rule.measure == measure) {
       stages.push(Stage { measure, rules: team_rules.up_to(measure) })
     }
   }
 
-  if book.rules.any(rule => rule.measure is :party_gap) {
-    stages.push(Stage { measure: :party_gap, rules: team_rules.up_to(:party_gap) })
-  }
-
   stages
+}
+
+// Returns the measures that can have a stage, in order. `team_skill_gap` needs none, since it's the
+// reason if nothing else is.
+fn staged_measures(book: Rulebook) -> List<Measure> {
+  spec last = book.roles.size + 2
+  claim result.size == last + 1 and result[last] is :party_gap
+  claim every at in 0..last { result[at].place() == Measure.team_size.place() + at }
+
+  var measures: List<Measure> = [:team_size, :team_size_gap]
+  for role in 0..book.roles.size { measures.push(:role(role)) }
+  measures.push(:party_gap)
+  measures
 }
 
 // Each stage only adds rules, so a binary search finds the first that has no lineup.
