@@ -275,7 +275,8 @@ pub spec fn is_unbeaten(fit: Fit, slots: [Slot], players: [Player], team: Player
   }
 }
 
-pub spec fn are_best(roles: Roles, slots: [Slot], players: [Player], team: PlayerSet) -> Bool {
+// Whether roles have the best Fit that the team can get. Its best roles are the most even of these.
+pub spec fn are_fittest(roles: Roles, slots: [Slot], players: [Player], team: PlayerSet) -> Bool {
   players.size <= max_players and any fit: Fit {
     is_fit_of(fit, slots, cast_of(players, team, roles)) and is_unbeaten(fit, slots, players, team)
   }

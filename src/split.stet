@@ -12,8 +12,8 @@ import ./rulebook { Headcount, Role, Rulebook, TeamCount, max_players }
 import ./schedule { Schedule }
 import ./team_rules { TeamRules }
 
-// Each player's team, the wait that the teams need with their best roles, and each one's wait for
-// its roles alone.
+// Each player's team, the wait that the teams need with their fittest roles, and each one's wait
+// for its roles alone.
 pub data Choice { teams: Teams, wait: Duration, role_waits: RoleWaits }
 
 // Returns the split with the lowest Rank, or none if there are fewer parties than teams. The group
@@ -464,7 +464,7 @@ inline fn Search.fit_of(edit self, rules: TeamRules, players: [Player], parties:
   members = @squads[parties].members
   fit = @fits[parties] else casting.cast_team(rules.slots, players, members, edit @scratch_roles)
 
-  // The fit can be kept, since it doesn't depend on which of the best roles were found.
+  // The fit can be kept, since it doesn't depend on which of the fittest roles were found.
   proof if @fits[parties] is none {
     best_fit_is_unique(fit, rules.slots, players, members, @scratch_roles)
   }

@@ -340,7 +340,7 @@ pub proof fn evenest_are_well_cast(
   spec members = roster(players.size, lineup.teams(), team)
   spec ours = cast_of(players, members, lineup.roles())
 
-  require are_best(lineup.roles(), slots, players, members),
+  require are_fittest(lineup.roles(), slots, players, members),
     are_evenest(lineup.roles(), book, slots, players, members)
   require role_wait(slots, ours) < schedule.endless
 

@@ -1,4 +1,4 @@
-// Shows that filling the slots in order gives a team its best roles. No other roles fill more of
+// Shows that filling the slots in order gives a team its fittest roles. No other roles fill more of
 // any prefix of the slots, because the roles that ran out of players have all the players who
 // accept them.
 

@@ -403,7 +403,7 @@ pub proof fn no_lineup_was_missed(
   }
 }
 
-// Whether a lineup has the teams that the search chose, and their best roles.
+// Whether a lineup has the teams that the search chose, and their fittest roles.
 pub spec fn is_chosen(
   rules: TeamRules,
   players: [Player],
@@ -411,7 +411,7 @@ pub spec fn is_chosen(
   lineup: Lineup,
 ) -> Bool {
   is_seated(rules, players, lineup)
-    and are_best_roles(rules, players, lineup.teams(), lineup.roles())
+    and are_fittest_roles(rules, players, lineup.teams(), lineup.roles())
     and any best: Choice {
       best.teams == lineup.teams() and is_best_split(rules, players, least_wait, best)
     }
@@ -454,12 +454,12 @@ pub spec fn allows_a_lineup(
   }
 }
 
-// Shows that any teams have best roles.
-pub spec fn some_best_roles(rules: TeamRules, players: [Player], teams: Teams) -> Roles {
+// Shows that any teams have fittest roles.
+pub spec fn some_fittest_roles(rules: TeamRules, players: [Player], teams: Teams) -> Roles {
   opaque
 
   require players.size <= max_players, casting.can_seat(rules.slots, players)
-  claim are_best_roles(rules, players, teams, result)
+  claim are_fittest_roles(rules, players, teams, result)
 
   casting.cast_teams(rules.slots, Map(), players, teams, rules.count, [0s; max_players])
 }
@@ -478,8 +478,8 @@ proof fn best_wait_is_exact(
   claim (best.wait <= wait) == allows_a_lineup(rules, book, players, wait)
 
   if best.wait <= wait {
-    // The best teams with their best roles are such a lineup.
-    roles = some_best_roles(rules, players, best.teams)
+    // The best teams with their fittest roles are such a lineup.
+    roles = some_fittest_roles(rules, players, best.teams)
     lineup = Lineup(best.teams, roles, 0)
     prove every tally: Tally {
       if tally.is_best(rules, players, wait, best.teams) and rank_of(rules, tally).wait <= wait {

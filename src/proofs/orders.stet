@@ -14,7 +14,7 @@ pub spec fn are_orders_of(slots: [Slot], orders: SlotOrders) -> Bool {
   }
 }
 
-// Whether this is the wait that a team needs with its best roles, whichever those are.
+// Whether this is the wait that a team needs with its fittest roles, whichever those are.
 pub spec fn is_shortest_wait(
   wait: Duration,
   slots: [Slot],
@@ -23,7 +23,7 @@ pub spec fn is_shortest_wait(
 ) -> Bool {
   opaque
   every roles: Roles {
-    if are_accepted(players, roles) and are_best(roles, slots, players, team) {
+    if are_accepted(players, roles) and are_fittest(roles, slots, players, team) {
       role_wait(slots, cast_of(players, team, roles)) == wait
     }
   }
@@ -90,7 +90,7 @@ proof fn delaying_keeps_misses(slots: [Slot], order: [Slot], wait: Duration, cas
   prove (misses(slots, cast, wait) == 0) == (role_wait(slots, cast) <= wait)
 }
 
-// `known` is any of the team's best roles, which shows that the wait can be met.
+// `known` is any of the team's fittest roles, which shows that the wait can be met.
 pub proof fn its_own_order_is_best(
   book: Rulebook,
   slots: [Slot],
@@ -102,7 +102,7 @@ pub proof fn its_own_order_is_best(
   roles: Roles,
 ) {
   require are_slots_of(book, slots), are_orders_of(slots, orders), can_seat(slots, players)
-  require are_accepted(players, known), are_best(known, slots, players, team)
+  require are_accepted(players, known), are_fittest(known, slots, players, team)
   require are_accepted(players, roles), is_shortest_wait(wait, slots, players, team)
 
   spec order = order_for(slots, orders, wait)
@@ -110,7 +110,7 @@ pub proof fn its_own_order_is_best(
 
   require follows(order, players, team, ours)
 
-  claim are_best(roles, slots, players, team) and are_evenest(roles, book, slots, players, team)
+  claim are_fittest(roles, slots, players, team) and are_evenest(roles, book, slots, players, team)
 
   best = cast_of(players, team, known)
   prove role_wait(slots, best) == wait

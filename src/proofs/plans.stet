@@ -130,13 +130,13 @@ proof fn roles_are_best(rules: Rules, players: [Player], best: split.Choice, rol
     casting.follows(order, players, members, casting.cast_of(players, members, roles))
   }
 
-  claim split.are_best_roles(rules.team_rules, players, best.teams, roles)
+  claim split.are_fittest_roles(rules.team_rules, players, best.teams, roles)
   claim are_evenest_roles(rules, players, best.teams, roles)
 
-  known = split.some_best_roles(rules.team_rules, players, best.teams)
+  known = split.some_fittest_roles(rules.team_rules, players, best.teams)
   prove every team in 0..rules.team_rules.count {
     members = group.roster(players.size, best.teams, team)
-    casting.are_best(roles, slots, players, members)
+    casting.are_fittest(roles, slots, players, members)
       and casting.are_evenest(roles, rules.book, slots, players, members)
   } by {
     casting.its_own_order_is_best(

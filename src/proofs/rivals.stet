@@ -51,14 +51,14 @@ pub spec fn has_no_rival(rules: TeamRules, players: [Player], least_wait: Durati
   every rival: Rival { not rival.is_valid(rules, players, least_wait) }
 }
 
-pub spec fn are_best_roles(
+pub spec fn are_fittest_roles(
   rules: TeamRules,
   players: [Player],
   teams: Teams,
   roles: Roles,
 ) -> Bool {
   casting.are_accepted(players, roles) and every team in 0..rules.count {
-    casting.are_best(roles, rules.slots, players, group.roster(players.size, teams, team))
+    casting.are_fittest(roles, rules.slots, players, group.roster(players.size, teams, team))
   }
 }
 
@@ -70,7 +70,7 @@ pub spec fn has_role_waits(rules: TeamRules, players: [Player], best: Choice) ->
   }
 }
 
-// Whether the teams, with their best roles, are within the tally, and no rival's ranks lower.
+// Whether the teams, with their fittest roles, are within the tally, and no rival's ranks lower.
 spec fn Tally.is_best(
   self,
   rules: TeamRules,
@@ -80,7 +80,7 @@ spec fn Tally.is_best(
 ) -> Bool {
   rank_of(rules, self).wait >= least_wait
     and (every roles: Roles {
-      if are_best_roles(rules, players, teams, roles) { @admits(rules, players, teams, roles) }
+      if are_fittest_roles(rules, players, teams, roles) { @admits(rules, players, teams, roles) }
     })
     and every rival: Rival {
       if rival.is_valid(rules, players, least_wait) {

@@ -77,11 +77,11 @@ spec fn compromises_of(slots: [Slot], players: [Player], team: PlayerSet, roles:
   casting.misses(slots, casting.cast_of(players, team, roles), 0s)
 }
 
-// Whether this is the fit that a team has with its best roles, whichever those are.
+// Whether this is the fit that a team has with its fittest roles, whichever those are.
 spec fn is_best_fit(fit: Fit, slots: [Slot], players: [Player], team: PlayerSet) -> Bool {
   opaque
   casting.is_unbeaten(fit, slots, players, team) and every roles: Roles {
-    if casting.are_accepted(players, roles) and casting.are_best(roles, slots, players, team) {
+    if casting.are_accepted(players, roles) and casting.are_fittest(roles, slots, players, team) {
       role_wait_of(slots, players, team, roles) <= fit.wait
         and compromises_of(slots, players, team, roles) <= fit.compromises
     }
@@ -126,13 +126,13 @@ spec fn is_partition(teams: [Parties], left: Parties, all: Parties) -> Bool {
     }
 }
 
-// Whether these teams, with their best roles, are no worse than the tally says.
+// Whether these teams, with their fittest roles, are no worse than the tally says.
 spec fn Tally.accounts_for(self, rules: TeamRules, players: [Player], teams: [Parties]) -> Bool {
   opaque
   (every parties in teams { @covers(rules, players, members_of(players, parties)) })
     and every roles: Roles {
       if casting.are_accepted(players, roles) and every parties in teams {
-        casting.are_best(roles, rules.slots, players, members_of(players, parties))
+        casting.are_fittest(roles, rules.slots, players, members_of(players, parties))
       } {
         (every parties in teams {
           role_wait_of(rules.slots, players, members_of(players, parties), roles) <= @wait
