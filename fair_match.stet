@@ -13,7 +13,7 @@ part src/proofs/preference
 part src/proofs/stages
 
 import ./src/balance
-import ./src/casting { SlotOrders }
+import ./src/casting
 import ./src/group
 import ./src/judge
 import ./src/parser
@@ -43,15 +43,9 @@ pub type Verdict =
   | impossible(Measure)
 
 // Compiled rules. They never change, so any number of threads can use them at once.
-pub type Rules {
-  book: Rulebook,
-  team_rules: TeamRules,
-  slot_orders: SlotOrders,
-  stages: List<Stage>,
-}
+pub type Rules { book: Rulebook, team_rules: TeamRules, stages: List<Stage> }
   claim @team_rules.count == @book.team_count and @team_rules.is_compiled_from(@book)
   claim @book.is_well_formed() and @team_rules.seeks_balance
-  claim casting.are_orders_of(@team_rules.slots, @slot_orders)
   claim are_stages_of(@book, @stages)
 
 // Compiles rules from text, whose format is in README.md.
@@ -66,9 +60,8 @@ export fn compile(text: Str) -> Rules fails BadRules {
 
   book = parser.parse(text)
   team_rules = TeamRules(book)
-  slot_orders = casting.compile_orders(team_rules.slots)
   stages = list_stages(book, team_rules)
-  rules = Rules { book, team_rules, slot_orders, stages }
+  rules = Rules { book, team_rules, stages }
   if not rules.can_be_met() {
     fail BadRules { line: none, reason: "no group of up to {max_players} could meet these rules" }
   }

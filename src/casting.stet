@@ -15,6 +15,46 @@ import ./parser { BadRules }
 import ./rulebook { Measure, Role, Rulebook, TeamCount, max_players }
 import ./schedule
 
+// The role rules, compiled.
+pub type RoleRules { pub readonly slots: List<Slot>, orders: SlotOrders }
+
+// For each wait above zero that a team's roles can need, the slots in the order that suits it.
+type SlotOrders = Map<Duration, List<Slot>>
+
+// A team's Fit takes only the slots, and its best roles take the orders too.
+pub spec fn RoleRules.has_orders(self) -> Bool {
+  are_sorted(@slots) and are_orders_of(@slots, @orders)
+}
+
+pub fn RoleRules.new(book: Rulebook) -> RoleRules fails BadRules {
+  claim if succeeds { are_slots_of(book, result.slots) and result.has_orders() }
+
+  slots = compile_slots(book)
+  orders = compile_orders(slots)
+  RoleRules { slots, orders }
+}
+
+// Returns these rules without those on the measures that come after `last`. They're only used to
+// find a team's Fit, so they're spared the orders, which can take megabytes.
+pub fn RoleRules.up_to(self, last: Measure) -> RoleRules {
+  proved require last is :team_size | :team_size_gap | :role(_) | :party_gap
+  claim every book: Rulebook {
+    if are_slots_of(book, @slots) { are_slots_of(book.up_to(last), result.slots) }
+  } by {
+    lifting_makes_slots(book, last, @slots, result.slots)
+  }
+
+  var lifted = @slots.map(slot => slot.up_to(last))
+  sort(edit lifted)
+  RoleRules { slots: lifted, orders: SlotOrders() }
+}
+
+fn RoleRules.order_for(self, wait: Duration) -> [Slot] {
+  proved require wait == 0s or @orders.has(wait)
+
+  if wait == 0s { @slots } else { @orders[wait] }
+}
+
 // The place of a team's nth player in some role.
 pub type Slot { role: Role, nth: Int, required_until: Duration, open_from: Duration }
 
@@ -54,7 +94,7 @@ pub spec fn are_slots_of(book: Rulebook, slots: [Slot]) -> Bool {
     and every role in 0..book.roles.size { slot_count(slots, role) == max_players + 1 }
 }
 
-pub fn compile_slots(book: Rulebook) -> List<Slot> fails BadRules {
+fn compile_slots(book: Rulebook) -> List<Slot> fails BadRules {
   claim if succeeds { are_slots_of(book, result) }
 
   var slots = List<Slot>()
@@ -80,31 +120,13 @@ pub fn compile_slots(book: Rulebook) -> List<Slot> fails BadRules {
   slots
 }
 
-// Returns the slots that there would be without the rules on the measures that come after `last`.
-pub fn slots_up_to(slots: [Slot], last: Measure) -> List<Slot> {
-  proved require last is :team_size | :team_size_gap | :role(_) | :party_gap
-  claim every book: Rulebook {
-    if are_slots_of(book, slots) { are_slots_of(book.up_to(last), result) }
-  } by {
-    lifting_makes_slots(book, last, slots, result)
-  }
-
-  var lifted = slots.map(slot => slot.up_to(last))
-  sort(edit lifted)
-  lifted
-}
-
 fn Slot.up_to(self, last: Measure) -> Slot {
   if last is :party_gap or (last is :role(role) and @role <= role) { return self }
   Slot { ..self, required_until: 0s, open_from: 0s }
 }
 
-// The slots in the order that suits a team whose roles need each wait. A team that needs no wait
-// takes them as they were compiled.
-pub type SlotOrders = Map<Duration, List<Slot>>
-
 // These are sorted in advance, so that judging a group needs no sort and no memory.
-pub fn compile_orders(slots: [Slot]) -> SlotOrders {
+fn compile_orders(slots: [Slot]) -> SlotOrders {
   claim are_orders_of(slots, result)
 
   var orders = SlotOrders()
@@ -116,10 +138,6 @@ pub fn compile_orders(slots: [Slot]) -> SlotOrders {
   }
 
   orders
-}
-
-pub fn order_for(slots: [Slot], orders: SlotOrders, wait: Duration) -> [Slot] {
-  if orders.get(wait) is some(order) { order } else { slots }
 }
 
 // Returns the slots that there would be if each step before `wait` came at `wait`. A team that
@@ -167,24 +185,19 @@ pub fn first_accepted(players: [Player]) -> Roles {
 pub type RoleWaits = [Duration; max_players]
 
 // Returns everyone's role, once the teams are settled.
-pub fn cast_teams(
-  slots: [Slot],
-  orders: SlotOrders,
+pub fn RoleRules.cast_teams(
+  self,
   players: [Player],
   teams: Teams,
   count: TeamCount,
   waits: RoleWaits,
 ) -> Roles {
   require players.size <= max_players, players.all(player => player.roles != 0)
+  proved require @has_orders(), can_seat(@slots, players)
+  proved require are_role_waits(waits, @slots, players, teams, count)
   claim are_accepted(players, result)
-  claim every team in 0..count {
-    members = roster(players.size, teams, team)
-    follows(
-      order_for(slots, orders, waits[team]),
-      players,
-      members,
-      cast_of(players, members, result),
-    )
+  claim every book: Rulebook {
+    if are_slots_of(book, @slots) { are_best_roles(result, book, @slots, players, teams, count) }
   }
 
   var rosters = [PlayerSet {}; max_players]
@@ -198,18 +211,34 @@ pub fn cast_teams(
     rosters[teams[at]].add(at)
   }
 
+  spec known = some_fittest_roles(@slots, players, teams, count)
   var roles = first_accepted(players)
   for team, members in rosters[..count] {
     invariant are_accepted(players, roles)
+    invariant every book: Rulebook {
+      if are_slots_of(book, @slots) { are_best_roles(roles, book, @slots, players, teams, team) }
+    }
 
     proof group.same_members(members, roster(players.size, teams, team))
+    proof each_wait_has_an_order(self, players, members, waits[team], known)
     spec before = roles
-    _ = cast_team(order_for(slots, orders, waits[team]), players, members, edit roles)
-
-    // The earlier teams keep their roles.
-    prove every done in 0..team {
-      others = roster(players.size, teams, done)
-      cast_of(players, others, roles) == cast_of(players, others, before)
+    _ = cast_team(@order_for(waits[team]), players, members, edit roles)
+    prove every book: Rulebook {
+      if are_slots_of(book, @slots) {
+        are_best_roles(roles, book, @slots, players, teams, team + 1)
+      }
+    } by {
+      its_own_order_is_best(
+        book,
+        @slots,
+        @order_for(waits[team]),
+        players,
+        members,
+        waits[team],
+        known,
+        roles,
+      )
+      one_more_team(book, @slots, players, teams, team, before, roles)
     }
   }
 
@@ -282,13 +311,21 @@ pub spec fn are_fittest(roles: Roles, slots: [Slot], players: [Player], team: Pl
   }
 }
 
-// Whether a cast is what comes of filling these slots in order.
-pub spec fn follows(slots: [Slot], players: [Player], team: PlayerSet, cast: [Role?]) -> Bool {
+// Whether each of the first `count` teams has its best roles.
+pub spec fn are_best_roles(
+  roles: Roles,
+  book: Rulebook,
+  slots: [Slot],
+  players: [Player],
+  teams: Teams,
+  count: Int,
+) -> Bool {
   opaque
-  not can_seat(slots, players)
-    or (fills_first(slots, players, team, cast) and any fit: Fit {
-      is_fit_of(fit, slots, cast) and is_unbeaten(fit, slots, players, team)
-    })
+  players.size <= max_players and every team in 0..count {
+    members = roster(players.size, teams, team)
+    are_fittest(roles, slots, players, members)
+      and are_evenest(roles, book, slots, players, members)
+  }
 }
 
 // Whether the slots are in order, and have room for everyone in any role that they accept.

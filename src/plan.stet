@@ -51,22 +51,16 @@ fn Rules.plan(self, players: [Player]) -> Plan {
   if spread_wait > time_left { return :blocked_by(:skill_spread) }
 
   // The search needs a slot for every role that a player accepts.
-  proof casting.slots_seat_any_group(@book, @team_rules.slots, players)
+  proof casting.slots_seat_any_group(@book, @team_rules.roles.slots, players)
   least_wait = max(ping_wait, spread_wait)
-  best = split.best_split(@team_rules, players, least_wait) else {
+  lineup = split.best_lineup(@team_rules, players, least_wait, server.region) else {
     proof nothing_is_playable(self, players, least_wait)
     return :blocked_by(:team_size)
   }
 
-  roles = casting.cast_teams(
-    @team_rules.slots, @slot_orders, players, best.teams, @team_rules.count, best.role_waits,
-  )
-  lineup = Lineup(best.teams, roles, server.region)
-
   prove is_playable(@book, players, lineup)
 
   // What's proved of the search and of the roles now holds of this lineup.
-  proof roles_are_best(self, players, best, roles)
   prove every other: Lineup {
     every now: Moment {
       if qualifies(@book, players, other, now) { judge.meets_rules(@book, players, lineup, now) }

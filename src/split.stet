@@ -12,15 +12,45 @@ import ./rulebook { Headcount, Role, Rulebook, TeamCount, max_players }
 import ./schedule { Schedule }
 import ./team_rules { TeamRules }
 
-// Each player's team, the wait that the teams need with their fittest roles, and each one's wait
-// for its roles alone.
-pub data Choice { teams: Teams, wait: Duration, role_waits: RoleWaits }
+// Returns the best split with each team's best roles, or none if there's no split.
+pub fn best_lineup(
+  rules: TeamRules,
+  players: [Player],
+  least_wait: Duration,
+  region: Size,
+) -> Lineup? {
+  require 1 <= players.size <= max_players, players.all(player => player.roles != 0)
+  proved require rules.seeks_balance, casting.can_seat(rules.roles.slots, players)
+  claim if result is some(lineup) {
+    lineup.region == region
+  } else {
+    has_no_rival(rules, players, least_wait)
+  }
+
+  claim every book: Rulebook {
+    if rules.is_compiled_from(book) and result is some(lineup) {
+      is_chosen(rules, players, least_wait, lineup) and is_best_cast(rules, book, players, lineup)
+    }
+  }
+
+  best = try best_split(rules, players, least_wait)
+  roles = rules.roles.cast_teams(players, best.teams, rules.count, best.role_waits)
+  Lineup(best.teams, roles, region)
+}
+
+type Choice {
+  teams: Teams,
+  // The wait that the teams need with their fittest roles.
+  wait: Duration,
+  // The search has worked these out, which saves `cast_teams` a pass over the slots for each team.
+  role_waits: RoleWaits,
+}
 
 // Returns the split with the lowest Rank, or none if there are fewer parties than teams. The group
 // has to wait for `least_wait` anyway, so a split gains nothing by qualifying sooner than that.
-pub fn best_split(rules: TeamRules, players: [Player], least_wait: Duration) -> Choice? {
+fn best_split(rules: TeamRules, players: [Player], least_wait: Duration) -> Choice? {
   require 1 <= players.size <= max_players, players.all(player => player.roles != 0)
-  proved require casting.can_seat(rules.slots, players)
+  proved require casting.can_seat(rules.roles.slots, players)
   claim if result is some(best) { group.is_split(best.teams, rules.count, players) }
   claim if result is some(best) {
     is_best_split(rules, players, least_wait, best)
@@ -28,7 +58,9 @@ pub fn best_split(rules: TeamRules, players: [Player], least_wait: Duration) -> 
     has_no_rival(rules, players, least_wait)
   }
 
-  claim if result is some(best) { has_role_waits(rules, players, best) }
+  claim if result is some(best) {
+    casting.are_role_waits(best.role_waits, rules.roles.slots, players, best.teams, rules.count)
+  }
 
   var search = Search { scratch_roles: casting.first_accepted(players) }
   parties = search.list_squads(rules.bonuses, players)
@@ -48,7 +80,7 @@ pub fn best_split(rules: TeamRules, players: [Player], least_wait: Duration) -> 
     invariant every done in 0..team {
       casting.is_shortest_wait(
         role_waits[done],
-        rules.slots,
+        rules.roles.slots,
         players,
         members_of(players, search.best[done]),
       )
@@ -66,7 +98,7 @@ pub fn best_split(rules: TeamRules, players: [Player], least_wait: Duration) -> 
 // Whether the rules allow any lineup after this wait.
 pub fn has_lineup(rules: TeamRules, players: [Player], wait: Duration) -> Bool {
   require 1 <= players.size <= max_players, players.all(player => player.roles != 0)
-  proved require casting.can_seat(rules.slots, players)
+  proved require casting.can_seat(rules.roles.slots, players)
   proved require 0s <= wait < schedule.endless
   claim every book: Rulebook {
     if rules.is_compiled_from(book) { result == allows_a_lineup(rules, book, players, wait) }
@@ -449,7 +481,7 @@ fn Search.try_team(
   tally.role_compromises += fit.compromises
 
   // No rival has better roles for this team.
-  prove casting.is_unbeaten(fit, rules.slots, players, @squads[parties].members)
+  prove casting.is_unbeaten(fit, rules.roles.slots, players, @squads[parties].members)
   proof rivals_stay_on_course(rules, players, parties, rest, later_teams, so_far, tally)
   if @is_promising(tally.rank(rules)) { tally } else { none }
 }
@@ -459,14 +491,15 @@ inline fn Search.fit_of(edit self, rules: TeamRules, players: [Player], parties:
   proved require @has_right_tables(rules, players)
   proved require parties != 0 and is_subset(parties, all_parties(players))
   claim @has_right_tables(rules, players) and @fits[parties] == result
-  claim is_best_fit(result, rules.slots, players, members_of(players, parties))
+  claim is_best_fit(result, rules.roles.slots, players, members_of(players, parties))
 
   members = @squads[parties].members
-  fit = @fits[parties] else casting.cast_team(rules.slots, players, members, edit @scratch_roles)
+  fit = @fits[parties]
+    else casting.cast_team(rules.roles.slots, players, members, edit @scratch_roles)
 
   // The fit can be kept, since it doesn't depend on which of the fittest roles were found.
   proof if @fits[parties] is none {
-    best_fit_is_unique(fit, rules.slots, players, members, @scratch_roles)
+    best_fit_is_unique(fit, rules.roles.slots, players, members, @scratch_roles)
   }
 
   @fits[parties] = fit

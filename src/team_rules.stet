@@ -1,7 +1,7 @@
 // Compiles the rules on teams into the tables that the search for a split reads.
 
 import ./bonus { Bonuses }
-import ./casting { Slot }
+import ./casting { RoleRules }
 import ./parser { BadRules }
 import ./rulebook { Headcount, Measure, Rulebook, TeamCount, max_players }
 import ./schedule { Bound, Schedule }
@@ -38,7 +38,7 @@ fn party_limits(book: Rulebook) -> PartyLimits? {
 // The rules that depend on how a group is split, in the form that the search reads.
 pub type TeamRules {
   pub readonly count: TeamCount,
-  pub readonly slots: List<Slot>,
+  pub readonly roles: RoleRules,
   // Without this, splits are ranked by their wait alone, which makes the search much shorter.
   pub readonly seeks_balance: Bool,
   pub readonly smallest_team: Waits,
@@ -58,12 +58,13 @@ pub type TeamRules {
     }
   }
   claim every limit in @skill_gap { limit.bound is :at_most }
+  claim if @seeks_balance { @roles.has_orders() }
 
 pub spec fn TeamRules.is_compiled_from(self, book: Rulebook) -> Bool {
   opaque
   @count == book.team_count
     and @bonuses == book.bonuses
-    and casting.are_slots_of(book, @slots)
+    and casting.are_slots_of(book, @roles.slots)
     and book.is_well_formed()
     and are_party_limits_of(book, @party_gap)
     and (every size in 0..=max_players {
@@ -85,7 +86,7 @@ pub fn TeamRules.new(book: Rulebook) -> TeamRules fails BadRules {
 
   TeamRules {
     count: book.team_count,
-    slots: casting.compile_slots(book),
+    roles: RoleRules(book),
     seeks_balance: true,
     smallest_team: tabulate(book, :team_size, :at_least),
     largest_team: tabulate(book, :team_size, :at_most),
@@ -124,7 +125,7 @@ pub fn TeamRules.up_to(self, last: Measure) -> TeamRules {
   TeamRules {
     ..self,
     size_gap: if last is :team_size { [0s; max_players + 1] } else { @size_gap },
-    slots: casting.slots_up_to(@slots, last),
+    roles: @roles.up_to(last),
     party_gap: if last is :party_gap { @party_gap } else { none },
     skill_gap: [],
     seeks_balance: false,

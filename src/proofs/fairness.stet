@@ -61,12 +61,12 @@ proof fn rival_has_its_balance(
     tally.strongest * (balance.parts / mean_scale),
   )
   prove every team in 0..rules.count {
-    compromises_of(rules.slots, players, team_in(players, lineup, team), lineup.roles())
+    compromises_of(rules.roles.slots, players, team_in(players, lineup, team), lineup.roles())
       == balance.team_compromises(book, players, lineup, team)
   } by {
     casting.misses_are_compromises(
       book,
-      rules.slots,
+      rules.roles.slots,
       players,
       lineup,
       team,

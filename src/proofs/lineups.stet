@@ -184,7 +184,7 @@ spec fn allows_teams(
   wait: Duration,
 ) -> Bool {
   every a in 0..rules.count {
-    role_wait_of(rules.slots, players, team_in(players, lineup, a), lineup.roles()) <= wait
+    role_wait_of(rules.roles.slots, players, team_in(players, lineup, a), lineup.roles()) <= wait
       and every b in 0..rules.count { allows_pair(rules, book, players, lineup, a, b, wait) }
   }
 }
@@ -211,7 +211,7 @@ proof fn judge_allows(
       prove every team in 0..rules.count {
         rule.schedule.allows(casting.holders(cast_in(players, lineup, team), role), wait)
       } by {
-        casting.slots_follow_rules(book, rules.slots, cast_in(players, lineup, team), wait)
+        casting.slots_follow_rules(book, rules.roles.slots, cast_in(players, lineup, team), wait)
       }
     } else if rule.measure is :team_size {
       prove every team in 0..rules.count {
@@ -238,9 +238,9 @@ proof fn judge_demands(
 
   lineup_is_measured(rules, players, lineup)
   prove every a in 0..rules.count {
-    role_wait_of(rules.slots, players, team_in(players, lineup, a), lineup.roles()) <= wait
+    role_wait_of(rules.roles.slots, players, team_in(players, lineup, a), lineup.roles()) <= wait
   } by {
-    casting.slots_follow_rules(book, rules.slots, cast_in(players, lineup, a), wait)
+    casting.slots_follow_rules(book, rules.roles.slots, cast_in(players, lineup, a), wait)
   }
 
   prove every a in 0..rules.count {
@@ -260,7 +260,8 @@ pub proof fn roles_are_allowed(
   require 0s <= wait < schedule.endless, meets_team_rules(book, players, lineup, wait)
 
   spec members = group.roster(players.size, lineup.teams(), team)
-  claim casting.role_wait(rules.slots, casting.cast_of(players, members, lineup.roles())) <= wait
+  claim casting.role_wait(rules.roles.slots, casting.cast_of(players, members, lineup.roles()))
+    <= wait
 
   judge_demands(rules, book, players, lineup, wait)
 }
@@ -353,13 +354,13 @@ spec fn as_rival(rules: TeamRules, players: [Player], lineup: Lineup, wait: Dura
   sum_bounds(
     range_list(0, rules.count),
     team => compromises_of(
-      rules.slots,
+      rules.roles.slots,
       players,
       roster_of(players, lineup.teams(), team),
       lineup.roles(),
     ),
     0,
-    rules.slots.size,
+    rules.roles.slots.size,
   )
   tally = Tally { ..extremes(rules, players, lineup, rules.count), wait, role_compromises }
   Rival { teams: lineup.teams(), roles: lineup.roles(), tally }
@@ -417,6 +418,22 @@ pub spec fn is_chosen(
     }
 }
 
+pub spec fn is_best_cast(
+  rules: TeamRules,
+  book: Rulebook,
+  players: [Player],
+  lineup: Lineup,
+) -> Bool {
+  casting.are_best_roles(
+    lineup.roles(),
+    book,
+    rules.roles.slots,
+    players,
+    lineup.teams(),
+    rules.count,
+  )
+}
+
 pub proof fn chosen_is_soonest(
   rules: TeamRules,
   book: Rulebook,
@@ -454,16 +471,6 @@ pub spec fn allows_a_lineup(
   }
 }
 
-// Shows that any teams have fittest roles.
-pub spec fn some_fittest_roles(rules: TeamRules, players: [Player], teams: Teams) -> Roles {
-  opaque
-
-  require players.size <= max_players, casting.can_seat(rules.slots, players)
-  claim are_fittest_roles(rules, players, teams, result)
-
-  casting.cast_teams(rules.slots, Map(), players, teams, rules.count, [0s; max_players])
-}
-
 proof fn best_wait_is_exact(
   rules: TeamRules,
   book: Rulebook,
@@ -471,7 +478,7 @@ proof fn best_wait_is_exact(
   best: Choice,
   wait: Duration,
 ) {
-  require rules.is_compiled_from(book), casting.can_seat(rules.slots, players)
+  require rules.is_compiled_from(book), casting.can_seat(rules.roles.slots, players)
   require 0s <= wait < schedule.endless, players.all(player => player.roles != 0)
   require group.is_split(best.teams, rules.count, players),
     is_best_split(rules, players, wait, best)
@@ -479,7 +486,7 @@ proof fn best_wait_is_exact(
 
   if best.wait <= wait {
     // The best teams with their fittest roles are such a lineup.
-    roles = some_fittest_roles(rules, players, best.teams)
+    roles = casting.some_fittest_roles(rules.roles.slots, players, best.teams, rules.count)
     lineup = Lineup(best.teams, roles, 0)
     prove every tally: Tally {
       if tally.is_best(rules, players, wait, best.teams) and rank_of(rules, tally).wait <= wait {

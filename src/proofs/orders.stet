@@ -7,7 +7,7 @@ spec fn is_order_for(order: [Slot], slots: [Slot], wait: Duration) -> Bool {
   is_permutation(order, slots.map(slot => slot.delayed_to(wait))) and are_sorted(order)
 }
 
-pub spec fn are_orders_of(slots: [Slot], orders: SlotOrders) -> Bool {
+spec fn are_orders_of(slots: [Slot], orders: SlotOrders) -> Bool {
   opaque
   (every slot in slots { slot.step() <= 0s or orders.has(slot.step()) }) and every wait: Duration {
     if orders.get(wait) is some(order) { is_order_for(order, slots, wait) }
@@ -29,12 +29,98 @@ pub spec fn is_shortest_wait(
   }
 }
 
-proof fn each_wait_has_an_order(book: Rulebook, slots: [Slot], orders: SlotOrders, cast: [Role?]) {
-  require are_slots_of(book, slots), are_orders_of(slots, orders)
+pub spec fn are_role_waits(
+  waits: RoleWaits,
+  slots: [Slot],
+  players: [Player],
+  teams: Teams,
+  count: TeamCount,
+) -> Bool {
+  opaque
+  players.size <= max_players and every team in 0..count {
+    is_shortest_wait(waits[team], slots, players, roster(players.size, teams, team))
+  }
+}
 
-  spec wait = role_wait(slots, cast)
-  claim is_order_for(order_for(slots, orders, wait), slots, wait)
+// Shows that the first `count` teams can all have their fittest roles at once.
+pub spec fn some_fittest_roles(
+  slots: [Slot],
+  players: [Player],
+  teams: Teams,
+  count: Size,
+) -> Roles {
+  opaque
 
+  require players.size <= max_players, can_seat(slots, players)
+  decreases count
+  claim are_accepted(players, result)
+  claim every team in 0..count {
+    are_fittest(result, slots, players, roster(players.size, teams, team))
+  }
+
+  if count == 0 { return first_accepted(players) }
+  before = some_fittest_roles(slots, players, teams, count - 1)
+  var roles = before
+  _ = cast_team(slots, players, roster(players.size, teams, count - 1), edit roles)
+  earlier_teams_keep_their_roles(players, teams, count - 1, before, roles)
+  roles
+}
+
+proof fn earlier_teams_keep_their_roles(
+  players: [Player],
+  teams: Teams,
+  team: Size,
+  before: Roles,
+  after: Roles,
+) {
+  require players.size <= max_players
+  require every at: Position {
+    roster(players.size, teams, team).has(at) or after[at] == before[at]
+  }
+
+  claim every done in 0..team {
+    members = roster(players.size, teams, done)
+    cast_of(players, members, after) == cast_of(players, members, before)
+  }
+}
+
+proof fn one_more_team(
+  book: Rulebook,
+  slots: [Slot],
+  players: [Player],
+  teams: Teams,
+  team: Size,
+  before: Roles,
+  after: Roles,
+) {
+  require players.size <= max_players, are_best_roles(before, book, slots, players, teams, team)
+
+  spec members = roster(players.size, teams, team)
+
+  require every at: Position { members.has(at) or after[at] == before[at] }
+  require are_fittest(after, slots, players, members),
+    are_evenest(after, book, slots, players, members)
+
+  claim are_best_roles(after, book, slots, players, teams, team + 1)
+
+  earlier_teams_keep_their_roles(players, teams, team, before, after)
+}
+
+proof fn each_wait_has_an_order(
+  rules: RoleRules,
+  players: [Player],
+  team: PlayerSet,
+  wait: Duration,
+  known: Roles,
+) {
+  spec slots = rules.slots
+
+  require rules.has_orders(), can_seat(slots, players), is_shortest_wait(wait, slots, players, team)
+  require are_accepted(players, known), are_fittest(known, slots, players, team)
+
+  claim (wait == 0s or rules.orders.has(wait)) and is_order_for(rules.order_for(wait), slots, wait)
+
+  prove role_wait(slots, cast_of(players, team, known)) == wait
   if wait == 0s { prove slots.map(slot => slot.delayed_to(wait)) == slots }
 }
 
@@ -91,30 +177,31 @@ proof fn delaying_keeps_misses(slots: [Slot], order: [Slot], wait: Duration, cas
 }
 
 // `known` is any of the team's fittest roles, which shows that the wait can be met.
-pub proof fn its_own_order_is_best(
+proof fn its_own_order_is_best(
   book: Rulebook,
   slots: [Slot],
-  orders: SlotOrders,
+  order: [Slot],
   players: [Player],
   team: PlayerSet,
   wait: Duration,
   known: Roles,
   roles: Roles,
 ) {
-  require are_slots_of(book, slots), are_orders_of(slots, orders), can_seat(slots, players)
+  require are_slots_of(book, slots), is_order_for(order, slots, wait), can_seat(slots, players)
   require are_accepted(players, known), are_fittest(known, slots, players, team)
   require are_accepted(players, roles), is_shortest_wait(wait, slots, players, team)
 
-  spec order = order_for(slots, orders, wait)
   spec ours = cast_of(players, team, roles)
 
-  require follows(order, players, team, ours)
+  // This is what `cast_team` claims of the order, and `delaying_keeps_seats` meets its condition.
+  require if can_seat(order, players) {
+    are_fittest(roles, order, players, team) and fills_first(order, players, team, ours)
+  }
 
   claim are_fittest(roles, slots, players, team) and are_evenest(roles, book, slots, players, team)
 
   best = cast_of(players, team, known)
   prove role_wait(slots, best) == wait
-  each_wait_has_an_order(book, slots, orders, best)
   delaying_keeps_seats(book, slots, order, wait, players)
   delaying_keeps_misses(slots, order, wait, best)
   delaying_keeps_misses(slots, order, wait, ours)

@@ -106,52 +106,6 @@ proof fn nothing_is_playable(rules: Rules, players: [Player], least_wait: Durati
   }
 }
 
-spec fn are_evenest_roles(
-  rules: Rules,
-  players: [Player],
-  teams: group.Teams,
-  roles: casting.Roles,
-) -> Bool {
-  opaque
-  players.size <= max_players and every team in 0..rules.book.team_count {
-    members = group.roster(players.size, teams, team)
-    casting.are_evenest(roles, rules.book, rules.team_rules.slots, players, members)
-  }
-}
-
-proof fn roles_are_best(rules: Rules, players: [Player], best: split.Choice, roles: casting.Roles) {
-  spec slots = rules.team_rules.slots
-
-  require casting.are_accepted(players, roles), casting.can_seat(slots, players)
-  require split.has_role_waits(rules.team_rules, players, best)
-  require every team in 0..rules.team_rules.count {
-    members = group.roster(players.size, best.teams, team)
-    order = casting.order_for(slots, rules.slot_orders, best.role_waits[team])
-    casting.follows(order, players, members, casting.cast_of(players, members, roles))
-  }
-
-  claim split.are_fittest_roles(rules.team_rules, players, best.teams, roles)
-  claim are_evenest_roles(rules, players, best.teams, roles)
-
-  known = split.some_fittest_roles(rules.team_rules, players, best.teams)
-  prove every team in 0..rules.team_rules.count {
-    members = group.roster(players.size, best.teams, team)
-    casting.are_fittest(roles, slots, players, members)
-      and casting.are_evenest(roles, rules.book, slots, players, members)
-  } by {
-    casting.its_own_order_is_best(
-      rules.book,
-      slots,
-      rules.slot_orders,
-      players,
-      group.roster(players.size, best.teams, team),
-      best.role_waits[team],
-      known,
-      roles,
-    )
-  }
-}
-
 // Whether a lineup is the one that `plan` makes.
 spec fn is_planned(rules: Rules, players: [Player], lineup: Lineup) -> Bool {
   group.is_valid(rules.book, players)
@@ -229,7 +183,7 @@ proof fn planned_is_fairest(rules: Rules, players: [Player], planned: Lineup, st
 
 proof fn planned_has_best_roles(rules: Rules, players: [Player], planned: Lineup, start: Moment) {
   require is_planned(rules, players, planned), qualifies(rules.book, players, planned, start)
-  require are_evenest_roles(rules, players, planned.teams(), planned.roles())
+  require split.is_best_cast(rules.team_rules, rules.book, players, planned)
   claim has_best_roles(rules.book, players, planned)
 
   rules_are_in_two_parts(rules.book, players, planned, start)
@@ -248,6 +202,8 @@ proof fn planned_has_best_roles(rules: Rules, players: [Player], planned: Lineup
       waited(rules.book, players, start),
       team,
     )
-    casting.evenest_are_well_cast(rules.book, rules.team_rules.slots, players, planned, other, team)
+    casting.evenest_are_well_cast(
+      rules.book, rules.team_rules.roles.slots, players, planned, other, team,
+    )
   }
 }

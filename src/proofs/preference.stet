@@ -98,7 +98,6 @@ proof fn moving_keeps_the_roles(book: Rulebook, players: [Player], planned: Line
 proof fn plans_ignore_the_preference(rules: Rules, other: Rules, players: [Player]) {
   require other.book == Rulebook { ..rules.book, preference: none }
   require identical(other.team_rules, rules.team_rules), group.is_valid(rules.book, players)
-  require identical(other.slot_orders, rules.slot_orders)
   claim other.plan(players) == rules.plan(players)
 }
 

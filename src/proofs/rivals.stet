@@ -13,7 +13,7 @@ spec fn Tally.allows(
   team: PlayerSet,
   roles: Roles,
 ) -> Bool {
-  @covers(rules, players, team) and role_wait_of(rules.slots, players, team, roles) <= @wait
+  @covers(rules, players, team) and role_wait_of(rules.roles.slots, players, team, roles) <= @wait
 }
 
 spec fn roster_of(players: [Player], teams: Teams, team: Int) -> PlayerSet {
@@ -22,7 +22,7 @@ spec fn roster_of(players: [Player], teams: Teams, team: Int) -> PlayerSet {
 
 spec fn total_compromises(rules: TeamRules, players: [Player], teams: Teams, roles: Roles) -> Int {
   range_list(0, rules.count)
-    .sum(team => compromises_of(rules.slots, players, roster_of(players, teams, team), roles))
+    .sum(team => compromises_of(rules.roles.slots, players, roster_of(players, teams, team), roles))
 }
 
 // Whether a whole lineup is no worse than the tally says.
@@ -51,22 +51,9 @@ pub spec fn has_no_rival(rules: TeamRules, players: [Player], least_wait: Durati
   every rival: Rival { not rival.is_valid(rules, players, least_wait) }
 }
 
-pub spec fn are_fittest_roles(
-  rules: TeamRules,
-  players: [Player],
-  teams: Teams,
-  roles: Roles,
-) -> Bool {
+spec fn are_fittest_roles(rules: TeamRules, players: [Player], teams: Teams, roles: Roles) -> Bool {
   casting.are_accepted(players, roles) and every team in 0..rules.count {
-    casting.are_fittest(roles, rules.slots, players, group.roster(players.size, teams, team))
-  }
-}
-
-pub spec fn has_role_waits(rules: TeamRules, players: [Player], best: Choice) -> Bool {
-  opaque
-  players.size <= max_players and every team in 0..rules.count {
-    members = group.roster(players.size, best.teams, team)
-    casting.is_shortest_wait(best.role_waits[team], rules.slots, players, members)
+    casting.are_fittest(roles, rules.roles.slots, players, group.roster(players.size, teams, team))
   }
 }
 
@@ -89,7 +76,7 @@ spec fn Tally.is_best(
     }
 }
 
-pub spec fn is_best_split(
+spec fn is_best_split(
   rules: TeamRules,
   players: [Player],
   least_wait: Duration,
@@ -132,7 +119,7 @@ spec fn Rival.can_finish(
       players,
       left ^ parties,
       count - 1,
-      spare - compromises_of(rules.slots, players, members, @roles),
+      spare - compromises_of(rules.roles.slots, players, members, @roles),
     )
 }
 
@@ -172,7 +159,7 @@ spec fn Rival.goes_through(
       players,
       rest,
       later_teams,
-      @spare(so_far) - compromises_of(rules.slots, players, members, @roles),
+      @spare(so_far) - compromises_of(rules.roles.slots, players, members, @roles),
     )
 }
 
@@ -251,7 +238,7 @@ proof fn spare_compromises_do_no_harm(
 
   if count > 0 {
     parties = rival.next_team(left)
-    used = compromises_of(rules.slots, players, members_of(players, parties), rival.roles)
+    used = compromises_of(rules.roles.slots, players, members_of(players, parties), rival.roles)
     spare_compromises_do_no_harm(
       rules,
       players,
@@ -300,7 +287,7 @@ proof fn totals_are_covered(
     rival,
     rest,
     count - 1,
-    spare - compromises_of(rules.slots, players, members, rival.roles),
+    spare - compromises_of(rules.roles.slots, players, members, rival.roles),
   )
   joining_squads(rules.bonuses, players, parties, rest)
   mean_is_exact(rules.bonuses, players, parties)
@@ -328,7 +315,7 @@ proof fn largest_party_is_covered(
     return
   }
 
-  used = compromises_of(rules.slots, players, members_of(players, parties), rival.roles)
+  used = compromises_of(rules.roles.slots, players, members_of(players, parties), rival.roles)
   largest_party_is_covered(rules, players, rival, rest, count - 1, spare - used)
   joining_parties(players, parties, rest)
 }
@@ -409,7 +396,7 @@ proof fn rest_is_covered(
         and rival.tally.covers_averages(rules, players, rest, later_teams)
     }
   } by {
-    used = compromises_of(rules.slots, players, members_of(players, parties), rival.roles)
+    used = compromises_of(rules.roles.slots, players, members_of(players, parties), rival.roles)
     averages_are_covered(rules, players, rival, rest, later_teams, rival.spare(so_far) - used)
   }
 }
@@ -431,7 +418,8 @@ proof fn rivals_stay_on_course(
     if rival.goes_through(rules, players, parties, rest, later_teams, so_far) {
       tally.is_within(rival.tally)
         and tally.role_compromises
-          <= so_far.role_compromises + compromises_of(rules.slots, players, members, rival.roles)
+          <= so_far.role_compromises
+            + compromises_of(rules.roles.slots, players, members, rival.roles)
     }
   }
 
@@ -441,7 +429,7 @@ proof fn rivals_stay_on_course(
         and rank_of(rules, tally) <= rank_of(rules, rival.tally)
     }
   } by {
-    spare = rival.spare(so_far) - compromises_of(rules.slots, players, members, rival.roles)
+    spare = rival.spare(so_far) - compromises_of(rules.roles.slots, players, members, rival.roles)
     spare_compromises_do_no_harm(
       rules,
       players,
@@ -502,7 +490,7 @@ spec fn share_of(
   team: Int,
 ) -> Int {
   if not (0 <= team < max_players and chosen.has(team)) { return 0 }
-  compromises_of(rules.slots, players, roster_of(players, rival.teams, team), rival.roles)
+  compromises_of(rules.roles.slots, players, roster_of(players, rival.teams, team), rival.roles)
 }
 
 spec fn compromises_on(

@@ -87,13 +87,13 @@ proof fn stage_is_decisive(rules: Rules, players: [Player], at: Size) {
   spec stage = rules.stages[at]
   spec book = rules.book.up_to(stage.measure)
   spec wait = waited(rules.book, players, judge.end_of_time)
-  claim stage.rules.is_compiled_from(book) and casting.can_seat(stage.rules.slots, players)
+  claim stage.rules.is_compiled_from(book) and casting.can_seat(stage.rules.roles.slots, players)
   claim split.allows_a_lineup(stage.rules, book, players, wait)
     == gets_past(rules.book, players, stage.measure)
 
   prove stage.rules.is_compiled_from(book) and stage.measure.place() >= Measure.team_size.place()
   prove stage.rules.count == rules.book.team_count
-  casting.slots_seat_any_group(book, stage.rules.slots, players)
+  casting.slots_seat_any_group(book, stage.rules.roles.slots, players)
   prove every lineup: Lineup {
     if is_left(rules.book, players, lineup, stage.measure.place() + 1) {
       split.allows_a_lineup(stage.rules, book, players, wait)

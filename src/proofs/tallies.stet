@@ -103,11 +103,11 @@ proof fn best_fit_is_unique(
 spec fn Search.has_right_tables(self, rules: TeamRules, players: [Player]) -> Bool {
   are_squads(rules.bonuses, @squads, players)
     and (rules.party_gap is none or are_party_sizes(@party_sizes, players))
-    and casting.can_seat(rules.slots, players)
+    and casting.can_seat(rules.roles.slots, players)
     and casting.are_accepted(players, @scratch_roles)
     and every parties: Parties {
       if @fits[parties] is some(fit) {
-        is_best_fit(fit, rules.slots, players, members_of(players, parties))
+        is_best_fit(fit, rules.roles.slots, players, members_of(players, parties))
       }
     }
 }
@@ -132,13 +132,18 @@ spec fn Tally.accounts_for(self, rules: TeamRules, players: [Player], teams: [Pa
   (every parties in teams { @covers(rules, players, members_of(players, parties)) })
     and every roles: Roles {
       if casting.are_accepted(players, roles) and every parties in teams {
-        casting.are_fittest(roles, rules.slots, players, members_of(players, parties))
+        casting.are_fittest(roles, rules.roles.slots, players, members_of(players, parties))
       } {
         (every parties in teams {
-          role_wait_of(rules.slots, players, members_of(players, parties), roles) <= @wait
+          role_wait_of(rules.roles.slots, players, members_of(players, parties), roles) <= @wait
         })
           and teams.sum(
-            parties => compromises_of(rules.slots, players, members_of(players, parties), roles)
+            parties => compromises_of(
+              rules.roles.slots,
+              players,
+              members_of(players, parties),
+              roles,
+            )
           ) <= @role_compromises
       }
     }
@@ -180,7 +185,7 @@ spec fn takes_in(
   members = members_of(players, parties)
   before.is_within(after)
     and after.covers(rules, players, members)
-    and is_best_fit(fit, rules.slots, players, members)
+    and is_best_fit(fit, rules.roles.slots, players, members)
     and fit.wait <= after.wait
     and after.role_compromises == before.role_compromises + fit.compromises
 }
