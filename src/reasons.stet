@@ -5,35 +5,40 @@ part of fair_match
 // The rules on one measure and on those before it.
 type Stage { measure: Measure, rules: TeamRules }
 
-// A measure with no rule needs no stage, since it rules nothing out.
+// A measure with no rule needs no stage, since it rules nothing out. Nor does `team_skill_gap`,
+// which is the reason if nothing else is.
 fn list_stages(book: Rulebook, team_rules: TeamRules) -> List<Stage> {
   proved require team_rules.is_compiled_from(book), book.is_well_formed()
   claim are_stages_of(book, result)
 
-  measures = staged_measures(book)
-  var stages = List<Stage>()
-  for at, measure in measures {
-    invariant are_stages_before(book, stages, (measures.get(at) else :team_skill_gap).place())
+  var stages = List<Stage>(), measure = Measure.team_size
+  while measure is not :team_skill_gap {
+    decreases Measure.team_skill_gap.place() - measure.place()
+    invariant measure is not :ping | :skill_spread
+    invariant are_stages_before(book, stages, measure.place())
 
     if book.rules.any(rule => rule.measure == measure) {
       stages.push(Stage { measure, rules: team_rules.up_to(measure) })
     }
+
+    measure = measure_after(measure, book)
   }
 
   stages
 }
 
-// Returns the measures that can have a stage, in order. `team_skill_gap` needs none, since it's the
-// reason if nothing else is.
-fn staged_measures(book: Rulebook) -> List<Measure> {
-  spec last = book.roles.size + 2
-  claim result.size == last + 1 and result[last] is :party_gap
-  claim every at in 0..last { result[at].place() == Measure.team_size.place() + at }
+fn measure_after(measure: Measure, book: Rulebook) -> Measure {
+  proved require measure is not :team_skill_gap
 
-  var measures: List<Measure> = [:team_size, :team_size_gap]
-  for role in 0..book.roles.size { measures.push(:role(role)) }
-  measures.push(:party_gap)
-  measures
+  match measure {
+    :ping => :skill_spread
+    :skill_spread => :team_size
+    :team_size => :team_size_gap
+    :team_size_gap => :role(0)
+    :role(role) => if role + 1 < book.roles.size { :role(role + 1) } else { :party_gap }
+    :party_gap => :team_skill_gap
+    :team_skill_gap => panic("this is the last measure")
+  }
 }
 
 // Each stage only adds rules, so a binary search finds the first that has no lineup.
