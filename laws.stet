@@ -102,6 +102,9 @@ pub proof fn a_hard_ping_is_never_exceeded(
 
       // The line's rule has only one step, so a match meets it after any wait.
       hard_limits_never_loosen(rules, players, now)
+      if rules.evaluate(players, now) returns :ready(lineup) {
+        prove judge.meets_rule(rules.book, rule, players, lineup, 0s)
+      }
     }
   }
 }

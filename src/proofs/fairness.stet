@@ -24,6 +24,10 @@ proof fn rival_has_its_party_gap(
   parties =
     range_list(0, book.team_count).map(team => Int(judge.largest_party(players, lineup, team)))
   prove every team in 0..rules.count { parties[team] == party_in(players, lineup, team) }
+
+  // Each end of the tally is some team's largest party.
+  prove any team in 0..rules.count { parties[team] == tally.low_party }
+  prove any team in 0..rules.count { parties[team] == tally.high_party }
   spread_is_between(parties, tally.low_party, tally.high_party)
 }
 
@@ -54,6 +58,11 @@ proof fn rival_has_its_balance(
     team_is_measured(rules, players, lineup, team)
   }
 
+  // Each end of the tally is some team's size or mean.
+  prove any team in 0..rules.count { sizes[team] == tally.smallest }
+  prove any team in 0..rules.count { sizes[team] == tally.largest }
+  prove any team in 0..rules.count { mean_in(rules, players, lineup, team) == tally.weakest }
+  prove any team in 0..rules.count { mean_in(rules, players, lineup, team) == tally.strongest }
   spread_is_between(sizes, tally.smallest, tally.largest)
   spread_is_between(
     means,
