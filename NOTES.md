@@ -15,22 +15,8 @@
 12. **The ping that I give is the ping that's judged.**
 
 ## Other rules
-- A group's wait is that of the last player to queue, unless the rules say `wait longest`.
-- A group keeps the lineup that qualified first, even if the rules would now allow a better balanced one, or the preferred region.
-- A party's size is the number of players in the group who have that party, so friends who aren't in the group don't count. Someone who queued alone is a party of one.
-- The party gap is the highest minus the lowest of the sizes of each team's largest party.
-- A party takes the `party_bonus` line with the largest size that it reaches, or none. A bonus never changes with waiting.
-- A team's skill is the mean of its players' skills, each with their party's bonus. A team with an extra player gets no handicap.
-- Every player in the group plays. Choosing the group is the caller's job.
-- No team is empty. A group with fewer parties than teams is impossible, and the reason is `team_size` unless ping or skill spread comes first.
+- Mean skills are compared exactly, so a gap of 50.5 breaks a limit of 50. A team with an extra player gets no handicap.
 - Teams are numbered in the order of their first players, and the same input always gives the same lineup.
-- "Closest to the starting rules" counts the players by which all the teams miss the starting role minimums and maximums. For the party gap, it's the amount over the strictest starting `party_gap` limit, hard or not.
-- Mean skills are compared exactly, so a gap of 50.5 breaks a limit of 50.
-- A group's nearest region is the one with the lowest worst ping, of those that everyone can reach. In a tie, the lower total wins, and then the one listed first.
-- A match is in the preferred region if everyone can reach it, its worst ping is at most the margin above the nearest region's, and the `ping` limits allow it by the time that the group first qualifies. Otherwise it's in the nearest, even if the group is proposed after those limits have loosened further.
-- A group with no region in common is impossible, and the reason is `ping`, even if there's no ping rule.
-- An impossible group gets one reason, which is the first measure at which no lineup is left: `ping`, `skill_spread`, `team_size`, `team_size_gap`, each role in the order of the `roles` line, `party_gap`, and `team_skill_gap`.
-- If `now` is before the time that the group's wait counts from, the group is told to wait.
-- Times are microseconds within about 18,000 years of zero. Others are refused, and a step that falls past that range never comes.
-- A group is malformed if it has no players or more than ten, or a player accepts no role, accepts an unknown one, or doesn't have one ping for each region.
-- Rules are refused if a role's minimum starts above its maximum, or if no group could ever meet them. A maximum above ten counts as no maximum.
+- If `now` is before the time that the group's wait counts from, a group that could play is told to wait.
+- Rules are refused if a role's minimum starts above its maximum. A maximum above ten counts as no maximum.
+- A step's wait is refused if it's as long as the whole clock, which is about 36,500 years.
