@@ -104,6 +104,7 @@ pub proof fn a_hard_ping_is_never_exceeded(
       hard_limits_never_loosen(rules, players, now)
       if rules.evaluate(players, now) returns :ready(lineup) {
         prove judge.meets_rule(rules.book, rule, players, lineup, 0s)
+        pings_start_within_the_limit(rules.book, rule, players, lineup)
       }
     }
   }

@@ -67,6 +67,19 @@ proof fn one_step_needs_no_wait(
   claim judge.meets_rule(book, rule, players, lineup, 0s)
 }
 
+proof fn pings_start_within_the_limit(
+  book: Rulebook,
+  rule: Rule,
+  players: [Player],
+  lineup: Lineup,
+) {
+  require rule.measure is :ping, rule.schedule.bound is :at_most
+  require players.size <= max_players, judge.meets_rule(book, rule, players, lineup, 0s)
+  claim every player in players {
+    player.ping(lineup.region) is some(ping) and ping <= rule.schedule.steps[0].limit
+  }
+}
+
 proof fn playable_is_seated(rules: Rules, players: [Player], lineup: Lineup) {
   require group.is_valid(rules.book, players), is_playable(rules.book, players, lineup)
   claim split.is_seated(rules.team_rules, players, lineup)
